@@ -1,0 +1,101 @@
+// A batch is some bags of one species that are sown in the same week. This file says how many
+// seedlings it gives, when they're ready, and what it uses in the meantime.
+import json { Json }
+import ./species { Species }
+import ./weeks { Week }
+
+pub const max_bags = 1_000_000
+
+pub type Bags = Int where 1 <= it <= max_bags, "Enter a whole number of bags from 1 to 1,000,000."
+pub type Sprouts = Int where 0 <= it <= max_bags, "Enter a whole number from 0 to 1,000,000."
+
+// How many bags really came up. `cleared_in` is the week in which the rest were taken off the beds.
+pub data Count { sprouted: Sprouts, cleared_in: Week? = none }
+pub Count is Json
+
+pub data Batch { species: Species, week: Week, bags: Bags, count: Count? = none }
+  where (count?.sprouted else 0) <= bags
+
+// Amounts of both are in hundredths of their unit, which keeps every sum exact.
+pub table Resource | label: Str | unit: Str {
+  water            | "Water"    | "L"
+  beds             | "Beds"     | "m²"
+}
+
+pub fn Resource.per_bag(self, species: Species) -> Int {
+  claim result > 0
+
+  match self {
+    :water => species.water.units
+    :beds => species.bag.footprint
+  }
+}
+
+pub fn Batch.sprouts(self) -> Int {
+  claim 0 <= result <= @bags
+
+  @count?.sprouted else @species.sprouts_from(@bags)
+}
+
+pub fn Batch.seedlings(self) -> Int {
+  claim 0 <= result <= @sprouts()
+
+  @species.survivors_of(@sprouts())
+}
+
+pub type Stage = too_young | ready | too_old
+
+pub fn stage_at(species: Species, age: Int) -> Stage {
+  if age < species.youngest { :too_young } else if age > species.oldest { :too_old } else { :ready }
+}
+
+pub fn Batch.stage(self, week: Int) -> Stage { stage_at(@species, week - @week) }
+
+// Returns how many seedlings can be planted if the rains begin in this week.
+pub fn Batch.ready(self, rain_week: Int) -> Int {
+  spec is_of_age = @species.youngest <= rain_week - @week <= @species.oldest
+  claim if not is_of_age { result == 0 }
+
+  // A count replaces the estimate, whether it's better or worse, and even if it's zero.
+  claim if is_of_age and @count is some(count) {
+    result == count.sprouted * @species.survival / 100
+  }
+
+  claim if is_of_age and @count is none {
+    result == @bags * @species.sprouting / 100 * @species.survival / 100
+  }
+
+  // The planters are never promised more seedlings than were seen, or than there are bags.
+  claim 0 <= result <= (@count?.sprouted else @bags)
+
+  if @stage(rain_week) is :ready { @seedlings() } else { 0 }
+}
+
+// A batch stays through the week of the rains, unless it has been thrown out as too old by then.
+pub fn last_week(species: Species, sown_in: Int, rain_week: Int) -> Int {
+  min(rain_week, sown_in + species.oldest)
+}
+
+// Returns how many of its bags need water and room in a week. Empty ones do too, to the end of the
+// week in which they're cleared.
+pub fn Batch.standing(self, week: Int, rain_week: Int) -> Int {
+  claim 0 <= result <= @bags
+
+  // No seedling is counted on unless it has been provided for in every week of its life.
+  claim if @week <= week <= rain_week { result >= @ready(rain_week) }
+
+  if week < @week or week > last_week(@species, @week, rain_week) { return 0 }
+  if @count is some(count) and count.cleared_in is some(cleared_in) and week > cleared_in {
+    return count.sprouted
+  }
+
+  @bags
+}
+
+pub fn Batch.need(self, resource: Resource, week: Int, rain_week: Int) -> Int {
+  @standing(week, rain_week) * resource.per_bag(@species)
+}
+
+pub fn total_need(batches: [Batch], resource: Resource, week: Int, rain_week: Int) -> Int {
+  batches.sum(batch => batch.need(resource, week, rain_week))
+}

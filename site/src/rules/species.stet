@@ -1,0 +1,50 @@
+// What the manager knows about a species, and the estimates that follow from it.
+import json { Json }
+
+pub type Name = Text where 1 <= it.size <= 120
+pub type Target = Int where 0 <= it <= 1_000_000, "Enter a whole number from 0 to 1,000,000."
+pub type Age = Int where 1 <= it <= 104, "Enter a whole number of weeks from 1 to 104."
+pub type Percent = Int where 1 <= it <= 100, "Enter a whole percentage from 1 to 100."
+pub type Litres = Decimal(2)
+pub type BagWater = Litres where 0.01 <= it <= 50, "Enter from 0.01 to 50 litres."
+
+// A bag's footprint is in hundredths of a square metre.
+pub table BagSize | label: Str | footprint: Int {
+  small           | "Small"    | 1
+  medium          | "Medium"   | 2
+  large           | "Large"    | 4
+}
+
+// A seedling can be planted from `youngest` to `oldest` weeks after sowing. `sprouting` is the
+// share of bags that come up, and `survival` the share of those that live until planting. `water`
+// is for one bag for one week. `substitutes` has the ids of the species that may take its place.
+pub data Species {
+  key id: Int,
+  name: Name,
+  botanical_name: Text = "",
+  target: Target,
+  youngest: Age,
+  oldest: Age,
+  sprouting: Percent,
+  survival: Percent,
+  water: BagWater,
+  bag: BagSize = :small,
+  substitutes: List<Int> = [],
+} where youngest <= oldest
+
+pub Species is Json
+
+// Estimates round down, so that the plan never counts on part of a seedling.
+pub fn Species.sprouts_from(self, bags: Int) -> Int { bags * @sprouting / 100 }
+
+pub fn Species.survivors_of(self, sprouts: Int) -> Int { sprouts * @survival / 100 }
+
+// Returns the fewest bags that are expected to give this many seedlings.
+pub fn Species.bags_for(self, seedlings: Int) -> Int {
+  require seedlings > 0
+  claim @survivors_of(@sprouts_from(result)) >= seedlings
+  claim @survivors_of(@sprouts_from(result - 1)) < seedlings
+
+  sprouts = (seedlings * 100).ceil_div(@survival)
+  (sprouts * 100).ceil_div(@sprouting)
+}

@@ -96,6 +96,12 @@ pub fn Batch.need(self, resource: Resource, week: Int, rain_week: Int) -> Int {
   @standing(week, rain_week) * resource.per_bag(@species)
 }
 
+pub spec fn needed(batches: [Batch], resource: Resource, week: Int, rain_week: Int) -> Int {
+  batches.sum(batch => batch.standing(week, rain_week) * resource.per_bag(batch.species))
+}
+
 pub fn total_need(batches: [Batch], resource: Resource, week: Int, rain_week: Int) -> Int {
+  claim result == needed(batches, resource, week, rain_week)
+
   batches.sum(batch => batch.need(resource, week, rain_week))
 }

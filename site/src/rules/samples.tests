@@ -1,4 +1,22 @@
+import ./season { BedArea, Rains, Season, Well, Yield }
 import ./species { Species }
+import ./weeks
+
+// The week of Monday, March 1, 2027, which is also where a page test's clock starts.
+pub const march = 2983
+
+// The rains may begin 14, 17 or 21 weeks after that: on June 7, June 28 or July 26.
+pub fn season_with(litres: Yield = 100_000, bed_area: BedArea = 1000) -> Season {
+  rains = Rains {
+    early: weeks.monday(march + 14),
+    usual: weeks.monday(march + 17),
+    late: weeks.monday(march + 21),
+  }
+
+  Season { rains, bed_area, well: Well { litres } }
+}
+
+expect "{weeks.monday(march)}" == "2027-03-01"
 
 // A hundred bags give 80 sprouts and 60 seedlings.
 pub fn acacia() -> Species {

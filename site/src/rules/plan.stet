@@ -1,0 +1,111 @@
+// The sowing plan. Whatever suggests a batch, it only gets in through `propose`, which cuts it down
+// to what the well and the beds can carry.
+import ./batch { Bags, Batch, Resource, needed, total_need }
+import ./season { Rain, Season }
+import ./species { Species }
+import ./weeks { Week }
+
+// Locked batches are facts, so they may need more than there is. Nothing is added to such a week.
+pub type Plan {
+  pub readonly season: Season,
+  pub readonly this_week: Int,
+  pub readonly locked: List<Batch>,
+  pub readonly proposed: List<Batch>,
+}
+  // Whenever the rains come, no week that has a proposed batch in the beds needs more water or
+  // more room than there is.
+  claim every rain: Rain {
+    every resource: Resource {
+      every week: Int { fits(@season, @locked, @proposed, resource, week, rain) }
+    }
+  }
+  // The plan never asks for a sowing in a week that has gone, and never makes up a count.
+  claim every batch in @proposed { batch.week >= @this_week and batch.count is none }
+
+spec fn fits(
+  season: Season,
+  locked: [Batch],
+  proposed: [Batch],
+  resource: Resource,
+  week: Int,
+  rain: Rain,
+) -> Bool {
+  for_locked = needed(locked, resource, week, season.rains.week(rain))
+  for_proposed = needed(proposed, resource, week, season.rains.week(rain))
+  for_proposed == 0 or for_locked + for_proposed <= season.supply(resource, week)
+}
+
+pub fn Plan.new(season: Season, this_week: Int, take locked: List<Batch>) -> Plan {
+  claim result.locked == locked and result.proposed.is_empty()
+
+  Plan { season, this_week, locked, proposed: [] }
+}
+
+pub fn Plan.need(self, resource: Resource, week: Int, rain: Rain) -> Int {
+  rain_week = @season.rains.week(rain)
+  total_need(@locked, resource, week, rain_week) + total_need(@proposed, resource, week, rain_week)
+}
+
+pub fn Plan.spare(self, resource: Resource, week: Int, rain: Rain) -> Int {
+  max(0, @season.supply(resource, week) - @need(resource, week, rain))
+}
+
+// Returns how many more bags one resource could carry from their sowing to these rains.
+pub fn Plan.room_in(self, resource: Resource, species: Species, sown_in: Week, rain: Rain) -> Int {
+  spec last = batch.last_week(species, sown_in, @season.rains.week(rain))
+  claim 0 <= result <= batch.max_bags
+  claim every week in sown_in..=last {
+    result * resource.per_bag(species) <= @spare(resource, week, rain)
+  }
+
+  // No room is held back: one more bag would be too many in some week.
+  claim result == batch.max_bags or any week in sown_in..=last {
+    (result + 1) * resource.per_bag(species) > @spare(resource, week, rain)
+  }
+
+  var room = batch.max_bags
+  for week in sown_in..=batch.last_week(species, sown_in, @season.rains.week(rain)) {
+    room = min(room, @spare(resource, week, rain) / resource.per_bag(species))
+  }
+
+  room
+}
+
+// Returns how many more bags could be sown in a week, whenever the rains come.
+pub fn Plan.room(self, species: Species, sown_in: Week) -> Int {
+  claim every rain: Rain {
+    every resource: Resource { result <= @room_in(resource, species, sown_in, rain) }
+  }
+
+  var room = batch.max_bags
+  for rain in Rain.all {
+    for resource in Resource.all { room = min(room, @room_in(resource, species, sown_in, rain)) }
+  }
+
+  room
+}
+
+// Adds a batch with as many of the wanted bags as there's room for, if there's room for any.
+pub fn Plan.propose(edit self, species: Species, week: Week, wanted: Int) {
+  claim identical(@locked, old @locked) and identical(@season, old @season)
+  spec fitting = if week < old @this_week { 0 } else { min(wanted, (old self).room(species, week)) }
+  claim if fitting <= 0 {
+    @proposed == old @proposed
+  } else {
+    @proposed == old @proposed + [Batch { species, week, bags: fitting }]
+  }
+
+  if week < @this_week { return }
+  bags = Bags.of(min(wanted, @room(species, week))) else return
+  @proposed.push(Batch { species, week, bags })
+}
+
+// Returns how many seedlings of a species can be planted when these rains begin.
+pub fn Plan.ready(self, species_id: Int, rain: Rain) -> Int {
+  rain_week = @season.rains.week(rain)
+  ready_among(@locked, species_id, rain_week) + ready_among(@proposed, species_id, rain_week)
+}
+
+fn ready_among(batches: [Batch], species_id: Int, rain_week: Int) -> Int {
+  batches.sum(batch => if batch.species.id == species_id { batch.ready(rain_week) } else { 0 })
+}

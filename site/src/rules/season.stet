@@ -1,0 +1,81 @@
+// What a season offers: three dates on which the rains may begin, the beds, and the well.
+import json { Json }
+import time { Date }
+import ./batch { Resource }
+import ./weeks { Week }
+
+pub table Rain | label: Str {
+  early        | "Early"
+  usual        | "Usual"
+  late         | "Late"
+}
+
+// Half a year between the early and late dates is far more likely to be a mistyped year.
+pub const max_spread = 26
+
+pub data Rains { early: Date, usual: Date, late: Date }
+  where problem_with_dates(early, usual, late) is none
+
+pub Rains is Json
+
+pub type DateProblem = unsupported_year | out_of_order | too_far_apart
+
+pub fn problem_with_dates(early: Date, usual: Date, late: Date) -> DateProblem? {
+  if not weeks.is_supported(early) or not weeks.is_supported(late) { return :unsupported_year }
+  if usual < early or late < usual { return :out_of_order }
+  if weeks.containing(late) - weeks.containing(early) > max_spread { return :too_far_apart }
+  none
+}
+
+pub fn Rains.date(self, rain: Rain) -> Date {
+  match rain {
+    :early => @early
+    :usual => @usual
+    :late => @late
+  }
+}
+
+pub fn Rains.week(self, rain: Rain) -> Int { weeks.containing(@date(rain)) }
+
+pub type Yield = Int where 0 <= it <= 10_000_000, "Enter whole litres, from 0 to 10,000,000."
+pub type BedArea = Int where 0 <= it <= 10_000, "Enter whole square metres, from 0 to 10,000."
+
+pub data YieldChange { key from: Week, litres: Yield }
+
+// The well gives `litres` a week until its first change. Water isn't stored from week to week.
+pub data Well { litres: Yield, changes: List<YieldChange> = [] }
+pub Well is Json
+
+pub fn Well.litres_in(self, week: Int) -> Yield {
+  claim if @changes.all(change => change.from > week) {
+    result == @litres
+  } else {
+    any latest in @changes {
+      latest.from <= week
+        and result == latest.litres
+        and @changes.all(other => not (latest.from < other.from <= week))
+    }
+  }
+
+  @changes.filter(change => change.from <= week).max_by(change => change.from)?.litres else @litres
+}
+
+// A week has one change at most, so this replaces any that it had.
+pub fn Well.set_change(edit self, change: YieldChange) {
+  @remove_change(change.from)
+  @changes.push(change)
+  @changes.sort_by(other => other.from)
+}
+
+pub fn Well.remove_change(edit self, from: Int) { @changes.retain(change => change.from != from) }
+
+pub data Season { rains: Rains, bed_area: BedArea, well: Well }
+pub Season is Json
+
+// Returns what's available in a week, in hundredths of a litre or of a square metre.
+pub fn Season.supply(self, resource: Resource, week: Int) -> Int {
+  match resource {
+    :water => @well.litres_in(week) * 100
+    :beds => @bed_area * 100
+  }
+}

@@ -21,6 +21,8 @@ pub type Plan {
   }
   // The plan never asks for a sowing in a week that has gone, and never makes up a count.
   claim every batch in @proposed { batch.week >= @this_week and batch.count is none }
+  // Planning changes nothing that's locked.
+  claim every method { identical(self, Plan { ..old self, proposed: @proposed }) }
 
 spec fn fits(
   season: Season,
@@ -35,7 +37,7 @@ spec fn fits(
   for_proposed == 0 or for_locked + for_proposed <= season.supply(resource, week)
 }
 
-pub fn Plan.new(season: Season, this_week: Int, take locked: List<Batch>) -> Plan {
+pub fn Plan.new(take season: Season, this_week: Int, take locked: List<Batch>) -> Plan {
   claim result.locked == locked and result.proposed.is_empty()
 
   Plan { season, this_week, locked, proposed: [] }
@@ -87,7 +89,6 @@ pub fn Plan.room(self, species: Species, sown_in: Week) -> Int {
 
 // Adds a batch with as many of the wanted bags as there's room for, if there's room for any.
 pub fn Plan.propose(edit self, species: Species, week: Week, wanted: Int) {
-  claim identical(@locked, old @locked) and identical(@season, old @season)
   spec fitting = if week < old @this_week { 0 } else { min(wanted, (old self).room(species, week)) }
   claim if fitting <= 0 {
     @proposed == old @proposed
@@ -98,6 +99,12 @@ pub fn Plan.propose(edit self, species: Species, week: Week, wanted: Int) {
   if week < @this_week { return }
   bags = Bags.of(min(wanted, @room(species, week))) else return
   @proposed.push(Batch { species, week, bags })
+}
+
+pub fn Plan.withdraw(edit self, position: Size) {
+  require position < @proposed.size
+
+  _ = @proposed.remove(position)
 }
 
 // Returns how many seedlings of a species can be planted when these rains begin.

@@ -55,7 +55,9 @@ pub fn top_up(edit plan: Plan, goal: Goal) {
 pub fn merged(plan: Plan) -> Plan {
   var tidy = Plan(copy plan.season, plan.this_week, copy plan.locked)
   var done = Set<(Int, Int)>()
-  for batch in plan.proposed.sorted_by(it => (it.week, it.species.id)) {
+  var in_order = copy plan.proposed
+  in_order.sort_by(batch => (batch.week, batch.species.id))
+  for batch in in_order {
     (id, week) = (batch.species.id, batch.week)
     if done.has((id, week)) { continue }
     done.add((id, week))

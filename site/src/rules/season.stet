@@ -37,8 +37,11 @@ pub fn Rains.date(self, rain: Rain) -> Date {
 
 pub fn Rains.week(self, rain: Rain) -> Int { weeks.containing(@date(rain)) }
 
-pub type Yield = Int where 0 <= it <= 10_000_000, "Enter whole litres, from 0 to 10,000,000."
-pub type BedArea = Int where 0 <= it <= 10_000, "Enter whole square metres, from 0 to 10,000."
+pub const max_yield = 10_000_000
+pub const max_bed_area = 10_000
+
+pub type Yield = Int where 0 <= it <= max_yield, "Enter whole litres, from 0 to 10,000,000."
+pub type BedArea = Int where 0 <= it <= max_bed_area, "Enter whole square metres, from 0 to 10,000."
 
 pub data YieldChange { key from: Week, litres: Yield }
 

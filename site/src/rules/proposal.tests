@@ -1,0 +1,74 @@
+import ./batch { Batch }
+import ./outlook { Cause }
+import ./samples { acacia, march, moringa, season_with }
+import ./season { YieldChange }
+
+fn planned(season: Season, all_species: [Species], this_week: Int = march) -> Plan {
+  var plan = Plan(season, this_week, [])
+  sow_targets(edit plan, all_species)
+  plan
+}
+
+fn causes(plan: Plan) -> List<Cause?> {
+  Rain.all.map(rain => Outlook.of(plan, [acacia()], rain).lines[0].cause)
+}
+
+test "a shortfall is put down to time, water or beds" {
+  expect causes(planned(season_with(), [acacia()], this_week: march + 3)) == [:too_late, none, none]
+  expect causes(planned(season_with(litres: 50), [acacia()])).all(it => it == :lack_of(:water))
+  expect causes(planned(season_with(bed_area: 1), [acacia()])).all(it => it == :lack_of(:beds))
+}
+
+test "when it's too late for a species, extra of its substitute is sown" {
+  all_species = [Species { ..acacia(), substitutes: [2] }, moringa()]
+  var plan = planned(season_with(), all_species, this_week: march + 3)
+  expect Outlook.of(plan, all_species, :early).missing() == 600
+
+  sow_substitutes(edit plan, all_species)
+  early = Outlook.of(plan, all_species, :early)
+  expect (early.own(), early.short(), early.substituted(), early.missing()) == (100, 600, 600, 0)
+  expect early.lines[1].lent == 600 and early.lines[1].balance.ready == 700
+}
+
+test "substitutes never take room from a species' own target" (beds: u8, weeks_on: u8) {
+  all_species = [
+    Species { ..acacia(), substitutes: [2] },
+    Species { ..moringa(), substitutes: [1] },
+  ]
+  before = planned(season_with(bed_area: beds % 40), all_species, this_week: march + weeks_on % 16)
+  var after = copy before
+  sow_substitutes(edit after, all_species)
+  for rain in Rain.all {
+    expect [1, 2].all(id => after.ready(id, rain) >= before.ready(id, rain))
+  }
+}
+
+test "locked batches that outrun the well are reported, from this week on" {
+  var drying = season_with(litres: 40)
+  drying.well.set_change(YieldChange { from: march + 10, litres: 20 })
+  plan = Plan(drying, march + 2, [Batch { species: acacia(), week: march, bags: 101 }])
+  expect excesses(plan, drying)
+    == [Excess { resource: :water, amount: 31, first_week: march + 2, last_week: march + 18 }]
+}
+
+test "the remedy is enough to meet every target" (litres: u8, beds: u8, target: u16) {
+  all_species = [acacia(), Species { ..moringa(), target, sprouting: 67, survival: 83 }]
+  var season = season_with(litres: Int(litres) * 10, bed_area: beds)
+  for remedy in remedies(planned(season, all_species), all_species) {
+    match remedy.resource {
+      :beds => season.bed_area += remedy.amount
+      :water => {
+        usual = season.well.litres
+        season.well.set_change(YieldChange {
+          from: remedy.first_week,
+          litres: usual + remedy.amount,
+        })
+
+        season.well.set_change(YieldChange { from: remedy.last_week + 1, litres: usual })
+      }
+    }
+  }
+
+  plan = planned(season, all_species)
+  expect Rain.all.all(rain => Outlook.of(plan, all_species, rain).short() == 0)
+}

@@ -1,0 +1,167 @@
+// All that the page saves: what the manager has entered, and the batches that were last proposed.
+import json { Json }
+import ./batch { Bags, Batch, Count }
+import ./plan { Plan }
+import ./proposal
+import ./season { BedArea, Rains, Season, Yield, YieldChange }
+import ./species { Species }
+import ./weeks { Week }
+
+// A batch as it's saved. It names its species, so that it follows any change to that.
+pub data Sowing { species_id: Int, week: Week, bags: Bags, count: Count? = none }
+  where (count?.sprouted else 0) <= bags
+
+pub fn Sowing.of(batch: Batch) -> Sowing {
+  Sowing { species_id: batch.species.id, week: batch.week, bags: batch.bags, count: batch.count }
+}
+
+// Proposals are kept so that locking one doesn't disturb the others, and so that the page can ask
+// about one whose week has gone. `planned_in` is the week in which they were made.
+pub type Nursery {
+  pub readonly season: Season,
+  pub readonly species: Map<Int, Species>,
+  pub readonly sown: Map<Int, Sowing>,
+  pub readonly sows_substitutes: Bool = false,
+  pub readonly planned_in: Int? = none,
+  proposals: List<Sowing> = [],
+  next_id: Int = 1,
+}
+  claim every id, species in @species { species.id == id and id < @next_id }
+  claim every id, sowing in @sown { id < @next_id and @species.has(sowing.species_id) }
+
+pub Nursery is Json
+
+pub fn Nursery.new(take season: Season) -> Nursery {
+  Nursery { season, species: Map(), sown: Map() }
+}
+
+pub fn Nursery.batch_of(self, sowing: Sowing) -> Batch {
+  require @species.has(sowing.species_id)
+  claim Sowing.of(result) == sowing
+
+  Batch {
+    species: @species[sowing.species_id],
+    week: sowing.week,
+    bags: sowing.bags,
+    count: sowing.count,
+  }
+}
+
+fn Nursery.locked(self) -> List<Batch> { @sown.values().map(sowing => @batch_of(sowing)) }
+
+// Saved proposals pass the same check as new ones, so not even an edited file can overfill a week.
+pub fn Nursery.plan(self, this_week: Int) -> Plan {
+  claim result.season == @season and result.this_week == this_week
+  claim result.locked.map(Sowing.of) == @sown.values()
+
+  var plan = Plan(copy @season, this_week, @locked())
+  for sowing in @proposals {
+    plan.propose(@species.get(sowing.species_id) else continue, sowing.week, sowing.bags)
+  }
+
+  plan
+}
+
+// Returns the proposals whose week went by without their being locked. The plan doesn't count them.
+pub fn Nursery.overdue(self, this_week: Int) -> List<Batch> {
+  missed = @proposals.filter(sowing => sowing.week < this_week and @species.has(sowing.species_id))
+  missed.map(sowing => @batch_of(sowing))
+}
+
+pub fn Nursery.replan(edit self, this_week: Int) {
+  claim identical(self, Nursery { ..old self, proposals: @proposals, planned_in: this_week })
+
+  all_species = @species.values()
+  var plan = Plan(copy @season, this_week, @locked())
+  proposal.sow_targets(edit plan, all_species)
+  if @sows_substitutes { proposal.sow_substitutes(edit plan, all_species) }
+  @proposals = (@overdue(this_week) + plan.proposed).map(Sowing.of)
+  @planned_in = this_week
+}
+
+// `proposal` is the proposed batch that a sowing carries out, though perhaps not to the letter.
+pub type Change =
+  | set_rains(Rains)
+  | set_bed_area(BedArea)
+  | set_yield(Yield)
+  | set_yield_change(YieldChange)
+  | remove_yield_change(week: Int)
+  | add_species(Species)
+  | edit_species(Species)
+  | remove_species(id: Int)
+  | lock(sowing: Sowing, proposal: Sowing?)
+  | amend(id: Int, sowing: Sowing)
+  | unlock(id: Int)
+  | forget_overdue
+  | sow_substitutes(Bool)
+  | start_season(Rains)
+
+// The species or batch that a change is about has been removed, as by another tab.
+pub data Gone {}
+
+spec fn may_alter(change: Change, id: Int, sowing: Sowing) -> Bool {
+  match change {
+    :amend(chosen, _) | :unlock(chosen) => chosen == id
+    :remove_species(species_id) => species_id == sowing.species_id
+    :start_season(_) => true
+    else => false
+  }
+}
+
+// Makes a change, and replans unless it only did what the plan said.
+pub fn Nursery.apply(edit self, change: Change, this_week: Int) {
+  // A locked batch stays just as it is, until the manager herself changes or removes it.
+  claim every id, sowing in old @sown { may_alter(change, id, sowing) or @sown.get(id) == sowing }
+  claim if succeeds and change is :amend(id, sowing) { @sown.get(id) == sowing }
+  claim if succeeds and change is :lock(sowing, _) { @sown.get(old @next_id) == sowing }
+  claim if fails { identical(self, old self) }
+
+  follows_plan = @is_as_proposed(change, this_week)
+  @record(change, this_week)
+  if not follows_plan { @replan(this_week) }
+}
+
+fn Nursery.is_as_proposed(self, change: Change, this_week: Int) -> Bool {
+  :lock(sowing, proposal) = change else return false
+  is_current = @planned_in == this_week and sowing.week >= this_week
+  is_current and proposal == sowing and @proposals.has(sowing)
+}
+
+fn Nursery.record(edit self, change: Change, this_week: Int) {
+  match change {
+    :set_rains(rains) => @season.rains = rains
+    :set_bed_area(area) => @season.bed_area = area
+    :set_yield(litres) => @season.well.litres = litres
+    :set_yield_change(step) => @season.well.set_change(step)
+    :remove_yield_change(week) => @season.well.remove_change(week)
+    :add_species(species) => {
+      @species[@next_id] = Species { ..species, id: @next_id }
+      @next_id += 1
+    }
+    :edit_species(species) => {
+      if not @species.has(species.id) { fail Gone {} }
+      @species[species.id] = species
+    }
+    :remove_species(id) => @remove_species(id)
+    :lock(sowing, proposal) => {
+      if not @species.has(sowing.species_id) { fail Gone {} }
+      @proposals.retain(other => other != proposal)
+      @sown[@next_id] = sowing
+      @next_id += 1
+    }
+    :amend(id, sowing) => {
+      if not @sown.has(id) or not @species.has(sowing.species_id) { fail Gone {} }
+      @sown[id] = sowing
+    }
+    :unlock(id) => @sown.retain((other, _) => other != id)
+    :forget_overdue => @proposals.retain(sowing => sowing.week >= this_week)
+    :sow_substitutes(is_on) => @sows_substitutes = is_on
+    :start_season(rains) => (@season.rains, @sown, @proposals) = (rains, Map(), [])
+  }
+}
+
+fn Nursery.remove_species(edit self, id: Int) {
+  @sown.retain((_, sowing) => sowing.species_id != id)
+  @species.retain((other, _) => other != id)
+  for _, edit species in @species { species.substitutes.retain(other => other != id) }
+}

@@ -1,0 +1,68 @@
+import ./samples { acacia, march, moringa, season_with }
+
+// It proposes 200 bags of moringa, whose id is 1, in each of two weeks.
+fn small_nursery() -> Nursery {
+  var nursery = Nursery(season_with())
+  nursery.apply(:add_species(moringa()), march)
+  nursery
+}
+
+fn sowing(weeks_on: Int, bags: Bags) -> Sowing {
+  Sowing { species_id: 1, week: march + weeks_on, bags }
+}
+
+fn proposed(nursery: Nursery, this_week: Int = march) -> List<Sowing> {
+  nursery.plan(this_week).proposed.map(Sowing.of)
+}
+
+test "locking a batch as it was proposed leaves the rest alone" {
+  var nursery = small_nursery()
+  nursery.apply(:lock(sowing(8, 200), sowing(8, 200)), march)
+  expect proposed(nursery) == [sowing(12, 200)]
+  nursery.apply(:unlock(2), march)
+  expect proposed(nursery) == [sowing(8, 200), sowing(12, 200)]
+}
+
+test "sowing fewer bags than proposed brings a batch for the rest" {
+  var nursery = small_nursery()
+  nursery.apply(:lock(sowing(8, 150), sowing(8, 200)), march)
+  expect proposed(nursery) == [sowing(8, 50), sowing(12, 200)]
+}
+
+test "a proposal whose week has gone isn't counted, and is asked about until it's answered" {
+  var nursery = small_nursery()
+  nursery.replan(march + 9)
+  nursery.replan(march + 10)
+  expect nursery.plan(march + 10).ready(1, :early) == 0
+
+  // The second was proposed in place of the first, and then its own week went by.
+  expect nursery.overdue(march + 10).map(Sowing.of) == [sowing(8, 200), sowing(9, 200)]
+  nursery.apply(:forget_overdue, march + 10)
+  expect nursery.overdue(march + 10).is_empty()
+}
+
+test "a species takes its batches and its place as a substitute with it" {
+  var nursery = small_nursery()
+  nursery.apply(:add_species(Species { ..acacia(), substitutes: [1] }), march)
+  nursery.apply(:lock(sowing(8, 200), none), march)
+  nursery.apply(:remove_species(1), march)
+  expect nursery.sown.is_empty() and nursery.species[2].substitutes.is_empty()
+  expect proposed(nursery).all(it => it.species_id == 2)
+  expect nursery.apply(:lock(sowing(8, 200), none), march) fails Gone {}
+}
+
+test "a nursery reads back as it was saved, and a proposal that was edited is cut to fit" {
+  text = json.encode(small_nursery())
+  expect json.try_decode<Nursery>(text) == small_nursery()
+  edited = json.decode<Nursery>(text.replace(`"bed_area":1000`, `"bed_area":5`))
+  expect proposed(edited) == [sowing(8, 200), sowing(12, 50)]
+}
+
+test "a file is refused if a batch has no species, part of a bag, or more sprouts than bags" {
+  var nursery = small_nursery()
+  nursery.apply(:lock(Sowing { ..sowing(8, 177), count: Count { sprouted: 99 } }, none), march)
+  text = json.encode(nursery)
+  for (good, bad) in [(`"species_id":1`, `"species_id":9`), (":177", ":177.5"), (":99", ":178")] {
+    expect json.try_decode<Nursery>(text.replace(good, bad)) is none
+  }
+}

@@ -1,0 +1,34 @@
+// The nursery as it's saved in this browser, and the plan that follows from it.
+import locale
+import storage
+import time { Date }
+import ./rules/example
+import ./rules/outlook { Outlook }
+import ./rules/season { Rain }
+import ./rules/weeks
+
+pub var today = local_today()
+var example_nursery = example.nursery_for(local_today())
+
+live saved = storage.slot("nursery", @example_nursery)
+
+pub live this_week = weeks.containing(@today)
+pub live nursery = @saved.value
+pub live rains = @nursery.season.rains
+pub live all_species = @nursery.species.values()
+pub live plan = @nursery.plan(@this_week)
+pub live outlooks = Rain.all.map(rain => Outlook.of(@plan, @all_species, rain))
+
+fn local_today() -> Date { locale.local_date(Clock.now()) else time.date(Clock.now()) }
+
+// A plan goes out of date each Monday, even if the page is left open.
+task follow_calendar {
+  restart on @nursery.planned_in
+
+  loop {
+    @today = local_today()
+    week = @this_week
+    if @nursery.planned_in != week { @saved.change(it => it.replan(week)) }
+    await sleep(10m)
+  }
+}

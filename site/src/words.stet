@@ -1,0 +1,21 @@
+// How the page writes numbers, weeks and other small things that several views show.
+import locale
+import ./rules/batch { Resource }
+import ./rules/weeks
+
+pub fn number(value: Int) -> Text { locale.number(value) }
+
+pub fn counted(value: Int, one: Str, many: Str) -> Text {
+  "{number(value)} {if value == 1 { one } else { many }}"
+}
+
+pub fn bags(value: Int) -> Text { counted(value, "bag", "bags") }
+
+pub fn seedlings(value: Int) -> Text { counted(value, "seedling", "seedlings") }
+
+// A week is named by its Monday.
+pub fn week(value: Int) -> Text { locale.date(weeks.monday(value), :month_and_day) }
+
+pub fn amount(resource: Resource, hundredths: Int) -> Text {
+  "{locale.number(F64(hundredths) / 100.0)} {resource.unit}"
+}

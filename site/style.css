@@ -18,8 +18,8 @@
 }
 
 body { background: var(--sand) }
-h1, h2 { font-weight: 600 }
-h2 { font-size: 1.2rem }
+h1, h2 { font-family: var(--font-heading); font-weight: 600 }
+h2 { font-size: 1.3rem }
 
 .page {
   display: grid;
@@ -44,3 +44,13 @@ h2 { font-size: 1.2rem }
 .panel > header { display: flex; flex-wrap: wrap; align-items: center; gap: 0.5rem }
 .panel > header > :first-child { flex: 1 1 14rem }
 .panel hgroup p { max-width: 46rem; color: var(--muted-foreground) }
+
+/* Every row of the season's chart has these columns, so that their weeks line up. */
+.lane { display: grid; grid-template: "label track note" 1fr / 10.5rem minmax(0, 1fr) 5.2rem; column-gap: 0.75rem }
+.lane > .label { grid-area: label }
+.lane > .track { grid-area: track; position: relative }
+.lane > .note { grid-area: note; text-align: end }
+
+@media (max-width: 44rem) {
+  .lane { grid-template: "label note" auto "track track" 1fr / minmax(0, 1fr) 5.5rem }
+}

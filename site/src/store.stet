@@ -4,6 +4,7 @@ import storage
 import time { Date }
 import ./rules/example
 import ./rules/outlook { Outlook }
+import ./rules/schedule
 import ./rules/season { Rain }
 import ./rules/weeks
 
@@ -17,6 +18,7 @@ pub live nursery = @saved.value
 pub live rains = @nursery.season.rains
 pub live all_species = @nursery.species.values()
 pub live plan = @nursery.plan(@this_week)
+pub live listings = schedule.listings(@nursery, @plan)
 pub live outlooks = Rain.all.map(rain => Outlook.of(@plan, @all_species, rain))
 
 fn local_today() -> Date { locale.local_date(Clock.now()) else time.date(Clock.now()) }

@@ -1,6 +1,6 @@
 // How the page writes numbers, weeks and other small things that several views show.
 import locale
-import ./rules/batch { Resource }
+import ./rules/batch { Batch, Resource }
 import ./rules/weeks
 
 pub fn number(value: Int) -> Text { locale.number(value) }
@@ -18,4 +18,13 @@ pub fn week(value: Int) -> Text { locale.date(weeks.monday(value), :month_and_da
 
 pub fn amount(resource: Resource, hundredths: Int) -> Text {
   "{locale.number(F64(hundredths) / 100.0)} {resource.unit}"
+}
+
+// What a batch comes to if the rains begin in this week.
+pub fn outcome(batch: Batch, rain_week: Int) -> Text {
+  match batch.stage(rain_week) {
+    :too_young => if batch.week > rain_week { "not sown" } else { "too young" }
+    :ready => "{number(batch.ready(rain_week))} ready"
+    :too_old => "too old"
+  }
 }

@@ -1,0 +1,47 @@
+import test_tabs { BrowserTab, css }
+import ../visits { choose_rain, open_with, two_species }
+
+with test_tabs
+
+// The chart has 25 weeks from February 22, so each is 4% of its width.
+fn column(resource: Str, weeks_after_march: Int) -> Text {
+  "[data-resource={resource}] .week:nth-child({weeks_after_march + 2})"
+}
+
+fn reading(tab: BrowserTab, resource: Str, weeks_after_march: Int) -> Text? {
+  tab.attribute(css(column(resource, weeks_after_march)), "aria-label")
+}
+
+test "each batch says what it comes to under the chosen rains" {
+  tab = open_with(two_species())
+  expect tab.texts(css(".batch .name")) == ["Acacia", "Acacia", "Moringa", "Moringa"]
+  expect tab.texts(css(".batch small")) == ["1,000 bags", "1,000 bags", "200 bags", "200 bags"]
+  expect tab.texts(css(".batch .note")) == ["600 ready", "too young", "100 ready", "too young"]
+  choose_rain(tab, "late")
+  expect tab.texts(css(".batch .note")) == ["too old", "600 ready", "too old", "100 ready"]
+}
+
+test "bars, columns and the rains' line are drawn where they belong" {
+  tab = open_with(two_species())
+  expect tab.attribute(css(".months + .batch .growing"), "style") == "left: 4%; right: 48%;"
+  expect tab.attribute(css(".months + .batch .ready"), "style") == "left: 52%; right: 20%;"
+  expect tab.attribute(css(".months span", text: "Mar"), "style")?.starts_with("left: 4%;") == true
+  expect tab.attribute(css(".marker.chosen"), "style") == "left: 62%;"
+  expect tab.attribute(css(".marker.now"), "style") == "left: 6%;"
+  expect tab.attribute(css("{column("water", 12)} .needed"), "style") == "height: 32%;"
+  expect tab.attribute(css("{column("water", 12)} .locked"), "style") == "height: 0%;"
+  expect tab.attribute(css("{column("water", 12)} .supply"), "style") == "height: 100%;"
+}
+
+test "water and beds are needed until the chosen rains, and not after" {
+  tab = open_with(two_species())
+  expect tab.texts(css(".load .label small")) == [
+    "Tightest in the week of May 24: 1,600 L of 5,000 L",
+    "Tightest in the week of May 24: 28 m² of 100 m²",
+  ]
+  expect reading(tab, "water", 0) == "Week of Mar 1: 500 L of 5,000 L"
+  expect reading(tab, "water", 19) == "Week of Jul 12: 0 L of 5,000 L"
+  choose_rain(tab, "late")
+  expect reading(tab, "water", 19) == "Week of Jul 12: 800 L of 5,000 L"
+  expect reading(tab, "beds", 19) == "Week of Jul 12: 14 m² of 100 m²"
+}

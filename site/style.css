@@ -54,3 +54,7 @@ h2 { font-size: 1.3rem }
 @media (max-width: 44rem) {
   .lane { grid-template: "label note" auto "track track" 1fr / minmax(0, 1fr) 5.5rem }
 }
+
+.pair { display: grid; grid-template-columns: repeat(2, minmax(0, 1fr)); align-items: start; gap: 0.9rem }
+form > footer { flex-wrap: wrap }
+form > footer > .aside { margin-inline-end: auto }

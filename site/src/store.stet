@@ -2,11 +2,14 @@
 import locale
 import storage
 import time { Date }
+import widgets/toasts
 import ./rules/example
+import ./rules/nursery { Change, Sowing }
 import ./rules/outlook { Outlook }
 import ./rules/schedule
 import ./rules/season { Rain }
 import ./rules/weeks
+import ./words
 
 pub var today = local_today()
 var example_nursery = example.nursery_for(local_today())
@@ -32,5 +35,29 @@ task follow_calendar {
     week = @this_week
     if @nursery.planned_in != week { @saved.change(it => it.replan(week)) }
     await sleep(10m)
+  }
+}
+
+// Saves a change. The notice says what was `done`, and what that did to the plan.
+pub fn apply(change: Change, done: Str) {
+  @today = local_today()
+  (week, before) = (@this_week, proposals())
+  @saved.change(it => it.apply(change, week)) catch _ {
+    return toasts.show("That has changed in another tab, so nothing was saved.", kind: :error)
+  }
+
+  toasts.show("{done} {difference(before, proposals())}")
+}
+
+fn proposals() -> List<Sowing> { @plan.proposed.map(Sowing.of) }
+
+fn difference(before: [Sowing], after: [Sowing]) -> Text {
+  more = after.sum(sowing => sowing.bags) - before.sum(sowing => sowing.bags)
+  if before == after {
+    "The plan is unchanged."
+  } else if more == 0 {
+    "The plan's batches have moved."
+  } else {
+    "That leaves {words.bags(more.abs())} {if more > 0 { "more" } else { "fewer" }} to sow."
   }
 }

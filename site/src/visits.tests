@@ -30,3 +30,19 @@ pub fn open_with(nursery: Nursery) -> BrowserTab {
 pub fn tallies(tab: BrowserTab) -> List<Text> { tab.texts(css(".tally b")) }
 
 pub fn choose_rain(tab: BrowserTab, name: Str) { tab.click(css(".rain-card[data-rain={name}]")) }
+
+// Returns the bags in each of the chart's batches, in order of sowing.
+pub fn bags_drawn(tab: BrowserTab) -> List<Text> {
+  tab.texts(css(".batch small")).map(text => text.replace(" bags", ""))
+}
+
+pub fn lock_first_acacia(tab: BrowserTab) {
+  tab.click("Open Acacia of Mar 1")
+  tab.click("Lock batch")
+}
+
+pub fn count_first_acacia(tab: BrowserTab, sprouted: Str) {
+  tab.click("Open Acacia of Mar 1")
+  tab.type("Bags that sprouted", sprouted)
+  tab.click("Save and replan")
+}

@@ -28,3 +28,5 @@ pub fn outcome(batch: Batch, rain_week: Int) -> Text {
     :too_old => "too old"
   }
 }
+
+pub fn batch_name(batch: Batch) -> Text { "{batch.species.name} of {week(batch.week)}" }

@@ -96,7 +96,7 @@ pub type Change =
   | sow_substitutes(Bool)
   | start_season(Rains)
 
-// The species or batch that a change is about has been removed, as by another tab.
+// The species, batch or proposal that a change is about has gone, as when another tab removed it.
 pub data Gone {}
 
 spec fn may_alter(change: Change, id: Int, sowing: Sowing) -> Bool {
@@ -143,12 +143,7 @@ fn Nursery.record(edit self, change: Change, this_week: Int) {
       @species[species.id] = species
     }
     :remove_species(id) => @remove_species(id)
-    :lock(sowing, proposal) => {
-      if not @species.has(sowing.species_id) { fail Gone {} }
-      @proposals.retain(other => other != proposal)
-      @sown[@next_id] = sowing
-      @next_id += 1
-    }
+    :lock(sowing, proposal) => @lock(sowing, proposal)
     :amend(id, sowing) => {
       if not @sown.has(id) or not @species.has(sowing.species_id) { fail Gone {} }
       @sown[id] = sowing
@@ -158,6 +153,17 @@ fn Nursery.record(edit self, change: Change, this_week: Int) {
     :sow_substitutes(is_on) => @sows_substitutes = is_on
     :start_season(rains) => (@season.rains, @sown, @proposals) = (rains, Map(), [])
   }
+}
+
+fn Nursery.lock(edit self, sowing: Sowing, proposal: Sowing?) {
+  // Two tabs can each have the same proposal's form open, and it was only sown once.
+  is_repeat = proposal is some(planned)
+    and not @proposals.has(planned)
+    and @sown.any((_, other) => other.species_id == sowing.species_id and other.week == sowing.week)
+  if is_repeat or not @species.has(sowing.species_id) { fail Gone {} }
+  @proposals.retain(other => other != proposal)
+  @sown[@next_id] = sowing
+  @next_id += 1
 }
 
 fn Nursery.remove_species(edit self, id: Int) {

@@ -34,6 +34,7 @@
 .batch .label { display: flex; align-items: center; gap: 0.3rem; min-width: 0 }
 .batch .label :global(svg) { flex: none; width: 0.75rem; color: var(--muted-foreground) }
 .batch .name { overflow: hidden; font-weight: 550; text-overflow: ellipsis; white-space: nowrap }
+.batch .label:hover .name { text-decoration: underline }
 .batch small { margin-left: auto; color: var(--muted-foreground); white-space: nowrap }
 .batch .note { color: var(--leaf); font-weight: 550 }
 .batch.unused .note { color: var(--muted-foreground); font-weight: 400 }

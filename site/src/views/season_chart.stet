@@ -6,6 +6,7 @@ import ../rules/schedule { Listing, Span }
 import ../rules/season { Rain }
 import ../store
 import ../words
+import ./batch_dialog
 import ./load_lane { LoadLane }
 
 pub view SeasonChart(rain: Rain) {
@@ -62,11 +63,15 @@ view BatchLane(listing: Listing, span: Span, rain_week: Int) {
     class.locked={listing.is_locked()}
     class.unused={@batch.stage(rain_week) != :ready}
   >
-    <span class="label">
+    <button
+      class="plain label"
+      aria-label="Open {words.batch_name(@batch)}"
+      on.click={batch_dialog.open(listing)}
+    >
       <span class="name">{@batch.species.name}</span>
       if listing.is_locked() { <Icon name={icons.lock}/> }
       <small>{words.bags(@batch.bags)}</small>
-    </span>
+    </button>
     <div
       class="track"
       data-tip="Sown in the week of {words.week(@batch.week)}. Ready from the week of {words.week(@ready_from)} through that of {words.week(@ready_until)}."

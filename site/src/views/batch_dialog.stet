@@ -1,0 +1,180 @@
+// The one form for a batch. It locks a proposal, records a sowing that wasn't proposed, and takes a
+// sprouting count.
+import time { Date }
+import widgets/dialog
+import ../rules/batch { Bags, Batch, Count, Sprouts }
+import ../rules/nursery { Sowing }
+import ../rules/schedule { Listing }
+import ../rules/season { Rain }
+import ../rules/weeks { Week }
+import ../store
+import ../words
+
+// A sowing that the plan didn't propose has no listing.
+data Subject { listing: Listing? }
+
+var subject: Subject? = none
+
+pub fn open(listing: Listing?) { @subject = Subject { listing } }
+
+fn close() { @subject = none }
+
+pub view BatchDialog() {
+  if @subject is some(subject) {
+    <dialog.AlertDialog aria-labelledby="batch-title" on.close={close()}>
+      <BatchForm original={subject.listing?.batch} locked_as={subject.listing?.locked_as}/>
+    </dialog.AlertDialog>
+  }
+}
+
+view BatchForm(original: Batch?, locked_as: Int?) {
+  var species_id: Int? = original?.species.id
+  var day: Date? = weeks.monday(original?.week else store.this_week)
+  var bags: Bags? = original?.bags
+  var sprouted: Sprouts? = original?.count?.sprouted
+  var is_cleared = original?.count?.cleared_in is not none
+  var has_tried = false
+
+  live problem = problem_with(@day, @bags, @sprouted)
+
+  fn entered() -> Batch? {
+    if @problem is not none { return none }
+    week = weeks.containing(try @day)
+    cleared_in = if @is_cleared {
+      Week.of(max(week, original?.count?.cleared_in else store.this_week))
+    } else {
+      none
+    }
+
+    Batch {
+      species: try (store.nursery.species.get(try @species_id) else original?.species),
+      week,
+      bags: try @bags,
+      count: @sprouted.map(number => Count { sprouted: number, cleared_in }),
+    }
+  }
+
+  fn submit() {
+    @has_tried = true
+    save(entered() else return, original, locked_as)
+  }
+
+  <form on.submit={submit()}>
+    <h2 id="batch-title">{title(original, locked_as)}</h2>
+    if original is none {
+      <label>
+        "Species"
+        <select required value={edit @species_id}>
+          <option value="">"Choose one"</option>
+          for species in store.all_species { <option value="{species.id}">{species.name}</option> }
+        </select>
+      </label>
+    }
+    <div class="pair">
+      <label>"Sown on" <input type="date" required value={edit @day}/></label>
+      <label>
+        "Bags sown"
+        <input
+          inputmode="numeric"
+          required
+          autofocus={original is not none and locked_as is none}
+          value={edit @bags}
+        />
+      </label>
+    </div>
+    <label>
+      "Bags that sprouted"
+      <input
+        inputmode="numeric"
+        placeholder="Not counted yet"
+        autofocus={locked_as is not none}
+        value={edit @sprouted}
+      />
+    </label>
+    if @sprouted is not none {
+      <label>
+        <input type="checkbox" checked={edit @is_cleared}/>"I've cleared away the empty bags"
+      </label>
+    }
+    if entered() is some(batch) { <Forecast batch={batch}/> }
+    if @has_tried and @problem is some(message) {
+      <p class="alert danger" role="alert">{message}</p>
+    }
+    <footer>
+      if locked_as is some(id) {
+        <button type="button" class="ghost aside" on.click={unlock(id)}>
+          "Unlock: it wasn't sown"
+        </button>
+      }
+      <button type="button" on.click={close()}>"Cancel"</button>
+      <button class="primary">
+        if locked_as is none { "Lock batch" } else { "Save and replan" }
+      </button>
+    </footer>
+  </form>
+}
+
+fn title(original: Batch?, locked_as: Int?) -> Text {
+  batch = original else return "Record a sowing"
+  if locked_as is none { "Lock {batch.species.name} as sown" } else { "Count {batch.species.name}" }
+}
+
+fn problem_with(day: Date?, bags: Bags?, sprouted: Sprouts?) -> Text? {
+  if day is some(date) and not weeks.is_supported(date) {
+    return "The year has to be from {weeks.first_year} to {weeks.last_year}."
+  }
+
+  sown = try bags
+  if (try sprouted) > sown {
+    "No more can have sprouted than the {words.bags(sown)} sown."
+  } else {
+    none
+  }
+}
+
+fn save(batch: Batch, original: Batch?, locked_as: Int?) {
+  if locked_as is some(id) {
+    store.apply(:amend(id, Sowing.of(batch)), "Saved {words.batch_name(batch)}.")
+  } else {
+    store.apply(
+      :lock(Sowing.of(batch), original.map(Sowing.of)),
+      "Locked {words.batch_name(batch)}.",
+    )
+  }
+
+  close()
+}
+
+fn unlock(id: Int) {
+  store.apply(:unlock(id), "Unlocked the batch.")
+  close()
+}
+
+// Shows the sum behind the batch's figures while she types.
+view Forecast(batch: Batch) {
+  <div class="forecast">
+    <p>
+      "{words.bags(batch.bags)} → {words.number(batch.sprouts())} "
+      if batch.count is none {
+        "expected to sprout ({batch.species.sprouting}%)"
+      } else {
+        "counted"
+      }
+      " → {words.number(batch.seedlings())} expected to survive ({batch.species.survival}%)"
+    </p>
+    <dl>
+      for rain in Rain.all {
+        week = store.rains.week(rain)
+        <div class.ready={batch.stage(week) is :ready}>
+          <dt>"{rain.label} rains"</dt>
+          <dd>{words.outcome(batch, week)}</dd>
+        </div>
+      }
+    </dl>
+    if batch.week > store.this_week {
+      <p class="warning">
+        "That week hasn't come yet. The plan will work round this batch as if it had."
+      </p>
+    }
+  </div>
+}

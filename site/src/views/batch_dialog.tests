@@ -1,0 +1,101 @@
+import test_tabs { css, open_tab, role, wait }
+import ../visits {
+  bags_drawn, count_first_acacia, lock_first_acacia, open_with, tallies, two_species,
+}
+
+with test_tabs
+
+test "a locked batch stays, with the rest of the plan, through a reload" {
+  tab = open_with(two_species())
+  tab.click("Open Acacia of Mar 1")
+  expect tab.is_visible("1,000 bags → 800 expected to sprout (80%) → 600 expected to survive (75%)")
+  expect tab.texts(css(".forecast dd")) == ["600 ready", "600 ready", "too old"]
+  tab.double_click("Lock batch")
+  tab.reload()
+  expect tab.count(css(".batch.locked")) == 1
+  expect bags_drawn(tab) == ["1,000", "1,000", "200", "200"]
+  expect tab.is_visible("700 seedlings wanted · 1,000 bags locked · 1,400 bags still to sow")
+}
+
+test "a poor count replaces the estimate, and is made up where there's still time" {
+  tab = open_with(two_species())
+  lock_first_acacia(tab)
+  wait(24h * 21)
+  count_first_acacia(tab, "400")
+  expect tallies(tab) == ["400", "700", "700"]
+  count_first_acacia(tab, "0")
+  expect tallies(tab) == ["100", "700", "700"]
+  count_first_acacia(tab, "")
+  expect tallies(tab) == ["700", "700", "700"]
+}
+
+test "empty bags are watered until the week after they're cleared" {
+  tab = open_with(two_species())
+  lock_first_acacia(tab)
+  wait(24h * 7)
+  tab.click("Open Acacia of Mar 1")
+  tab.type("Bags that sprouted", "800")
+  tab.click("I've cleared away the empty bags")
+  tab.click("Save and replan")
+  expect tab.count(role(:img, "Week of Mar 8: 500 L of 5,000 L")) == 1
+  expect tab.count(role(:img, "Week of Mar 15: 400 L of 5,000 L")) == 1
+}
+
+test "sowing fewer than proposed brings a batch for the rest" {
+  tab = open_with(two_species())
+  tab.click("Open Acacia of Mar 1")
+  tab.type("Bags sown", "700")
+  tab.click("Lock batch")
+  expect bags_drawn(tab) == ["700", "300", "1,000", "200", "200"]
+  expect tab.is_visible("Locked Acacia of Mar 1. That leaves 700 bags fewer to sow.")
+}
+
+test "a mistake in the form locks nothing" {
+  tab = open_with(two_species())
+  mistakes = [
+    ("Bags sown", "12.5"),
+    ("Bags sown", "0"),
+    ("Bags sown", ""),
+    ("Bags that sprouted", "-1"),
+    ("Bags that sprouted", "many"),
+    ("Bags that sprouted", "1001"),
+    ("Sown on", "0027-03-01"),
+  ]
+
+  for (field, text) in mistakes {
+    tab.click("Open Acacia of Mar 1")
+    tab.type(field, text)
+    tab.click("Lock batch")
+    tab.click("Cancel")
+    expect tab.count(css(".batch.locked")) == 0
+  }
+}
+
+test "too high a count is explained, and an unlocked batch is proposed again" {
+  tab = open_with(two_species())
+  lock_first_acacia(tab)
+  count_first_acacia(tab, "1001")
+  expect tab.is_visible("No more can have sprouted than the 1,000 bags sown.")
+  tab.click("Unlock: it wasn't sown")
+  expect tab.count(css(".batch.locked")) == 0 and tab.count(css(".batch")) == 4
+}
+
+test "a count doesn't bring back a batch that another tab has unlocked" {
+  tab = open_with(two_species())
+  lock_first_acacia(tab)
+  tab.click("Open Acacia of Mar 1")
+  other = open_tab("/")
+  other.click("Open Acacia of Mar 1")
+  other.click("Unlock: it wasn't sown")
+  tab.click("Save and replan")
+  expect tab.is_visible("That has changed in another tab, so nothing was saved.")
+  expect tab.count(css(".batch.locked")) == 0
+}
+
+test "a proposal that's locked in two tabs counts once" {
+  tab = open_with(two_species())
+  tab.click("Open Acacia of Mar 1")
+  lock_first_acacia(open_tab("/"))
+  tab.click("Lock batch")
+  expect tab.count(css(".batch.locked")) == 1
+}

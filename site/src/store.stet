@@ -8,6 +8,7 @@ import ./rules/nursery { Change, Sowing }
 import ./rules/outlook { Outlook }
 import ./rules/schedule
 import ./rules/season { Rain }
+import ./rules/species { Species }
 import ./rules/weeks
 import ./words
 
@@ -23,6 +24,10 @@ pub live all_species = @nursery.species.values()
 pub live plan = @nursery.plan(@this_week)
 pub live listings = schedule.listings(@nursery, @plan)
 pub live outlooks = Rain.all.map(rain => Outlook.of(@plan, @all_species, rain))
+
+pub fn substitute_names(species: Species) -> List<Text> {
+  @all_species.filter(other => species.substitutes.has(other.id)).map(other => "{other.name}")
+}
 
 fn local_today() -> Date { locale.local_date(Clock.now()) else time.date(Clock.now()) }
 

@@ -16,6 +16,14 @@ pub fn seedlings(value: Int) -> Text { counted(value, "seedling", "seedlings") }
 // A week is named by its Monday.
 pub fn week(value: Int) -> Text { locale.date(weeks.monday(value), :month_and_day) }
 
+pub fn week_range(first: Int, last: Int) -> Text {
+  if first == last {
+    "the week of {week(first)}"
+  } else {
+    "the weeks of {week(first)} to {week(last)}"
+  }
+}
+
 pub fn amount(resource: Resource, hundredths: Int) -> Text {
   "{locale.number(F64(hundredths) / 100.0)} {resource.unit}"
 }

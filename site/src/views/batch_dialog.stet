@@ -15,7 +15,7 @@ data Subject { listing: Listing? }
 
 var subject: Subject? = none
 
-pub fn open(listing: Listing?) { @subject = Subject { listing } }
+pub fn open(take listing: Listing?) { @subject = Subject { listing } }
 
 fn close() { @subject = none }
 

@@ -1,12 +1,20 @@
 // The plan at a glance, as it would turn out under the chosen rains.
 import ../rules/season { Rain }
 import ./rain_cards { RainCards, Verdict }
+import ./readiness { Readiness }
 import ./season_chart { SeasonChart }
+import ./shortfalls { Shortfalls }
 
 var rain = Rain.early
 
 pub view Overview() {
   <Verdict/>
   <RainCards chosen={edit @rain}/>
-  <SeasonChart rain={@rain}/>
+  <div class="spread">
+    <div class="notes"><Shortfalls rain={@rain}/></div>
+    <div>
+      <SeasonChart rain={@rain}/>
+      <Readiness/>
+    </div>
+  </div>
 }

@@ -1,0 +1,95 @@
+// What's short under the chosen rains, why, what can stand in for it, and what would close the gap.
+import icons { Icon }
+import ../rules/outlook { Cause, Line }
+import ../rules/proposal { Excess }
+import ../rules/season { Rain }
+import ../rules/species { Species }
+import ../store
+import ../words
+
+pub view Shortfalls(rain: Rain) {
+  live lines = store.outlooks[Int(rain)].lines
+
+  <section class="panel shortfalls">
+    <h2>"Shortfalls, with {rain.name} rains"</h2>
+    if @lines.all(line => line.cause is none) {
+      <p class="muted">"There are none. Every species meets its own target."</p>
+    }
+    for line in @lines key line.balance.species.id {
+      if line.cause is some(cause) { <Shortfall line={line} cause={cause} rain={rain}/> }
+    }
+    if @lines.any(line => line.cause is some(:lack_of(_))) { <Remedies/> }
+    <label>
+      <input
+        type="checkbox"
+        role="switch"
+        checked={store.nursery.sows_substitutes}
+        on.change={store.apply(:sow_substitutes(checked), "Replanned.")}
+      />
+      "Sow extra substitutes if there's room"
+    </label>
+  </section>
+}
+
+view Shortfall(line: Line, cause: Cause, rain: Rain) {
+  live species = line.balance.species
+  live accepted = store.substitute_names(@species)
+
+  <article>
+    <h3>
+      <span>"{@species.name} "</span>
+      <small>"{words.number(line.own())} of {words.number(@species.target)}"</small>
+    </h3>
+    <div class="meter" aria-hidden="true">
+      <i class="own" style.flex-grow="{line.own()}"></i>
+      <i class="substitute" style.flex-grow="{line.substituted()}"></i>
+      <i class="missing" style.flex-grow="{line.missing()}"></i>
+    </div>
+    <p><b>"{words.number(line.balance.short())} short. "</b>{explain(cause, @species, rain)}</p>
+    for substitute in line.substitutes key substitute.species.id {
+      <p class="swap">
+        <Icon name={icons.arrow_right_left}/>
+        "Plant {words.number(substitute.seedlings)} spare {substitute.species.name} instead."
+      </p>
+    }
+    if line.missing() > 0 {
+      <p class="muted">
+        if @accepted.is_empty() {
+          "It has no acceptable substitutes."
+        } else {
+          "No {@accepted.join(" or ")} is spare for the last {words.number(line.missing())}."
+        }
+      </p>
+    }
+  </article>
+}
+
+fn explain(cause: Cause, species: Species, rain: Rain) -> Text {
+  last_chance = store.rains.week(rain) - species.youngest
+  match cause {
+    :too_late => "The last chance to sow it was the week of {words.week(last_chance)}."
+    :lack_of(:water) => "The well can't water any more."
+    :lack_of(:beds) => "The beds can't hold any more."
+  }
+}
+
+view Remedies() {
+  live remedies = proposal.remedies(store.plan, store.all_species)
+
+  if not @remedies.is_empty() {
+    <div class="remedies">
+      <b>"To meet every target that there's still time for, whenever the rains come, find:"</b>
+      <ul>
+        for remedy in @remedies { <li>{describe(remedy)}</li> }
+      </ul>
+    </div>
+  }
+}
+
+fn describe(remedy: Excess) -> Text {
+  amount = words.number(remedy.amount)
+  match remedy.resource {
+    :water => "{amount} L more a week, in {words.week_range(remedy.first_week, remedy.last_week)}"
+    :beds => "{amount} m² more of shaded beds"
+  }
+}

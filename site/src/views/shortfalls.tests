@@ -1,0 +1,56 @@
+import test_tabs { BrowserTab, css, wait }
+import ../visits { choose_rain, count_first_acacia, lock_first_acacia, open_with, two_species }
+
+with test_tabs
+
+fn sentences(tab: BrowserTab) -> List<Text> { tab.texts(css(".shortfalls p")) }
+
+// 400 sprouts give 300 seedlings, and it's too late to sow more for early rains.
+fn after_poor_count() -> BrowserTab {
+  tab = open_with(two_species())
+  lock_first_acacia(tab)
+  wait(24h * 21)
+  count_first_acacia(tab, "400")
+  tab
+}
+
+test "a shortfall is explained, under the rains that have it" {
+  tab = after_poor_count()
+  expect tab.texts(css(".shortfalls h3")) == ["Acacia 300 of 600"]
+  expect sentences(tab) == [
+    "300 short. The last chance to sow it was the week of Mar 15.",
+    "No Moringa is spare for the last 300.",
+  ]
+  choose_rain(tab, "usual")
+  expect sentences(tab) == ["There are none. Every species meets its own target."]
+}
+
+test "extra substitutes are sown when she asks, and stand in" {
+  tab = after_poor_count()
+  tab.click("Sow extra substitutes if there's room")
+  expect tab.is_visible("Replanned. That leaves 600 bags more to sow.")
+  expect sentences(tab)[1..] == ["Plant 300 spare Moringa instead."]
+  expect tab.is_visible("With substitutes, you'll have enough whenever the rains come")
+  expect tab.texts(css(".gaps"))[0] == "300 substitutes"
+  expect tab.count(css("[data-rain=early] .seedling.substitute")) == 9
+  expect tab.texts(css(".standing"))[3] == "400 300 spare, 300 lent"
+}
+
+test "the table has each species under each rain" {
+  tab = after_poor_count()
+  expect tab.texts(css(".standing"))
+    == ["300 300 short", "600 on target", "600 on target"] + List<Text>.filled(3, "100 on target")
+}
+
+test "a weak well is blamed, with the water that would be enough" {
+  tab = open_with(two_species(litres: 1000))
+  choose_rain(tab, "late")
+  expect tab.has_text(css(".shortfalls"), "The well can't water any more.")
+  expect tab.texts(css(".remedies li")) == ["600 L more a week, in the weeks of Apr 26 to Jul 5"]
+}
+
+test "small beds are blamed, with the room that would be enough" {
+  tab = open_with(two_species(bed_area: 10))
+  expect tab.has_text(css(".shortfalls"), "The beds can't hold any more.")
+  expect tab.texts(css(".remedies li")) == ["18 m² more of shaded beds"]
+}

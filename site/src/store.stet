@@ -6,6 +6,7 @@ import widgets/toasts
 import ./rules/example
 import ./rules/nursery { Change, Sowing }
 import ./rules/outlook { Outlook }
+import ./rules/proposal
 import ./rules/schedule
 import ./rules/season { Rain }
 import ./rules/species { Species }
@@ -23,6 +24,7 @@ pub live rains = @nursery.season.rains
 pub live all_species = @nursery.species.values()
 pub live plan = @nursery.plan(@this_week)
 pub live listings = schedule.listings(@nursery, @plan)
+pub live excesses = proposal.excesses(@plan, @plan.season)
 pub live outlooks = Rain.all.map(rain => Outlook.of(@plan, @all_species, rain))
 
 pub fn substitute_names(species: Species) -> List<Text> {

@@ -11,7 +11,13 @@ pub view Verdict() {
   live sown = store.plan.locked.sum(batch => batch.bags)
 
   <hgroup>
-    <h1>{verdict(store.outlooks)}</h1>
+    <h1>
+      if store.excesses.is_empty() {
+        {verdict(store.outlooks)}
+      } else {
+        "What's locked needs more than the nursery has"
+      }
+    </h1>
     <p>
       "{words.seedlings(store.outlooks[0].target())} wanted · {words.bags(@sown)} locked · "
       "{words.bags(@bags)} still to sow"

@@ -1,0 +1,55 @@
+import test_tabs { BrowserTab, css, wait }
+import ../visits { count_first_acacia, lock_first_acacia, open_with, tallies, two_species }
+
+with test_tabs
+
+fn titles(tab: BrowserTab) -> List<Text> { tab.texts(css(".to-do li span")) }
+
+test "a batch is to be sown, then counted, and the next sowing is announced" {
+  tab = open_with(two_species())
+  expect titles(tab) == ["Sow 1,000 bags of Acacia"] and tab.is_visible("This week")
+  tab.click("Lock Acacia of Mar 1")
+  tab.click("Lock batch")
+  wait(24h * 14)
+  expect tab.texts(css(".to-do li small")) == ["Not until the week of Apr 12"]
+  wait(24h * 7)
+  expect titles(tab) == ["Count sprouts in 1,000 bags of Acacia", "Sow 1,000 bags of Acacia"]
+  count_first_acacia(tab, "800")
+  expect titles(tab) == ["Sow 1,000 bags of Acacia"]
+}
+
+test "a batch that has spoiled is to be cleared away" {
+  tab = open_with(two_species())
+  lock_first_acacia(tab)
+  wait(24h * 7 * 18)
+  expect not titles(tab).has("Clear away 1,000 bags of Acacia")
+  wait(24h * 7)
+  expect titles(tab) == ["Clear away 1,000 bags of Acacia"]
+}
+
+test "a batch that she sowed and forgot to lock can be locked weeks later" {
+  tab = open_with(two_species())
+  wait(24h * 21)
+  expect tallies(tab)[0] == "100"
+  tab.click("Lock Acacia of Mar 1")
+  tab.click("Lock batch")
+  expect tallies(tab)[0] == "700" and tab.is_visible("Did you sow these?")
+  tab.click("No, these weren't sown")
+  expect tallies(tab)[0] == "700" and not tab.is_visible("Did you sow these?")
+}
+
+test "a sowing that overfills the beds is recorded, with a warning, and nothing joins it" {
+  tab = open_with(two_species(litres: 9000))
+  tab.click("Record another sowing")
+  tab.type("Bags sown", "10050")
+  tab.click("Lock batch")
+  expect tab.count(css(".batch.locked")) == 0
+  tab.type(css("dialog select"), "Acacia")
+  tab.click("Lock batch")
+  expect tab.has_text(
+    css(".overfull"),
+    "need up to 1 m² more than the beds have, in the weeks of Mar 1 to Jul 5.",
+  )
+  expect tab.count(css(".batch")) == 1 and tab.count(css(".week.over")) == 15
+  expect tab.texts(css("h1")) == ["What's locked needs more than the nursery has"]
+}

@@ -19,7 +19,7 @@
 
 body { background: var(--sand) }
 h1, h2 { font-family: var(--font-heading); font-weight: 600 }
-h2 { font-size: 1.3rem }
+h2, .panel h1 { font-size: 1.3rem }
 
 .page {
   display: grid;
@@ -55,6 +55,11 @@ h2 { font-size: 1.3rem }
   .lane { grid-template: "label note" auto "track track" 1fr / minmax(0, 1fr) 5.5rem }
 }
 
-.pair { display: grid; grid-template-columns: repeat(2, minmax(0, 1fr)); align-items: start; gap: 0.9rem }
+.pair { display: grid; grid-template-columns: repeat(2, minmax(0, 1fr)); align-items: end; gap: 0.9rem }
 form > footer { flex-wrap: wrap }
 form > footer > .aside { margin-inline-end: auto }
+.field { display: grid; gap: 0.35rem }
+
+.two-lines { display: inline-grid; padding-block: 0.25rem; line-height: 1.25 }
+.two-lines b { font-weight: 550 }
+.two-lines small { color: var(--muted-foreground) }

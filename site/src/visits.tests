@@ -6,7 +6,7 @@
 //   Moringa  Apr 26     200 bags   100 seedlings, for early and usual rains
 //   Moringa  May 24     200 bags   100 seedlings, for late rains
 import json
-import test_tabs { BrowserTab, css, open_blank_tab }
+import test_tabs { BrowserTab, css, open_blank_tab, role }
 import ./rules/nursery { Nursery }
 import ./rules/samples { acacia, march, moringa, season_with }
 import ./rules/season { BedArea, Yield }
@@ -45,4 +45,11 @@ pub fn count_first_acacia(tab: BrowserTab, sprouted: Str) {
   tab.click("Open Acacia of Mar 1")
   tab.type("Bags that sprouted", sprouted)
   tab.click("Save and replan")
+}
+
+pub fn go_to(tab: BrowserTab, section: Str) { tab.click(role(:tab, section)) }
+
+// Returns the cells of a table's row, which counts from 1.
+pub fn cells(tab: BrowserTab, row: Int) -> List<Text> {
+  tab.texts(css("tbody tr:nth-child({row}) > *"))
 }

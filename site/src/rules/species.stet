@@ -1,7 +1,8 @@
 // What the manager knows about a species, and the estimates that follow from it.
+import fields { Fields }
 import json { Json }
 
-pub type Name = Text where 1 <= it.size <= 120
+pub type Name = Text where not it.is_empty()
 pub type Target = Int where 0 <= it <= 1_000_000, "Enter a whole number from 0 to 1,000,000."
 pub type Age = Int where 1 <= it <= 104, "Enter a whole number of weeks from 1 to 104."
 pub type Percent = Int where 1 <= it <= 100, "Enter a whole percentage from 1 to 100."
@@ -33,6 +34,7 @@ pub data Species {
 } where youngest <= oldest
 
 pub Species is Json
+pub Species is Fields
 
 // Estimates round down, so that the plan never counts on part of a seedling.
 pub fn Species.sprouts_from(self, bags: Int) -> Int { bags * @sprouting / 100 }

@@ -1,3 +1,5 @@
+.panel.beginning { justify-items: center; padding-block: 4rem; text-align: center }
+
 .spread { display: grid; grid-template-columns: minmax(0, 1fr) 21.5rem; align-items: start; gap: 1.25rem }
 .spread > div { display: grid; grid-template-columns: minmax(0, 1fr); gap: 1.25rem }
 

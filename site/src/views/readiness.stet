@@ -54,7 +54,7 @@ pub view Readiness() {
 view Standing(line: Line) {
   live balance = line.balance
 
-  <span class="standing">
+  <span class="standing two-lines">
     <b>"{words.number(@balance.ready)} "</b>
     if @balance.short() > 0 {
       <small class="short">"{words.number(@balance.short())} short"</small>

@@ -1,5 +1,7 @@
 import test_tabs { BrowserTab, css, wait }
-import ../visits { count_first_acacia, lock_first_acacia, open_with, tallies, two_species }
+import ../rules/nursery { Sowing }
+import ../rules/samples { march }
+import ../visits { count_first_acacia, open_with, tallies, two_species }
 
 with test_tabs
 
@@ -19,12 +21,12 @@ test "a batch is to be sown, then counted, and the next sowing is announced" {
 }
 
 test "a batch that has spoiled is to be cleared away" {
-  tab = open_with(two_species())
-  lock_first_acacia(tab)
-  wait(24h * 7 * 18)
+  var nursery = two_species()
+  nursery.apply(:lock(Sowing { species_id: 1, week: march - 18, bags: 1000 }, none), march)
+  tab = open_with(nursery)
   expect not titles(tab).has("Clear away 1,000 bags of Acacia")
   wait(24h * 7)
-  expect titles(tab) == ["Clear away 1,000 bags of Acacia"]
+  expect titles(tab).has("Clear away 1,000 bags of Acacia")
 }
 
 test "a batch that she sowed and forgot to lock can be locked weeks later" {

@@ -1,0 +1,9 @@
+// Which part of the page is showing.
+pub table Section | label: Str {
+  plan            | "Plan"
+  species         | "Species"
+}
+
+pub var current = Section.plan
+
+pub fn show(section: Section) { @current = section }

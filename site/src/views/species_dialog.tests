@@ -1,0 +1,80 @@
+import test_tabs { BrowserTab, css, role }
+import ../visits { bags_drawn, cells, go_to, lock_first_acacia, open_with, tallies, two_species }
+
+with test_tabs
+
+fn fill_in_neem(tab: BrowserTab) {
+  go_to(tab, "Species")
+  tab.click("Add a species")
+  tab.type("Common name", " Neem ")
+  tab.type("Seedlings wanted", "90")
+  tab.type("Youngest to plant (weeks)", "10")
+  tab.type("Oldest to plant (weeks)", "25")
+  tab.type("Bags that sprout (%)", "50")
+  tab.type("Sprouts that survive (%)", "90")
+  tab.type("Litres a week for one bag", "0.75")
+  tab.type("Bag size", "Large, 25 to a m²")
+}
+
+test "a new species is listed as it was entered, and gets a batch" {
+  tab = open_with(two_species())
+  fill_in_neem(tab)
+  tab.type(css("#substitutes"), "mor")
+  tab.click(role(:option, "Moringa"))
+  tab.click("Save and replan")
+  expect cells(tab, 3)
+    == ["Neem", "90", "10–25 weeks", "50%", "90%", "0.75 L a bag", "Large", "Moringa", ""]
+  go_to(tab, "Plan")
+  expect tab.is_visible("Open Neem of Mar 8") and bags_drawn(tab)[1] == "200"
+}
+
+test "a species that makes no sense is refused, with the reason" {
+  tab = open_with(two_species())
+  fill_in_neem(tab)
+  mistakes = [
+    ("Oldest to plant (weeks)", "9", "The oldest age can't be less than the youngest."),
+    ("Common name", " ACACIA", "There's already a species called Acacia."),
+    ("Common name", "  ", "Give the species a name."),
+  ]
+
+  for (field, text, message) in mistakes {
+    tab.type(field, text)
+    tab.click("Save and replan")
+    expect tab.is_visible(message)
+  }
+
+  tab.click("Cancel")
+  expect tab.count(css("tbody tr")) == 2
+  tab.click("Add a species")
+  expect tab.value("Seedlings wanted") == ""
+}
+
+test "a new sprouting rate changes estimates, and never a count" {
+  tab = open_with(two_species())
+  lock_first_acacia(tab)
+  visits.count_first_acacia(tab, "800")
+  go_to(tab, "Species")
+  tab.click("Edit Acacia")
+  tab.type("Bags that sprout (%)", "40")
+  tab.click("Save and replan")
+  go_to(tab, "Plan")
+  expect bags_drawn(tab) == ["1,000", "2,000", "200", "200"] and tallies(tab)[0] == "700"
+}
+
+test "removing a species asks first if it has locked batches, and the last leaves an empty page" {
+  tab = open_with(two_species())
+  lock_first_acacia(tab)
+  go_to(tab, "Species")
+  tab.click("Edit Moringa")
+  tab.click("Remove species")
+  expect cells(tab, 1)[7] == "None"
+  tab.click("Edit Acacia")
+  tab.click("Remove species")
+  expect tab.is_visible("That also removes its 1 locked batch.")
+  tab.click("Keep it")
+  tab.click("Remove species")
+  tab.click("Remove")
+  expect tab.is_visible("There are no species yet.")
+  go_to(tab, "Plan")
+  expect tab.is_visible("There's nothing to plan yet")
+}

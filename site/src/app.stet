@@ -6,6 +6,7 @@ import widgets/tooltips
 import ./sections { Section }
 import ./views/batch_dialog { BatchDialog }
 import ./views/overview { Overview }
+import ./views/season_settings { SeasonSettings }
 import ./views/species_dialog { SpeciesDialog }
 import ./views/species_table { SpeciesTable }
 
@@ -17,6 +18,7 @@ view Page() {
         match sections.current {
           :plan => <Overview/>
           :species => <SpeciesTable/>
+          :season => <SeasonSettings/>
         }
       </tabs.Panel>
     </main>

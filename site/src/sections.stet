@@ -2,6 +2,7 @@
 pub table Section | label: Str {
   plan            | "Plan"
   species         | "Species"
+  season          | "Rains, beds & well"
 }
 
 pub var current = Section.plan

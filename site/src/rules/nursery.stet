@@ -94,7 +94,7 @@ pub type Change =
   | unlock(id: Int)
   | forget_overdue
   | sow_substitutes(Bool)
-  | start_season(Rains)
+  | start_season(Season)
 
 // The species, batch or proposal that a change is about has gone, as when another tab removed it.
 pub data Gone {}
@@ -151,7 +151,7 @@ fn Nursery.record(edit self, change: Change, this_week: Int) {
     :unlock(id) => @sown.retain((other, _) => other != id)
     :forget_overdue => @proposals.retain(sowing => sowing.week >= this_week)
     :sow_substitutes(is_on) => @sows_substitutes = is_on
-    :start_season(rains) => (@season.rains, @sown, @proposals) = (rains, Map(), [])
+    :start_season(next) => (@season, @sown, @proposals) = (next, Map(), [])
   }
 }
 

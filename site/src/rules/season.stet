@@ -82,3 +82,14 @@ pub fn Season.supply(self, resource: Resource, week: Int) -> Int {
     :beds => @bed_area * 100
   }
 }
+
+// Returns the same season 52 weeks later, which keeps the gaps between all its weeks.
+pub fn Season.a_year_on(self) -> Season? {
+  [early, usual, late] =
+    Rain.all.filter_map(rain => @rains.date(rain).plus_days(52 * 7)) else return none
+  if problem_with_dates(early, usual, late) is not none { return none }
+  var next = Season { ..self, rains: Rains { early, usual, late } }
+  for edit change in next.well.changes { change.from = try Week.of(change.from + 52) }
+
+  next
+}

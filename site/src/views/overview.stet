@@ -4,6 +4,7 @@ import ../store
 import ./rain_cards { RainCards, Verdict }
 import ./readiness { Readiness }
 import ./season_chart { SeasonChart }
+import ./season_settings { SeasonOver }
 import ./shortfalls { Shortfalls }
 import ./species_table { AddSpecies }
 import ./to_do { Overdue, Overfull, ToDo }
@@ -26,6 +27,7 @@ view NothingToPlan() {
 }
 
 view Dashboard() {
+  <SeasonOver/>
   <Overdue/>
   <Verdict/>
   <Overfull/>

@@ -1,0 +1,26 @@
+.settings { display: grid; grid-template-columns: minmax(0, 1fr); gap: 1.25rem }
+
+@media (min-width: 60rem) {
+  .settings { grid-template: auto 1fr / repeat(2, minmax(0, 1fr)) }
+  .well { grid-row: span 2 }
+}
+
+.entries {
+  display: grid;
+  grid-template-columns: repeat(auto-fit, minmax(8.5rem, 1fr));
+  align-items: end;
+  gap: 0.75rem;
+}
+
+.panel.well { gap: 0.45rem; outline: none }
+.well form { margin-top: 0.4rem; padding-top: 0.8rem; border-top: 1px solid var(--rule) }
+
+.reading {
+  display: grid;
+  grid-template-columns: minmax(0, 15rem) 6.5rem 2.25rem;
+  align-items: center;
+  gap: 0.5rem;
+  font-weight: 500;
+}
+
+.reading input { text-align: end }

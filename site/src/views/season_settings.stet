@@ -1,0 +1,192 @@
+// The rain dates, the beds and the well. Each entry is saved as she leaves its field.
+import icons { Icon }
+import locale
+import time { Date }
+import widgets/dialog
+import ../rules/season { BedArea, DateProblem, Rains, Yield, YieldChange }
+import ../rules/species { BagSize }
+import ../rules/weeks
+import ../store
+import ../words
+import ./season_chart { SeasonChart }
+import ./to_do { Overfull }
+
+pub view SeasonSettings() {
+  <h1 class="sr-only">"Rains, beds and well"</h1>
+  <div class="settings">
+    <RainDates/>
+    <WellYield/>
+    <BedSpace/>
+  </div>
+  <Overfull/>
+  <SeasonChart rain={:late}/>
+}
+
+view RainDates() {
+  var early: Date? = store.rains.early
+  var usual: Date? = store.rains.usual
+  var late: Date? = store.rains.late
+  var problem: Text? = none
+
+  // The saved dates can also change by Undo, or in another tab.
+  task follow_saved_dates {
+    restart on store.rains
+
+    (@early, @usual, @late) = (store.rains.early, store.rains.usual, store.rains.late)
+    @problem = none
+  }
+
+  fn save() { @problem = save_rains(@early, @usual, @late) }
+
+  <section class="panel">
+    <hgroup>
+      <h2>"When the rains may begin"</h2>
+      <p>"Seedlings go out in the week of the first rains. The plan has to work for all three."</p>
+    </hgroup>
+    <div class="entries" on.focusout={save()} on.keydown.enter={save()}>
+      <label>"Early" <input type="date" value={edit @early}/></label>
+      <label>"Usual" <input type="date" value={edit @usual}/></label>
+      <label>"Late" <input type="date" value={edit @late}/></label>
+    </div>
+    if @problem is some(message) {
+      <p class="alert danger" role="alert">"Not saved yet. {message}"</p>
+    }
+  </section>
+}
+
+// Returns what's wrong with the dates, if they can't be saved.
+fn save_rains(first: Date?, second: Date?, third: Date?) -> Text? {
+  (some(early), some(usual), some(late)) =
+    (first, second, third) else return "Fill in all three dates."
+  if season.problem_with_dates(early, usual, late) is some(problem) { return explain(problem) }
+  rains = Rains { early, usual, late }
+  if rains != store.rains { store.apply(:set_rains(rains), "Saved the rain dates.") }
+  none
+}
+
+fn explain(problem: DateProblem) -> Text {
+  match problem {
+    :unsupported_year => "Years have to be from {weeks.first_year} to {weeks.last_year}."
+    :out_of_order => "The dates have to be in order: early, usual, late."
+    :too_far_apart => "Early and late can be {season.max_spread} weeks apart at most."
+  }
+}
+
+view BedSpace() {
+  live area: BedArea = store.nursery.season.bed_area
+  live capacities =
+    BagSize.all.map(size => "{words.number(@area * 100 / size.footprint)} {size.name}")
+
+  <section class="panel">
+    <hgroup>
+      <h2>"Beds under shade"</h2>
+      <p>"There's room for {@capacities.join(" or ")} bags."</p>
+    </hgroup>
+    <label class="reading">
+      "Square metres of beds"
+      <input
+        inputmode="numeric"
+        value={@area}
+        on.change={store.apply(:set_bed_area(value), "Saved the beds.")}
+      />
+    </label>
+  </section>
+}
+
+view WellYield() {
+  live well = store.nursery.season.well
+
+  <section class="panel well" tabindex="-1">
+    <hgroup>
+      <h2>"The well's weekly yield"</h2>
+      <p>
+        "Add a change for each week in which it falls or recovers. Unused water isn't carried over."
+      </p>
+    </hgroup>
+    <label class="reading">
+      "Litres a week, at first"
+      <input
+        inputmode="numeric"
+        value={@well.litres}
+        on.change={store.apply(:set_yield(value), "Saved the yield.")}
+      />
+    </label>
+    for change in @well.changes { <Reading change={change}/> }
+    <NewReading/>
+  </section>
+}
+
+fn save_reading(from: Int, litres: Yield) {
+  store.apply(:set_yield_change(YieldChange { from, litres }), "Saved the yield.")
+}
+
+view Reading(change: YieldChange) {
+  live week = locale.date(weeks.monday(change.from))
+
+  <div class="reading">
+    <span>"From the week of {@week}"</span>
+    <input
+      inputmode="numeric"
+      aria-label="Litres a week from {@week}"
+      value={change.litres}
+      on.change={save_reading(change.from, value)}
+    />
+    <button
+      class="ghost icon"
+      aria-label="Remove the change of {@week}"
+      on.click={store.apply(:remove_yield_change(change.from), "Removed the change.")}
+    >
+      <Icon name={icons.x}/>
+    </button>
+  </div>
+}
+
+view NewReading() {
+  var day: Date? = none
+  var litres: Yield? = none
+
+  fn add() {
+    date = @day else return
+    save_reading(weeks.containing(date), @litres else return)
+    (@day, @litres) = (none, none)
+  }
+
+  <form class="entries" on.submit={add()}>
+    <label>
+      "Changes on"
+      <input
+        type="date"
+        required
+        min="{weeks.first_year}-01-01"
+        max="{weeks.last_year}-12-31"
+        value={edit @day}
+      />
+    </label>
+    <label>"To litres a week" <input inputmode="numeric" required value={edit @litres}/></label>
+    <button>"Add the change"</button>
+  </form>
+}
+
+pub view SeasonOver() {
+  if store.this_week > store.rains.week(:late) {
+    <section class="panel">
+      <header>
+        <hgroup>
+          <h2>"This season is over"</h2>
+          <p>"Even the late rains' date has gone by."</p>
+        </hgroup>
+        <button class="primary" on.click={start_next_season()}>"Start next season"</button>
+      </header>
+    </section>
+  }
+}
+
+action start_next_season() {
+  skip if running
+
+  detail =
+    "The rain dates and the well's changes move on a year, and the locked batches are cleared."
+  if await dialog.confirm("Start next season?", detail: detail, accept: "Start it") {
+    store.apply(:start_season(store.nursery.season.a_year_on() else return), "Started next season.")
+  }
+}

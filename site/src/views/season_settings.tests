@@ -1,0 +1,78 @@
+import test_tabs { BrowserTab, css, role }
+import ../rules/nursery { Sowing }
+import ../rules/samples { march }
+import ../visits { bags_drawn, go_to, lock_first_acacia, open_with, tallies, two_species }
+
+with test_tabs
+
+fn open_settings() -> BrowserTab {
+  tab = open_with(two_species())
+  go_to(tab, "Rains, beds & well")
+  tab
+}
+
+fn enter(tab: BrowserTab, field: Str, text: Str) {
+  tab.type(role(:field, field), text)
+  tab.press("enter")
+}
+
+test "rain dates are held back until all three are in order" {
+  tab = open_settings()
+  enter(tab, "Late", "2027-06-21")
+  expect tab.is_visible("Not saved yet. The dates have to be in order: early, usual, late.")
+  expect bags_drawn(tab).size == 4
+  enter(tab, "Usual", "2027-06-14")
+  expect bags_drawn(tab) == ["1,000", "200"] and tab.count(css(".alert")) == 0
+}
+
+test "a date is saved if she goes straight back to the plan" {
+  tab = open_settings()
+  tab.type(role(:field, "Early"), "2027-05-23")
+  go_to(tab, "Plan")
+  expect tallies(tab) == ["100", "700", "700"]
+}
+
+test "beds are saved as they're entered, unless they make no sense" {
+  tab = open_settings()
+  for text in ["40", "-3", "lots", ""] {
+    enter(tab, "Square metres of beds", text)
+    expect tab.is_visible("There's room for 4,000 small or 2,000 medium or 1,000 large bags.")
+  }
+}
+
+test "a well that fails shrinks the proposals, and warns of what's locked" {
+  tab = open_settings()
+  lock_first_acacia(tab)
+  tab.type("Changes on", "2027-07-07")
+  tab.type("To litres a week", "450")
+  tab.click("Add the change")
+  expect tab.has_text(css(".overfull"), "50 L more than the well gives, in the week of Jul 5.")
+  expect bags_drawn(tab) == ["1,000", "200"]
+  enter(tab, "Litres a week from Jul 5, 2027", "500")
+  expect tab.count(css(".overfull")) == 0
+  tab.click("Remove the change of Jul 5, 2027")
+  expect bags_drawn(tab).size == 4
+}
+
+test "a change in a mistyped year isn't added" {
+  tab = open_settings()
+  tab.type("Changes on", "0027-07-07")
+  tab.type("To litres a week", "450")
+  tab.click("Add the change")
+  expect tab.count(css("div.reading")) == 0
+}
+
+test "when a season is over, the next one keeps the species and drops the batches" {
+  var nursery = two_species()
+  [early, usual, late] =
+    [38, 35, 31].map(ago => weeks.monday(march - ago)) else panic("three dates")
+  nursery.apply(:set_rains(Rains { early, usual, late }), march)
+  nursery.apply(:set_yield_change(YieldChange { from: march - 45, litres: 4000 }), march)
+  nursery.apply(:lock(Sowing { species_id: 1, week: march - 52, bags: 77 }, none), march)
+  tab = open_with(nursery)
+  tab.click("Start next season")
+  tab.click("Start it")
+  expect bags_drawn(tab) == ["1,000", "1,000", "200", "200"]
+  go_to(tab, "Rains, beds & well")
+  expect tab.value("Litres a week from Apr 19, 2027") == "4000"
+}

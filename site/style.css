@@ -63,3 +63,9 @@ form > footer > .aside { margin-inline-end: auto }
 .two-lines { display: inline-grid; padding-block: 0.25rem; line-height: 1.25 }
 .two-lines b { font-weight: 550 }
 .two-lines small { color: var(--muted-foreground) }
+
+@media print {
+  body { background: none; print-color-adjust: exact }
+  .page { padding: 0 }
+  .panel > header > button, td button { display: none }
+}

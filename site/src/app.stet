@@ -5,6 +5,7 @@ import widgets/toasts
 import widgets/tooltips
 import ./sections { Section }
 import ./views/batch_dialog { BatchDialog }
+import ./views/batch_table { BatchTable }
 import ./views/overview { Overview }
 import ./views/season_settings { SeasonSettings }
 import ./views/species_dialog { SpeciesDialog }
@@ -17,6 +18,7 @@ view Page() {
       <tabs.Panel id="sections" class="page">
         match sections.current {
           :plan => <Overview/>
+          :batches => <BatchTable/>
           :species => <SpeciesTable/>
           :season => <SeasonSettings/>
         }

@@ -1,6 +1,7 @@
 // Which part of the page is showing.
 pub table Section | label: Str {
   plan            | "Plan"
+  batches         | "Batches"
   species         | "Species"
   season          | "Rains, beds & well"
 }

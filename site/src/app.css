@@ -16,10 +16,13 @@
   font: 600 1.25rem var(--font-heading);
 }
 
+.tools { display: flex; margin-inline-start: auto }
+
 .top-bar :global([role="tablist"]) { align-self: stretch; border: 0; box-shadow: none }
 .top-bar :global([role="tab"]) { height: auto; min-height: 2.5rem }
 
 @media (max-width: 48rem) {
+  .top-bar { column-gap: 0 }
   .top-bar :global([role="tablist"]) { order: 1; width: 100% }
 }
 

@@ -1,21 +1,34 @@
 // A sowing planner for a tree nursery that's short of water and shade.
+import icons { Icon }
 import widgets/dialog
+import widgets/shortcuts { Command }
 import widgets/tabs
 import widgets/toasts
 import widgets/tooltips
 import ./sections { Section }
+import ./store
 import ./views/batch_dialog { BatchDialog }
 import ./views/batch_table { BatchTable }
+import ./views/nursery_menu { NurseryMenu, Welcome }
 import ./views/overview { Overview }
 import ./views/season_settings { SeasonSettings }
 import ./views/species_dialog { SpeciesDialog }
 import ./views/species_table { SpeciesTable }
 
+type Shortcut = undo | redo
+
 view Page() {
-  <div>
+  var listener = shortcuts.Listener()
+  live commands = [
+    Command { id: Shortcut.undo, label: "Undo", keys: "mod+z" },
+    Command { id: Shortcut.redo, label: "Redo", keys: "mod+shift+z" },
+  ]
+
+  <div on.keydown={if @listener.press(event, @commands) is some(shortcut) { run(shortcut) }}>
     <TopBar/>
     <main>
       <tabs.Panel id="sections" class="page">
+        <Welcome/>
         match sections.current {
           :plan => <Overview/>
           :batches => <BatchTable/>
@@ -32,6 +45,13 @@ view Page() {
   </div>
 }
 
+fn run(shortcut: Shortcut) {
+  match shortcut {
+    :undo => store.undo_change()
+    :redo => store.redo_change()
+  }
+}
+
 view TopBar() {
   <header class="top-bar">
     <span class="title"><img src="/icon.svg" alt="" width="30" height="30"/>"Sowing Plan"</span>
@@ -44,5 +64,26 @@ view TopBar() {
     >
       view label(section) { {section.label} }
     </tabs.Tabs>
+    <div class="tools">
+      <button
+        class="ghost icon"
+        aria-label="Undo"
+        data-tip="Undo"
+        disabled={not store.can_undo}
+        on.click={run(:undo)}
+      >
+        <Icon name={icons.undo_2}/>
+      </button>
+      <button
+        class="ghost icon"
+        aria-label="Redo"
+        data-tip="Redo"
+        disabled={not store.can_redo}
+        on.click={run(:redo)}
+      >
+        <Icon name={icons.redo_2}/>
+      </button>
+      <NurseryMenu/>
+    </div>
   </header>
 }

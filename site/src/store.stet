@@ -2,9 +2,10 @@
 import locale
 import storage
 import time { Date }
+import extra/undo { History }
 import widgets/toasts
 import ./rules/example
-import ./rules/nursery { Change, Sowing }
+import ./rules/nursery { Change, Nursery, Sowing }
 import ./rules/outlook { Outlook }
 import ./rules/proposal
 import ./rules/schedule
@@ -15,11 +16,20 @@ import ./words
 
 pub var today = local_today()
 var example_nursery = example.nursery_for(local_today())
+var history = History<Nursery>.new(max_steps: 100)
 
-live saved = storage.slot("nursery", @example_nursery)
+// Counts can't be taken again, so they go in the area that outlasts a crash or a power cut. Undo
+// would erase another tab's work, so it starts afresh after that.
+live saved =
+  storage.slot("nursery", @example_nursery, area: :unsent, on.outside_change: @history.clear())
+
+pub live is_example = @saved.found is none
+pub live is_unreadable = @saved.is_unreadable
+pub live can_undo = @history.can_undo()
+pub live can_redo = @history.can_redo()
 
 pub live this_week = weeks.containing(@today)
-pub live nursery = @saved.value
+pub live nursery = up_to_date(@saved.value, @this_week)
 pub live rains = @nursery.season.rains
 pub live all_species = @nursery.species.values()
 pub live plan = @nursery.plan(@this_week)
@@ -33,27 +43,58 @@ pub fn substitute_names(species: Species) -> List<Text> {
 
 fn local_today() -> Date { locale.local_date(Clock.now()) else time.date(Clock.now()) }
 
+fn up_to_date(take current: Nursery, week: Int) -> Nursery {
+  if current.planned_in != week { current.replan(week) }
+  current
+}
+
 // A plan goes out of date each Monday, even if the page is left open.
 task follow_calendar {
-  restart on @nursery.planned_in
-
   loop {
-    @today = local_today()
-    week = @this_week
-    if @nursery.planned_in != week { @saved.change(it => it.replan(week)) }
     await sleep(10m)
+    @today = local_today()
   }
+}
+
+// The new week's plan is saved so that its batches can be asked about later. This waits, because
+// whatever a crash had taken comes back a moment after the page opens, and mustn't be written over.
+task save_new_week {
+  restart on @this_week, @saved.value.planned_in
+
+  await sleep(3s)
+  week = @this_week
+  if @saved.value.planned_in != week and not @is_example { @saved.change(it => it.replan(week)) }
 }
 
 // Saves a change. The notice says what was `done`, and what that did to the plan.
 pub fn apply(change: Change, done: Str) {
   @today = local_today()
-  (week, before) = (@this_week, proposals())
-  @saved.change(it => it.apply(change, week)) catch _ {
+  (week, before, proposed) = (@this_week, copy @nursery, proposals())
+  @saved.change(it => {
+    it = up_to_date(it, week)
+    it.apply(change, week)
+  }) catch _ {
     return toasts.show("That has changed in another tab, so nothing was saved.", kind: :error)
   }
 
-  toasts.show("{done} {difference(before, proposals())}")
+  if before != @nursery { @history.record(before) }
+  toasts.show("{done} {difference(proposed, proposals())}")
+}
+
+pub fn replace_with(other: Nursery, done: Str) {
+  @history.record(@nursery)
+  @saved.set(other)
+  toasts.show(done)
+}
+
+pub fn undo_change() {
+  var restored = copy @nursery
+  if @history.undo(edit restored) { @saved.set(restored) }
+}
+
+pub fn redo_change() {
+  var restored = copy @nursery
+  if @history.redo(edit restored) { @saved.set(restored) }
 }
 
 fn proposals() -> List<Sowing> { @plan.proposed.map(Sowing.of) }

@@ -6,7 +6,7 @@
 //   Moringa  Apr 26     200 bags   100 seedlings, for early and usual rains
 //   Moringa  May 24     200 bags   100 seedlings, for late rains
 import json
-import test_tabs { BrowserTab, css, open_blank_tab, role }
+import test_tabs { BrowserTab, css, open_tab, role }
 import ./rules/nursery { Nursery }
 import ./rules/samples { acacia, march, moringa, season_with }
 import ./rules/season { BedArea, Yield }
@@ -20,9 +20,9 @@ pub fn two_species(litres: Yield = 5000, bed_area: BedArea = 100) -> Nursery {
 }
 
 pub fn open_with(nursery: Nursery) -> BrowserTab {
-  tab = open_blank_tab()
-  tab.store(:local, "nursery", json.encode(nursery))
-  tab.visit("/")
+  tab = open_tab("/")
+  tab.store(:unsent, "nursery", json.encode(nursery))
+  tab.reload()
   tab
 }
 

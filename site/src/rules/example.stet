@@ -79,7 +79,7 @@ fn sown_by(this_week: Int, early: Int) -> List<Sowing> {
   sown
 }
 
-// From April there's little left to plan, so the example is of the next year.
+// From April there's little left to show, so the example is of the next year.
 pub fn nursery_for(today: Date) -> Nursery {
   var nursery = Nursery(season_in(if today.month < 4 { today.year } else { today.year + 1 }))
   (early, this_week) = (nursery.season.rains.week(:early), weeks.containing(today))
@@ -91,6 +91,13 @@ pub fn nursery_for(today: Date) -> Nursery {
   }
 
   nursery
+}
+
+// A real nursery may be taken up at any time before its rains, and its well is its own.
+pub fn empty_nursery(today: Date) -> Nursery {
+  var season = season_in(if today.month < 7 { today.year } else { today.year + 1 })
+  season.well.changes.clear()
+  Nursery(season)
 }
 
 test "there's something to sow on any day of the year" {

@@ -47,6 +47,8 @@ pub data YieldChange { key from: Week, litres: Yield }
 
 // The well gives `litres` a week until its first change. Water isn't stored from week to week.
 pub data Well { litres: Yield, changes: List<YieldChange> = [] }
+  where Set.of(changes.map(change => change.from)).size == changes.size
+
 pub Well is Json
 
 pub fn Well.litres_in(self, week: Int) -> Yield {

@@ -20,7 +20,8 @@ view NothingToPlan() {
     <img src="/icon.svg" alt="" width="64" height="64"/>
     <h1>"There's nothing to plan yet"</h1>
     <p class="muted">
-      "Add the species that you have to raise, and the page will propose when to sow them."
+      "Add the species that you have to raise, and check your rains, beds and well. "
+      "The page will then propose what to sow, and when."
     </p>
     <AddSpecies/>
   </section>

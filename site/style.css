@@ -17,7 +17,7 @@
   --sky: light-dark(#e3eff7, #1d2c38);
 }
 
-body { background: var(--sand) }
+html, body { background: var(--sand) }
 h1, h2 { font-family: var(--font-heading); font-weight: 600 }
 h2, .panel h1 { font-size: 1.3rem }
 
@@ -31,6 +31,7 @@ h2, .panel h1 { font-size: 1.3rem }
 }
 
 .panel {
+  --background: var(--paper);
   display: grid;
   grid-template-columns: minmax(0, 1fr);
   align-content: start;
@@ -41,6 +42,7 @@ h2, .panel h1 { font-size: 1.3rem }
   background: var(--paper);
 }
 
+.page > p, .panel :is(h2, h3, p):not(hgroup *) { margin: 0 }
 .panel > header { display: flex; flex-wrap: wrap; align-items: center; gap: 0.5rem }
 .panel > header > :first-child { flex: 1 1 14rem }
 .panel hgroup p { max-width: 46rem; color: var(--muted-foreground) }
@@ -60,12 +62,12 @@ form > footer { flex-wrap: wrap }
 form > footer > .aside { margin-inline-end: auto }
 .field { display: grid; gap: 0.35rem }
 
-.two-lines { display: inline-grid; padding-block: 0.25rem; line-height: 1.25 }
+.two-lines { display: inline-grid; line-height: 1.25 }
 .two-lines b { font-weight: 550 }
 .two-lines small { color: var(--muted-foreground) }
 
 @media print {
-  body { background: none; print-color-adjust: exact }
+  html, body { background: none; print-color-adjust: exact }
   .page { padding: 0 }
   .panel > header > button, td button { display: none }
 }

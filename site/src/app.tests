@@ -1,5 +1,5 @@
 import test_tabs { css, open_tab }
-import ./visits { bags_drawn, count_first_acacia, lock_first_acacia, open_with, two_species }
+import ./visits { bags_drawn, count_first_acacia, go_to, lock_first_acacia, open_with, two_species }
 
 with test_tabs
 
@@ -21,4 +21,21 @@ test "Undo can't erase what another tab has done" {
   expect tab.is_enabled("Undo")
   count_first_acacia(open_tab("/"), "400")
   expect tab.is_disabled("Undo") and bags_drawn(tab).size == 5
+}
+
+test "every section fits a phone" {
+  set_time_limit(120s)
+  tab = open_tab("/")
+  tab.resize(360, 740)
+  for section in Section.all {
+    go_to(tab, section.label)
+    expect not tab.overflows_horizontally(css("html"))
+  }
+}
+
+test "random use never breaks the page" {
+  set_time_limit(120s)
+  tab = open_with(two_species(litres: 1000))
+  go_to(tab, Section.all[each(0..4)].label)
+  tab.run_random_steps(60)
 }

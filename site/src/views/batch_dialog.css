@@ -7,6 +7,7 @@
   font-size: 0.85rem;
 }
 
+p { margin: 0 }
 dl { display: grid; grid-template-columns: repeat(3, 1fr); gap: 0.5rem; margin: 0 }
 dl div { display: block; color: var(--muted-foreground) }
 dd { margin: 0; font-weight: 600 }

@@ -71,7 +71,7 @@ view BatchForm(original: Batch?, locked_as: Int?) {
       </label>
     }
     <div class="pair">
-      <label>"Sown on" <input type="date" required value={edit @day}/></label>
+      <label>"Sown in the week of" <input type="date" required value={edit @day}/></label>
       <label>
         "Bags sown"
         <input

@@ -59,7 +59,7 @@ test "a mistake in the form locks nothing" {
     ("Bags that sprouted", "-1"),
     ("Bags that sprouted", "many"),
     ("Bags that sprouted", "1001"),
-    ("Sown on", "0027-03-01"),
+    ("Sown in the week of", "0027-03-01"),
   ]
 
   for (field, text) in mistakes {

@@ -14,3 +14,7 @@ i { position: absolute; inset: auto 1px 0 0; transition: height 0.3s }
 .needed { background: color-mix(in srgb, var(--tone) 42%, transparent) }
 .locked { background: var(--tone) }
 .supply { right: 0; box-sizing: content-box; border-top: 2px solid var(--foreground) }
+
+@media (max-width: 44rem) {
+  .track { margin-top: 0.5rem }
+}

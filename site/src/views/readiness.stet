@@ -36,6 +36,7 @@ pub view Readiness() {
       rows={@rows}
       id_of={row => "{row.position}"}
       columns={@columns}
+      cards={false}
       label="Seedlings ready to plant"
     >
       view cell(row, field) {

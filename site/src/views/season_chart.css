@@ -1,5 +1,7 @@
 .chart { position: relative; padding-top: 1.6rem; font-size: 0.85rem }
 
+.hint { font-size: 0.8rem }
+
 .legend { display: flex; flex-wrap: wrap; gap: 0.2rem 1rem; margin: 0; padding: 0; list-style: none }
 .legend li { display: flex; align-items: center; gap: 0.35rem; margin: 0 }
 .legend i { width: 1.3rem; height: 0.65rem; border-radius: 1rem }
@@ -31,7 +33,7 @@
 .batch i { position: absolute; inset-block: 27%; transition: opacity 0.3s }
 .batch .growing { border-radius: 1rem 0 0 1rem }
 .batch .ready { border-radius: 0 1rem 1rem 0 }
-.batch .label { display: flex; align-items: center; gap: 0.3rem; min-width: 0 }
+.batch .label { display: flex; justify-content: start; align-items: center; gap: 0.3rem; min-width: 0 }
 .batch .label :global(svg) { flex: none; width: 0.75rem; color: var(--muted-foreground) }
 .batch .name { overflow: hidden; font-weight: 550; text-overflow: ellipsis; white-space: nowrap }
 .batch .label:hover .name { text-decoration: underline }

@@ -28,6 +28,10 @@ pub view SeasonChart(rain: Rain) {
       }
       <Markers span={@span} chosen={rain}/>
     </div>
+    <p class="hint muted">
+      "A batch counts where the line of the rains crosses its right age. "
+      "A species that spoils quickly is sown more than once, so that each date finds some ready."
+    </p>
   </section>
 }
 

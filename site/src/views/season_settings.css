@@ -12,6 +12,8 @@
   gap: 0.75rem;
 }
 
+.entries button { align-self: end }
+
 .panel.well { gap: 0.45rem; outline: none }
 .well form { margin-top: 0.4rem; padding-top: 0.8rem; border-top: 1px solid var(--rule) }
 
@@ -23,4 +25,5 @@
   font-weight: 500;
 }
 
-.reading input { text-align: end }
+.reading span { grid-column: 1 }
+.reading input { grid-column: 2; text-align: end }

@@ -83,7 +83,7 @@ view BedSpace() {
       <p>"There's room for {@capacities.join(" or ")} bags."</p>
     </hgroup>
     <label class="reading">
-      "Square metres of beds"
+      <span>"Square metres of beds"</span>
       <input
         inputmode="numeric"
         value={@area}
@@ -104,7 +104,7 @@ view WellYield() {
       </p>
     </hgroup>
     <label class="reading">
-      "Litres a week, at first"
+      <span>"Litres a week, at first"</span>
       <input
         inputmode="numeric"
         value={@well.litres}

@@ -18,9 +18,7 @@ pub view ToDo() {
         for i, job in @due key i { <JobItem job={job}/> }
       </ul>
     }
-    <button class="link" on.click={batch_dialog.open(none)}>
-      <Icon name={icons.plus}/>"Record another sowing"
-    </button>
+    <button class="link" on.click={batch_dialog.open(none)}>"Record another sowing"</button>
   </section>
 }
 

@@ -8,10 +8,11 @@ pub view WholeTable<T: Fields + Owned + Copy>(
   columns: [Column],
   label: Str,
   empty: Str = "",
+  cards: Bool = true,
   cell: view(T, Text),
 ) {
   var query = Query { page_size: 10_000 }
   live table = data_table.table(rows, row => id_of(row), columns, @query, on.query: @query = value)
 
-  <data_table.Table table={@table} label={label} empty={empty} cell={cell}/>
+  <data_table.Table table={@table} label={label} empty={empty} cards={cards} cell={cell}/>
 }

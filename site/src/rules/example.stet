@@ -104,3 +104,11 @@ test "there's something to sow on any day of the year" {
   today = day_in(2027, each(1..=12), 20)
   expect not nursery_for(today).plan(weeks.containing(today)).proposed.is_empty()
 }
+
+// The solver uses a third sowing, which once left the usual rains nine short for no reason.
+test "in January, gao is sown twice, and meets its target for the usual rains" {
+  today = day_in(2027, 1, 8)
+  plan = nursery_for(today).plan(weeks.containing(today))
+  expect plan.proposed.count(batch => batch.species.id == Tree.gao.id()) == 2
+  expect plan.ready(Tree.gao.id(), :usual) >= Tree.gao.target
+}

@@ -24,8 +24,9 @@ pub fn fill(edit plan: Plan, goals: [Goal]) {
   }
 
   rounding.propose_shares(edit plan, shares)
-  for goal in goals { rounding.top_up(edit plan, goal) }
+  rounding.gather(edit plan)
   plan = rounding.merged(plan)
+  for goal in goals { rounding.top_up(edit plan, goal) }
 }
 
 fn seedlings_per_bag(species: Species) -> F64 {

@@ -100,6 +100,7 @@ test "no target is left short while there's room for a seedling" (
   beds: Small,
 ) {
   plan = planned(season_with(litres: water * 400, bed_area: beds * 8), numbered(traits))
+  expect plan.proposed.all(batch => batch.seedlings() > 0)
   for species in numbered(traits) {
     for option in options_for(plan, species) {
       if option.serves.all(rain => plan.ready(species.id, rain) >= species.target) { continue }

@@ -1,42 +1,41 @@
 // Turns the solver's answer, which has fractions and sometimes splits a sowing over two weeks for
 // little gain, into batches that someone would want to sow.
+import ./batch { Batch }
 import ./options { Goal, Option, options_for }
 import ./plan { Plan }
+import ./season { Rain }
 
 pub data Share { option: Option, seedlings: F64 }
 
 pub fn propose_shares(edit plan: Plan, shares: [Share]) {
-  first_new = plan.proposed.size
-
   // Rounding up to whole bags can overfill a week, and then the last batches are trimmed. A share
   // with a fraction was already cut short by a limit, so those go last.
   for share in shares.sorted_by(it => (it.seedlings - it.seedlings.round()).abs() > 1e-4) {
     propose_seedlings(edit plan, share.option, whole(share.seedlings))
   }
+}
 
-  for i, share in shares {
-    if shares[..i].any(other => are_alike(other.option, share.option)) { continue }
-    parts = shares.filter(other => are_alike(other.option, share.option))
-    if parts.size > 1 and joined(copy plan, first_new, parts) is some(simpler) { plan = simpler }
+// Moves a batch into the week of another of its species, wherever there's room and it would be
+// ready for no fewer rains. That's one sowing less, for at least as many seedlings.
+pub fn gather(edit plan: Plan) {
+  // A batch that moves goes to the end of the list, so this works backward.
+  for position in reverse 0..plan.proposed.size {
+    moving = copy plan.proposed[position]
+    for host in plan.proposed.filter(other => can_host(plan, other, moving)) {
+      var trial = copy plan
+      trial.withdraw(position)
+      if trial.room(moving.species, host.week) < moving.bags { continue }
+      trial.propose(moving.species, host.week, moving.bags)
+      plan = trial
+      break
+    }
   }
 }
 
-fn are_alike(a: Option, b: Option) -> Bool { a.species.id == b.species.id and a.serves == b.serves }
-
-// Returns the plan with one batch in place of these parts, if any week has room for them all.
-fn joined(take plan: Plan, first_new: Size, parts: [Share]) -> Plan? {
-  species = parts[0].option.species
-  for i in reverse first_new..plan.proposed.size {
-    (id, week) = (plan.proposed[i].species.id, plan.proposed[i].week)
-    if id == species.id and parts.any(part => part.option.week == week) { plan.withdraw(i) }
-  }
-
-  bags = species.bags_for(whole(parts.sum(part => part.seedlings)))
-  alike = options_for(plan, species).filter(option => are_alike(option, parts[0].option))
-  roomy = alike.filter(option => plan.room(species, option.week) >= bags)
-  best = try roomy.min_by(option => option.weeks_off)
-  plan.propose(species, best.week, bags)
-  plan
+fn can_host(plan: Plan, host: Batch, moving: Batch) -> Bool {
+  if host.species.id != moving.species.id or host.week == moving.week { return false }
+  rain_weeks = Rain.all.map(rain => plan.season.rains.week(rain))
+  rain_weeks.all(week => host.stage(week) is :ready or moving.stage(week) is not :ready)
 }
 
 // Makes up what rounding and trimming lost, wherever there's room. The weeks that already have a
@@ -47,8 +46,21 @@ pub fn top_up(edit plan: Plan, goal: Goal) {
   options = options_for(plan, goal.species)
   for option in options.sorted_by(it => (not used.has(it.week), -it.serves.size, it.weeks_off)) {
     missing = option.serves.map(rain => goal.wanted[Int(rain)] - plan.ready(id, rain))
-    propose_seedlings(edit plan, option, missing.max() else 0)
+    if missing.max() is some(most) and most > 0 { enlarge(edit plan, option, most) }
   }
+}
+
+// One batch loses less to rounding than two, so a batch that the week already has is replaced.
+fn enlarge(edit plan: Plan, option: Option, extra: Int) {
+  var seedlings = extra
+  found =
+    plan.proposed.find_where(it => it.species.id == option.species.id and it.week == option.week)
+  if found is some(position) {
+    seedlings += plan.proposed[position].seedlings()
+    plan.withdraw(position)
+  }
+
+  propose_seedlings(edit plan, option, seedlings)
 }
 
 // Returns the same plan in order of sowing, with one batch for each species in a week.
@@ -68,10 +80,11 @@ pub fn merged(plan: Plan) -> Plan {
   tidy
 }
 
+// A scrap of room that wouldn't give one seedling is left empty.
 fn propose_seedlings(edit plan: Plan, option: Option, seedlings: Int) {
-  if seedlings > 0 {
-    plan.propose(option.species, option.week, option.species.bags_for(seedlings))
-  }
+  species = option.species
+  if plan.room(species, option.week) < species.bags_for(1) { return }
+  plan.propose(species, option.week, species.bags_for(seedlings))
 }
 
 fn whole(seedlings: F64) -> Int {

@@ -36,10 +36,11 @@ test "extra substitutes are sown when she asks, and stand in" {
   expect tab.texts(css(".standing"))[3] == "400 300 spare, 300 lent"
 }
 
+// One more sowing of 1,000 bags serves both the usual rains and the late ones.
 test "the table has each species under each rain" {
   tab = after_poor_count()
   expect tab.texts(css(".standing"))
-    == ["300 300 short", "600 on target", "600 on target"] + List<Text>.filled(3, "100 on target")
+    == ["300 300 short", "900 300 spare", "600 on target"] + List<Text>.filled(3, "100 on target")
 }
 
 test "a weak well is blamed, with the water that would be enough" {

@@ -5,14 +5,14 @@ import time { Date }
 import extra/undo { History }
 import widgets/toasts
 import ./rules/example
-import ./rules/nursery { Change, Nursery, Sowing }
+import ./rules/nursery { Change, Nursery }
 import ./rules/outlook { Outlook }
 import ./rules/proposal
 import ./rules/schedule
 import ./rules/season { Rain }
 import ./rules/species { Species }
 import ./rules/weeks
-import ./words
+import ./summary { Summary }
 
 pub var today = local_today()
 var example_nursery = example.nursery_for(local_today())
@@ -69,7 +69,7 @@ task save_new_week {
 // Saves a change. The notice says what was `done`, and what that did to the plan.
 pub fn apply(change: Change, done: Str) {
   @today = local_today()
-  (week, before, proposed) = (@this_week, copy @nursery, proposals())
+  (week, before, earlier) = (@this_week, copy @nursery, Summary.of(@plan, @outlooks))
   @saved.change(it => {
     it = up_to_date(it, week)
     it.apply(change, week)
@@ -78,7 +78,7 @@ pub fn apply(change: Change, done: Str) {
   }
 
   if before != @nursery { @history.record(before) }
-  toasts.show("{done} {difference(proposed, proposals())}")
+  toasts.show("{done} {Summary.of(@plan, @outlooks).news_since(earlier)}")
 }
 
 pub fn replace_with(other: Nursery, done: Str) {
@@ -97,15 +97,3 @@ pub fn redo_change() {
   if @history.redo(edit restored) { @saved.set(restored) }
 }
 
-fn proposals() -> List<Sowing> { @plan.proposed.map(Sowing.of) }
-
-fn difference(before: [Sowing], after: [Sowing]) -> Text {
-  more = after.sum(sowing => sowing.bags) - before.sum(sowing => sowing.bags)
-  if before == after {
-    "The plan is unchanged."
-  } else if more == 0 {
-    "The plan's batches have moved."
-  } else {
-    "That leaves {words.bags(more.abs())} {if more > 0 { "more" } else { "fewer" }} to sow."
-  }
-}

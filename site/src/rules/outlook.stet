@@ -65,3 +65,5 @@ pub fn Outlook.short(self) -> Int { @target() - @own() }
 pub fn Outlook.substituted(self) -> Int { @lines.sum(line => line.substituted()) }
 
 pub fn Outlook.missing(self) -> Int { @short() - @substituted() }
+
+pub fn most_missing(outlooks: [Outlook]) -> Int { outlooks.map(it => it.missing()).max() else 0 }

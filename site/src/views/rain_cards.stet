@@ -1,7 +1,7 @@
 // The verdict, and a card for each rain date. The chosen card sets what the rest of the plan shows.
 import icons { Icon }
 import locale
-import ../rules/outlook { Outlook }
+import ../rules/outlook { Outlook, most_missing }
 import ../rules/season { Rain }
 import ../store
 import ../words
@@ -26,7 +26,7 @@ pub view Verdict() {
 }
 
 fn verdict(outlooks: [Outlook]) -> Text {
-  most = outlooks.map(outlook => outlook.missing()).max() else 0
+  most = most_missing(outlooks)
   worst = outlooks.filter(outlook => outlook.missing() == most).map(it => "{it.rain.name}")
   if most > 0 and worst.size == outlooks.size {
     "You'll be {words.seedlings(most)} short, whenever the rains come"

@@ -28,7 +28,9 @@ test "a shortfall is explained, under the rains that have it" {
 test "extra substitutes are sown when she asks, and stand in" {
   tab = after_poor_count()
   tab.click("Sow extra substitutes if there's room")
-  expect tab.is_visible("Replanned. That leaves 600 bags more to sow.")
+  expect tab.is_visible(
+    "Replanned. That leaves 600 bags more to sow. The worst shortfall goes from 300 to 0."
+  )
   expect sentences(tab)[1..] == ["Plant 300 spare Moringa instead."]
   expect tab.is_visible("With substitutes, you'll have enough whenever the rains come")
   expect tab.texts(css(".gaps"))[0] == "300 substitutes"

@@ -8,6 +8,7 @@
   --sand: light-dark(#faf4e8, #191612);
   --paper: light-dark(#fffdf8, #231f1a);
   --rule: light-dark(#e8dcc6, #3b342a);
+  --background: light-dark(#fffdf8, #231f1a);
   --soil: light-dark(#4a3526, #87694f);
   --laterite: light-dark(#b0431c, #f29468);
   --leaf: light-dark(#3d7a3a, #79bd6d);
@@ -31,7 +32,6 @@ h2, .panel h1 { font-size: 1.3rem }
 }
 
 .panel {
-  --background: var(--paper);
   display: grid;
   grid-template-columns: minmax(0, 1fr);
   align-content: start;
@@ -44,7 +44,7 @@ h2, .panel h1 { font-size: 1.3rem }
 
 .page > p, .panel :is(h2, h3, p):not(hgroup *) { margin: 0 }
 .panel > header { display: flex; flex-wrap: wrap; align-items: center; gap: 0.5rem }
-.panel > header > :first-child { flex: 1 1 14rem }
+.panel > header > :first-child { flex: 1 1 19rem }
 .panel hgroup p { max-width: 46rem; color: var(--muted-foreground) }
 
 /* Every row of the season's chart has these columns, so that their weeks line up. */
@@ -55,6 +55,10 @@ h2, .panel h1 { font-size: 1.3rem }
 
 @media (max-width: 44rem) {
   .lane { grid-template: "label note" auto "track track" 1fr / minmax(0, 1fr) 5.5rem }
+
+  /* Here the rains' lines run through the words, so the words go on top. */
+  .lane > :is(.label, .note) { z-index: 2; border-radius: 4px; background: var(--paper) }
+  .lane > .label { justify-self: start; width: auto; max-width: 100% }
 }
 
 .pair { display: grid; grid-template-columns: repeat(2, minmax(0, 1fr)); align-items: end; gap: 0.9rem }

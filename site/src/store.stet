@@ -96,4 +96,3 @@ pub fn redo_change() {
   var restored = copy @nursery
   if @history.redo(edit restored) { @saved.set(restored) }
 }
-

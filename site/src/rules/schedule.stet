@@ -42,7 +42,10 @@ pub fn Span.month_starts(self) -> List<(Date, F64)> {
   days = weeks.monday(@first).through(weeks.monday(@end))
   var starts = List<(Date, F64)>()
   for i, day in days {
-    if day.day == 1 { starts.push((day, 100.0 * F64(i) / F64(days.size - 1))) }
+    // A month that has barely begun has no room for its name.
+    if day.day == 1 and i < days.size - 14 {
+      starts.push((day, 100.0 * F64(i) / F64(days.size - 1)))
+    }
   }
 
   starts

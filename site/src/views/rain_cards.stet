@@ -83,8 +83,8 @@ const bags_drawn = 20
 // Gaps round up, so a row is only all green if every target is met.
 view Bed(outlook: Outlook) {
   live target = max(1, outlook.target())
-  live own = bags_drawn - (outlook.short() * bags_drawn).ceil_div(@target)
   live filled = bags_drawn - (outlook.missing() * bags_drawn).ceil_div(@target)
+  live own = @filled - (outlook.substituted() * bags_drawn).ceil_div(@target)
 
   <svg class="bed" viewBox="0 0 320 50" aria-hidden="true">
     for place in 0..bags_drawn {

@@ -26,8 +26,6 @@
   white-space: nowrap;
 }
 
-.months span:last-child { overflow: visible }
-
 .batch { align-items: center; border-bottom: 1px dotted var(--rule) }
 .batch .track { height: 1.85rem }
 .batch i { position: absolute; inset-block: 27%; transition: opacity 0.3s }

@@ -124,7 +124,7 @@ view Reading(change: YieldChange) {
   live week = locale.date(weeks.monday(change.from))
 
   <div class="reading">
-    <span>"From the week of {@week}"</span>
+    <span>"From {@week}"</span>
     <input
       inputmode="numeric"
       aria-label="Litres a week from {@week}"

@@ -79,7 +79,9 @@ pub fn last_week(species: Species, sown_in: Int, rain_week: Int) -> Int {
 // Returns how many of its bags need water and room in a week. Empty ones do too, to the end of the
 // week in which they're cleared.
 pub fn Batch.standing(self, week: Int, rain_week: Int) -> Int {
-  claim 0 <= result <= @bags
+  spec is_in_beds = @week <= week <= rain_week and week - @week <= @species.oldest
+  spec is_cleared = @count?.cleared_in is some(cleared_in) and cleared_in < week
+  claim result == if not is_in_beds { 0 } else if is_cleared { @sprouts() } else { Int(@bags) }
 
   // No seedling is counted on unless it has been provided for in every week of its life.
   claim if @week <= week <= rain_week { result >= @ready(rain_week) }

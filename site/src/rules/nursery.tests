@@ -1,4 +1,5 @@
 import ./samples { acacia, march, moringa, season_with }
+import ./species { Litres }
 
 // It proposes 200 bags of moringa, whose id is 1, in each of two weeks.
 fn small_nursery() -> Nursery {
@@ -64,5 +65,65 @@ test "a file is refused if a batch has no species, part of a bag, or more sprout
   text = json.encode(nursery)
   for (good, bad) in [(`"species_id":1`, `"species_id":9`), (":177", ":177.5"), (":99", ":178")] {
     expect json.try_decode<Nursery>(text.replace(good, bad)) is none
+  }
+}
+
+type Few = Int where 0 <= it <= 22
+
+type Entry =
+  | rains(Few, Few)
+  | beds(Few)
+  | well(Few, Few)
+  | sown(Few, Few)
+  | counted(Few, Few)
+  | substitutes(Bool)
+
+fn change_for(entry: Entry) -> Change {
+  match entry {
+    :rains(start, gap) => {
+      first = weeks.monday(march + start)
+      dates = [1, 2, 4].map(n => first.plus_days(n * gap) else panic("that's in 2027"))
+      :set_rains(Rains { early: dates[0], usual: dates[1], late: dates[2] })
+    }
+    :beds(area) => :set_bed_area(area)
+    :well(week, litres) =>
+      :set_yield_change(YieldChange { from: march + week, litres: litres * 53 })
+    :sown(week, bags) => :lock(sowing(week - 5, bags * 31 + 1), none)
+    :counted(week, sprouted) => {
+      :lock(
+        Sowing { ..sowing(week, 300), count: Count { sprouted, cleared_in: march + week + 2 } },
+        none,
+      )
+    }
+    :substitutes(is_on) => :sow_substitutes(is_on)
+  }
+}
+
+// This takes its own route from the entered figures to each week's totals, since the plan's claim
+// shares the units and the week of each rain with the code.
+test "whatever is entered, a tally by hand finds no proposed week overfull" (entries: [Entry; 8]) {
+  var nursery = Nursery(season_with(litres: 900, bed_area: 20))
+  nursery.apply(:add_species(moringa()), march)
+  nursery.apply(:add_species(Species { ..acacia(), substitutes: [1] }), march)
+  for entry in entries { nursery.apply(change_for(entry), march) }
+
+  plan = nursery.plan(march)
+  for date in [plan.season.rains.early, plan.season.rains.usual, plan.season.rains.late] {
+    var litres = Map<Int, Litres>(), square_cm = Map<Int, Int>(), used = Set<Int>()
+    for i, batch in plan.proposed + plan.locked {
+      for week in batch.week..=batch.week + batch.species.oldest {
+        if weeks.monday(week) > date { break }
+        is_cleared = week > (batch.count?.cleared_in else week)
+        bags: Int = if is_cleared { batch.sprouts() } else { batch.bags }
+        litres.get_or_insert(week, 0) += batch.species.water * bags
+        square_cm.get_or_insert(week, 0) += bags * 10_000 / [100, 50, 25][Int(batch.species.bag)]
+        if i < plan.proposed.size { used.add(week) }
+      }
+    }
+
+    for week in used {
+      expect litres[week] <= Litres.units(100) * plan.season.well.litres_in(week)
+      expect square_cm[week] <= plan.season.bed_area * 10_000
+    }
   }
 }

@@ -79,12 +79,18 @@ pub fn Plan.room(self, species: Species, sown_in: Week) -> Int {
     every resource: Resource { result <= @room_in(resource, species, sown_in, rain) }
   }
 
-  var room = batch.max_bags
-  for rain in Rain.all {
-    for resource in Resource.all { room = min(room, @room_in(resource, species, sown_in, rain)) }
+  claim any rain: Rain {
+    any resource: Resource { result == @room_in(resource, species, sown_in, rain) }
   }
 
-  room
+  early = @room_until(:early, species, sown_in)
+  usual = @room_until(:usual, species, sown_in)
+  late = @room_until(:late, species, sown_in)
+  min(early, min(usual, late))
+}
+
+fn Plan.room_until(self, rain: Rain, species: Species, sown_in: Week) -> Int {
+  min(@room_in(:water, species, sown_in, rain), @room_in(:beds, species, sown_in, rain))
 }
 
 // Adds a batch with as many of the wanted bags as there's room for, if there's room for any.
@@ -98,7 +104,32 @@ pub fn Plan.propose(edit self, species: Species, week: Week, wanted: Int) {
 
   if week < @this_week { return }
   bags = Bags.of(min(wanted, @room(species, week))) else return
-  @proposed.push(Batch { species, week, bags })
+  added = Batch { species, week, bags }
+  prove every rain: Rain {
+    every resource: Resource {
+      every later: Int {
+        has_room(@season, @locked, @proposed, added, resource, later, rain)
+      }
+    }
+  }
+
+  @proposed.push(added)
+}
+
+// In any week, the added batch needs nothing, or else no more than the others leave.
+spec fn has_room(
+  season: Season,
+  locked: [Batch],
+  proposed: [Batch],
+  added: Batch,
+  resource: Resource,
+  week: Int,
+  rain: Rain,
+) -> Bool {
+  rain_week = season.rains.week(rain)
+  extra = added.standing(week, rain_week) * resource.per_bag(added.species)
+  others = needed(locked, resource, week, rain_week) + needed(proposed, resource, week, rain_week)
+  extra == 0 or others + extra <= season.supply(resource, week)
 }
 
 pub fn Plan.withdraw(edit self, position: Size) {

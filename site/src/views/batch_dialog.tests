@@ -39,6 +39,11 @@ test "empty bags are watered until the week after they're cleared" {
   tab.click("Save and replan")
   expect tab.count(role(:img, "Week of Mar 8: 500 L of 5,000 L")) == 1
   expect tab.count(role(:img, "Week of Mar 15: 400 L of 5,000 L")) == 1
+
+  // Opening the count again doesn't put the bags back.
+  wait(24h * 7)
+  count_first_acacia(tab, "800")
+  expect tab.count(role(:img, "Week of Mar 15: 400 L of 5,000 L")) == 1
 }
 
 test "sowing fewer than proposed brings a batch for the rest" {

@@ -1,5 +1,5 @@
 import test_tabs { BrowserTab, css }
-import ../visits { choose_rain, open_with, two_species }
+import ../visits { choose_rain, lock_first_acacia, open_with, two_species }
 
 with test_tabs
 
@@ -31,6 +31,10 @@ test "bars, columns and the rains' line are drawn where they belong" {
   expect tab.attribute(css("{column("water", 12)} .needed"), "style") == "height: 32%;"
   expect tab.attribute(css("{column("water", 12)} .locked"), "style") == "height: 0%;"
   expect tab.attribute(css("{column("water", 12)} .supply"), "style") == "height: 100%;"
+
+  lock_first_acacia(tab)
+  expect tab.attribute(css("{column("water", 14)} .locked"), "style") == "height: 10%;"
+  expect tab.attribute(css("{column("water", 15)} .locked"), "style") == "height: 0%;"
 }
 
 test "water and beds are needed until the chosen rains, and not after" {

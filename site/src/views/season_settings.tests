@@ -40,6 +40,12 @@ test "beds are saved as they're entered, unless they make no sense" {
   }
 }
 
+test "the well's first yield reaches the chart" {
+  tab = open_settings()
+  enter(tab, "Litres a week, at first", "1600")
+  expect tab.is_visible("Tightest in the week of May 24: 1,600 L of 1,600 L")
+}
+
 test "a well that fails shrinks the proposals, and warns of what's locked" {
   tab = open_settings()
   lock_first_acacia(tab)

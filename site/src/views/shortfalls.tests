@@ -1,5 +1,7 @@
 import test_tabs { BrowserTab, css, wait }
-import ../visits { choose_rain, count_first_acacia, lock_first_acacia, open_with, two_species }
+import ../visits {
+  cells, choose_rain, count_first_acacia, lock_first_acacia, open_with, two_species,
+}
 
 with test_tabs
 
@@ -36,11 +38,15 @@ test "extra substitutes are sown when she asks, and stand in" {
   expect tab.texts(css(".gaps"))[0] == "300 substitutes"
   expect tab.count(css("[data-rain=early] .seedling.substitute")) == 9
   expect tab.texts(css(".standing"))[3] == "400 300 spare, 300 lent"
+  for (part, share) in [("own", 300), ("substitute", 300), ("missing", 0)] {
+    expect tab.attribute(css(".meter .{part}"), "style") == "flex-grow: {share};"
+  }
 }
 
 // One more sowing of 1,000 bags serves both the usual rains and the late ones.
 test "the table has each species under each rain" {
   tab = after_poor_count()
+  expect cells(tab, 1)[..2] == ["Acacia", "600"]
   expect tab.texts(css(".standing"))
     == ["300 300 short", "900 300 spare", "600 on target"] + List<Text>.filled(3, "100 on target")
 }

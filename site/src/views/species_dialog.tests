@@ -1,5 +1,7 @@
 import test_tabs { BrowserTab, css, role }
-import ../visits { bags_drawn, cells, go_to, lock_first_acacia, open_with, tallies, two_species }
+import ../visits {
+  bags_drawn, cells, count_first_acacia, go_to, lock_first_acacia, open_with, tallies, two_species,
+}
 
 with test_tabs
 
@@ -52,7 +54,7 @@ test "a species that makes no sense is refused, with the reason" {
 test "a new sprouting rate changes estimates, and never a count" {
   tab = open_with(two_species())
   lock_first_acacia(tab)
-  visits.count_first_acacia(tab, "800")
+  count_first_acacia(tab, "800")
   go_to(tab, "Species")
   tab.click("Edit Acacia")
   tab.type("Bags that sprout (%)", "40")

@@ -31,6 +31,9 @@ h2, .panel h1 { font-size: 1.3rem }
   padding: 1.5rem clamp(0.75rem, 3vw, 2rem) 4rem;
 }
 
+/* These get the focus when the button that had it goes, and a ring round them looks like a fault. */
+.page, .panel { outline: none }
+
 .panel {
   display: grid;
   grid-template-columns: minmax(0, 1fr);

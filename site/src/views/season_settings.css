@@ -14,7 +14,7 @@
 
 .entries button { align-self: end }
 
-.panel.well { gap: 0.45rem; outline: none }
+.panel.well { gap: 0.45rem }
 .well form { margin-top: 0.4rem; padding-top: 0.8rem; border-top: 1px solid var(--rule) }
 
 .reading {

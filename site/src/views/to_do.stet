@@ -9,7 +9,7 @@ import ./batch_dialog
 pub view ToDo() {
   live due = jobs.due(store.listings, store.this_week)
 
-  <section class="panel to-do">
+  <section class="panel to-do" tabindex="-1">
     <h2>"To do, week of {words.week(store.this_week)}"</h2>
     if @due.is_empty() {
       <p class="muted">"There's nothing to sow or count."</p>

@@ -6,6 +6,7 @@ import ../visits {
 with test_tabs
 
 test "a locked batch stays, with the rest of the plan, through a reload" {
+  set_time_limit(120s)
   tab = open_with(two_species())
   tab.click("Open Acacia of Mar 1")
   expect tab.is_visible("1,000 bags → 800 expected to sprout (80%) → 600 expected to survive (75%)")

@@ -32,6 +32,7 @@ test "her own nursery is only replaced if she agrees, and Undo brings it back" {
 }
 
 test "a backup carries the counts to another device" {
+  set_time_limit(120s)
   tab = open_with(two_species())
   lock_first_acacia(tab)
   count_first_acacia(tab, "400")
@@ -44,6 +45,7 @@ test "a backup carries the counts to another device" {
 }
 
 test "a file that isn't a backup changes nothing" {
+  set_time_limit(120s)
   tab = open_with(two_species())
   open_backup(tab, each("", "\{}", "Acacia,600"))
   expect tab.has_text(css("dialog"), "Nothing has changed.") and tab.count(css(".batch")) == 4

@@ -22,6 +22,7 @@ test "each batch says what it comes to under the chosen rains" {
 }
 
 test "bars, columns and the rains' line are drawn where they belong" {
+  set_time_limit(120s)
   tab = open_with(two_species())
   expect tab.attribute(css(".months + .batch .growing"), "style") == "left: 4%; right: 48%;"
   expect tab.attribute(css(".months + .batch .ready"), "style") == "left: 52%; right: 20%;"

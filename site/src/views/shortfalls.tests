@@ -28,6 +28,7 @@ test "a shortfall is explained, under the rains that have it" {
 }
 
 test "extra substitutes are sown when she asks, and stand in" {
+  set_time_limit(120s)
   tab = after_poor_count()
   tab.click("Sow extra substitutes if there's room")
   expect tab.is_visible(

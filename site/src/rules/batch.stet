@@ -1,7 +1,7 @@
 // A batch is some bags of one species that are sown in the same week. This file says how many
 // seedlings it gives, when they're ready, and what it uses in the meantime.
 import json { Json }
-import ./species { Species }
+import ./species { BagSize, Litres, Species }
 import ./weeks { Week }
 
 pub const max_bags = 1_000_000
@@ -22,8 +22,18 @@ pub table Resource | label: Str | unit: Str {
   beds             | "Beds"     | "m²"
 }
 
+pub spec fn bags_to_a_square_metre(size: BagSize) -> Int {
+  match size {
+    :small => 100
+    :medium => 50
+    :large => 25
+  }
+}
+
 pub fn Resource.per_bag(self, species: Species) -> Int {
   claim result > 0
+  claim if self is :water { Litres.units(result) == species.water }
+  claim if self is :beds { result * bags_to_a_square_metre(species.bag) == 100 }
 
   match self {
     :water => species.water.units
@@ -33,6 +43,7 @@ pub fn Resource.per_bag(self, species: Species) -> Int {
 
 pub fn Batch.sprouts(self) -> Int {
   claim 0 <= result <= @bags
+  claim if @count is some(count) { result == count.sprouted }
 
   @count?.sprouted else @species.sprouts_from(@bags)
 }

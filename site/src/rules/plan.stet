@@ -2,7 +2,7 @@
 // to what the well and the beds can carry.
 import ./batch { Bags, Batch, Resource, needed, total_need }
 import ./season { Rain, Season }
-import ./species { Species }
+import ./species { Species, one_litre }
 import ./weeks { Week }
 
 // Locked batches are facts, so they may need more than there is. Nothing is added to such a week.
@@ -35,6 +35,45 @@ spec fn fits(
   for_locked = needed(locked, resource, week, season.rains.week(rain))
   for_proposed = needed(proposed, resource, week, season.rains.week(rain))
   for_proposed == 0 or for_locked + for_proposed <= season.supply(resource, week)
+}
+
+// The same rule in the figures that the manager entered. It doesn't go by `supply` or `per_bag`, so
+// a slip in their units can't hide here too.
+pub proof fn fits_what_was_entered(plan: Plan, week: Int, rain: Rain) {
+  spec rain_week = plan.season.rains.week(rain)
+  spec batches = plan.locked + plan.proposed
+
+  require any it in plan.proposed { it.standing(week, rain_week) > 0 }
+
+  claim centilitres(batches, week, rain_week) <= plan.season.well.litres_in(week) * one_litre.units
+  claim square_centimetres(batches, week, rain_week) <= plan.season.bed_area * 10_000
+
+  prove every resource: Resource {
+    needed(batches, resource, week, rain_week) <= plan.season.supply(resource, week)
+  } by {
+    prove needed(plan.proposed, resource, week, rain_week) > 0
+    prove fits(plan.season, plan.locked, plan.proposed, resource, week, rain)
+  }
+
+  units_agree(batches, week, rain_week)
+}
+
+proof fn units_agree(batches: [Batch], week: Int, rain_week: Int) {
+  claim centilitres(batches, week, rain_week) == needed(batches, :water, week, rain_week)
+  claim square_centimetres(batches, week, rain_week)
+    == needed(batches, :beds, week, rain_week) * 100
+
+  if batches.size > 0 { units_agree(batches[..batches.size - 1], week, rain_week) }
+}
+
+spec fn centilitres(batches: [Batch], week: Int, rain_week: Int) -> Int {
+  batches.sum(it => it.standing(week, rain_week) * it.species.water.units)
+}
+
+spec fn square_centimetres(batches: [Batch], week: Int, rain_week: Int) -> Int {
+  batches.sum(
+    it => it.standing(week, rain_week) * (10_000 / batch.bags_to_a_square_metre(it.species.bag))
+  )
 }
 
 pub fn Plan.new(take season: Season, this_week: Int, take locked: List<Batch>) -> Plan {

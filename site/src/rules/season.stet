@@ -2,6 +2,7 @@
 import json { Json }
 import time { Date }
 import ./batch { Resource }
+import ./species { one_litre }
 import ./weeks { Week }
 
 pub table Rain | label: Str {
@@ -35,7 +36,14 @@ pub fn Rains.date(self, rain: Rain) -> Date {
   }
 }
 
-pub fn Rains.week(self, rain: Rain) -> Int { weeks.containing(@date(rain)) }
+pub fn Rains.week(self, rain: Rain) -> Int {
+  claim if rain is :early { result == weeks.containing(@early) }
+  claim if rain is :usual { result == weeks.containing(@usual) }
+  claim if rain is :late { result == weeks.containing(@late) }
+  claim weeks.containing(@early) <= result <= weeks.containing(@late)
+
+  weeks.containing(@date(rain))
+}
 
 pub const max_yield = 10_000_000
 pub const max_bed_area = 10_000
@@ -67,18 +75,28 @@ pub fn Well.litres_in(self, week: Int) -> Yield {
 
 // A week has one change at most, so this replaces any that it had.
 pub fn Well.set_change(edit self, change: YieldChange) {
+  claim @litres == old @litres
+  claim is_permutation(@changes, (old @changes).filter(it => it.from != change.from) + [change])
+
   @remove_change(change.from)
   @changes.push(change)
   @changes.sort_by(other => other.from)
 }
 
-pub fn Well.remove_change(edit self, from: Int) { @changes.retain(change => change.from != from) }
+pub fn Well.remove_change(edit self, from: Int) {
+  claim @litres == old @litres and @changes == (old @changes).filter(it => it.from != from)
+
+  @changes.retain(change => change.from != from)
+}
 
 pub data Season { rains: Rains, bed_area: BedArea, well: Well }
 pub Season is Json
 
 // Returns what's available in a week, in hundredths of a litre or of a square metre.
 pub fn Season.supply(self, resource: Resource, week: Int) -> Int {
+  claim if resource is :water { result == @well.litres_in(week) * one_litre.units }
+  claim if resource is :beds { result == @bed_area * 100 }
+
   match resource {
     :water => @well.litres_in(week) * 100
     :beds => @bed_area * 100

@@ -9,6 +9,8 @@ pub type Percent = Int where 1 <= it <= 100, "Enter a whole percentage from 1 to
 pub type Litres = Decimal(2)
 pub type BagWater = Litres where 0.01 <= it <= 50, "Enter from 0.01 to 50 litres."
 
+pub const one_litre: Litres = 1
+
 // A bag's footprint is in hundredths of a square metre.
 pub table BagSize | label: Str | footprint: Int {
   small           | "Small"    | 1

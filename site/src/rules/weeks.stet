@@ -11,7 +11,12 @@ pub type Week = Int where 0 <= it <= 20_000
 pub fn is_supported(date: Date) -> Bool { first_year <= date.year <= last_year }
 
 // January 1, 1970 was a Thursday, three days into its week.
-pub fn containing(date: Date) -> Int { (Int(date.day_number()) + 3).floor_div(7) }
+pub fn containing(date: Date) -> Int {
+  // The date is as many days into its week as it is after Monday.
+  claim date.day_number() - (result * 7 - 3) == date.weekday() - 1
+
+  (Int(date.day_number()) + 3).floor_div(7)
+}
 
 pub fn monday(week: Int) -> Date { Date.from_day_number(week * 7 - 3) }
 

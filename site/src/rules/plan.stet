@@ -177,12 +177,29 @@ pub fn Plan.withdraw(edit self, position: Size) {
   _ = @proposed.remove(position)
 }
 
+// The brief's rule for a species' total: only the batches that are within its age range, each by
+// its count if it has one.
+pub spec fn plantable(batches: [Batch], species_id: Int, rain_week: Int) -> Int {
+  batches.sum(it => if it.species.id == species_id { plantable_from(it, rain_week) } else { 0 })
+}
+
+spec fn plantable_from(it: Batch, rain_week: Int) -> Int {
+  if not (it.species.youngest <= rain_week - it.week <= it.species.oldest) { return 0 }
+  if it.count is some(count) { return count.sprouted * it.species.survival / 100 }
+  it.bags * it.species.sprouting / 100 * it.species.survival / 100
+}
+
 // Returns how many seedlings of a species can be planted when these rains begin.
 pub fn Plan.ready(self, species_id: Int, rain: Rain) -> Int {
+  claim result == plantable(@locked + @proposed, species_id, @season.rains.week(rain))
+  claim result >= 0
+
   rain_week = @season.rains.week(rain)
   ready_among(@locked, species_id, rain_week) + ready_among(@proposed, species_id, rain_week)
 }
 
 fn ready_among(batches: [Batch], species_id: Int, rain_week: Int) -> Int {
+  claim result == plantable(batches, species_id, rain_week)
+
   batches.sum(batch => if batch.species.id == species_id { batch.ready(rain_week) } else { 0 })
 }

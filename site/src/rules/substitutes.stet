@@ -5,9 +5,17 @@ import ./species { Species }
 // How a species stands against its target, when one of the rains begins.
 pub data Balance { species: Species, ready: Int }
 
-pub fn Balance.short(self) -> Int { max(0, @species.target - @ready) }
+pub fn Balance.short(self) -> Int {
+  claim if @ready < @species.target { @ready + result == @species.target } else { result == 0 }
 
-pub fn Balance.spare(self) -> Int { max(0, @ready - @species.target) }
+  max(0, @species.target - @ready)
+}
+
+pub fn Balance.spare(self) -> Int {
+  claim if @ready > @species.target { @ready - result == @species.target } else { result == 0 }
+
+  max(0, @ready - @species.target)
+}
 
 // `giver` and `taker` are positions in the list of balances.
 pub data Transfer { giver: Size, taker: Size, seedlings: Int }

@@ -3,8 +3,8 @@ import ./batch { Resource }
 import ./options { options_for }
 import ./plan { Plan, plantable }
 import ./season { Rain }
-import ./species { Species }
-import ./substitutes { Balance }
+import ./species { Species, have_distinct_ids }
+import ./substitutes { Balance, Transfer }
 
 pub type Cause = too_late | lack_of(Resource)
 
@@ -16,6 +16,22 @@ pub data Line { balance: Balance, cause: Cause?, substitutes: List<Substitute>, 
 spec fn lacking(line: Line) -> Int { max(0, line.balance.species.target - line.balance.ready) }
 
 spec fn borrowed(line: Line) -> Int { line.substitutes.sum(it => it.seedlings) }
+
+spec fn has_only_accepted(line: Line, all_species: [Species]) -> Bool {
+  every it in line.substitutes {
+    it.seedlings > 0
+      and all_species.has(it.species)
+      and line.balance.species.substitutes.has(it.species.id)
+  }
+}
+
+spec fn promised(lines: [Line], species_id: Int) -> Int {
+  lines.sum(line => seedlings_of(line.substitutes, species_id))
+}
+
+spec fn seedlings_of(all: [Substitute], species_id: Int) -> Int {
+  all.sum(it => if it.species.id == species_id { it.seedlings } else { 0 })
+}
 
 pub fn Line.own(self) -> Int {
   claim result == @balance.species.target - lacking(self)
@@ -51,12 +67,34 @@ pub fn Outlook.of(plan: Plan, all_species: [Species], rain: Rain) -> Outlook {
   // The page lists the lines that have a cause, so none that's short may lack one.
   claim every line in result.lines { (line.cause is not none) == (lacking(line) > 0) }
 
+  // A substitute is one of the nursery's species, and one that the manager accepted for this line.
+  claim every line in result.lines { has_only_accepted(line, all_species) }
+
+  // A line borrows no more than it lacks, and lends only what's beyond its own target.
+  claim every line in result.lines { 0 <= borrowed(line) <= lacking(line) }
+  claim every line in result.lines {
+    0 <= line.lent <= max(0, line.balance.ready - line.balance.species.target)
+  }
+
+  // No seedling is promised twice: all that the lines say to plant of a species is what it lends.
+  claim if have_distinct_ids(all_species) {
+    every line in result.lines { promised(result.lines, line.balance.species.id) == line.lent }
+  }
+
   balances = all_species.map(species => Balance { species, ready: plan.ready(species.id, rain) })
   transfers = substitutes.share_out(balances)
 
   var lines = List<Line>()
   for at, balance in balances {
-    received = transfers.filter(transfer => transfer.taker == at)
+    invariant lines.size == at and every i, line in lines { line.balance == balances[i] }
+    invariant every line in lines { borrowed(line) <= lacking(line) }
+    invariant every line in lines { has_only_accepted(line, all_species) }
+    invariant if have_distinct_ids(all_species) {
+      every giver, species in all_species {
+        promised(lines, species.id) == given_before(transfers, giver, at)
+      }
+    }
+
     lines.push(Line {
       balance,
       cause: if balance.short() > 0 {
@@ -64,15 +102,51 @@ pub fn Outlook.of(plan: Plan, all_species: [Species], rain: Rain) -> Outlook {
       } else {
         none
       },
-      substitutes: received.map(it => Substitute {
-        species: balances[it.giver].species,
-        seedlings: it.seedlings,
-      }),
+      substitutes: substitutes_for(at, transfers, all_species),
       lent: substitutes.given(transfers, at),
     })
   }
 
+  prove every giver, line in lines {
+    line.balance.species == all_species[giver]
+      and line.lent == given_before(transfers, giver, lines.size)
+  } by {
+    prove given_before(transfers, giver, lines.size) == substitutes.all_given(transfers, giver)
+  }
+
   Outlook { rain, lines }
+}
+
+// What one species gives to those that are listed before position `end`.
+spec fn given_before(transfers: [Transfer], giver: Int, end: Int) -> Int {
+  transfers.sum(it => if it.giver == giver and it.taker < end { it.seedlings } else { 0 })
+}
+
+fn substitutes_for(taker: Size, transfers: [Transfer], all_species: [Species]) -> List<Substitute> {
+  claim result.sum(it => it.seedlings) == substitutes.all_taken(transfers, taker)
+  claim every found in result {
+    any it in transfers {
+      it.taker == taker
+        and all_species.get(it.giver) == found.species
+        and it.seedlings == found.seedlings
+    }
+  }
+
+  claim if have_distinct_ids(all_species) {
+    every giver, species in all_species {
+      given_before(transfers, giver, taker) + seedlings_of(result, species.id)
+        == given_before(transfers, giver, taker + 1)
+    }
+  }
+
+  var found = List<Substitute>()
+  for it in transfers {
+    if it.taker == taker {
+      found.push(Substitute { species: all_species[it.giver], seedlings: it.seedlings })
+    }
+  }
+
+  found
 }
 
 // The last week to sow asks least of the nursery, so whatever is tightest for it gets the blame.
@@ -110,6 +184,12 @@ pub fn Outlook.substituted(self) -> Int {
 
 pub fn Outlook.missing(self) -> Int {
   claim result == @lines.sum(lacking) - @lines.sum(borrowed)
+
+  // She's told that she'll have enough only if each species does, with its substitutes.
+  // `Outlook.of` claims the condition.
+  claim if every line in @lines { borrowed(line) <= lacking(line) } {
+    result >= 0 and (result == 0) == every line in @lines { borrowed(line) == lacking(line) }
+  }
 
   @short() - @substituted()
 }

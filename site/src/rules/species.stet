@@ -38,6 +38,12 @@ pub data Species {
 pub Species is Json
 pub Species is Fields
 
+pub spec fn have_distinct_ids(all: [Species]) -> Bool {
+  every i, one in all {
+    every j, other in all { i == j or one.id != other.id }
+  }
+}
+
 // Estimates round down, so that the plan never counts on part of a seedling.
 pub fn Species.sprouts_from(self, bags: Int) -> Int { bags * @sprouting / 100 }
 

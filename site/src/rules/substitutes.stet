@@ -32,11 +32,11 @@ pub fn taken(transfers: [Transfer], taker: Size) -> Int {
   transfers.sum(it => if it.taker == taker { it.seedlings } else { 0 })
 }
 
-spec fn all_given(transfers: [Transfer], giver: Int) -> Int {
+pub spec fn all_given(transfers: [Transfer], giver: Int) -> Int {
   transfers.sum(it => if it.giver == giver { it.seedlings } else { 0 })
 }
 
-spec fn all_taken(transfers: [Transfer], taker: Int) -> Int {
+pub spec fn all_taken(transfers: [Transfer], taker: Int) -> Int {
   transfers.sum(it => if it.taker == taker { it.seedlings } else { 0 })
 }
 

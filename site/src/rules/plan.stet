@@ -83,6 +83,8 @@ pub fn Plan.new(take season: Season, this_week: Int, take locked: List<Batch>) -
 }
 
 pub fn Plan.need(self, resource: Resource, week: Int, rain: Rain) -> Int {
+  claim result == needed(@locked + @proposed, resource, week, @season.rains.week(rain))
+
   rain_week = @season.rains.week(rain)
   total_need(@locked, resource, week, rain_week) + total_need(@proposed, resource, week, rain_week)
 }

@@ -1,6 +1,6 @@
 // Makes the whole proposal: each species' own target first, and then substitutes in the room that's
 // left. It also works out what the nursery would need in order to do better.
-import ./batch { Resource }
+import ./batch { Resource, needed }
 import ./options { Goal, options_for, target_of }
 import ./outlook { Outlook }
 import ./plan { Plan }
@@ -48,24 +48,114 @@ fn can_grow_more(plan: Plan, species: Species, rain: Rain) -> Bool {
 // Between two weeks, inclusive, a resource is exceeded by up to `amount` litres or square metres.
 pub data Excess { key resource: Resource, amount: Int, first_week: Int, last_week: Int }
 
+// How much more a plan needs in a week than `season` supplies, in hundredths.
+spec fn over_by(plan: Plan, season: Season, resource: Resource, week: Int, rain: Rain) -> Int {
+  rain_week = plan.season.rains.week(rain)
+  needed(plan.locked + plan.proposed, resource, week, rain_week) - season.supply(resource, week)
+}
+
+spec fn covers(excess: Excess, week: Int, hundredths: Int) -> Bool {
+  excess.first_week <= week <= excess.last_week and excess.amount * 100 >= hundredths
+}
+
+// It begins and ends in weeks that late rains would overfill, and a smaller amount wouldn't do.
+spec fn is_real(excess: Excess, plan: Plan, season: Season) -> Bool {
+  plan.this_week <= excess.first_week
+    and over_by(plan, season, excess.resource, excess.first_week, :late) > 0
+    and over_by(plan, season, excess.resource, excess.last_week, :late) > 0
+    and any week in excess.first_week..=excess.last_week {
+      over_by(plan, season, excess.resource, week, :late) > (excess.amount - 1) * 100
+    }
+}
+
 // Weeks that have gone are left out, since nothing can be done about them.
 pub fn excesses(plan: Plan, season: Season) -> List<Excess> {
-  var found = List<Excess>()
-  first_sown = (plan.locked + plan.proposed).map(batch => batch.week).min() else return found
-  for resource in Resource.all {
-    var over = List<Int>(), most = 0
-    for week in max(plan.this_week, first_sown)..=season.rains.week(:late) {
-      excess = plan.need(resource, week, :late) - season.supply(resource, week)
-      if excess > 0 { over.push(week) }
-      most = max(most, excess)
-    }
-
-    if over.first() is some(first_week) and over.last() is some(last_week) {
-      found.push(Excess { resource, amount: most.ceil_div(100), first_week, last_week })
+  // Whenever the rains come, no week from now on is overfull without her being told how badly.
+  claim every resource: Resource {
+    every rain: Rain {
+      every week: Int {
+        if week >= plan.this_week and over_by(plan, season, resource, week, rain) > 0 {
+          any it in result {
+            it.resource == resource
+              and covers(it, week, over_by(plan, season, resource, week, rain))
+          }
+        }
+      }
     }
   }
 
-  found
+  claim every excess in result { is_real(excess, plan, season) }
+
+  Resource.all.filter_map(resource => excess_of(resource, plan, season))
+}
+
+fn excess_of(resource: Resource, plan: Plan, season: Season) -> Excess? {
+  claim every rain: Rain {
+    every week: Int {
+      if week >= plan.this_week and over_by(plan, season, resource, week, rain) > 0 {
+        result is some(it) and covers(it, week, over_by(plan, season, resource, week, rain))
+      }
+    }
+  }
+
+  claim if result is some(it) { it.resource == resource and is_real(it, plan, season) }
+
+  prove every rain: Rain {
+    every week: Int {
+      over_by(plan, season, resource, week, rain) <= over_by(plan, season, resource, week, :late)
+    }
+  } by {
+    late_rains_need_most(plan, season, resource, week, rain)
+  }
+
+  first_sown = try (plan.locked + plan.proposed).map(batch => batch.week).min()
+  (start, end) = (max(plan.this_week, first_sown), plan.season.rains.week(:late) + 1)
+  prove every week: Int {
+    if week < first_sown or week >= end { over_by(plan, season, resource, week, :late) <= 0 }
+  }
+
+  var over = List<Int>(), most = 0
+  for week in start..end {
+    invariant every it in over {
+      start <= it < week and over_by(plan, season, resource, it, :late) > 0
+    }
+
+    invariant every earlier in start..week {
+      if over_by(plan, season, resource, earlier, :late) > 0 {
+        over.size > 0
+          and over[0] <= earlier <= over[over.size - 1]
+          and over_by(plan, season, resource, earlier, :late) <= most
+      }
+    }
+
+    invariant if over.is_empty() {
+      most == 0
+    } else {
+      any it in over { over_by(plan, season, resource, it, :late) == most }
+    }
+
+    excess = plan.need(resource, week, :late) - season.supply(resource, week)
+    if excess > 0 { over.push(week) }
+    most = max(most, excess)
+  }
+
+  Excess {
+    resource,
+    amount: most.ceil_div(100),
+    first_week: try over.first(),
+    last_week: try over.last(),
+  }
+}
+
+// This is why it's enough to look at the late rains.
+proof fn late_rains_need_most(
+  plan: Plan,
+  season: Season,
+  resource: Resource,
+  week: Int,
+  rain: Rain,
+) {
+  claim over_by(plan, season, resource, week, rain) <= over_by(plan, season, resource, week, :late)
 }
 
 // Returns extra water and beds that would meet every target that there's still time for. It comes

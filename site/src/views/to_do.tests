@@ -1,7 +1,7 @@
 import test_tabs { BrowserTab, css, wait }
 import ../rules/nursery { Sowing }
 import ../rules/samples { march }
-import ../visits { count_first_acacia, open_with, tallies, two_species }
+import ../visits { count_first_acacia, go_to, open_with, tallies, two_species }
 
 with test_tabs
 
@@ -54,4 +54,20 @@ test "a sowing that overfills the beds is recorded, with a warning, and nothing 
   )
   expect tab.count(css(".batch")) == 1 and tab.count(css(".week.over")) == 15
   expect tab.texts(css("h1")) == ["What's locked needs more than the nursery has"]
+}
+
+// It's sown after the usual rains, so the chart of the early ones shows nothing wrong.
+test "a week that only late rains would overfill is warned of, wherever she plans" {
+  var nursery = two_species()
+  nursery.apply(:lock(Sowing { species_id: 2, week: march + 19, bags: 6000 }, none), march)
+  tab = open_with(nursery)
+  expect tab.count(css(".week.over")) == 0
+  ending = "in the weeks of Jul 12 to Jul 26. The plan adds nothing to a week that's over."
+  for section in ["Plan", "Batches", "Rains, beds & well"] {
+    go_to(tab, section)
+    expect tab.texts(css(".overfull")) == [
+      "Locked batches need up to 4,000 L more than the well gives, {ending}",
+      "Locked batches need up to 20 m² more than the beds have, {ending}",
+    ]
+  }
 }

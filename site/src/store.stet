@@ -31,7 +31,7 @@ pub live can_redo = @history.can_redo()
 pub live this_week = weeks.containing(@today)
 pub live nursery = up_to_date(@saved.value, @this_week)
 pub live rains = @nursery.season.rains
-pub live all_species = @nursery.species.values()
+pub live all_species = @nursery.all_species()
 pub live plan = @nursery.plan(@this_week)
 pub live listings = schedule.listings(@nursery, @plan)
 pub live excesses = proposal.excesses(@plan, @plan.season)

@@ -4,7 +4,7 @@ import ./batch { Bags, Batch, Count }
 import ./plan { Plan }
 import ./proposal
 import ./season { BedArea, Rains, Season, Yield, YieldChange }
-import ./species { Species }
+import ./species { Species, have_distinct_ids }
 import ./weeks { Week }
 
 // A batch as it's saved. It names its species, so that it follows any change to that.
@@ -35,9 +35,23 @@ pub fn Nursery.new(take season: Season) -> Nursery {
   Nursery { season, species: Map(), sown: Map() }
 }
 
+pub fn Nursery.all_species(self) -> List<Species> {
+  claim have_distinct_ids(result)
+  claim every it in result { @species.get(it.id) == it }
+  claim every _, it in @species { result.has(it) }
+
+  @species.values()
+}
+
+// The batch has its species' ages, rates, water and bag as they now stand.
+pub spec fn Nursery.is_current(self, batch: Batch) -> Bool {
+  @species.get(batch.species.id) == batch.species
+}
+
 pub fn Nursery.batch_of(self, sowing: Sowing) -> Batch {
   require @species.has(sowing.species_id)
   claim Sowing.of(result) == sowing
+  claim @is_current(result)
 
   Batch {
     species: @species[sowing.species_id],
@@ -53,6 +67,7 @@ fn Nursery.locked(self) -> List<Batch> { @sown.values().map(sowing => @batch_of(
 pub fn Nursery.plan(self, this_week: Int) -> Plan {
   claim result.season == @season and result.this_week == this_week
   claim result.locked.map(Sowing.of) == @sown.values()
+  claim every batch in result.locked + result.proposed { @is_current(batch) }
 
   var plan = Plan(copy @season, this_week, @locked())
   for sowing in @proposals {
@@ -71,7 +86,7 @@ pub fn Nursery.overdue(self, this_week: Int) -> List<Batch> {
 pub fn Nursery.replan(edit self, this_week: Int) {
   claim identical(self, Nursery { ..old self, proposals: @proposals, planned_in: this_week })
 
-  all_species = @species.values()
+  all_species = @all_species()
   var plan = Plan(copy @season, this_week, @locked())
   proposal.sow_targets(edit plan, all_species)
   if @sows_substitutes { proposal.sow_substitutes(edit plan, all_species) }

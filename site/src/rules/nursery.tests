@@ -1,4 +1,6 @@
+import ./batch { Resource }
 import ./samples { acacia, march, moringa, season_with }
+import ./season { Rain }
 import ./species { Litres }
 
 // It proposes 200 bags of moringa, whose id is 1, in each of two weeks.
@@ -40,6 +42,27 @@ test "a proposal whose week has gone isn't counted, and is asked about until it'
   expect nursery.overdue(march + 10).map(Sowing.of) == [sowing(8, 200), sowing(9, 200)]
   nursery.apply(:forget_overdue, march + 10)
   expect nursery.overdue(march + 10).is_empty()
+}
+
+test "a locked batch follows a change to its species' ages, rates, water and bag" {
+  var nursery = small_nursery()
+  nursery.apply(:lock(sowing(8, 200), sowing(8, 200)), march)
+  changed = Species {
+    ..moringa(),
+    id: 1,
+    target: 0,
+    youngest: 7,
+    oldest: 13,
+    sprouting: 90,
+    survival: 50,
+    water: 2,
+    bag: :large,
+  }
+
+  nursery.apply(:edit_species(changed), march)
+  plan = nursery.plan(march)
+  expect Rain.all.map(rain => plan.ready(1, rain)) == [0, 90, 90]
+  expect Resource.all.map(resource => plan.need(resource, march + 21, :late)) == [400_00, 8_00]
 }
 
 test "a species takes its batches and its place as a substitute with it" {

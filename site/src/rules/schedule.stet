@@ -1,7 +1,7 @@
 // The plan's batches in one list, as the views show them.
 import time { Date }
 import ./batch { Batch }
-import ./nursery { Nursery }
+import ./nursery { Nursery, Sowing }
 import ./plan { Plan }
 import ./weeks
 
@@ -11,6 +11,23 @@ pub data Listing { batch: Batch, locked_as: Int? = none }
 pub fn Listing.is_locked(self) -> Bool { @locked_as is not none }
 
 pub fn listings(nursery: Nursery, plan: Plan) -> List<Listing> {
+  // Each locked batch is listed under its own id, with its species as it now stands.
+  claim every id, _ in nursery.sown {
+    any it in result { it.locked_as == id }
+  }
+
+  claim every it in result {
+    if it.locked_as is some(id) {
+      nursery.sown.get(id) == Sowing.of(it.batch) and nursery.is_current(it.batch)
+    }
+  }
+
+  // The rest are just what the plan proposes.
+  claim result.size == nursery.sown.size + plan.proposed.size
+  claim every batch: Batch {
+    result.count(it => it == Listing { batch }) == plan.proposed.count(it => it == batch)
+  }
+
   locked =
     nursery.sown.map((id, sowing) => Listing { batch: nursery.batch_of(sowing), locked_as: id })
   all = locked + plan.proposed.map(batch => Listing { batch })

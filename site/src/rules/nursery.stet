@@ -3,7 +3,7 @@ import json { Json }
 import ./batch { Bags, Batch, Count }
 import ./plan { Plan }
 import ./proposal
-import ./season { BedArea, Rains, Season, Yield, YieldChange }
+import ./season { BedArea, Rains, Season, Well, Yield, YieldChange }
 import ./species { Species, have_distinct_ids }
 import ./weeks { Week }
 
@@ -28,6 +28,10 @@ pub type Nursery {
 }
   claim every id, species in @species { species.id == id and id < @next_id }
   claim every id, sowing in @sown { id < @next_id and @species.has(sowing.species_id) }
+  // Only `apply` and its private helpers touch what she has entered.
+  claim every method except [apply, record, lock, remove_species] {
+    identical(self, Nursery { ..old self, proposals: @proposals, planned_in: @planned_in })
+  }
 
 pub Nursery is Json
 
@@ -123,12 +127,79 @@ spec fn may_alter(change: Change, id: Int, sowing: Sowing) -> Bool {
   }
 }
 
+spec fn is_season_after(change: Change, was: Season, now: Season) -> Bool {
+  has_same_rest = now == Season { ..was, well: Well { ..was.well, changes: now.well.changes } }
+  match change {
+    :set_rains(rains) => now == Season { ..was, rains }
+    :set_bed_area(bed_area) => now == Season { ..was, bed_area }
+    :set_yield(litres) => now == Season { ..was, well: Well { ..was.well, litres } }
+    :set_yield_change(step) => has_same_rest
+      and is_permutation(
+        now.well.changes,
+        was.well.changes.filter(it => it.from != step.from) + [step],
+      )
+    :remove_yield_change(week) =>
+      has_same_rest and now.well.changes == was.well.changes.filter(it => it.from != week)
+    :start_season(next) => now == next
+    else => now == was
+  }
+}
+
+spec fn is_species_after(change: Change, before: Nursery, id: Int, now: Species?) -> Bool {
+  was = before.species.get(id)
+  match change {
+    :add_species(added) if id == before.next_id => now == Species { ..added, id }
+    :edit_species(edited) if id == edited.id => now == edited
+    :remove_species(removed) => {
+      if id == removed { return now is none }
+      (some(earlier), some(later)) = (was, now) else return now == was
+      drops_substitute(earlier, later, removed)
+    }
+    else => now == was
+  }
+}
+
+spec fn drops_substitute(was: Species, now: Species, removed: Int) -> Bool {
+  now == Species { ..was, substitutes: now.substitutes }
+    and now.substitutes == was.substitutes.filter(other => other != removed)
+}
+
+spec fn is_stale(change: Change, nursery: Nursery) -> Bool {
+  match change {
+    :edit_species(species) => not nursery.species.has(species.id)
+    :amend(id, sowing) => not nursery.sown.has(id) or not nursery.species.has(sowing.species_id)
+    :lock(sowing, _) if not nursery.species.has(sowing.species_id) => true
+    :lock(sowing, some(planned))
+      if not nursery.proposals.has(planned) => any _, other in nursery.sown {
+        other.species_id == sowing.species_id and other.week == sowing.week
+      }
+    else => false
+  }
+}
+
 // Makes a change, and replans unless it only did what the plan said.
 pub fn Nursery.apply(edit self, change: Change, this_week: Int) {
   // A locked batch stays just as it is, until the manager herself changes or removes it.
   claim every id, sowing in old @sown { may_alter(change, id, sowing) or @sown.get(id) == sowing }
   claim if succeeds and change is :amend(id, sowing) { @sown.get(id) == sowing }
   claim if succeeds and change is :lock(sowing, _) { @sown.get(old @next_id) == sowing }
+
+  // No batch appears unless she locks it, and one that she takes back doesn't stay.
+  claim every id, _ in @sown {
+    (old @sown).has(id) or (change is :lock(_, _) and id == old @next_id)
+  }
+
+  claim if change is :unlock(id) { not @sown.has(id) }
+  claim if change is :start_season(_) { @sown.is_empty() }
+
+  // The season and the species are as she entered them, and nothing else changes them.
+  claim is_season_after(change, old @season, @season)
+  claim if succeeds {
+    every id: Int { is_species_after(change, old self, id, @species.get(id)) }
+  }
+
+  // A change is only refused if what it's about has gone, and then nothing is saved.
+  claim fails == is_stale(change, old self)
   claim if fails { identical(self, old self) }
 
   follows_plan = @is_as_proposed(change, this_week)
@@ -182,7 +253,19 @@ fn Nursery.lock(edit self, sowing: Sowing, proposal: Sowing?) {
 }
 
 fn Nursery.remove_species(edit self, id: Int) {
+  claim every other: Int {
+    is_species_after(:remove_species(id), old self, other, @species.get(other))
+  }
+
   @sown.retain((_, sowing) => sowing.species_id != id)
   @species.retain((other, _) => other != id)
-  for _, edit species in @species { species.substitutes.retain(other => other != id) }
+  spec remaining = @species
+  for _, edit species in @species {
+    invariant every key, was in remaining {
+      @species.get(key) is some(now)
+        and if _rest.has(key) { now == was } else { drops_substitute(was, now, id) }
+    }
+
+    species.substitutes.retain(other => other != id)
+  }
 }

@@ -1,7 +1,7 @@
 // All that the page saves: what the manager has entered, and the batches that were last proposed.
 import json { Json }
 import ./batch { Bags, Batch, Count }
-import ./plan { Plan }
+import ./plan { Plan, all_fit, is_crowded_out }
 import ./proposal
 import ./season { BedArea, Rains, Season, Well, Yield, YieldChange }
 import ./species { Species, have_distinct_ids }
@@ -73,12 +73,47 @@ pub fn Nursery.plan(self, this_week: Int) -> Plan {
   claim result.locked.map(Sowing.of) == @sown.values()
   claim every batch in result.locked + result.proposed { @is_current(batch) }
 
-  var plan = Plan(copy @season, this_week, @locked())
-  for sowing in @proposals {
-    plan.propose(@species.get(sowing.species_id) else continue, sowing.week, sowing.bags)
+  // The saved proposals that still fit reach the plan, and no others do.
+  spec saved = upcoming(@proposals, @species, this_week)
+  claim if all_fit(@season, result.locked, saved) { result.proposed == saved }
+  claim every it in saved {
+    result.proposed.has(it) or is_crowded_out(@season, result.locked, result.proposed, it)
   }
 
-  plan
+  claim every it in result.proposed {
+    any whole in saved {
+      whole.species == it.species and whole.week == it.week and whole.bags >= it.bags
+    }
+  }
+
+  Plan.restore(@season, this_week, @locked(), @still_to_sow(this_week))
+}
+
+spec fn upcoming(proposals: [Sowing], all_species: Map<Int, Species>, this_week: Int) -> [Batch] {
+  proposals.flat_map(
+    it => if it.week >= this_week and all_species.get(it.species_id) is some(species) {
+      [Batch { species, week: it.week, bags: it.bags }]
+    } else {
+      []
+    }
+  )
+}
+
+fn Nursery.still_to_sow(self, this_week: Int) -> List<Batch> {
+  claim result == upcoming(@proposals, @species, this_week)
+  claim every it in result {
+    it.week >= this_week and it.count is none and @is_current(it)
+  }
+
+  var batches = List<Batch>()
+  for it in @proposals {
+    species = @species.get(it.species_id) else continue
+    if it.week >= this_week {
+      batches.push(Batch { species, week: it.week, bags: it.bags })
+    }
+  }
+
+  batches
 }
 
 // Returns the proposals whose week went by without their being locked. The plan doesn't count them.

@@ -122,15 +122,29 @@ fn change_for(entry: Entry) -> Change {
   }
 }
 
-// This takes its own route from the entered figures to each week's totals, since the plan's claim
-// shares the units and the week of each rain with the code.
-test "whatever is entered, a tally by hand finds no proposed week overfull" (entries: [Entry; 8]) {
+fn after_entries(entries: [Entry]) -> Nursery {
   var nursery = Nursery(season_with(litres: 900, bed_area: 20))
   nursery.apply(:add_species(moringa()), march)
   nursery.apply(:add_species(Species { ..acacia(), substitutes: [1] }), march)
   for entry in entries { nursery.apply(change_for(entry), march) }
 
-  plan = nursery.plan(march)
+  nursery
+}
+
+// The claims start from what's saved, so they don't say that it's the planner's latest answer.
+test "whatever is entered, the plan is the one that the planner would make" (entries: [Entry; 4]) {
+  nursery = after_entries(entries)
+  shown = nursery.plan(march)
+  var fresh = Plan(nursery.season, march, shown.locked)
+  proposal.sow_targets(edit fresh, nursery.all_species())
+  if nursery.sows_substitutes { proposal.sow_substitutes(edit fresh, nursery.all_species()) }
+  expect shown == fresh
+}
+
+// This takes its own route from the entered figures to each week's totals, in case the claims
+// share a mistake with the code.
+test "whatever is entered, a tally by hand finds no proposed week overfull" (entries: [Entry; 8]) {
+  plan = after_entries(entries).plan(march)
   for date in [plan.season.rains.early, plan.season.rains.usual, plan.season.rains.late] {
     var litres = Map<Int, Litres>(), square_cm = Map<Int, Int>(), used = Set<Int>()
     for i, batch in plan.proposed + plan.locked {

@@ -5,6 +5,8 @@ import ./season { Rain, Season }
 import ./species { Species, one_litre }
 import ./weeks { Week }
 
+part proofs/plan
+
 // Locked batches are facts, so they may need more than there is. Nothing is added to such a week.
 pub type Plan {
   pub readonly season: Season,
@@ -58,14 +60,6 @@ pub proof fn fits_what_was_entered(plan: Plan, week: Int, rain: Rain) {
   units_agree(batches, week, rain_week)
 }
 
-proof fn units_agree(batches: [Batch], week: Int, rain_week: Int) {
-  claim centilitres(batches, week, rain_week) == needed(batches, :water, week, rain_week)
-  claim square_centimetres(batches, week, rain_week)
-    == needed(batches, :beds, week, rain_week) * 100
-
-  if batches.size > 0 { units_agree(batches[..batches.size - 1], week, rain_week) }
-}
-
 spec fn centilitres(batches: [Batch], week: Int, rain_week: Int) -> Int {
   batches.sum(it => it.standing(week, rain_week) * it.species.water.units)
 }
@@ -106,9 +100,16 @@ pub fn Plan.room_in(self, resource: Resource, species: Species, sown_in: Week, r
     (result + 1) * resource.per_bag(species) > @spare(resource, week, rain)
   }
 
+  claim result == batch.max_bags
+    or are_too_many(@season, @locked + @proposed, species, sown_in, result + 1)
+
   var room = batch.max_bags
   for week in sown_in..=batch.last_week(species, sown_in, @season.rains.week(rain)) {
     room = min(room, @spare(resource, week, rain) / resource.per_bag(species))
+  }
+
+  prove room == batch.max_bags or any week in sown_in..=last {
+    are_too_many_in(@season, @locked + @proposed, species, sown_in, room + 1, resource, week, rain)
   }
 
   room
@@ -143,6 +144,11 @@ pub fn Plan.propose(edit self, species: Species, week: Week, wanted: Int) {
     @proposed == old @proposed + [Batch { species, week, bags: fitting }]
   }
 
+  // A batch is only cut where one more bag would be too many.
+  claim if week >= @this_week and fitting < wanted <= batch.max_bags {
+    are_too_many(@season, @locked + old @proposed, species, week, fitting + 1)
+  }
+
   if week < @this_week { return }
   bags = Bags.of(min(wanted, @room(species, week))) else return
   added = Batch { species, week, bags }
@@ -171,6 +177,114 @@ spec fn has_room(
   extra = added.standing(week, rain_week) * resource.per_bag(added.species)
   others = needed(locked, resource, week, rain_week) + needed(proposed, resource, week, rain_week)
   extra == 0 or others + extra <= season.supply(resource, week)
+}
+
+pub spec fn all_fit(season: Season, locked: [Batch], proposed: [Batch]) -> Bool {
+  every rain: Rain {
+    every resource: Resource {
+      every week: Int { fits(season, locked, proposed, resource, week, rain) }
+    }
+  }
+}
+
+// Rebuilds a plan from the batches that were proposed earlier.
+pub fn Plan.restore(season: Season, this_week: Int, locked: [Batch], saved: [Batch]) -> Plan {
+  proved require every it in saved { it.week >= this_week and it.count is none }
+  claim result.season == season and result.this_week == this_week and result.locked == locked
+
+  // If they still fit, the plan has them all, whole and in order.
+  claim if all_fit(season, locked, saved) { result.proposed == saved }
+
+  // Otherwise a batch is only cut or left out if there's no room for one more bag of it.
+  claim every it in saved {
+    result.proposed.has(it) or is_crowded_out(season, locked, result.proposed, it)
+  }
+
+  // Nothing else gets in.
+  claim every it in result.proposed {
+    any whole in saved {
+      whole.species == it.species and whole.week == it.week and whole.bags >= it.bags
+    }
+  }
+
+  var plan = Plan(season, this_week, locked)
+  for at, it in saved {
+    invariant plan.season == season and plan.this_week == this_week and plan.locked == locked
+    invariant if all_fit(season, locked, saved) { plan.proposed == saved[..at] }
+    invariant every done in saved[..at] {
+      plan.proposed.has(done) or is_crowded_out(season, locked, plan.proposed, done)
+    }
+
+    spec before = plan.proposed
+    proof fewer_fit(season, locked, saved[..at + 1], saved[at + 1..], [])
+    prove saved[..at] + [it] == saved[..at + 1] and saved[..at + 1] + saved[at + 1..] == saved
+    plan.propose_again(it)
+    prove every done in saved[..at] {
+      if is_crowded_out(season, locked, before, done) {
+        is_crowded_out(season, locked, plan.proposed, done)
+      }
+    } by {
+      prove before + plan.proposed[before.size..] == plan.proposed
+      fewer_fit(season, locked, before, plan.proposed[before.size..], [one_bag_of(done)])
+    }
+  }
+
+  plan
+}
+
+fn Plan.propose_again(edit self, it: Batch) {
+  proved require it.week >= @this_week and it.count is none
+  claim (old @proposed).is_prefix_of(@proposed)
+  claim if all_fit(@season, @locked, old @proposed + [it]) { @proposed == old @proposed + [it] }
+  claim @proposed.has(it) or is_crowded_out(@season, @locked, @proposed, it)
+
+  spec earlier = @proposed
+  @propose(it.species, it.week, it.bags)
+  spec added = @proposed[earlier.size..]
+  spec too_many = added.sum(part => part.bags) + 1
+  prove @proposed == earlier + added
+    and @proposed + [one_bag_of(it)] == earlier + (added + [one_bag_of(it)])
+  proof overfills(@season, @locked, earlier, it, too_many, [it])
+  proof overfills(@season, @locked, earlier, it, too_many, added + [one_bag_of(it)])
+}
+
+// In some week of their life, this many bags would need more than the others leave.
+spec fn are_too_many(
+  season: Season,
+  others: [Batch],
+  species: Species,
+  sown_in: Int,
+  bags: Int,
+) -> Bool {
+  any rain: Rain {
+    any resource: Resource {
+      any week: Int {
+        are_too_many_in(season, others, species, sown_in, bags, resource, week, rain)
+      }
+    }
+  }
+}
+
+spec fn are_too_many_in(
+  season: Season,
+  others: [Batch],
+  species: Species,
+  sown_in: Int,
+  bags: Int,
+  resource: Resource,
+  week: Int,
+  rain: Rain,
+) -> Bool {
+  rain_week = season.rains.week(rain)
+  spare = max(0, season.supply(resource, week) - needed(others, resource, week, rain_week))
+  sown_in <= week <= min(rain_week, sown_in + species.oldest)
+    and bags * resource.per_bag(species) > spare
+}
+
+spec fn one_bag_of(it: Batch) -> Batch { Batch { species: it.species, week: it.week, bags: 1 } }
+
+pub spec fn is_crowded_out(season: Season, locked: [Batch], proposed: [Batch], it: Batch) -> Bool {
+  not all_fit(season, locked, proposed + [one_bag_of(it)])
 }
 
 pub fn Plan.withdraw(edit self, position: Size) {

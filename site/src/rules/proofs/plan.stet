@@ -1,0 +1,71 @@
+part of plan
+
+proof fn units_agree(batches: [Batch], week: Int, rain_week: Int) {
+  claim centilitres(batches, week, rain_week) == needed(batches, :water, week, rain_week)
+  claim square_centimetres(batches, week, rain_week)
+    == needed(batches, :beds, week, rain_week) * 100
+
+  if batches.size > 0 { units_agree(batches[..batches.size - 1], week, rain_week) }
+}
+
+// Leaving out a proposal never overfills a week.
+proof fn fewer_fit(
+  season: Season,
+  locked: [Batch],
+  first: [Batch],
+  dropped: [Batch],
+  last: [Batch],
+) {
+  claim if all_fit(season, locked, first + dropped + last) { all_fit(season, locked, first + last) }
+}
+
+// Too many bags don't fit, however they're split into batches.
+proof fn overfills(
+  season: Season,
+  locked: [Batch],
+  proposed: [Batch],
+  it: Batch,
+  bags: Int,
+  parts: [Batch],
+) {
+  require every part in parts {
+    part.species == it.species and part.week == it.week and part.count is none
+  }
+
+  claim if parts.sum(part => part.bags) >= bags and all_fit(season, locked, proposed + parts) {
+    not are_too_many(season, locked + proposed, it.species, it.week, bags)
+  }
+
+  if parts.sum(part => part.bags) >= bags and all_fit(season, locked, proposed + parts) {
+    prove every rain: Rain {
+      every resource: Resource {
+        every week: Int {
+          not are_too_many_in(
+            season,
+            locked + proposed,
+            it.species,
+            it.week,
+            bags,
+            resource,
+            week,
+            rain,
+          )
+        }
+      }
+    } by {
+      spec rain_week = season.rains.week(rain)
+      prove fits(season, locked, proposed + parts, resource, week, rain)
+      prove if it.week <= week <= min(rain_week, it.week + it.species.oldest) {
+        needed(parts, resource, week, rain_week)
+          == resource.per_bag(it.species) * parts.sum(part => part.bags)
+      } by {
+        sum_scaled(
+          parts,
+          resource.per_bag(it.species),
+          part => part.bags,
+          part => part.standing(week, rain_week) * resource.per_bag(part.species),
+        )
+      }
+    }
+  }
+}

@@ -1,7 +1,7 @@
 // All that the page saves: what the manager has entered, and the batches that were last proposed.
 import json { Json }
 import ./batch { Bags, Batch, Count }
-import ./plan { Plan, all_fit, is_crowded_out }
+import ./plan { Plan, all_fit, fits_once_locked, is_crowded_out }
 import ./proposal
 import ./season { BedArea, Rains, Season, Well, Yield, YieldChange }
 import ./species { Species, have_distinct_ids }
@@ -29,7 +29,7 @@ pub type Nursery {
   claim every id, species in @species { species.id == id and id < @next_id }
   claim every id, sowing in @sown { id < @next_id and @species.has(sowing.species_id) }
   // Only `apply` and its private helpers touch what she has entered.
-  claim every method except [apply, record, lock, remove_species] {
+  claim every method except [apply, record, lock, follow_plan, add_sown, remove_species] {
     identical(self, Nursery { ..old self, proposals: @proposals, planned_in: @planned_in })
   }
 
@@ -65,12 +65,17 @@ pub fn Nursery.batch_of(self, sowing: Sowing) -> Batch {
   }
 }
 
-fn Nursery.locked(self) -> List<Batch> { @sown.values().map(sowing => @batch_of(sowing)) }
+fn Nursery.locked(self) -> List<Batch> {
+  claim result == batches_of(@sown.values(), @species)
+
+  @sown.values().map(sowing => @batch_of(sowing))
+}
 
 // Saved proposals pass the same check as new ones, so not even an edited file can overfill a week.
 pub fn Nursery.plan(self, this_week: Int) -> Plan {
   claim result.season == @season and result.this_week == this_week
   claim result.locked.map(Sowing.of) == @sown.values()
+  claim result.locked == batches_of(@sown.values(), @species)
   claim every batch in result.locked + result.proposed { @is_current(batch) }
 
   // The saved proposals that still fit reach the plan, and no others do.
@@ -101,9 +106,7 @@ spec fn upcoming(proposals: [Sowing], all_species: Map<Int, Species>, this_week:
 
 fn Nursery.still_to_sow(self, this_week: Int) -> List<Batch> {
   claim result == upcoming(@proposals, @species, this_week)
-  claim every it in result {
-    it.week >= this_week and it.count is none and @is_current(it)
-  }
+  claim @are_still_to_sow(result, this_week)
 
   var batches = List<Batch>()
   for it in @proposals {
@@ -129,8 +132,22 @@ pub fn Nursery.replan(edit self, this_week: Int) {
   var plan = Plan(copy @season, this_week, @locked())
   proposal.sow_targets(edit plan, all_species)
   if @sows_substitutes { proposal.sow_substitutes(edit plan, all_species) }
-  @proposals = (@overdue(this_week) + plan.proposed).map(Sowing.of)
+  @save_proposals(plan.proposed, this_week)
   @planned_in = this_week
+}
+
+fn Nursery.save_proposals(edit self, batches: [Batch], this_week: Int) {
+  claim if (old self).are_still_to_sow(batches, this_week) {
+    upcoming(@proposals, @species, this_week) == batches
+  }
+
+  missed = @overdue(this_week).map(Sowing.of)
+  prove upcoming(missed, @species, this_week) == []
+  prove if @are_still_to_sow(batches, this_week) {
+    upcoming(batches.map(Sowing.of), @species, this_week) == batches
+  }
+
+  @proposals = missed + batches.map(Sowing.of)
 }
 
 // `proposal` is the proposed batch that a sowing carries out, though perhaps not to the letter.
@@ -199,15 +216,17 @@ spec fn drops_substitute(was: Species, now: Species, removed: Int) -> Bool {
     and now.substitutes == was.substitutes.filter(other => other != removed)
 }
 
-spec fn is_stale(change: Change, nursery: Nursery) -> Bool {
+spec fn is_stale(change: Change, nursery: Nursery, this_week: Int) -> Bool {
   match change {
     :edit_species(species) => not nursery.species.has(species.id)
     :amend(id, sowing) => not nursery.sown.has(id) or not nursery.species.has(sowing.species_id)
     :lock(sowing, _) if not nursery.species.has(sowing.species_id) => true
     :lock(sowing, some(planned))
-      if not nursery.proposals.has(planned) => any _, other in nursery.sown {
-        other.species_id == sowing.species_id and other.week == sowing.week
-      }
+      if not nursery.proposals.has(planned)
+        and position_of(planned, nursery.plan(this_week).proposed)
+          is none => any _, other in nursery.sown {
+            other.species_id == sowing.species_id and other.week == sowing.week
+          }
     else => false
   }
 }
@@ -234,18 +253,97 @@ pub fn Nursery.apply(edit self, change: Change, this_week: Int) {
   }
 
   // A change is only refused if what it's about has gone, and then nothing is saved.
-  claim fails == is_stale(change, old self)
+  claim fails == is_stale(change, old self, this_week)
   claim if fails { identical(self, old self) }
 
-  follows_plan = @is_as_proposed(change, this_week)
-  @record(change, this_week)
-  if not follows_plan { @replan(this_week) }
+  // Locking a batch of this week's plan, just as it was proposed, leaves the others alone.
+  spec shown = (old self).plan(this_week).proposed
+  claim if old @planned_in == this_week
+      and change is :lock(sowing, proposal)
+      and proposal == sowing {
+    if position_of(sowing, shown) is some(at) {
+      succeeds and @plan(this_week).proposed == shown.without(at)
+    }
+  }
+
+  if change is :lock(sowing, proposal)
+      and proposal == sowing
+      and @planned_in == this_week
+      and @proposed_beside(sowing, this_week) is some(others) {
+    @follow_plan(sowing, others, this_week)
+  } else {
+    @record(change, this_week)
+    @replan(this_week)
+  }
 }
 
-fn Nursery.is_as_proposed(self, change: Change, this_week: Int) -> Bool {
-  :lock(sowing, proposal) = change else return false
-  is_current = @planned_in == this_week and sowing.week >= this_week
-  is_current and proposal == sowing and @proposals.has(sowing)
+// Returns the plan's other proposals, or none if it doesn't propose this sowing.
+fn Nursery.proposed_beside(self, sowing: Sowing, this_week: Int) -> List<Batch>? {
+  spec shown = @plan(this_week).proposed
+  claim if position_of(sowing, shown) is some(at) {
+    result is some(others) and others == shown.without(at)
+  } else {
+    result is none
+  }
+
+  claim if result is some(others) { @can_keep(others, sowing, this_week) }
+
+  plan = @plan(this_week)
+  at = try position_of(sowing, plan.proposed)
+  proof fits_once_locked(plan, at)
+  prove plan.proposed[at] == @batch_of(sowing)
+  var others = copy plan.proposed
+  _ = others.remove(at)
+  others
+}
+
+fn position_of(sowing: Sowing, batches: [Batch]) -> Size? {
+  claim if result is some(at) { at < batches.size and Sowing.of(batches[at]) == sowing }
+  claim if result is none {
+    every it in batches { Sowing.of(it) != sowing }
+  }
+
+  batches.find_where(it => Sowing.of(it) == sowing)
+}
+
+// These proposals will still stand once the sowing is locked.
+spec fn Nursery.can_keep(self, others: [Batch], sowing: Sowing, this_week: Int) -> Bool {
+  @species.has(sowing.species_id)
+    and @are_still_to_sow(others, this_week)
+    and all_fit(@season, batches_of(@sown.values() + [sowing], @species), others)
+}
+
+spec fn batches_of(sowings: [Sowing], all_species: Map<Int, Species>) -> [Batch] {
+  sowings.flat_map(it => if all_species.get(it.species_id) is some(species) {
+    [Batch { species, week: it.week, bags: it.bags, count: it.count }]
+  } else {
+    []
+  })
+}
+
+spec fn Nursery.are_still_to_sow(self, batches: [Batch], this_week: Int) -> Bool {
+  every it in batches {
+    it.week >= this_week and it.count is none and @is_current(it)
+  }
+}
+
+fn Nursery.follow_plan(edit self, sowing: Sowing, others: [Batch], this_week: Int) {
+  proved require @can_keep(others, sowing, this_week)
+  claim @plan(this_week).proposed == others
+
+  @add_sown(sowing)
+  @save_proposals(others, this_week)
+}
+
+fn Nursery.add_sown(edit self, sowing: Sowing) {
+  proved require @species.has(sowing.species_id)
+  claim @sown.values() == old @sown.values() + [sowing]
+  claim every id: Int {
+    @sown.get(id) == if id == old @next_id { sowing } else { (old @sown).get(id) }
+  }
+
+  @sown[@next_id] = sowing
+  @next_id += 1
 }
 
 fn Nursery.record(edit self, change: Change, this_week: Int) {
@@ -264,7 +362,7 @@ fn Nursery.record(edit self, change: Change, this_week: Int) {
       @species[species.id] = species
     }
     :remove_species(id) => @remove_species(id)
-    :lock(sowing, proposal) => @lock(sowing, proposal)
+    :lock(sowing, proposal) => @lock(sowing, proposal, this_week)
     :amend(id, sowing) => {
       if not @sown.has(id) or not @species.has(sowing.species_id) { fail Gone {} }
       @sown[id] = sowing
@@ -276,15 +374,15 @@ fn Nursery.record(edit self, change: Change, this_week: Int) {
   }
 }
 
-fn Nursery.lock(edit self, sowing: Sowing, proposal: Sowing?) {
+fn Nursery.lock(edit self, sowing: Sowing, proposal: Sowing?, this_week: Int) {
   // Two tabs can each have the same proposal's form open, and it was only sown once.
   is_repeat = proposal is some(planned)
     and not @proposals.has(planned)
+    and position_of(planned, @plan(this_week).proposed) is none
     and @sown.any((_, other) => other.species_id == sowing.species_id and other.week == sowing.week)
   if is_repeat or not @species.has(sowing.species_id) { fail Gone {} }
   @proposals.retain(other => other != proposal)
-  @sown[@next_id] = sowing
-  @next_id += 1
+  @add_sown(sowing)
 }
 
 fn Nursery.remove_species(edit self, id: Int) {

@@ -82,6 +82,29 @@ test "a nursery reads back as it was saved, and a proposal that was edited is cu
   expect proposed(edited) == [sowing(8, 200), sowing(12, 50)]
 }
 
+test "locking one of a file's two identical proposals leaves the other" {
+  text = json.encode(small_nursery()).replace("{march + 12}", "{march + 8}")
+  var edited = json.decode<Nursery>(text)
+  edited.apply(:lock(sowing(8, 200), sowing(8, 200)), march)
+  expect proposed(edited) == [sowing(8, 200)]
+}
+
+test "locking a proposal that was cut to fit leaves the rest alone" {
+  var edited = small_nursery()
+  (edited.season.bed_area, edited.proposals) = (5, [sowing(7, 30), sowing(12, 300)])
+  edited.apply(:lock(sowing(12, 220), sowing(12, 220)), march)
+  expect proposed(edited) == [sowing(7, 30)]
+}
+
+test "a proposal that was cut to fit isn't mistaken for one that another tab has locked" {
+  var edited = small_nursery()
+  edited.apply(:lock(sowing(8, 100), none), march)
+  edited.season.bed_area = 3
+  expect proposed(edited) == [sowing(8, 50)]
+  expect edited.apply(:lock(sowing(8, 50), sowing(8, 50)), march) succeeds
+  expect edited.apply(:lock(sowing(8, 50), sowing(8, 50)), march) fails Gone {}
+}
+
 test "a file is refused if a batch has no species, part of a bag, or more sprouts than bags" {
   var nursery = small_nursery()
   nursery.apply(:lock(Sowing { ..sowing(8, 177), count: Count { sprouted: 99 } }, none), march)

@@ -287,6 +287,24 @@ pub spec fn is_crowded_out(season: Season, locked: [Batch], proposed: [Batch], i
   not all_fit(season, locked, proposed + [one_bag_of(it)])
 }
 
+// Locking one of its proposals leaves room for all the others.
+pub proof fn fits_once_locked(plan: Plan, at: Size) {
+  require at < plan.proposed.size
+
+  spec locked = plan.locked + [plan.proposed[at]]
+  claim all_fit(plan.season, locked, plan.proposed.without(at))
+
+  prove every rain: Rain {
+    every resource: Resource {
+      every week: Int {
+        fits(plan.season, locked, plan.proposed.without(at), resource, week, rain)
+      }
+    }
+  } by {
+    prove fits(plan.season, plan.locked, plan.proposed, resource, week, rain)
+  }
+}
+
 pub fn Plan.withdraw(edit self, position: Size) {
   require position < @proposed.size
 

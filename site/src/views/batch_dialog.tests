@@ -105,3 +105,22 @@ test "a proposal that's locked in two tabs counts once" {
   tab.click("Lock batch")
   expect tab.count(css(".batch.locked")) == 1
 }
+
+test "a batch that was sown in another week than proposed ages from the week that she enters" {
+  tab = open_with(two_species())
+  tab.click("Open Acacia of Mar 1")
+  tab.type("Sown in the week of", "2027-02-21")
+  tab.click("Lock batch")
+  tab.click("Open Acacia of Feb 15")
+  expect tab.texts(css(".forecast dd")) == ["600 ready", "too old", "too old"]
+}
+
+test "correcting a batch's bags keeps its count" {
+  tab = open_with(two_species())
+  lock_first_acacia(tab)
+  count_first_acacia(tab, "900")
+  tab.click("Open Acacia of Mar 1")
+  tab.type("Bags sown", "950")
+  tab.click("Save and replan")
+  expect bags_drawn(tab)[0] == "950" and tab.texts(css(".batch .note"))[0] == "675 ready"
+}

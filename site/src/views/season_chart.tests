@@ -1,4 +1,6 @@
 import test_tabs { BrowserTab, css }
+import ../rules/samples { march }
+import ../rules/season { YieldChange }
 import ../visits { choose_rain, lock_first_acacia, open_with, two_species }
 
 with test_tabs
@@ -49,4 +51,14 @@ test "water and beds are needed until the chosen rains, and not after" {
   choose_rain(tab, "late")
   expect reading(tab, "water", 19) == "Week of Jul 12: 800 L of 5,000 L"
   expect reading(tab, "beds", 19) == "Week of Jul 12: 14 m² of 100 m²"
+}
+
+test "each week is set against its own yield, and one that's just full isn't marked as over" {
+  var nursery = two_species()
+  nursery.apply(:set_yield_change(YieldChange { from: march + 19, litres: 800 }), march)
+  tab = open_with(nursery)
+  choose_rain(tab, "late")
+  expect reading(tab, "water", 18) == "Week of Jul 5: 1,300 L of 5,000 L"
+  expect reading(tab, "water", 19) == "Week of Jul 12: 800 L of 800 L"
+  expect tab.count(css(".week.over")) == 0 and tab.count(css(".overfull")) == 0
 }

@@ -1,4 +1,9 @@
 import test_tabs { BrowserTab, css, wait }
+import ../rules/batch { Count }
+import ../rules/nursery { Nursery, Sowing }
+import ../rules/samples { acacia, march, moringa, season_with }
+import ../rules/season { Rains }
+import ../rules/weeks
 import ../visits {
   cells, choose_rain, count_first_acacia, lock_first_acacia, open_with, two_species,
 }
@@ -63,4 +68,40 @@ test "small beds are blamed, with the room that would be enough" {
   tab = open_with(two_species(bed_area: 10))
   expect tab.has_text(css(".shortfalls"), "The beds can't hold any more.")
   expect tab.texts(css(".remedies li")) == ["18 m² more of shaded beds"]
+}
+
+// The rains come in this week or the next two, so it's too late to sow. No two figures are alike,
+// so one that's drawn in another's place will show.
+fn partly_covered() -> BrowserTab {
+  var nursery = Nursery(season_with())
+  dates = [0, 1, 2].map(weeks_on => weeks.monday(march + weeks_on))
+  nursery.apply(:set_rains(Rains { early: dates[0], usual: dates[1], late: dates[2] }), march)
+  nursery.apply(:add_species(Species { ..acacia(), substitutes: [2, 3] }), march)
+  nursery.apply(:add_species(moringa()), march)
+  nursery.apply(:add_species(Species { ..moringa(), name: "Neem", target: 50 }), march)
+  for (species_id, age, sprouted) in [(1, 12, 440), (1, 11, 320), (2, 6, 180), (3, 9, 110)] {
+    sowing = Sowing { species_id, week: march - age, bags: 500, count: Count { sprouted } }
+    nursery.apply(:lock(sowing, none), march)
+  }
+
+  open_with(nursery)
+}
+
+test "where substitutes cover part of a shortfall, each figure is the right one" {
+  tab = partly_covered()
+  expect tab.texts(css("h1")) == ["At worst you'll be 130 seedlings short, with early rains"]
+  expect tab.texts(css(".tally")) == ["480 of 750 ready", "670 of 750 ready", "670 of 750 ready"]
+  expect tab.texts(css("[data-rain=early] .gaps span")) == ["140 substitutes", "130 short"]
+  expect tab.texts(css(".shortfalls h3")) == ["Acacia 330 of 600"]
+  expect sentences(tab) == [
+    "270 short. The last chance to sow it was the week of Dec 7.",
+    "Plant 80 spare Moringa instead.",
+    "Plant 60 spare Neem instead.",
+    "No Moringa or Neem is spare for the last 130.",
+  ]
+  standings = tab.texts(css(".standing"))
+  expect standings[..3] == ["330 270 short", "570 30 short", "570 30 short"]
+  expect standings[3..6]
+    == ["180 80 spare, 80 lent", "180 80 spare, 30 lent", "180 80 spare, 30 lent"]
+  expect standings[6..] == ["110 60 spare, 60 lent", "0 50 short", "0 50 short"]
 }

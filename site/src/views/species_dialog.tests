@@ -80,3 +80,14 @@ test "removing a species asks first if it has locked batches, and the last leave
   go_to(tab, "Plan")
   expect tab.is_visible("There's nothing to plan yet")
 }
+
+test "saving a species' form untouched changes nothing" {
+  tab = open_with(two_species())
+  go_to(tab, "Species")
+  for name in ["Acacia", "Moringa"] {
+    tab.click("Edit {name}")
+    tab.click("Save and replan")
+    expect tab.is_visible("Saved {name}. The sowings stay as they were.")
+      and tab.is_disabled("Undo")
+  }
+}

@@ -48,6 +48,14 @@ fn up_to_date(take current: Nursery, week: Int) -> Nursery {
   current
 }
 
+fn apply_in_week(edit current: Nursery, change: Change, week: Int) {
+  // A lock only leaves the other proposals alone if they were planned in the same week.
+  claim before Nursery.apply(changed, _, in_week) { changed.planned_in == in_week }
+
+  current = up_to_date(current, week)
+  current.apply(change, week)
+}
+
 // A plan goes out of date each Monday, even if the page is left open.
 task follow_calendar {
   loop {
@@ -70,10 +78,7 @@ task save_new_week {
 pub fn apply(change: Change, done: Str) {
   @today = local_today()
   (week, before, earlier) = (@this_week, copy @nursery, Summary.of(@plan, @outlooks))
-  @saved.change(it => {
-    it = up_to_date(it, week)
-    it.apply(change, week)
-  }) catch _ {
+  @saved.change(it => apply_in_week(edit it, change, week)) catch _ {
     return toasts.show("That has changed in another tab, so nothing was saved.", kind: :error)
   }
 

@@ -50,6 +50,7 @@ pub fn Batch.sprouts(self) -> Int {
 
 pub fn Batch.seedlings(self) -> Int {
   claim 0 <= result <= @sprouts()
+  claim if @count is some(count) { result == count.sprouted * @species.survival / 100 }
 
   @species.survivors_of(@sprouts())
 }

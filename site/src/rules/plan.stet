@@ -317,7 +317,7 @@ pub spec fn plantable(batches: [Batch], species_id: Int, rain_week: Int) -> Int 
   batches.sum(it => if it.species.id == species_id { plantable_from(it, rain_week) } else { 0 })
 }
 
-spec fn plantable_from(it: Batch, rain_week: Int) -> Int {
+pub spec fn plantable_from(it: Batch, rain_week: Int) -> Int {
   if not (it.species.youngest <= rain_week - it.week <= it.species.oldest) { return 0 }
   if it.count is some(count) { return count.sprouted * it.species.survival / 100 }
   it.bags * it.species.sprouting / 100 * it.species.survival / 100

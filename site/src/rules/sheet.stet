@@ -2,6 +2,7 @@
 import csv
 import fields { Fields }
 import time { Date }
+import ./plan { plantable_from }
 import ./schedule { Listing }
 import ./season { Rains }
 import ./weeks
@@ -36,6 +37,13 @@ Row is csv.Csv {
 }
 
 pub fn rows(listings: [Listing], rains: Rains) -> List<Row> {
+  claim result.size == listings.size
+  claim every at, row in result {
+    [row.early, row.usual, row.late] == [rains.early, rains.usual, rains.late].map(
+      date => plantable_from(listings[at].batch, weeks.containing(date))
+    )
+  }
+
   List.filled_by(listings.size, position => {
     batch = listings[position].batch
     Row {

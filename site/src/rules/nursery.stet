@@ -330,6 +330,7 @@ spec fn Nursery.are_still_to_sow(self, batches: [Batch], this_week: Int) -> Bool
 fn Nursery.follow_plan(edit self, sowing: Sowing, others: [Batch], this_week: Int) {
   proved require @can_keep(others, sowing, this_week)
   claim @plan(this_week).proposed == others
+  claim every id, it in old @sown { @sown.get(id) == it }
 
   @add_sown(sowing)
   @save_proposals(others, this_week)
@@ -375,6 +376,8 @@ fn Nursery.record(edit self, change: Change, this_week: Int) {
 }
 
 fn Nursery.lock(edit self, sowing: Sowing, proposal: Sowing?, this_week: Int) {
+  claim every id, it in old @sown { @sown.get(id) == it }
+
   // Two tabs can each have the same proposal's form open, and it was only sown once.
   is_repeat = proposal is some(planned)
     and not @proposals.has(planned)
@@ -386,6 +389,7 @@ fn Nursery.lock(edit self, sowing: Sowing, proposal: Sowing?, this_week: Int) {
 }
 
 fn Nursery.remove_species(edit self, id: Int) {
+  claim every key, it in old @sown { it.species_id == id or @sown.get(key) == it }
   claim every other: Int {
     is_species_after(:remove_species(id), old self, other, @species.get(other))
   }

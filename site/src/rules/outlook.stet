@@ -110,8 +110,6 @@ pub fn Outlook.of(plan: Plan, all_species: [Species], rain: Rain) -> Outlook {
   prove every giver, line in lines {
     line.balance.species == all_species[giver]
       and line.lent == given_before(transfers, giver, lines.size)
-  } by {
-    prove given_before(transfers, giver, lines.size) == substitutes.all_given(transfers, giver)
   }
 
   Outlook { rain, lines }

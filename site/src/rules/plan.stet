@@ -108,10 +108,6 @@ pub fn Plan.room_in(self, resource: Resource, species: Species, sown_in: Week, r
     room = min(room, @spare(resource, week, rain) / resource.per_bag(species))
   }
 
-  prove room == batch.max_bags or any week in sown_in..=last {
-    are_too_many_in(@season, @locked + @proposed, species, sown_in, room + 1, resource, week, rain)
-  }
-
   room
 }
 

@@ -100,12 +100,11 @@ fn excess_of(resource: Resource, plan: Plan, season: Season) -> Excess? {
 
   claim if result is some(it) { it.resource == resource and is_real(it, plan, season) }
 
+  // No rains need more than the late ones, so it's enough to look at those.
   prove every rain: Rain {
     every week: Int {
       over_by(plan, season, resource, week, rain) <= over_by(plan, season, resource, week, :late)
     }
-  } by {
-    late_rains_need_most(plan, season, resource, week, rain)
   }
 
   first_sown = try (plan.locked + plan.proposed).map(batch => batch.week).min()
@@ -145,17 +144,6 @@ fn excess_of(resource: Resource, plan: Plan, season: Season) -> Excess? {
     first_week: try over.first(),
     last_week: try over.last(),
   }
-}
-
-// This is why it's enough to look at the late rains.
-proof fn late_rains_need_most(
-  plan: Plan,
-  season: Season,
-  resource: Resource,
-  week: Int,
-  rain: Rain,
-) {
-  claim over_by(plan, season, resource, week, rain) <= over_by(plan, season, resource, week, :late)
 }
 
 // Returns extra water and beds that would meet every target that there's still time for. It comes

@@ -124,3 +124,13 @@ test "correcting a batch's bags keeps its count" {
   tab.click("Save and replan")
   expect bags_drawn(tab)[0] == "950" and tab.texts(css(".batch .note"))[0] == "675 ready"
 }
+
+test "a form that was left open doesn't erase a count from another tab" {
+  tab = open_with(two_species())
+  lock_first_acacia(tab)
+  tab.click("Open Acacia of Mar 1")
+  count_first_acacia(open_tab("/"), "400")
+  tab.type("Bags sown", "990")
+  tab.click(each("Save and replan", "Unlock: it wasn't sown"))
+  expect tab.texts(css(".batch .note"))[0] == "300 ready"
+}

@@ -1,4 +1,4 @@
-import test_tabs { BrowserTab, css, role }
+import test_tabs { BrowserTab, css, open_tab, role }
 import ../rules/nursery { Sowing }
 import ../rules/samples { march }
 import ../visits { bags_drawn, go_to, lock_first_acacia, open_with, tallies, two_species }
@@ -68,17 +68,32 @@ test "a change in a mistyped year isn't added" {
   expect tab.count(css("div.reading")) == 0
 }
 
-test "when a season is over, the next one keeps the species and drops the batches" {
+fn open_after_season() -> BrowserTab {
   var nursery = two_species()
   [early, usual, late] =
     [38, 35, 31].map(ago => weeks.monday(march - ago)) else panic("three dates")
   nursery.apply(:set_rains(Rains { early, usual, late }), march)
   nursery.apply(:set_yield_change(YieldChange { from: march - 45, litres: 4000 }), march)
   nursery.apply(:lock(Sowing { species_id: 1, week: march - 52, bags: 77 }, none), march)
-  tab = open_with(nursery)
+  open_with(nursery)
+}
+
+test "when a season is over, the next one keeps the species and drops the batches" {
+  tab = open_after_season()
   tab.click("Start next season")
   tab.click("Start it")
   expect bags_drawn(tab) == ["1,000", "1,000", "200", "200"]
   go_to(tab, "Rains, beds & well")
   expect tab.value("Litres a week from Apr 19, 2027") == "4000"
+}
+
+test "a season that's started in two tabs moves on once, and keeps its new batches" {
+  (tab, other) = (open_after_season(), open_tab("/"))
+  for it in [tab, other] { it.click("Start next season") }
+
+  other.click("Start it")
+  lock_first_acacia(other)
+  tab.click("Start it")
+  expect tab.texts(css(".rain-card .date"))[0] == "Jun 7, 2027"
+  expect tab.count(css(".batch.locked")) == 1
 }

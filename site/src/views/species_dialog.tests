@@ -1,4 +1,4 @@
-import test_tabs { BrowserTab, css, role }
+import test_tabs { BrowserTab, css, open_tab, role }
 import ../visits {
   bags_drawn, cells, count_first_acacia, go_to, lock_first_acacia, open_with, tallies, two_species,
 }
@@ -90,4 +90,17 @@ test "saving a species' form untouched changes nothing" {
     expect tab.is_visible("Saved {name}. The sowings stay as they were.")
       and tab.is_disabled("Undo")
   }
+}
+
+test "a form that was left open doesn't put back a rate that another tab has changed" {
+  (tab, other) = (open_with(two_species()), open_tab("/"))
+  for it in [tab, other] {
+    go_to(it, "Species")
+    it.click("Edit Acacia")
+  }
+
+  other.type("Sprouts that survive (%)", "40")
+  other.click("Save and replan")
+  tab.click("Save and replan")
+  expect cells(tab, 1)[4] == "40%"
 }

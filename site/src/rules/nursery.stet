@@ -151,6 +151,7 @@ fn Nursery.save_proposals(edit self, batches: [Batch], this_week: Int) {
 }
 
 // `proposal` is the proposed batch that a sowing carries out, though perhaps not to the letter.
+// `seen` is what she was shown of the thing that a change replaces or removes.
 pub type Change =
   | set_rains(Rains)
   | set_bed_area(BedArea)
@@ -158,23 +159,23 @@ pub type Change =
   | set_yield_change(YieldChange)
   | remove_yield_change(week: Int)
   | add_species(Species)
-  | edit_species(Species)
-  | remove_species(id: Int)
+  | edit_species(seen: Species, species: Species)
+  | remove_species(seen: Species)
   | lock(sowing: Sowing, proposal: Sowing?)
-  | amend(id: Int, sowing: Sowing)
-  | unlock(id: Int)
+  | amend(id: Int, seen: Sowing, sowing: Sowing)
+  | unlock(id: Int, seen: Sowing)
   | forget_overdue
   | sow_substitutes(Bool)
-  | start_season(Season)
+  | start_season(seen: Season, next: Season)
 
 // The species, batch or proposal that a change is about has gone, as when another tab removed it.
 pub data Gone {}
 
-spec fn may_alter(change: Change, id: Int, sowing: Sowing) -> Bool {
+spec fn may_alter(change: Change, before: Nursery, id: Int, sowing: Sowing) -> Bool {
   match change {
-    :amend(chosen, _) | :unlock(chosen) => chosen == id
-    :remove_species(species_id) => species_id == sowing.species_id
-    :start_season(_) => true
+    :amend(chosen, seen, _) | :unlock(chosen, seen) => chosen == id and seen == sowing
+    :remove_species(seen) => before.species.get(sowing.species_id) == seen
+    :start_season(seen, _) => before.season == seen
     else => false
   }
 }
@@ -192,7 +193,7 @@ spec fn is_season_after(change: Change, was: Season, now: Season) -> Bool {
       )
     :remove_yield_change(week) =>
       has_same_rest and now.well.changes == was.well.changes.filter(it => it.from != week)
-    :start_season(next) => now == next
+    :start_season(seen, next) => now == if was == seen { next } else { was }
     else => now == was
   }
 }
@@ -201,11 +202,11 @@ spec fn is_species_after(change: Change, before: Nursery, id: Int, now: Species?
   was = before.species.get(id)
   match change {
     :add_species(added) if id == before.next_id => now == Species { ..added, id }
-    :edit_species(edited) if id == edited.id => now == edited
-    :remove_species(removed) => {
-      if id == removed { return now is none }
+    :edit_species(seen, edited) if id == edited.id => was == seen and now == edited
+    :remove_species(seen) => {
+      if id == seen.id { return was == seen and now is none }
       (some(earlier), some(later)) = (was, now) else return now == was
-      drops_substitute(earlier, later, removed)
+      drops_substitute(earlier, later, seen.id)
     }
     else => now == was
   }
@@ -218,8 +219,8 @@ spec fn drops_substitute(was: Species, now: Species, removed: Int) -> Bool {
 
 spec fn is_stale(change: Change, nursery: Nursery, this_week: Int) -> Bool {
   match change {
-    :edit_species(species) => not nursery.species.has(species.id)
-    :amend(id, sowing) => not nursery.sown.has(id) or not nursery.species.has(sowing.species_id)
+    :edit_species(_, species) => not nursery.species.has(species.id)
+    :amend(id, _, sowing) => not nursery.sown.has(id) or not nursery.species.has(sowing.species_id)
     :lock(sowing, _) if not nursery.species.has(sowing.species_id) => true
     :lock(sowing, some(planned))
       if not nursery.proposals.has(planned)
@@ -233,9 +234,13 @@ spec fn is_stale(change: Change, nursery: Nursery, this_week: Int) -> Bool {
 
 // Makes a change, and replans unless it only did what the plan said.
 pub fn Nursery.apply(edit self, change: Change, this_week: Int) {
-  // A locked batch stays just as it is, until the manager herself changes or removes it.
-  claim every id, sowing in old @sown { may_alter(change, id, sowing) or @sown.get(id) == sowing }
-  claim if succeeds and change is :amend(id, sowing) { @sown.get(id) == sowing }
+  // A locked batch stays just as it is, until the manager herself changes or removes it. A form
+  // that shows something which has since changed can do neither.
+  claim every id, sowing in old @sown {
+    may_alter(change, old self, id, sowing) or @sown.get(id) == sowing
+  }
+
+  claim if succeeds and change is :amend(id, _, sowing) { @sown.get(id) == sowing }
   claim if succeeds and change is :lock(sowing, _) { @sown.get(old @next_id) == sowing }
 
   // No batch appears unless she locks it, and one that she takes back doesn't stay.
@@ -243,8 +248,8 @@ pub fn Nursery.apply(edit self, change: Change, this_week: Int) {
     (old @sown).has(id) or (change is :lock(_, _) and id == old @next_id)
   }
 
-  claim if change is :unlock(id) { not @sown.has(id) }
-  claim if change is :start_season(_) { @sown.is_empty() }
+  claim if change is :unlock(id, _) { not @sown.has(id) }
+  claim if change is :start_season(_, _) { @sown.is_empty() }
 
   // The season and the species are as she entered them, and nothing else changes them.
   claim is_season_after(change, old @season, @season)
@@ -358,20 +363,20 @@ fn Nursery.record(edit self, change: Change, this_week: Int) {
       @species[@next_id] = Species { ..species, id: @next_id }
       @next_id += 1
     }
-    :edit_species(species) => {
+    :edit_species(_, species) => {
       if not @species.has(species.id) { fail Gone {} }
       @species[species.id] = species
     }
-    :remove_species(id) => @remove_species(id)
+    :remove_species(seen) => @remove_species(seen)
     :lock(sowing, proposal) => @lock(sowing, proposal, this_week)
-    :amend(id, sowing) => {
+    :amend(id, _, sowing) => {
       if not @sown.has(id) or not @species.has(sowing.species_id) { fail Gone {} }
       @sown[id] = sowing
     }
-    :unlock(id) => @sown.retain((other, _) => other != id)
+    :unlock(id, _) => @sown.retain((other, _) => other != id)
     :forget_overdue => @proposals.retain(sowing => sowing.week >= this_week)
     :sow_substitutes(is_on) => @sows_substitutes = is_on
-    :start_season(next) => (@season, @sown, @proposals) = (next, Map(), [])
+    :start_season(_, next) => (@season, @sown, @proposals) = (next, Map(), [])
   }
 }
 
@@ -388,12 +393,14 @@ fn Nursery.lock(edit self, sowing: Sowing, proposal: Sowing?, this_week: Int) {
   @add_sown(sowing)
 }
 
-fn Nursery.remove_species(edit self, id: Int) {
-  claim every key, it in old @sown { it.species_id == id or @sown.get(key) == it }
+fn Nursery.remove_species(edit self, seen: Species) {
+  proved require @species.get(seen.id) == seen
+  claim every key, it in old @sown { it.species_id == seen.id or @sown.get(key) == it }
   claim every other: Int {
-    is_species_after(:remove_species(id), old self, other, @species.get(other))
+    is_species_after(:remove_species(seen), old self, other, @species.get(other))
   }
 
+  id = seen.id
   @sown.retain((_, sowing) => sowing.species_id != id)
   @species.retain((other, _) => other != id)
   spec remaining = @species

@@ -22,7 +22,7 @@ test "locking a batch as it was proposed leaves the rest alone" {
   var nursery = small_nursery()
   nursery.apply(:lock(sowing(8, 200), sowing(8, 200)), march)
   expect proposed(nursery) == [sowing(12, 200)]
-  nursery.apply(:unlock(2), march)
+  nursery.apply(:unlock(2, sowing(8, 200)), march)
   expect proposed(nursery) == [sowing(8, 200), sowing(12, 200)]
 }
 
@@ -59,7 +59,7 @@ test "a locked batch follows a change to its species' ages, rates, water and bag
     bag: :large,
   }
 
-  nursery.apply(:edit_species(changed), march)
+  nursery.apply(:edit_species(nursery.species[1], changed), march)
   plan = nursery.plan(march)
   expect Rain.all.map(rain => plan.ready(1, rain)) == [0, 90, 90]
   expect Resource.all.map(resource => plan.need(resource, march + 21, :late)) == [400_00, 8_00]
@@ -69,7 +69,7 @@ test "a species takes its batches and its place as a substitute with it" {
   var nursery = small_nursery()
   nursery.apply(:add_species(Species { ..acacia(), substitutes: [1] }), march)
   nursery.apply(:lock(sowing(8, 200), none), march)
-  nursery.apply(:remove_species(1), march)
+  nursery.apply(:remove_species(nursery.species[1]), march)
   expect nursery.sown.is_empty() and nursery.species[2].substitutes.is_empty()
   expect proposed(nursery).all(it => it.species_id == 2)
   expect nursery.apply(:lock(sowing(8, 200), none), march) fails Gone {}

@@ -101,8 +101,8 @@ view BatchForm(original: Batch?, locked_as: Int?) {
       <p class="alert danger" role="alert">{message}</p>
     }
     <footer>
-      if locked_as is some(id) {
-        <button type="button" class="ghost aside" on.click={unlock(id)}>
+      if locked_as is some(id) and original is some(seen) {
+        <button type="button" class="ghost aside" on.click={unlock(id, seen)}>
           "Unlock: it wasn't sown"
         </button>
       }
@@ -133,8 +133,8 @@ fn problem_with(day: Date?, bags: Bags?, sprouted: Sprouts?) -> Text? {
 }
 
 fn save(batch: Batch, original: Batch?, locked_as: Int?) {
-  if locked_as is some(id) {
-    store.apply(:amend(id, Sowing.of(batch)), "Saved {words.batch_name(batch)}.")
+  if locked_as is some(id) and original is some(seen) {
+    store.apply(:amend(id, Sowing.of(seen), Sowing.of(batch)), "Saved {words.batch_name(batch)}.")
   } else {
     store.apply(
       :lock(Sowing.of(batch), original.map(Sowing.of)),
@@ -145,8 +145,8 @@ fn save(batch: Batch, original: Batch?, locked_as: Int?) {
   close()
 }
 
-fn unlock(id: Int) {
-  store.apply(:unlock(id), "Unlocked the batch.")
+fn unlock(id: Int, seen: Batch) {
+  store.apply(:unlock(id, Sowing.of(seen)), "Unlocked the batch.")
   close()
 }
 

@@ -184,9 +184,10 @@ pub view SeasonOver() {
 action start_next_season() {
   skip if running
 
+  seen = copy store.nursery.season
   detail =
     "The rain dates and the well's changes move on a year, and the locked batches are cleared."
   if await dialog.confirm("Start next season?", detail: detail, accept: "Start it") {
-    store.apply(:start_season(store.nursery.season.a_year_on() else return), "Started next season.")
+    store.apply(:start_season(seen, seen.a_year_on() else return), "Started next season.")
   }
 }

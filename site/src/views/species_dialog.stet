@@ -61,7 +61,7 @@ view SpeciesForm(original: Species?) {
     @has_tried = true
     species = entered() else return
     store.apply(
-      if original is none { :add_species(species) } else { :edit_species(species) },
+      if original is some(seen) { :edit_species(seen, species) } else { :add_species(species) },
       "Saved {species.name}.",
     )
     close()
@@ -141,7 +141,7 @@ action remove(species: Species) {
     return
   }
 
-  store.apply(:remove_species(species.id), "Removed {species.name}.")
+  store.apply(:remove_species(species), "Removed {species.name}.")
   close()
 }
 

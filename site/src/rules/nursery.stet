@@ -168,7 +168,7 @@ pub type Change =
   | sow_substitutes(Bool)
   | start_season(seen: Season, next: Season)
 
-// The species, batch or proposal that a change is about has gone, as when another tab removed it.
+// What a change is about is no longer as she saw it, as when another tab has changed or removed it.
 pub data Gone {}
 
 spec fn may_alter(change: Change, before: Nursery, id: Int, sowing: Sowing) -> Bool {
@@ -219,8 +219,12 @@ spec fn drops_substitute(was: Species, now: Species, removed: Int) -> Bool {
 
 spec fn is_stale(change: Change, nursery: Nursery, this_week: Int) -> Bool {
   match change {
-    :edit_species(_, species) => not nursery.species.has(species.id)
-    :amend(id, _, sowing) => not nursery.sown.has(id) or not nursery.species.has(sowing.species_id)
+    :edit_species(seen, species) => nursery.species.get(species.id) != seen
+    :remove_species(seen) => nursery.species.get(seen.id) != seen
+    :amend(id, seen, sowing) =>
+      nursery.sown.get(id) != seen or not nursery.species.has(sowing.species_id)
+    :unlock(id, seen) => nursery.sown.get(id) != seen
+    :start_season(seen, _) => nursery.season != seen
     :lock(sowing, _) if not nursery.species.has(sowing.species_id) => true
     :lock(sowing, some(planned))
       if not nursery.proposals.has(planned)
@@ -248,8 +252,8 @@ pub fn Nursery.apply(edit self, change: Change, this_week: Int) {
     (old @sown).has(id) or (change is :lock(_, _) and id == old @next_id)
   }
 
-  claim if change is :unlock(id, _) { not @sown.has(id) }
-  claim if change is :start_season(_, _) { @sown.is_empty() }
+  claim if succeeds and change is :unlock(id, _) { not @sown.has(id) }
+  claim if succeeds and change is :start_season(_, _) { @sown.is_empty() }
 
   // The season and the species are as she entered them, and nothing else changes them.
   claim is_season_after(change, old @season, @season)
@@ -363,20 +367,29 @@ fn Nursery.record(edit self, change: Change, this_week: Int) {
       @species[@next_id] = Species { ..species, id: @next_id }
       @next_id += 1
     }
-    :edit_species(_, species) => {
-      if not @species.has(species.id) { fail Gone {} }
+    :edit_species(seen, species) => {
+      if @species.get(species.id) != seen { fail Gone {} }
       @species[species.id] = species
     }
-    :remove_species(seen) => @remove_species(seen)
+    :remove_species(seen) => {
+      if @species.get(seen.id) != seen { fail Gone {} }
+      @remove_species(seen)
+    }
     :lock(sowing, proposal) => @lock(sowing, proposal, this_week)
-    :amend(id, _, sowing) => {
-      if not @sown.has(id) or not @species.has(sowing.species_id) { fail Gone {} }
+    :amend(id, seen, sowing) => {
+      if @sown.get(id) != seen or not @species.has(sowing.species_id) { fail Gone {} }
       @sown[id] = sowing
     }
-    :unlock(id, _) => @sown.retain((other, _) => other != id)
+    :unlock(id, seen) => {
+      if @sown.get(id) != seen { fail Gone {} }
+      @sown.retain((other, _) => other != id)
+    }
     :forget_overdue => @proposals.retain(sowing => sowing.week >= this_week)
     :sow_substitutes(is_on) => @sows_substitutes = is_on
-    :start_season(_, next) => (@season, @sown, @proposals) = (next, Map(), [])
+    :start_season(seen, next) => {
+      if @season != seen { fail Gone {} }
+      (@season, @sown, @proposals) = (next, Map(), [])
+    }
   }
 }
 

@@ -98,9 +98,10 @@ test "a count doesn't bring back a batch that another tab has unlocked" {
   expect tab.count(css(".batch.locked")) == 0
 }
 
-test "a proposal that's locked in two tabs counts once" {
+test "a proposal that's locked in two tabs counts once, whatever date each gives it" {
   tab = open_with(two_species())
   tab.click("Open Acacia of Mar 1")
+  tab.type("Sown in the week of", each("2027-03-01", "2027-02-26"))
   lock_first_acacia(open_tab("/"))
   tab.click("Lock batch")
   expect tab.count(css(".batch.locked")) == 1

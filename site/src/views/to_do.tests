@@ -40,6 +40,18 @@ test "a batch that she sowed and forgot to lock can be locked weeks later" {
   expect tallies(tab)[0] == "700" and not tab.is_visible("Did you sow these?")
 }
 
+test "a forgotten batch that she records herself isn't asked about as well" {
+  tab = open_with(two_species())
+  wait(24h * 7)
+  expect tab.is_visible("Did you sow these?")
+  tab.click("Record another sowing")
+  tab.type(css("dialog select"), "Acacia")
+  tab.type("Sown in the week of", "2027-03-02")
+  tab.type("Bags sown", "1000")
+  tab.click("Lock batch")
+  expect not tab.is_visible("Did you sow these?")
+}
+
 test "a sowing that overfills the beds is recorded, with a warning, and nothing joins it" {
   tab = open_with(two_species(litres: 9000))
   tab.click("Record another sowing")

@@ -217,6 +217,10 @@ spec fn drops_substitute(was: Species, now: Species, removed: Int) -> Bool {
     and now.substitutes == was.substitutes.filter(other => other != removed)
 }
 
+spec fn Nursery.offers(self, planned: Sowing, this_week: Int) -> Bool {
+  @proposals.has(planned) or position_of(planned, @plan(this_week).proposed) is not none
+}
+
 spec fn is_stale(change: Change, nursery: Nursery, this_week: Int) -> Bool {
   match change {
     :edit_species(seen, species) => nursery.species.get(species.id) != seen
@@ -254,6 +258,9 @@ pub fn Nursery.apply(edit self, change: Change, this_week: Int) {
 
   claim if succeeds and change is :unlock(id, _) { not @sown.has(id) }
   claim if succeeds and change is :start_season(_, _) { @sown.is_empty() }
+
+  // A proposal that's no longer on offer may have been locked already, so it can't be locked now.
+  claim if succeeds and change is :lock(_, some(planned)) { (old self).offers(planned, this_week) }
 
   // The season and the species are as she entered them, and nothing else changes them.
   claim is_season_after(change, old @season, @season)

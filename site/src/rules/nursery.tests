@@ -44,6 +44,39 @@ test "a proposal whose week has gone isn't counted, and is asked about until it'
   expect nursery.overdue(march + 10).is_empty()
 }
 
+type Route = own_button | another_sowing | later_proposal | corrected_date
+
+test "however she records a forgotten batch, that answers its question and no other" (
+  route: Route,
+  bags: Bags,
+) {
+  var nursery = small_nursery()
+  now = march + 10
+  for week in [now - 1, now] { nursery.replan(week) }
+
+  (forgotten, other) = each((8, 9), (9, 8))
+  (sown, later) = (sowing(forgotten, bags), proposed(nursery, this_week: now)[0])
+  match route {
+    :own_button => nursery.apply(:lock(sown, sowing(forgotten, 200)), now)
+    :another_sowing => nursery.apply(:lock(sown, none), now)
+    :later_proposal => nursery.apply(:lock(sown, later), now)
+    :corrected_date => {
+      nursery.apply(:lock(later, later), now)
+      nursery.apply(:amend(2, later, sown), now)
+    }
+  }
+
+  expect nursery.overdue(now).map(Sowing.of) == [sowing(other, 200)]
+}
+
+test "counting part of a proposal doesn't answer whether the rest was sown" {
+  var nursery = small_nursery()
+  nursery.apply(:lock(sowing(8, 150), sowing(8, 200)), march)
+  counted = Sowing { ..sowing(8, 150), count: Count { sprouted: 75 } }
+  nursery.apply(:amend(2, sowing(8, 150), counted), march + 10)
+  expect nursery.overdue(march + 10).map(Sowing.of) == [sowing(8, 50)]
+}
+
 test "a locked batch follows a change to its species' ages, rates, water and bag" {
   var nursery = small_nursery()
   nursery.apply(:lock(sowing(8, 200), sowing(8, 200)), march)

@@ -79,7 +79,7 @@ pub fn apply(change: Change, done: Str) {
   @today = local_today()
   (week, before, earlier) = (@this_week, copy @nursery, Summary.of(@plan, @outlooks))
   @saved.change(it => apply_in_week(edit it, change, week)) catch _ {
-    return toasts.show("That has changed in another tab, so nothing was saved.", kind: :error)
+    return toasts.show("That has changed since you opened it, so nothing was saved.", kind: :error)
   }
 
   if before != @nursery { @history.record(before) }

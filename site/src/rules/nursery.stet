@@ -15,6 +15,11 @@ pub fn Sowing.of(batch: Batch) -> Sowing {
   Sowing { species_id: batch.species.id, week: batch.week, bags: batch.bags, count: batch.count }
 }
 
+// Once she has said what she sowed of a species in a week, asking again could count it twice.
+fn Sowing.answers(self, proposal: Sowing) -> Bool {
+  @species_id == proposal.species_id and @week == proposal.week
+}
+
 // Proposals are kept so that locking one doesn't disturb the others, and so that the page can ask
 // about one whose week has gone. `planned_in` is the week in which they were made.
 pub type Nursery {
@@ -230,12 +235,7 @@ spec fn is_stale(change: Change, nursery: Nursery, this_week: Int) -> Bool {
     :unlock(id, seen) => nursery.sown.get(id) != seen
     :start_season(seen, _) => nursery.season != seen
     :lock(sowing, _) if not nursery.species.has(sowing.species_id) => true
-    :lock(sowing, some(planned))
-      if not nursery.proposals.has(planned)
-        and position_of(planned, nursery.plan(this_week).proposed)
-          is none => any _, other in nursery.sown {
-            other.species_id == sowing.species_id and other.week == sowing.week
-          }
+    :lock(_, some(planned)) => not nursery.offers(planned, this_week)
     else => false
   }
 }
@@ -386,6 +386,7 @@ fn Nursery.record(edit self, change: Change, this_week: Int) {
     :amend(id, seen, sowing) => {
       if @sown.get(id) != seen or not @species.has(sowing.species_id) { fail Gone {} }
       @sown[id] = sowing
+      if sowing.week != seen.week { @proposals.retain(other => not sowing.answers(other)) }
     }
     :unlock(id, seen) => {
       if @sown.get(id) != seen { fail Gone {} }
@@ -404,12 +405,11 @@ fn Nursery.lock(edit self, sowing: Sowing, proposal: Sowing?, this_week: Int) {
   claim every id, it in old @sown { @sown.get(id) == it }
 
   // Two tabs can each have the same proposal's form open, and it was only sown once.
-  is_repeat = proposal is some(planned)
+  is_withdrawn = proposal is some(planned)
     and not @proposals.has(planned)
     and position_of(planned, @plan(this_week).proposed) is none
-    and @sown.any((_, other) => other.species_id == sowing.species_id and other.week == sowing.week)
-  if is_repeat or not @species.has(sowing.species_id) { fail Gone {} }
-  @proposals.retain(other => other != proposal)
+  if is_withdrawn or not @species.has(sowing.species_id) { fail Gone {} }
+  @proposals.retain(other => other != proposal and not sowing.answers(other))
   @add_sown(sowing)
 }
 

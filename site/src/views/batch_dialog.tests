@@ -94,7 +94,7 @@ test "a count doesn't bring back a batch that another tab has unlocked" {
   other.click("Open Acacia of Mar 1")
   other.click("Unlock: it wasn't sown")
   tab.click("Save and replan")
-  expect tab.is_visible("That has changed in another tab, so nothing was saved.")
+  expect tab.is_visible("That has changed since you opened it, so nothing was saved.")
   expect tab.count(css(".batch.locked")) == 0
 }
 

@@ -20,11 +20,17 @@ var history = History<Nursery>.new(max_steps: 100)
 
 // Counts can't be taken again, so they go in the area that outlasts a crash or a power cut. Undo
 // would erase another tab's work, so it starts afresh after that.
-live saved =
-  storage.slot("nursery", @example_nursery, area: :unsent, on.outside_change: @history.clear())
+live saved = storage.slot(
+  "nursery",
+  @example_nursery,
+  area: :unsent,
+  shows_notice: false,
+  on.outside_change: @history.clear(),
+)
 
 pub live is_example = @saved.found is none
 pub live is_unreadable = @saved.is_unreadable
+pub live is_unsaved = @saved.has_failed
 pub live can_undo = @history.can_undo()
 pub live can_redo = @history.can_redo()
 
@@ -83,13 +89,21 @@ pub fn apply(change: Change, done: Str) {
   }
 
   if before != @nursery { @history.record(before) }
-  toasts.show("{done} {Summary.of(@plan, @outlooks).news_since(earlier)}")
+  announce("{done} {Summary.of(@plan, @outlooks).news_since(earlier)}")
 }
 
 pub fn replace_with(other: Nursery, done: Str) {
   @history.record(@nursery)
   @saved.set(other)
-  toasts.show(done)
+  announce(done)
+}
+
+fn announce(done: Str) {
+  if @is_unsaved {
+    toasts.show("That couldn't be saved on this device.", kind: :error)
+  } else {
+    toasts.show(done)
+  }
 }
 
 pub fn undo_change() {

@@ -46,3 +46,17 @@ test "a warning stays up just when a reload would lose what she sees" {
   tab.reload()
   expect is_warned == (batches(tab) != shown)
 }
+
+test "changes that couldn't be saved add up, and are saved with the next one that can be" {
+  tab = open_with(two_species())
+  tab.set_storage_full(true)
+  lock_first_acacia(tab)
+  tab.hide()
+  tab.show()
+  count_first_acacia(tab, "800")
+  tab.set_storage_full(false)
+  count_first_acacia(tab, "400")
+  expect tab.count(css(".alert.danger")) == 0
+  tab.reload()
+  expect tab.texts(css(".batch .note"))[0] == "300 ready"
+}

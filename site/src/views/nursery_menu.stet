@@ -26,7 +26,11 @@ pub view NurseryMenu() {
 }
 
 pub view Welcome() {
-  if store.is_unreadable {
+  if store.is_unsaved {
+    <p class="alert danger" role="alert">
+      "This device couldn't save your changes, so they'll go when you leave the page. To keep them, download a backup from the Nursery menu."
+    </p>
+  } else if store.is_unreadable {
     <p class="alert danger" role="alert">
       "Your saved nursery couldn't be read, so this is the example. If you have a backup, open it from the Nursery menu."
     </p>

@@ -1,4 +1,5 @@
-import test_tabs { BrowserTab, css, wait }
+import clock { FakeClock }
+import test_tabs { BrowserTab, css, open_tab, wait }
 import ./visits { bags_drawn, count_first_acacia, lock_first_acacia, open_with, two_species }
 
 with test_tabs
@@ -59,4 +60,34 @@ test "changes that couldn't be saved add up, and are saved with the next one tha
   expect tab.count(css(".alert.danger")) == 0
   tab.reload()
   expect tab.texts(css(".batch .note"))[0] == "300 ready"
+}
+
+fn clock_at(moment: Str) -> FakeClock {
+  FakeClock { ms: (time.parse(moment) else panic("that's a time")).ms() }
+}
+
+const sunday_night = "2027-03-07T23:59:00Z"
+
+// Monday comes before the page's timer does, as it would if the device had been asleep.
+fn left_open_on_sunday() -> BrowserTab {
+  tab = open_with(two_species())
+  tab.hide()
+  wait(2m)
+  tab
+}
+
+test "a tab from last week doesn't bring back a question that she has answered"
+    with Clock = clock_at(sunday_night) {
+  _ = left_open_on_sunday()
+  tab = open_tab("/")
+  tab.click("No, these weren't sown")
+  wait(10s)
+  expect not tab.is_visible("Did you sow these?") and tab.is_enabled("Undo")
+}
+
+test "a tab from last week has this week's jobs as soon as she comes back to it"
+    with Clock = clock_at(sunday_night) {
+  tab = left_open_on_sunday()
+  tab.show()
+  expect tab.is_visible("To do, week of Mar 8")
 }

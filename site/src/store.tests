@@ -1,5 +1,7 @@
 import clock { FakeClock }
+import json
 import test_tabs { BrowserTab, css, open_tab, wait }
+import ./rules/samples { march }
 import ./visits { bags_drawn, count_first_acacia, lock_first_acacia, open_with, two_species }
 
 with test_tabs
@@ -90,4 +92,28 @@ test "a tab from last week has this week's jobs as soon as she comes back to it"
   tab = left_open_on_sunday()
   tab.show()
   expect tab.is_visible("To do, week of Mar 8")
+}
+
+test "whatever is saved, a tab from last week never takes it back to that week"
+    with Clock = clock_at(sunday_night) {
+  _ = left_open_on_sunday()
+  tab = open_tab("/")
+  for label in ["Lock Acacia of Mar 1", "Lock batch"] { tab.click(label) }
+
+  count_first_acacia(tab, "600")
+  tab.click("Undo")
+  take_step(tab, each(Step.all))
+  for _ in 0..10 {
+    wait(1s)
+    text = tab.stored(:unsent, "nursery") else panic("it has been saved")
+    expect json.decode<Nursery>(text).planned_in != march
+  }
+}
+
+test "a sowing that's recorded in a tab from last week is of this week"
+    with Clock = clock_at(sunday_night) {
+  tab = open_with(two_species())
+  wait(2m)
+  tab.click("Record another sowing")
+  expect tab.value("Sown in the week of") == "2027-03-08"
 }

@@ -49,6 +49,8 @@ pub fn substitute_names(species: Species) -> List<Text> {
 
 fn local_today() -> Date { locale.local_date(Clock.now()) else time.date(Clock.now()) }
 
+pub fn check_date() { @today = local_today() }
+
 fn up_to_date(take current: Nursery, week: Int) -> Nursery {
   if current.planned_in != week { current.replan(week) }
   current
@@ -66,7 +68,15 @@ fn apply_in_week(edit current: Nursery, change: Change, week: Int) {
 task follow_calendar {
   loop {
     await sleep(10m)
-    @today = local_today()
+    check_date()
+  }
+}
+
+// Timers stop while a device sleeps, so she may come back to a page that's weeks behind.
+task follow_returns {
+  loop {
+    await Window.wait_for(["visibilitychange", "focus"])
+    check_date()
   }
 }
 
@@ -76,13 +86,14 @@ task save_new_week {
   restart on @this_week, @saved.value.planned_in
 
   await sleep(3s)
+  check_date()
   week = @this_week
   if @saved.value.planned_in != week and not @is_example { @saved.change(it => it.replan(week)) }
 }
 
 // Saves a change. The notice says what was `done`, and what that did to the plan.
 pub fn apply(change: Change, done: Str) {
-  @today = local_today()
+  check_date()
   (week, before, earlier) = (@this_week, copy @nursery, Summary.of(@plan, @outlooks))
   @saved.change(it => apply_in_week(edit it, change, week)) catch _ {
     return toasts.show("That has changed since you opened it, so nothing was saved.", kind: :error)

@@ -15,7 +15,10 @@ data Subject { listing: Listing? }
 
 var subject: Subject? = none
 
-pub fn open(take listing: Listing?) { @subject = Subject { listing } }
+pub fn open(take listing: Listing?) {
+  store.check_date()
+  @subject = Subject { listing }
+}
 
 fn close() { @subject = none }
 

@@ -117,3 +117,9 @@ test "a sowing that's recorded in a tab from last week is of this week"
   tab.click("Record another sowing")
   expect tab.value("Sown in the week of") == "2027-03-08"
 }
+
+test "her nursery still opens if the device's clock has been reset"
+    with Clock = clock_at("1970-01-01T00:10:00Z") {
+  tab = open_with(two_species())
+  expect bags_drawn(tab) == ["1,000", "1,000", "200", "200"]
+}

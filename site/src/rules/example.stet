@@ -105,6 +105,11 @@ test "there's something to sow on any day of the year" {
   expect not nursery_for(today).plan(weeks.containing(today)).proposed.is_empty()
 }
 
+test "there's a nursery to start from, whatever the clock says" (today: Date) {
+  expect nursery_for(today).species.size == Tree.all.size
+  expect empty_nursery(today).species.is_empty()
+}
+
 // The solver uses a third sowing, which once left the usual rains nine short for no reason.
 test "in January, gao is sown twice, and meets its target for the usual rains" {
   today = day_in(2027, 1, 8)

@@ -50,7 +50,9 @@ fn day_in(year: Int, month: Int, day: Int) -> Date {
 }
 
 // The well falls as the dry season wears on.
-fn season_in(year: Int) -> Season {
+fn season_in(by_clock: Int) -> Season {
+  // A device's clock can be far out, and the page still has to open.
+  year = by_clock.clamp(weeks.first_year, weeks.last_year)
   rains = Rains { early: day_in(year, 6, 7), usual: day_in(year, 6, 28), late: day_in(year, 7, 19) }
   changes = [(3, 6500), (4, 6000), (5, 5400), (6, 5000), (7, 4800)].map(((month, litres)) => {
     YieldChange { from: weeks.containing(day_in(year, month, 7)), litres }

@@ -32,6 +32,15 @@ test "a date is saved if she goes straight back to the plan" {
   expect tallies(tab) == ["100", "700", "700"]
 }
 
+test "she's told if she goes back to the plan with a date that couldn't be saved" {
+  tab = open_settings()
+  tab.type(role(:field, "Early"), "2027-07-01")
+  go_to(tab, "Plan")
+  expect tab.is_visible(
+    "The rain dates weren't saved. The dates have to be in order: early, usual, late."
+  )
+}
+
 test "beds are saved as they're entered, unless they make no sense" {
   tab = open_settings()
   for text in ["40", "-3", "lots", ""] {

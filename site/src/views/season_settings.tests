@@ -41,6 +41,22 @@ test "she's told if she goes back to the plan with a date that couldn't be saved
   )
 }
 
+// A number that's only blanked isn't an entry, and keeps its old value.
+test "whatever she types in a field that saves itself, a notice says what became of it" {
+  tab = open_settings()
+  field = each("Litres a week, at first", "Square metres of beds", "Early", "Usual", "Late")
+  entries: List<Text> = if season.Rain.all.any(rain => rain.label == field) {
+    ["2027-06-20", "2027-08-01", "0027-06-20", ""]
+  } else {
+    ["40", "12.5", "-3", "lots"]
+  }
+
+  tab.type(role(:field, field), each(entries))
+  expect not tab.screen().contains("Dismiss")
+  go_to(tab, "Batches")
+  expect tab.screen().contains("Dismiss")
+}
+
 test "beds are saved as they're entered, unless they make no sense" {
   tab = open_settings()
   for text in ["40", "-3", "lots", ""] {

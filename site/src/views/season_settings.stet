@@ -3,9 +3,11 @@ import icons { Icon }
 import locale
 import time { Date }
 import widgets/dialog
+import widgets/toasts
 import ../rules/season { BedArea, DateProblem, Rains, Yield, YieldChange }
 import ../rules/species { BagSize }
 import ../rules/weeks
+import ../sections
 import ../store
 import ../words
 import ./season_chart { SeasonChart }
@@ -22,21 +24,30 @@ pub view SeasonSettings() {
   <SeasonChart rain={:late}/>
 }
 
+// Why the dates in the fields aren't saved. It outlives them, so that she's told if she leaves.
+var date_problem: Text? = none
+
+task report_dropped_dates {
+  run while sections.current != :season
+
+  message = @date_problem.take() else return
+  toasts.show("The rain dates weren't saved. {message}", kind: :error, duration: 0s)
+}
+
 view RainDates() {
   var early: Date? = store.rains.early
   var usual: Date? = store.rains.usual
   var late: Date? = store.rains.late
-  var problem: Text? = none
 
   // The saved dates can also change by Undo, or in another tab.
   task follow_saved_dates {
     restart on store.rains
 
     (@early, @usual, @late) = (store.rains.early, store.rains.usual, store.rains.late)
-    @problem = none
+    @date_problem = none
   }
 
-  fn save() { @problem = save_rains(@early, @usual, @late) }
+  fn save() { @date_problem = save_rains(@early, @usual, @late) }
 
   <section class="panel">
     <hgroup>
@@ -48,7 +59,7 @@ view RainDates() {
       <label>"Usual" <input type="date" value={edit @usual}/></label>
       <label>"Late" <input type="date" value={edit @late}/></label>
     </div>
-    if @problem is some(message) {
+    if @date_problem is some(message) {
       <p class="alert danger" role="alert">"Not saved yet. {message}"</p>
     }
   </section>

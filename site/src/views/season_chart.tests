@@ -1,4 +1,4 @@
-import test_tabs { BrowserTab, css }
+import test_tabs { BrowserTab, css, role, wait }
 import ../rules/samples { march }
 import ../rules/season { YieldChange }
 import ../visits { choose_rain, lock_first_acacia, open_with, two_species }
@@ -61,4 +61,23 @@ test "each week is set against its own yield, and one that's just full isn't mar
   expect reading(tab, "water", 18) == "Week of Jul 5: 1,300 L of 5,000 L"
   expect reading(tab, "water", 19) == "Week of Jul 12: 800 L of 800 L"
   expect tab.count(css(".week.over")) == 0 and tab.count(css(".overfull")) == 0
+}
+
+fn tip_after(tab: BrowserTab, key: Str) -> Text {
+  tab.press(key)
+  wait(1s)
+  tab.texts(role(:tooltip)).join("|")
+}
+
+test "the keyboard can read when a batch is ready, and each week's water and beds" {
+  set_time_limit(120s)
+  tab = open_with(two_species())
+  tab.focus("Open Moringa of Apr 26")
+  expect tip_after(tab, "tab")
+    == "Sown in the week of May 24. Ready from the week of Jul 5 through that of Jul 26."
+  expect tip_after(tab, "tab") == "Week of Mar 1: 500 L of 5,000 L"
+  expect tip_after(tab, "right") == "Week of Mar 8: 500 L of 5,000 L"
+  expect tip_after(tab, "end") == "Week of Aug 9: 0 L of 5,000 L"
+  expect tip_after(tab, "tab") == "Week of Mar 1: 10 m² of 100 m²"
+  expect tip_after(tab, "left") == "Week of Feb 22: 0 m² of 100 m²"
 }

@@ -33,6 +33,15 @@ test "every section fits a phone" {
   }
 }
 
+test "whatever has a tooltip takes the focus, or follows a button that has one" {
+  tab = open_tab("/")
+  for section in Section.all {
+    go_to(tab, section.label)
+    expect tab.count(css("[data-tip]:not(button):not([tabindex])"))
+      == tab.count(css("button[data-tip] + div[data-tip]"))
+  }
+}
+
 test "random use never breaks the page" {
   set_time_limit(120s)
   tab = open_with(two_species(litres: 1000))

@@ -7,7 +7,7 @@ small { color: var(--muted-foreground); line-height: 1.35 }
 
 .track { display: flex; height: 5.5rem; border-bottom: 1px solid var(--rule) }
 .week { position: relative; flex: 1 }
-.week:hover { background: color-mix(in srgb, var(--tone) 14%, transparent) }
+.week:hover, .week:focus-visible { background: color-mix(in srgb, var(--tone) 14%, transparent) }
 .week.over { --tone: var(--destructive) }
 
 i { position: absolute; inset: auto 1px 0 0; transition: height 0.3s }

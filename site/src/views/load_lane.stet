@@ -1,5 +1,6 @@
 // A column for each week, with what the batches need of one resource against what there is.
 import icons { Icon }
+import widgets/list_keys
 import ../rules/batch { Resource, total_need }
 import ../rules/plan { Plan }
 import ../rules/schedule { Span }
@@ -24,6 +25,17 @@ pub view LoadLane(resource: Resource, span: Span, rain: Rain) {
   live scale = @loads.map(load => max(load.needed, load.supply)).max() else 0
   live tightest = @loads.filter(load => load.needed > 0).min_by(load => load.supply - load.needed)
 
+  // Tab stops at one week, and the arrow keys go on to the others.
+  var focused_week: Int? = none
+  live tab_stop = (@focused_week else store.this_week).clamp(span.first, span.end - 1)
+
+  fn move_focus(pressed: KeyEvent, from: Size) {
+    move = list_keys.move_for(pressed.key, :row) else return
+    to = list_keys.item_after(move, from, @loads.size, :stop, _ => true) else return
+    pressed.prevent_default()
+    Window.focus("week-{resource.name}-{to}")
+  }
+
   <div class="lane load" data-resource={resource}>
     <div class="label">
       <strong>
@@ -35,8 +47,16 @@ pub view LoadLane(resource: Resource, span: Span, rain: Rain) {
       }
     </div>
     <div class="track">
-      for load in @loads {
-        <Column resource={resource} load={load} scale={@scale}/>
+      for at, load in @loads {
+        <Column
+          resource={resource}
+          load={load}
+          scale={@scale}
+          id="week-{resource.name}-{at}"
+          tabindex={if load.week == @tab_stop { 0 } else { -1 }}
+          on.focus={@focused_week = load.week}
+          on.keydown={move_focus(event, at)}
+        />
       }
     </div>
     <small class="note">
@@ -45,7 +65,7 @@ pub view LoadLane(resource: Resource, span: Span, rain: Rain) {
   </div>
 }
 
-view Column(resource: Resource, load: Load, scale: Int) {
+view Column(resource: Resource, load: Load, scale: Int, ...div) {
   live description = "Week of {words.week(load.week)}: {usage(resource, load)}"
 
   <div
@@ -54,6 +74,7 @@ view Column(resource: Resource, load: Load, scale: Int) {
     role="img"
     aria-label={@description}
     data-tip={@description}
+    ...
   >
     <i class="needed" style.height="{percent(load.needed, scale)}%"></i>
     <i class="locked" style.height="{percent(load.locked, scale)}%"></i>

@@ -61,6 +61,7 @@ view BatchLane(listing: Listing, span: Span, rain_week: Int) {
   live batch = listing.batch
   live ready_from = @batch.week + @batch.species.youngest
   live ready_until = @batch.week + @batch.species.oldest
+  live dates = "Sown in the week of {words.week(@batch.week)}. Ready from the week of {words.week(@ready_from)} through that of {words.week(@ready_until)}."
 
   <div
     class="lane batch"
@@ -70,16 +71,14 @@ view BatchLane(listing: Listing, span: Span, rain_week: Int) {
     <button
       class="plain label"
       aria-label="Open {words.batch_name(@batch)}"
+      data-tip={@dates}
       on.click={batch_dialog.open(listing)}
     >
       <span class="name">{@batch.species.name}</span>
       if listing.is_locked() { <Icon name={icons.lock}/> }
       <small>{words.bags(@batch.bags)}</small>
     </button>
-    <div
-      class="track"
-      data-tip="Sown in the week of {words.week(@batch.week)}. Ready from the week of {words.week(@ready_from)} through that of {words.week(@ready_until)}."
-    >
+    <div class="track" data-tip={@dates}>
       <i
         class="growing"
         style.left="{span.percent(@batch.week)}%"

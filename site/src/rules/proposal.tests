@@ -72,3 +72,9 @@ test "the remedy is enough to meet every target" (litres: u8, beds: u8, target: 
   plan = planned(season, all_species)
   expect Rain.all.all(rain => Outlook.of(plan, all_species, rain).short() == 0)
 }
+
+// The two sowings that it takes would cover 13,334 m².
+test "no remedy is offered for a target that the largest beds couldn't meet" {
+  all_species = [Species { ..acacia(), target: 400_000 }]
+  expect remedies(planned(season_with(), all_species), all_species) == []
+}

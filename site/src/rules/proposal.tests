@@ -2,6 +2,7 @@ import ./batch { Batch }
 import ./outlook { Cause }
 import ./samples { acacia, march, moringa, season_with }
 import ./season { YieldChange }
+import ./species { BagWater, Percent, Target }
 
 fn planned(season: Season, all_species: [Species], this_week: Int = march) -> Plan {
   var plan = Plan(season, this_week, [])
@@ -51,9 +52,7 @@ test "locked batches that outrun the well are reported, from this week on" {
     == [Excess { resource: :water, amount: 31, first_week: march + 2, last_week: march + 18 }]
 }
 
-test "the remedy is enough to meet every target" (litres: u8, beds: u8, target: u16) {
-  all_species = [acacia(), Species { ..moringa(), target, sprouting: 67, survival: 83 }]
-  var season = season_with(litres: Int(litres) * 10, bed_area: beds)
+fn is_remedied(take season: Season, all_species: [Species]) -> Bool {
   for remedy in remedies(planned(season, all_species), all_species) {
     match remedy.resource {
       :beds => season.bed_area += remedy.amount
@@ -70,7 +69,22 @@ test "the remedy is enough to meet every target" (litres: u8, beds: u8, target: 
   }
 
   plan = planned(season, all_species)
-  expect Rain.all.all(rain => Outlook.of(plan, all_species, rain).short() == 0)
+  Rain.all.all(rain => Outlook.of(plan, all_species, rain).short() == 0)
+}
+
+test "the remedy is enough to meet every target" (litres: u8, beds: u8, target: u16) {
+  all_species = [acacia(), Species { ..moringa(), target, sprouting: 67, survival: 83 }]
+  expect is_remedied(season_with(litres: Int(litres) * 10, bed_area: beds), all_species)
+}
+
+test "at any size, a remedy that's offered is enough" (
+  target: Target,
+  sprouting: Percent,
+  water: BagWater,
+) {
+  all_species = [acacia(), Species { ..moringa(), target, sprouting, water }]
+  expect remedies(planned(season_with(), all_species), all_species).is_empty()
+    or is_remedied(season_with(), all_species)
 }
 
 // The two sowings that it takes would cover 13,334 m².

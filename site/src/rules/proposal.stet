@@ -147,7 +147,8 @@ fn excess_of(resource: Resource, plan: Plan, season: Season) -> Excess? {
 }
 
 // Returns extra water and beds that would meet every target that there's still time for. It comes
-// from planning as if there were no limits, so a little less might do.
+// from planning with the most that she could enter, so a little less might do. If even that isn't
+// enough, there's no remedy to offer.
 pub fn remedies(plan: Plan, all_species: [Species]) -> List<Excess> {
   plenty = Season {
     ..plan.season,
@@ -157,5 +158,7 @@ pub fn remedies(plan: Plan, all_species: [Species]) -> List<Excess> {
 
   var unlimited = Plan(plenty, plan.this_week, plan.locked)
   sow_targets(edit unlimited, all_species)
+  lines = Rain.all.flat_map(rain => Outlook.of(unlimited, all_species, rain).lines)
+  if lines.any(line => line.cause is some(:lack_of(_))) { return [] }
   excesses(unlimited, plan.season)
 }

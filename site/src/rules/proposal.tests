@@ -31,6 +31,21 @@ test "when it's too late for a species, extra of its substitute is sown" {
   expect early.lines[1].lent == 600 and early.lines[1].balance.ready == 700
 }
 
+// It's too late for all but the moringa. The third has 600 to spare, and the second takes no other.
+test "a substitute is sown if that frees another, for a species that has no choice" {
+  all_species = [
+    Species { ..acacia(), substitutes: [3, 4] },
+    Species { ..acacia(), id: 2, substitutes: [3] },
+    Species { ..acacia(), id: 3 },
+    Species { ..moringa(), id: 4 },
+  ]
+  var plan =
+    Plan(season_with(), march + 3, [Batch { species: all_species[2], week: march, bags: 2000 }])
+  sow_targets(edit plan, all_species)
+  sow_substitutes(edit plan, all_species)
+  expect Outlook.of(plan, all_species, :early).missing() == 0 and plan.ready(4, :early) == 700
+}
+
 test "substitutes never take room from a species' own target" (beds: u8, weeks_on: u8) {
   all_species = [
     Species { ..acacia(), substitutes: [2] },

@@ -59,6 +59,32 @@ test "substitutes never take room from a species' own target" (beds: u8, weeks_o
   }
 }
 
+type Pick = Int where 0 <= it <= 5
+
+// Four species are too late for the early rains, and two of those have seedlings to spare.
+test "once substitutes are sown, no other sowing would leave fewer missing" (
+  accepts: [[Pick; 2]; 6],
+  beds: u8,
+) {
+  all_species = List.filled_by(accepts.size, id => {
+    kind = if id < 4 { acacia() } else { moringa() }
+    Species { ..kind, id, substitutes: accepts[id].map(other => Int(other)) }
+  })
+
+  locked = all_species[..2].map(species => Batch { species, week: march, bags: 1700 })
+  var plan = Plan(season_with(bed_area: 80 + Int(beds)), march + 3, locked)
+  sow_targets(edit plan, all_species)
+  sow_substitutes(edit plan, all_species)
+  for option in all_species.flat_map(species => options_for(plan, species)) {
+    var trial = copy plan
+    trial.propose(option.species, option.week, batch.max_bags)
+    for rain in option.serves {
+      expect Outlook.of(trial, all_species, rain).missing()
+        == Outlook.of(plan, all_species, rain).missing()
+    }
+  }
+}
+
 test "locked batches that outrun the well are reported, from this week on" {
   var drying = season_with(litres: 40)
   drying.well.set_change(YieldChange { from: march + 10, litres: 20 })

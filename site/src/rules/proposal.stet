@@ -2,11 +2,12 @@
 // left. It also works out what the nursery would need in order to do better.
 import ./batch { Resource, needed }
 import ./options { Goal, options_for, target_of }
-import ./outlook { Outlook }
+import ./outlook { Line, Outlook }
 import ./plan { Plan }
 import ./planner
 import ./season { Rain, Season, Well }
 import ./species { Species }
+import ./substitutes
 
 pub fn sow_targets(edit plan: Plan, all_species: [Species]) {
   planner.fill(edit plan, all_species.map(target_of))
@@ -15,8 +16,7 @@ pub fn sow_targets(edit plan: Plan, all_species: [Species]) {
 // A species' first choice may run out of room, so each round moves on to those that still have
 // some.
 pub fn sow_substitutes(edit plan: Plan, all_species: [Species]) {
-  rounds = all_species.map(species => species.substitutes.size).max() else 0
-  for _ in 0..rounds {
+  for _ in 0..all_species.size {
     goals = goals_for_substitutes(plan, all_species)
     if goals.is_empty() { return }
     planner.fill(edit plan, goals)
@@ -26,17 +26,28 @@ pub fn sow_substitutes(edit plan: Plan, all_species: [Species]) {
 fn goals_for_substitutes(plan: Plan, all_species: [Species]) -> List<Goal> {
   var goals = Map<Int, Goal>()
   for rain in Rain.all {
-    for line in Outlook.of(plan, all_species, rain).lines {
-      if line.missing() == 0 { continue }
-      accepted =
-        line.balance.species.substitutes.flat_map(id => all_species.filter(it => it.id == id))
-      species = accepted.first_where(it => can_grow_more(plan, it, rain)) else continue
+    lines = Outlook.of(plan, all_species, rain).lines
+    var balances = lines.map(line => line.balance)
+    for at in candidates(lines) {
+      species = all_species[at]
+      if not can_grow_more(plan, species, rain) { continue }
+      extra = substitutes.demand_for(balances, at)
+      if extra == 0 { continue }
+      balances[at].ready += extra
       wanted = Rain.all.map(each => plan.ready(species.id, each))
-      goals.get_or_insert(species.id, Goal { species, wanted }).wanted[Int(rain)] += line.missing()
+      goals.get_or_insert(species.id, Goal { species, wanted }).wanted[Int(rain)] += extra
     }
   }
 
   goals.values()
+}
+
+// Returns the positions of the species that a short one accepts, starting with the choices of those
+// that still have seedlings missing.
+fn candidates(lines: [Line]) -> Set<Size> {
+  short = lines.filter(line => line.balance.short() > 0).sorted_by(line => line.missing() == 0)
+  accepted = short.flat_map(line => line.balance.species.substitutes)
+  Set.of(accepted.filter_map(id => lines.find_where(line => line.balance.species.id == id)))
 }
 
 fn can_grow_more(plan: Plan, species: Species, rain: Rain) -> Bool {

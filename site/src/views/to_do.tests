@@ -1,6 +1,9 @@
 import test_tabs { BrowserTab, css, wait }
+import ../rules/batch { Count }
 import ../rules/nursery { Sowing }
 import ../rules/samples { march }
+import ../rules/season { Rains }
+import ../rules/weeks
 import ../visits { count_first_acacia, go_to, open_with, tallies, two_species }
 
 with test_tabs
@@ -27,6 +30,17 @@ test "a batch that has spoiled is to be cleared away" {
   expect not titles(tab).has("Clear away 1,000 bags of Acacia")
   wait(24h * 7)
   expect titles(tab).has("Clear away 1,000 bags of Acacia")
+}
+
+test "only what's still in the beds is to be cleared away" {
+  var nursery = two_species()
+  count = Count { sprouted: 400, cleared_in: march - 15 }
+  nursery.apply(:lock(Sowing { species_id: 1, week: march - 19, bags: 1000, count }, none), march)
+  expect titles(open_with(nursery)).has("Clear away 400 bags of Acacia")
+
+  planted_on = weeks.monday(march - 3)
+  nursery.apply(:set_rains(Rains { early: planted_on, usual: planted_on, late: planted_on }), march)
+  expect open_with(nursery).is_visible("There's nothing to sow or count.")
 }
 
 test "a batch that she sowed and forgot to lock can be locked weeks later" {

@@ -1,19 +1,35 @@
 // What the plan asks the manager to do now.
 import ./options { weeks_to_sprout }
+import ./plan { plantable_from }
 import ./schedule { Listing }
 
 pub type Task = sow | count | throw_out
 
-pub data Job { task: Task, listing: Listing }
+pub data Job { task: Task, listing: Listing, bags: Int }
 
 // The plan stops watering a batch once it's too old, so she's reminded of that for a while.
 const weeks_to_remind = 2
 
+spec fn is_in_beds(job: Job, this_week: Int, late_week: Int) -> Bool {
+  batch = job.listing.batch
+  is_planted = late_week < this_week and plantable_from(batch, late_week) > 0
+  not is_planted
+    and job.bags
+      == if batch.count is some(count) and count.cleared_in is not none {
+        Int(count.sprouted)
+      } else {
+        Int(batch.bags)
+      }
+}
+
 // The sowings are this week's, or else those of the next week that has any.
-pub fn due(listings: [Listing], this_week: Int) -> List<Job> {
+pub fn due(listings: [Listing], this_week: Int, late_week: Int) -> List<Job> {
+  // No job is about seedlings that have been planted, or about empty bags that she has cleared.
+  claim every job in result { is_in_beds(job, this_week, late_week) }
+
   next_sowing = listings.filter(it => not it.is_locked()).map(it => Int(it.batch.week)).min()
   jobs = listings.filter_map(listing => task_for(listing, this_week, next_sowing)
-    .map(task => Job { task, listing }))
+    .map(task => Job { task, listing, bags: listing.batch.bags }))
   jobs.sorted_by(job => (job.listing.batch.week > this_week, Int(job.task)))
 }
 

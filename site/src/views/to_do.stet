@@ -7,7 +7,7 @@ import ../words
 import ./batch_dialog
 
 pub view ToDo() {
-  live due = jobs.due(store.listings, store.this_week)
+  live due = jobs.due(store.listings, store.this_week, store.rains.week(:late))
 
   <section class="panel to-do" tabindex="-1">
     <h2>"To do, week of {words.week(store.this_week)}"</h2>
@@ -24,7 +24,7 @@ pub view ToDo() {
 
 view JobItem(job: Job) {
   live batch = job.listing.batch
-  live bags = "{words.bags(@batch.bags)} of {@batch.species.name}"
+  live bags = "{words.bags(job.bags)} of {@batch.species.name}"
   live sown_in = "Sown in the week of {words.week(@batch.week)}"
 
   <li>

@@ -1,4 +1,5 @@
 // What the plan asks the manager to do now.
+import ./batch { Batch }
 import ./options { weeks_to_sprout }
 import ./plan { plantable_from }
 import ./schedule { Listing }
@@ -28,9 +29,14 @@ pub fn due(listings: [Listing], this_week: Int, late_week: Int) -> List<Job> {
   claim every job in result { is_in_beds(job, this_week, late_week) }
 
   next_sowing = listings.filter(it => not it.is_locked()).map(it => Int(it.batch.week)).min()
-  jobs = listings.filter_map(listing => task_for(listing, this_week, next_sowing)
-    .map(task => Job { task, listing, bags: listing.batch.bags }))
+  unplanted = listings.filter(it => this_week <= late_week or it.batch.stage(late_week) is not :ready)
+  jobs = unplanted.filter_map(listing => task_for(listing, this_week, next_sowing)
+    .map(task => Job { task, listing, bags: bags_left(listing.batch) }))
   jobs.sorted_by(job => (job.listing.batch.week > this_week, Int(job.task)))
+}
+
+fn bags_left(batch: Batch) -> Int {
+  if batch.count?.cleared_in is none { batch.bags } else { batch.sprouts() }
 }
 
 fn task_for(listing: Listing, this_week: Int, next_sowing: Int?) -> Task? {

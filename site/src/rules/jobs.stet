@@ -29,7 +29,8 @@ pub fn due(listings: [Listing], this_week: Int, late_week: Int) -> List<Job> {
   claim every job in result { is_in_beds(job, this_week, late_week) }
 
   next_sowing = listings.filter(it => not it.is_locked()).map(it => Int(it.batch.week)).min()
-  unplanted = listings.filter(it => this_week <= late_week or it.batch.stage(late_week) is not :ready)
+  unplanted =
+    listings.filter(it => this_week <= late_week or it.batch.stage(late_week) is not :ready)
   jobs = unplanted.filter_map(listing => task_for(listing, this_week, next_sowing)
     .map(task => Job { task, listing, bags: bags_left(listing.batch) }))
   jobs.sorted_by(job => (job.listing.batch.week > this_week, Int(job.task)))

@@ -1,4 +1,4 @@
-import test_tabs { css, open_tab, role, wait }
+import test_tabs { BrowserTab, css, open_tab, role, wait }
 import ../visits {
   bags_drawn, count_first_acacia, lock_first_acacia, open_with, tallies, two_species,
 }
@@ -134,4 +134,24 @@ test "a form that was left open doesn't erase a count from another tab" {
   tab.type("Bags sown", "990")
   tab.click(each("Save and replan", "Unlock: it wasn't sown"))
   expect tab.texts(css(".batch .note"))[0] == "300 ready"
+}
+
+// She records a batch with its empty bags cleared, and then corrects its date to February 8.
+fn recorded_in_error(mistyped: Str) -> BrowserTab {
+  tab = open_with(two_species(bed_area: 0))
+  tab.click("Record another sowing")
+  tab.type(css("dialog select"), "Acacia")
+  tab.type("Sown in the week of", mistyped)
+  tab.type("Bags sown", "1000")
+  tab.type("Bags that sprouted", "100")
+  tab.click("I've cleared away the empty bags")
+  tab.click("Lock batch")
+  tab.click(css(".batch.locked button"))
+  tab.type("Sown in the week of", "2027-02-08")
+  tab.click("Save and replan")
+  tab
+}
+
+test "cleared bags stay cleared when a mistyped year is corrected" {
+  expect recorded_in_error("2028-02-08").count(role(:img, "Week of Mar 8: 50 L of 5,000 L")) == 1
 }

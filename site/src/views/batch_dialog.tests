@@ -155,3 +155,12 @@ fn recorded_in_error(mistyped: Str) -> BrowserTab {
 test "cleared bags stay cleared when a mistyped year is corrected" {
   expect recorded_in_error("2028-02-08").count(role(:img, "Week of Mar 8: 50 L of 5,000 L")) == 1
 }
+
+test "whatever date a batch first had, its empty bags go in the week that she says so" {
+  tab = recorded_in_error(
+    each("2026-02-08", "2027-02-08", "2027-03-07", "2027-03-08", "2027-12-08")
+  )
+  for reading in ["Week of Mar 1: 500 L of 5,000 L", "Week of Mar 8: 50 L of 5,000 L"] {
+    expect tab.count(role(:img, reading)) == 1
+  }
+}

@@ -44,7 +44,8 @@ view BatchForm(original: Batch?, locked_as: Int?) {
     if @problem is not none { return none }
     week = weeks.containing(try @day)
     cleared_in = if @is_cleared {
-      Week.of(max(week, original?.count?.cleared_in else store.this_week))
+      marked_in = min(store.this_week, original?.count?.cleared_in else store.this_week)
+      Week.of(max(week, marked_in))
     } else {
       none
     }

@@ -44,6 +44,12 @@ pub fn rows(listings: [Listing], rains: Rains) -> List<Row> {
     )
   }
 
+  // The sprouts that she reads are her own count, wherever she has made one.
+  claim every at, row in result {
+    row.bags == listings[at].batch.bags
+      and if listings[at].batch.count is some(count) { row.sprouts == count.sprouted }
+  }
+
   List.filled_by(listings.size, position => {
     batch = listings[position].batch
     Row {

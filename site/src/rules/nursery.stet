@@ -174,7 +174,7 @@ pub type Change =
   | start_season(seen: Season, next: Season)
 
 // What a change is about is no longer as she saw it, as when another tab has changed or removed it.
-pub data Gone {}
+pub data Stale {}
 
 spec fn may_alter(change: Change, before: Nursery, id: Int, sowing: Sowing) -> Bool {
   match change {
@@ -268,7 +268,7 @@ pub fn Nursery.apply(edit self, change: Change, this_week: Int) {
     every id: Int { is_species_after(change, old self, id, @species.get(id)) }
   }
 
-  // A change is only refused if what it's about has gone, and then nothing is saved.
+  // A change is only refused if what it's about has changed or gone, and then nothing is saved.
   claim fails == is_stale(change, old self, this_week)
   claim if fails { identical(self, old self) }
 
@@ -375,27 +375,27 @@ fn Nursery.record(edit self, change: Change, this_week: Int) {
       @next_id += 1
     }
     :edit_species(seen, species) => {
-      if @species.get(species.id) != seen { fail Gone {} }
+      if @species.get(species.id) != seen { fail Stale {} }
       @species[species.id] = species
     }
     :remove_species(seen) => {
-      if @species.get(seen.id) != seen { fail Gone {} }
+      if @species.get(seen.id) != seen { fail Stale {} }
       @remove_species(seen)
     }
     :lock(sowing, proposal) => @lock(sowing, proposal, this_week)
     :amend(id, seen, sowing) => {
-      if @sown.get(id) != seen or not @species.has(sowing.species_id) { fail Gone {} }
+      if @sown.get(id) != seen or not @species.has(sowing.species_id) { fail Stale {} }
       @sown[id] = sowing
       if sowing.week != seen.week { @proposals.retain(other => not sowing.answers(other)) }
     }
     :unlock(id, seen) => {
-      if @sown.get(id) != seen { fail Gone {} }
+      if @sown.get(id) != seen { fail Stale {} }
       @sown.retain((other, _) => other != id)
     }
     :forget_overdue => @proposals.retain(sowing => sowing.week >= this_week)
     :sow_substitutes(is_on) => @sows_substitutes = is_on
     :start_season(seen, next) => {
-      if @season != seen { fail Gone {} }
+      if @season != seen { fail Stale {} }
       (@season, @sown, @proposals) = (next, Map(), [])
     }
   }
@@ -408,7 +408,7 @@ fn Nursery.lock(edit self, sowing: Sowing, proposal: Sowing?, this_week: Int) {
   is_withdrawn = proposal is some(planned)
     and not @proposals.has(planned)
     and position_of(planned, @plan(this_week).proposed) is none
-  if is_withdrawn or not @species.has(sowing.species_id) { fail Gone {} }
+  if is_withdrawn or not @species.has(sowing.species_id) { fail Stale {} }
   @proposals.retain(other => other != proposal and not sowing.answers(other))
   @add_sown(sowing)
 }

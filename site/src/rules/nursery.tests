@@ -105,7 +105,7 @@ test "a species takes its batches and its place as a substitute with it" {
   nursery.apply(:remove_species(nursery.species[1]), march)
   expect nursery.sown.is_empty() and nursery.species[2].substitutes.is_empty()
   expect proposed(nursery).all(it => it.species_id == 2)
-  expect nursery.apply(:lock(sowing(8, 200), none), march) fails Gone {}
+  expect nursery.apply(:lock(sowing(8, 200), none), march) fails Stale {}
 }
 
 test "a nursery reads back as it was saved, and a proposal that was edited is cut to fit" {
@@ -135,7 +135,7 @@ test "a proposal that was cut to fit isn't mistaken for one that another tab has
   edited.season.bed_area = 3
   expect proposed(edited) == [sowing(8, 50)]
   expect edited.apply(:lock(sowing(8, 50), sowing(8, 50)), march) succeeds
-  expect edited.apply(:lock(sowing(8, 50), sowing(8, 50)), march) fails Gone {}
+  expect edited.apply(:lock(sowing(8, 50), sowing(8, 50)), march) fails Stale {}
 }
 
 test "a file is refused if a batch has no species, part of a bag, or more sprouts than bags" {

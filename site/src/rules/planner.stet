@@ -9,7 +9,7 @@ import ./simplex { Activity, Program }
 import ./species { Species }
 
 // What a seedling is worth in each quarter of its target. The first are worth far more than the
-// last, so a shortage is shared out, and doesn't wipe out the thirstiest species or one rain date.
+// last, so a shortage is shared out, as long as there's room for a quarter of every target.
 const worth_by_quarter = [64.0, 16.0, 4.0, 1.0]
 
 // Proposes the batches that bring the plan as near to its goals as water and room allow.

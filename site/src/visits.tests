@@ -7,15 +7,31 @@
 //   Moringa  May 24     200 bags   100 seedlings, for late rains
 import json
 import test_tabs { BrowserTab, css, open_tab, role }
-import ./rules/nursery { Nursery }
+import ./rules/nursery { Nursery, Sowing }
 import ./rules/samples { acacia, march, moringa, season_with }
-import ./rules/season { BedArea, Yield }
+import ./rules/season { BedArea, Rains, Yield }
 import ./rules/species { Species }
+import ./rules/weeks
+
+pub const small = "Small, 100 to a m²"
+pub const medium = "Medium, 50 to a m²"
+pub const large = "Large, 25 to a m²"
 
 pub fn two_species(litres: Yield = 5000, bed_area: BedArea = 100) -> Nursery {
   var nursery = Nursery(season_with(litres: litres, bed_area: bed_area))
   nursery.apply(:add_species(Species { ..acacia(), substitutes: [2] }), march)
   nursery.apply(:add_species(moringa()), march)
+  nursery
+}
+
+// The rains are June 7, 14 and 21, and 1,200 acacias are wanted. Half of those are locked for
+// March 1, in 1,000 large bags that take 40 m² and 1,000 L a week.
+pub fn half_sown(litres: Yield = 5000, bed_area: BedArea = 40) -> Nursery {
+  var nursery = Nursery(season_with(litres: litres, bed_area: bed_area))
+  [early, usual, late] = [14, 15, 16].map(on => weeks.monday(march + on)) else panic("three dates")
+  nursery.apply(:set_rains(Rains { early, usual, late }), march)
+  nursery.apply(:add_species(Species { ..acacia(), target: 1200, water: 1, bag: :large }), march)
+  nursery.apply(:lock(Sowing { species_id: 1, week: march, bags: 1000 }, none), march)
   nursery
 }
 
@@ -34,6 +50,27 @@ pub fn choose_rain(tab: BrowserTab, name: Str) { tab.click(css(".rain-card[data-
 // Returns the bags in each of the chart's batches, in order of sowing.
 pub fn bags_drawn(tab: BrowserTab) -> List<Text> {
   tab.texts(css(".batch small")).map(text => text.replace(" bags", ""))
+}
+
+pub fn bags_proposed(tab: BrowserTab) -> List<Text> { tab.texts(css(".batch:not(.locked) small")) }
+
+// Returns the water and the room that the chart gives for a week, such as "Mar 1".
+pub fn needs_in(tab: BrowserTab, week: Str) -> List<Text> {
+  start = "Week of {week}: "
+  ["water", "beds"].map(resource => {
+    column = css("[data-resource={resource}] [aria-label^='{start}']")
+    label = tab.attribute(column, "aria-label") else panic("the chart has that week")
+    "{label.replace(start, "").cut_text(" of ").0}"
+  })
+}
+
+pub fn switch_acacia(tab: BrowserTab, size: Str, litres: Str) {
+  go_to(tab, "Species")
+  tab.click("Edit Acacia")
+  tab.type("Bag size", size)
+  tab.type("Litres a week for one bag", litres)
+  tab.click("Save and replan")
+  go_to(tab, "Plan")
 }
 
 pub fn lock_first_acacia(tab: BrowserTab) {

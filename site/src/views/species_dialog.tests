@@ -1,6 +1,7 @@
 import test_tabs { BrowserTab, css, open_tab, role }
 import ../visits {
-  bags_drawn, cells, count_first_acacia, go_to, lock_first_acacia, open_with, tallies, two_species,
+  bags_drawn, bags_proposed, cells, count_first_acacia, go_to, half_sown, large, lock_first_acacia,
+  needs_in, open_with, small, switch_acacia, tallies, two_species,
 }
 
 with test_tabs
@@ -103,4 +104,27 @@ test "a form that was left open doesn't put back a rate that another tab has cha
   other.click("Save and replan")
   tab.click("Save and replan")
   expect cells(tab, 1)[4] == "40%"
+}
+
+test "sown bags don't shrink when their species is switched to small ones" {
+  tab = open_with(half_sown())
+  switch_acacia(tab, small, "1")
+  if each(false, true) { tab.reload() }
+  expect needs_in(tab, "Mar 1") == ["1,000 L", "40 m²"]
+  expect bags_proposed(tab) == [] and tallies(tab) == ["600", "600", "600"]
+}
+
+test "a batch keeps its litres if its species' size and litres change in one save" {
+  tab = open_with(half_sown(litres: 1000, bed_area: 100))
+  switch_acacia(tab, small, "0.5")
+  expect needs_in(tab, "Mar 1") == ["1,000 L", "40 m²"] and bags_proposed(tab) == []
+}
+
+test "a batch follows its species' litres if the size stays the same" {
+  tab = open_with(half_sown(litres: 1000, bed_area: 100))
+  switch_acacia(tab, large, "0.5")
+  expect bags_proposed(tab) == ["1,000 bags"] and tallies(tab) == ["1,200", "1,200", "1,200"]
+
+  // That's 500 L for each of the two batches.
+  expect needs_in(tab, "Jun 7") == ["1,000 L", "80 m²"]
 }

@@ -1,7 +1,7 @@
 import ./batch { Resource }
 import ./samples { acacia, march, moringa, season_with }
 import ./season { Rain }
-import ./species { Litres }
+import ./species { BagSize, BagWater, Litres }
 
 // It proposes 200 bags of moringa, whose id is 1, in each of two weeks.
 fn small_nursery() -> Nursery {
@@ -96,6 +96,24 @@ test "a locked batch follows a change to its species' ages, rates, water and bag
   plan = nursery.plan(march)
   expect Rain.all.map(rain => plan.ready(1, rain)) == [0, 90, 90]
   expect Resource.all.map(resource => plan.need(resource, march + 21, :late)) == [400_00, 8_00]
+}
+
+test "however its species changes, a batch has its own room, and litres that suit its bags" (
+  sown_in: BagSize,
+  edits: [(BagSize, BagWater); 4],
+) {
+  var nursery = Nursery(season_with())
+  nursery.apply(:add_species(Species { ..acacia(), target: 0, bag: sown_in }), march)
+  nursery.apply(:lock(sowing(0, 100), none), march)
+  var litres = acacia().water
+  for (bag, water) in edits {
+    seen = copy nursery.species[1]
+    nursery.apply(:edit_species(seen, Species { ..seen, bag, water }), march)
+    if bag == sown_in { litres = water }
+    plan = json.decode<Nursery>(json.encode(nursery)).plan(march)
+    expect plan.need(:beds, march, :late) == [1_00, 2_00, 4_00][Int(sown_in)]
+    expect plan.need(:water, march, :late) == 100 * litres.units
+  }
 }
 
 test "a species takes its batches and its place as a substitute with it" {

@@ -6,7 +6,7 @@
 //   Moringa  Apr 26     200 bags   100 seedlings, for early and usual rains
 //   Moringa  May 24     200 bags   100 seedlings, for late rains
 import json
-import test_tabs { BrowserTab, css, open_tab, role }
+import test_tabs { BrowserTab, css, open_tab, role, wait }
 import ./rules/nursery { Nursery, Sowing }
 import ./rules/samples { acacia, march, moringa, season_with }
 import ./rules/season { BedArea, Rains, Yield }
@@ -40,6 +40,13 @@ pub fn open_with(nursery: Nursery) -> BrowserTab {
   tab.store(:unsent, "nursery", json.encode(nursery))
   tab.reload()
   tab
+}
+
+// She closes the page, and opens it again some weeks later.
+pub fn come_back(tab: BrowserTab, weeks_on: Int) -> BrowserTab {
+  tab.close()
+  wait(24h * 7 * weeks_on)
+  open_tab("/")
 }
 
 // Returns how many seedlings the cards say are ready, for early, usual and late rains.

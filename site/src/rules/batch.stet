@@ -1,7 +1,7 @@
 // A batch is some bags of one species that are sown in the same week. This file says how many
 // seedlings it gives, when they're ready, and what it uses in the meantime.
 import json { Json }
-import ./species { BagSize, Litres, Species }
+import ./species { Bag, BagSize, Litres, Species }
 import ./weeks { Week }
 
 pub const max_bags = 1_000_000
@@ -13,8 +13,14 @@ pub type Sprouts = Int where 0 <= it <= max_bags, "Enter a whole number from 0 t
 pub data Count { sprouted: Sprouts, cleared_in: Week? = none }
 pub Count is Json
 
-pub data Batch { species: Species, week: Week, bags: Bags, count: Count? = none }
-  where (count?.sprouted else 0) <= bags
+// A batch has an `own_bag` while its bags aren't of its species' size.
+pub data Batch {
+  species: Species,
+  week: Week,
+  bags: Bags,
+  count: Count? = none,
+  own_bag: Bag? = none,
+} where (count?.sprouted else 0) <= bags
 
 // Amounts of both are in hundredths of their unit, which keeps every sum exact.
 pub table Resource | label: Str | unit: Str {
@@ -30,15 +36,26 @@ pub spec fn bags_to_a_square_metre(size: BagSize) -> Int {
   }
 }
 
-pub fn Resource.per_bag(self, species: Species) -> Int {
+pub fn Resource.per_bag(self, bag: Bag) -> Int {
   claim result > 0
-  claim if self is :water { Litres.units(result) == species.water }
-  claim if self is :beds { result * bags_to_a_square_metre(species.bag) == 100 }
+  claim if self is :water { Litres.units(result) == bag.water }
+  claim if self is :beds { result * bags_to_a_square_metre(bag.size) == 100 }
 
   match self {
-    :water => species.water.units
-    :beds => species.bag.footprint
+    :water => bag.water.units
+    :beds => bag.size.footprint
   }
+}
+
+pub fn Batch.bag(self) -> Bag {
+  claim result.size == (@own_bag?.size else @species.bag)
+  claim if result.size == @species.bag {
+    result.water == @species.water
+  } else {
+    @own_bag == result
+  }
+
+  if @own_bag is some(own) and own.size != @species.bag { own } else { @species.usual_bag() }
 }
 
 pub fn Batch.sprouts(self) -> Int {
@@ -107,11 +124,11 @@ pub fn Batch.standing(self, week: Int, rain_week: Int) -> Int {
 }
 
 pub fn Batch.need(self, resource: Resource, week: Int, rain_week: Int) -> Int {
-  @standing(week, rain_week) * resource.per_bag(@species)
+  @standing(week, rain_week) * resource.per_bag(@bag())
 }
 
 pub spec fn needed(batches: [Batch], resource: Resource, week: Int, rain_week: Int) -> Int {
-  batches.sum(batch => batch.standing(week, rain_week) * resource.per_bag(batch.species))
+  batches.sum(batch => batch.standing(week, rain_week) * resource.per_bag(batch.bag()))
 }
 
 pub fn total_need(batches: [Batch], resource: Resource, week: Int, rain_week: Int) -> Int {

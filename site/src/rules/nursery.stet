@@ -1,18 +1,29 @@
 // All that the page saves: what the manager has entered, and the batches that were last proposed.
 import json { Json }
 import ./batch { Bags, Batch, Count }
-import ./plan { Plan, all_fit, fits_once_locked, is_crowded_out }
+import ./plan { Plan, all_fit, fits_once_locked, is_crowded_out, is_to_sow }
 import ./proposal
 import ./season { BedArea, Rains, Season, Well, Yield, YieldChange }
-import ./species { Species, have_distinct_ids }
+import ./species { Bag, Species, have_distinct_ids }
 import ./weeks { Week }
 
-// A batch as it's saved. It names its species, so that it follows any change to that.
-pub data Sowing { species_id: Int, week: Week, bags: Bags, count: Count? = none }
-  where (count?.sprouted else 0) <= bags
+// A batch as it's saved. It names its species, so that it follows that one's ages and rates.
+pub data Sowing {
+  species_id: Int,
+  week: Week,
+  bags: Bags,
+  count: Count? = none,
+  own_bag: Bag? = none,
+} where (count?.sprouted else 0) <= bags
 
 pub fn Sowing.of(batch: Batch) -> Sowing {
-  Sowing { species_id: batch.species.id, week: batch.week, bags: batch.bags, count: batch.count }
+  Sowing {
+    species_id: batch.species.id,
+    week: batch.week,
+    bags: batch.bags,
+    count: batch.count,
+    own_bag: batch.own_bag,
+  }
 }
 
 // Once she has said what she sowed of a species in a week, asking again could count it twice.
@@ -34,7 +45,15 @@ pub type Nursery {
   claim every id, species in @species { species.id == id and id < @next_id }
   claim every id, sowing in @sown { id < @next_id and @species.has(sowing.species_id) }
   // Only `apply` and its private helpers touch what she has entered.
-  claim every method except [apply, record, lock, follow_plan, add_sown, remove_species] {
+  claim every method except [
+    apply,
+    record,
+    lock,
+    follow_plan,
+    add_sown,
+    edit_species,
+    remove_species,
+  ] {
     identical(self, Nursery { ..old self, proposals: @proposals, planned_in: @planned_in })
   }
 
@@ -52,7 +71,7 @@ pub fn Nursery.all_species(self) -> List<Species> {
   @species.values()
 }
 
-// The batch has its species' ages, rates, water and bag as they now stand.
+// The batch has its species as it now stands.
 pub spec fn Nursery.is_current(self, batch: Batch) -> Bool {
   @species.get(batch.species.id) == batch.species
 }
@@ -67,6 +86,7 @@ pub fn Nursery.batch_of(self, sowing: Sowing) -> Batch {
     week: sowing.week,
     bags: sowing.bags,
     count: sowing.count,
+    own_bag: sowing.own_bag,
   }
 }
 
@@ -185,6 +205,17 @@ spec fn may_alter(change: Change, before: Nursery, id: Int, sowing: Sowing) -> B
   }
 }
 
+// A batch keeps its week, its bags, their size and its count. It takes its species' litres if that
+// has the same size, and otherwise keeps the litres that it had.
+spec fn keeps_its_bags(before: Nursery, after: Nursery, id: Int) -> Bool {
+  (some(was), some(now)) = (before.sown.get(id), after.sown.get(id)) else return false
+  species = after.species.get(was.species_id) else return false
+  (had, has) = (before.batch_of(was).bag(), after.batch_of(now).bag())
+  now == Sowing { ..was, own_bag: now.own_bag }
+    and has.size == had.size
+    and has.water == if has.size == species.bag { species.water } else { had.water }
+}
+
 spec fn is_season_after(change: Change, was: Season, now: Season) -> Bool {
   has_same_rest = now == Season { ..was, well: Well { ..was.well, changes: now.well.changes } }
   match change {
@@ -245,7 +276,11 @@ pub fn Nursery.apply(edit self, change: Change, this_week: Int) {
   // A locked batch stays just as it is, until the manager herself changes or removes it. A form
   // that shows something which has since changed can do neither.
   claim every id, sowing in old @sown {
-    may_alter(change, old self, id, sowing) or @sown.get(id) == sowing
+    if change is :edit_species(_, edited) and edited.id == sowing.species_id {
+      keeps_its_bags(old self, self, id)
+    } else {
+      may_alter(change, old self, id, sowing) or @sown.get(id) == sowing
+    }
   }
 
   claim if succeeds and change is :amend(id, _, sowing) { @sown.get(id) == sowing }
@@ -331,16 +366,14 @@ spec fn Nursery.can_keep(self, others: [Batch], sowing: Sowing, this_week: Int) 
 
 spec fn batches_of(sowings: [Sowing], all_species: Map<Int, Species>) -> [Batch] {
   sowings.flat_map(it => if all_species.get(it.species_id) is some(species) {
-    [Batch { species, week: it.week, bags: it.bags, count: it.count }]
+    [Batch { species, week: it.week, bags: it.bags, count: it.count, own_bag: it.own_bag }]
   } else {
     []
   })
 }
 
 spec fn Nursery.are_still_to_sow(self, batches: [Batch], this_week: Int) -> Bool {
-  every it in batches {
-    it.week >= this_week and it.count is none and @is_current(it)
-  }
+  every it in batches { is_to_sow(it, this_week) and @is_current(it) }
 }
 
 fn Nursery.follow_plan(edit self, sowing: Sowing, others: [Batch], this_week: Int) {
@@ -376,7 +409,7 @@ fn Nursery.record(edit self, change: Change, this_week: Int) {
     }
     :edit_species(seen, species) => {
       if @species.get(species.id) != seen { fail Stale {} }
-      @species[species.id] = species
+      @edit_species(species)
     }
     :remove_species(seen) => {
       if @species.get(seen.id) != seen { fail Stale {} }
@@ -411,6 +444,22 @@ fn Nursery.lock(edit self, sowing: Sowing, proposal: Sowing?, this_week: Int) {
   if is_withdrawn or not @species.has(sowing.species_id) { fail Stale {} }
   @proposals.retain(other => other != proposal and not sowing.answers(other))
   @add_sown(sowing)
+}
+
+fn Nursery.edit_species(edit self, species: Species) {
+  proved require @species.has(species.id)
+  claim every id, _ in old @sown { keeps_its_bags(old self, self, id) }
+  claim every id, it in old @sown { it.species_id == species.id or @sown.get(id) == it }
+  claim every id, _ in @sown { (old @sown).has(id) }
+
+  before = copy self
+  for _, edit sowing in @sown {
+    if sowing.species_id == species.id {
+      sowing.own_bag = species.bag_to_keep(before.batch_of(sowing).bag())
+    }
+  }
+
+  @species[species.id] = species
 }
 
 fn Nursery.remove_species(edit self, seen: Species) {

@@ -77,7 +77,7 @@ test "counting part of a proposal doesn't answer whether the rest was sown" {
   expect nursery.overdue(march + 10).map(Sowing.of) == [sowing(8, 50)]
 }
 
-test "a locked batch follows a change to its species' ages, rates, water and bag" {
+test "a locked batch follows a change to its species' ages, rates and water" {
   var nursery = small_nursery()
   nursery.apply(:lock(sowing(8, 200), sowing(8, 200)), march)
   changed = Species {
@@ -89,13 +89,12 @@ test "a locked batch follows a change to its species' ages, rates, water and bag
     sprouting: 90,
     survival: 50,
     water: 2,
-    bag: :large,
   }
 
   nursery.apply(:edit_species(nursery.species[1], changed), march)
   plan = nursery.plan(march)
   expect Rain.all.map(rain => plan.ready(1, rain)) == [0, 90, 90]
-  expect Resource.all.map(resource => plan.need(resource, march + 21, :late)) == [400_00, 8_00]
+  expect Resource.all.map(resource => plan.need(resource, march + 21, :late)) == [400_00, 4_00]
 }
 
 test "however its species changes, a batch has its own room, and litres that suit its bags" (
@@ -174,8 +173,9 @@ type Entry =
   | sown(Few, Few)
   | counted(Few, Few)
   | substitutes(Bool)
+  | bag(BagSize, Few)
 
-fn change_for(entry: Entry) -> Change {
+fn change_for(entry: Entry, seen: Species) -> Change {
   match entry {
     :rains(start, gap) => {
       first = weeks.monday(march + start)
@@ -193,6 +193,8 @@ fn change_for(entry: Entry) -> Change {
       )
     }
     :substitutes(is_on) => :sow_substitutes(is_on)
+    :bag(bag, thirst) =>
+      :edit_species(seen, Species { ..seen, bag, water: Litres.units(thirst * 10 + 10) })
   }
 }
 
@@ -200,7 +202,7 @@ fn after_entries(entries: [Entry]) -> Nursery {
   var nursery = Nursery(season_with(litres: 900, bed_area: 20))
   nursery.apply(:add_species(moringa()), march)
   nursery.apply(:add_species(Species { ..acacia(), substitutes: [1] }), march)
-  for entry in entries { nursery.apply(change_for(entry), march) }
+  for entry in entries { nursery.apply(change_for(entry, nursery.species[1]), march) }
 
   nursery
 }
@@ -226,8 +228,9 @@ test "whatever is entered, a tally by hand finds no proposed week overfull" (ent
         if weeks.monday(week) > date { break }
         is_cleared = week > (batch.count?.cleared_in else week)
         bags: Int = if is_cleared { batch.sprouts() } else { batch.bags }
-        litres.get_or_insert(week, 0) += batch.species.water * bags
-        square_cm.get_or_insert(week, 0) += bags * 10_000 / [100, 50, 25][Int(batch.species.bag)]
+        size = batch.own_bag?.size else batch.species.bag
+        litres.get_or_insert(week, 0) += (batch.own_bag?.water else batch.species.water) * bags
+        square_cm.get_or_insert(week, 0) += bags * 10_000 / [100, 50, 25][Int(size)]
         if i < plan.proposed.size { used.add(week) }
       }
     }

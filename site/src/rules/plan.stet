@@ -21,10 +21,14 @@ pub type Plan {
       every week: Int { fits(@season, @locked, @proposed, resource, week, rain) }
     }
   }
-  // The plan never asks for a sowing in a week that has gone, and never makes up a count.
-  claim every batch in @proposed { batch.week >= @this_week and batch.count is none }
+  // The plan never asks for a sowing in a week that has gone, and never makes up a count or a bag.
+  claim every batch in @proposed { is_to_sow(batch, @this_week) }
   // Planning changes nothing that's locked.
   claim every method { identical(self, Plan { ..old self, proposed: @proposed }) }
+
+pub spec fn is_to_sow(it: Batch, this_week: Int) -> Bool {
+  it.week >= this_week and it.count is none and it.own_bag is none
+}
 
 spec fn fits(
   season: Season,
@@ -61,12 +65,12 @@ pub proof fn fits_what_was_entered(plan: Plan, week: Int, rain: Rain) {
 }
 
 spec fn centilitres(batches: [Batch], week: Int, rain_week: Int) -> Int {
-  batches.sum(it => it.standing(week, rain_week) * it.species.water.units)
+  batches.sum(it => it.standing(week, rain_week) * it.bag().water.units)
 }
 
 spec fn square_centimetres(batches: [Batch], week: Int, rain_week: Int) -> Int {
   batches.sum(
-    it => it.standing(week, rain_week) * (10_000 / batch.bags_to_a_square_metre(it.species.bag))
+    it => it.standing(week, rain_week) * (10_000 / batch.bags_to_a_square_metre(it.bag().size))
   )
 }
 
@@ -92,12 +96,12 @@ pub fn Plan.room_in(self, resource: Resource, species: Species, sown_in: Week, r
   spec last = batch.last_week(species, sown_in, @season.rains.week(rain))
   claim 0 <= result <= batch.max_bags
   claim every week in sown_in..=last {
-    result * resource.per_bag(species) <= @spare(resource, week, rain)
+    result * resource.per_bag(species.usual_bag()) <= @spare(resource, week, rain)
   }
 
   // No room is held back: one more bag would be too many in some week.
   claim result == batch.max_bags or any week in sown_in..=last {
-    (result + 1) * resource.per_bag(species) > @spare(resource, week, rain)
+    (result + 1) * resource.per_bag(species.usual_bag()) > @spare(resource, week, rain)
   }
 
   claim result == batch.max_bags
@@ -105,7 +109,7 @@ pub fn Plan.room_in(self, resource: Resource, species: Species, sown_in: Week, r
 
   var room = batch.max_bags
   for week in sown_in..=batch.last_week(species, sown_in, @season.rains.week(rain)) {
-    room = min(room, @spare(resource, week, rain) / resource.per_bag(species))
+    room = min(room, @spare(resource, week, rain) / resource.per_bag(species.usual_bag()))
   }
 
   room
@@ -154,6 +158,12 @@ pub fn Plan.propose(edit self, species: Species, week: Week, wanted: Int) {
         has_room(@season, @locked, @proposed, added, resource, later, rain)
       }
     }
+  } by {
+    prove resource.per_bag(added.bag()) == resource.per_bag(species.usual_bag())
+    prove bags <= @room_in(resource, species, week, rain)
+    prove if added.standing(later, @season.rains.week(rain)) > 0 {
+      bags * resource.per_bag(species.usual_bag()) <= @spare(resource, later, rain)
+    }
   }
 
   @proposed.push(added)
@@ -170,7 +180,7 @@ spec fn has_room(
   rain: Rain,
 ) -> Bool {
   rain_week = season.rains.week(rain)
-  extra = added.standing(week, rain_week) * resource.per_bag(added.species)
+  extra = added.standing(week, rain_week) * resource.per_bag(added.bag())
   others = needed(locked, resource, week, rain_week) + needed(proposed, resource, week, rain_week)
   extra == 0 or others + extra <= season.supply(resource, week)
 }
@@ -185,7 +195,7 @@ pub spec fn all_fit(season: Season, locked: [Batch], proposed: [Batch]) -> Bool 
 
 // Rebuilds a plan from the batches that were proposed earlier.
 pub fn Plan.restore(season: Season, this_week: Int, locked: [Batch], saved: [Batch]) -> Plan {
-  proved require every it in saved { it.week >= this_week and it.count is none }
+  proved require every it in saved { is_to_sow(it, this_week) }
   claim result.season == season and result.this_week == this_week and result.locked == locked
 
   // If they still fit, the plan has them all, whole and in order.
@@ -229,7 +239,7 @@ pub fn Plan.restore(season: Season, this_week: Int, locked: [Batch], saved: [Bat
 }
 
 fn Plan.propose_again(edit self, it: Batch) {
-  proved require it.week >= @this_week and it.count is none
+  proved require is_to_sow(it, @this_week)
   claim (old @proposed).is_prefix_of(@proposed)
   claim if all_fit(@season, @locked, old @proposed + [it]) { @proposed == old @proposed + [it] }
   claim @proposed.has(it) or is_crowded_out(@season, @locked, @proposed, it)
@@ -274,7 +284,7 @@ spec fn are_too_many_in(
   rain_week = season.rains.week(rain)
   spare = max(0, season.supply(resource, week) - needed(others, resource, week, rain_week))
   sown_in <= week <= min(rain_week, sown_in + species.oldest)
-    and bags * resource.per_bag(species) > spare
+    and bags * resource.per_bag(species.usual_bag()) > spare
 }
 
 spec fn one_bag_of(it: Batch) -> Batch { Batch { species: it.species, week: it.week, bags: 1 } }

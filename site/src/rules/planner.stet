@@ -49,7 +49,7 @@ fn program_for(plan: Plan, goals: [Goal], options: [Option]) -> Program {
     var usage = option.serves.map(rain => (stocks[(species.id, rain)], -seedlings))
     for week in option.week..=batch.last_week(species, option.week, plan.season.rains.week(:late)) {
       for resource in Resource.all {
-        usage.push((supplies[(resource, week)], F64(resource.per_bag(species))))
+        usage.push((supplies[(resource, week)], F64(resource.per_bag(species.usual_bag()))))
       }
     }
 

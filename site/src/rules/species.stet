@@ -18,6 +18,10 @@ pub table BagSize | label: Str | footprint: Int {
   large           | "Large"    | 4
 }
 
+// What one bag takes: its room, and its water for a week.
+pub data Bag { size: BagSize, water: BagWater }
+pub Bag is Json
+
 // A seedling can be planted from `youngest` to `oldest` weeks after sowing. `sprouting` is the
 // share of bags that come up, and `survival` the share of those that live until planting. `water`
 // is for one bag for one week. `substitutes` has the ids of the species that may take its place.
@@ -42,6 +46,13 @@ pub spec fn have_distinct_ids(all: [Species]) -> Bool {
   every i, one in all {
     every j, other in all { i == j or one.id != other.id }
   }
+}
+
+pub fn Species.usual_bag(self) -> Bag { Bag { size: @bag, water: @water } }
+
+// Returns what a batch in this bag has to keep, or none if it can follow its species.
+pub fn Species.bag_to_keep(self, bag: Bag) -> Bag? {
+  if bag.size == @bag { none } else { bag }
 }
 
 // Estimates round down, so that the plan never counts on part of a seedling.

@@ -6,9 +6,11 @@ import ../rules/batch { Bags, Batch, Count, Sprouts }
 import ../rules/nursery { Sowing }
 import ../rules/schedule { Listing }
 import ../rules/season { Rain }
+import ../rules/species { Bag, BagSize, BagWater, Species }
 import ../rules/weeks { Week }
 import ../store
 import ../words
+import ./species_dialog { BagChoice }
 
 // A sowing that the plan didn't propose has no listing.
 data Subject { listing: Listing? }
@@ -34,14 +36,23 @@ view BatchForm(original: Batch?, locked_as: Int?) {
   var species_id: Int? = original?.species.id
   var day: Date? = weeks.monday(original?.week else store.this_week)
   var bags: Bags? = original?.bags
+  var size = original?.bag().size else BagSize.small
+  var water: BagWater? = original?.bag().water
   var sprouted: Sprouts? = original?.count?.sprouted
   var is_cleared = original?.count?.cleared_in is not none
   var has_tried = false
 
+  live chosen = species_for(@species_id, original)
   live problem = problem_with(@day, @bags, @sprouted)
+
+  fn offer_usual_bag() {
+    species = @chosen else return
+    (@size, @water) = (species.bag, species.water)
+  }
 
   fn entered() -> Batch? {
     if @problem is not none { return none }
+    species = try @chosen
     week = weeks.containing(try @day)
     cleared_in = if @is_cleared {
       marked_in = min(store.this_week, original?.count?.cleared_in else store.this_week)
@@ -51,10 +62,11 @@ view BatchForm(original: Batch?, locked_as: Int?) {
     }
 
     Batch {
-      species: try (store.nursery.species.get(try @species_id) else original?.species),
+      species,
       week,
       bags: try @bags,
       count: @sprouted.map(number => Count { sprouted: number, cleared_in }),
+      own_bag: if @size == species.bag { none } else { Bag { size: @size, water: try @water } },
     }
   }
 
@@ -68,7 +80,7 @@ view BatchForm(original: Batch?, locked_as: Int?) {
     if original is none {
       <label>
         "Species"
-        <select required value={edit @species_id}>
+        <select required value={edit @species_id} on.change={offer_usual_bag()}>
           <option value="">"Choose one"</option>
           for species in store.all_species { <option value="{species.id}">{species.name}</option> }
         </select>
@@ -85,6 +97,14 @@ view BatchForm(original: Batch?, locked_as: Int?) {
           value={edit @bags}
         />
       </label>
+      if @chosen is some(species) {
+        <BagChoice bag={edit @size}/>
+        if @size != species.bag {
+          <label>
+            "Litres a week for one bag" <input required inputmode="decimal" value={edit @water}/>
+          </label>
+        }
+      }
     </div>
     <label>
       "Bags that sprouted"
@@ -116,6 +136,11 @@ view BatchForm(original: Batch?, locked_as: Int?) {
       </button>
     </footer>
   </form>
+}
+
+// Another tab may have removed the species, and saving then tells her so.
+fn species_for(id: Int?, original: Batch?) -> Species? {
+  store.nursery.species.get(try id) else original?.species
 }
 
 fn title(original: Batch?, locked_as: Int?) -> Text {

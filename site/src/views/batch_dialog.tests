@@ -1,6 +1,7 @@
 import test_tabs { BrowserTab, css, open_tab, role, wait }
 import ../visits {
-  bags_drawn, count_first_acacia, lock_first_acacia, open_with, tallies, two_species,
+  bags_drawn, bags_proposed, count_first_acacia, half_sown, large, lock_first_acacia, medium,
+  needs_in, open_with, small, switch_acacia, tallies, two_species,
 }
 
 with test_tabs
@@ -163,4 +164,55 @@ test "whatever date a batch first had, its empty bags go in the week that she sa
   for reading in ["Week of Mar 1: 500 L of 5,000 L", "Week of Mar 8: 50 L of 5,000 L"] {
     expect tab.count(role(:img, reading)) == 1
   }
+}
+
+const litres_field = "Litres a week for one bag"
+
+test "a batch's form shows the size that it was sown in, and takes a correction" {
+  tab = open_with(half_sown())
+  switch_acacia(tab, small, "1")
+  tab.click("Open Acacia of Mar 1")
+  expect tab.value("Bag size") == "large"
+  tab.type("Bag size", small)
+  expect not tab.is_visible(litres_field)
+  tab.click("Save and replan")
+  expect bags_proposed(tab) == ["1,000 bags"] and tallies(tab) == ["1,200", "1,200", "1,200"]
+}
+
+test "a batch in bags of its own has litres of its own, which a count leaves alone" {
+  tab = open_with(half_sown())
+  switch_acacia(tab, small, "0.5")
+  tab.click("Open Acacia of Mar 1")
+  expect tab.is_visible(litres_field) and tab.value(litres_field) == "1.00"
+  tab.type(litres_field, "1.25")
+  tab.click("Save and replan")
+  count_first_acacia(tab, "800")
+  expect needs_in(tab, "Mar 1") == ["1,250 L", "40 m²"]
+  switch_acacia(tab, large, "0.75")
+  expect needs_in(tab, "Mar 1") == ["750 L", "40 m²"]
+}
+
+test "a sowing is recorded in its species' bags, unless she gives another size" {
+  tab = open_with(half_sown())
+  tab.click("Record another sowing")
+  tab.type(css("dialog select"), "Acacia")
+  tab.type("Bags sown", "100")
+  is_medium = each(false, true)
+  if is_medium { tab.type("Bag size", medium) }
+  tab.click("Lock batch")
+  expect needs_in(tab, "Mar 1") == ["1,100 L", if is_medium { "42 m²" } else { "44 m²" }]
+}
+
+test "a form that was left open doesn't take a size that another tab gave the species" {
+  tab = open_with(half_sown(bed_area: 0))
+  (opener, saver, room) = each(
+    ("Open Acacia of Mar 1", "Save and replan", "40 m²"),
+    ("Record another sowing", "Lock batch", "80 m²"),
+  )
+  tab.click(opener)
+  if saver == "Lock batch" { tab.type(css("dialog select"), "Acacia") }
+  tab.type("Bags sown", "1000")
+  switch_acacia(open_tab("/"), small, "1")
+  tab.click(saver)
+  expect needs_in(tab, "Mar 1")[1] == room
 }

@@ -1,5 +1,8 @@
 import test_tabs { BrowserTab, css, open_tab }
-import ../visits { bags_drawn, count_first_acacia, lock_first_acacia, open_with, two_species }
+import ../visits {
+  bags_drawn, bags_proposed, come_back, count_first_acacia, lock_first_acacia, needs_in, open_with,
+  small, switch_acacia, tallies, two_species,
+}
 
 with test_tabs
 
@@ -57,4 +60,25 @@ test "a damaged save is reported, and isn't written over just by opening the pag
   tab.reload()
   expect tab.has_text(css(".alert"), "couldn't be read")
   expect tab.stored(:unsent, "nursery") == "broken"
+}
+
+// The page made this on March 22, in its first saved layout. It has 1,000 large bags of acacia,
+// counted at 800 and cleared that day.
+const first_layout: Str = embed "first_layout.json"
+
+test "a nursery or a backup in the first layout has the same figures, and keeps its bags" {
+  set_time_limit(120s)
+  tab = come_back(open_tab("/"), 4)
+  if each(false, true) {
+    open_backup(tab, first_layout)
+  } else {
+    tab.store(:unsent, "nursery", first_layout)
+    tab.reload()
+  }
+
+  expect bags_proposed(tab) == ["200 bags"] and tallies(tab) == ["600", "600", "720"]
+  switch_acacia(tab, small, "1")
+
+  // The batch's 32 m² leave room for 800 small bags.
+  expect bags_proposed(tab) == ["800 bags"] and needs_in(tab, "Mar 29") == ["1,600 L", "40 m²"]
 }

@@ -145,7 +145,7 @@ action remove(species: Species) {
   close()
 }
 
-view BagChoice(edit bag: BagSize) {
+pub view BagChoice(edit bag: BagSize) {
   <label>
     "Bag size"
     <select value={edit @bag}>

@@ -29,7 +29,7 @@ proof fn overfills(
   parts: [Batch],
 ) {
   require every part in parts {
-    part.species == it.species and part.week == it.week and part.count is none
+    part.species == it.species and part.week == it.week and is_to_sow(part, it.week)
   }
 
   claim if parts.sum(part => part.bags) >= bags and all_fit(season, locked, proposed + parts) {
@@ -57,13 +57,13 @@ proof fn overfills(
       prove fits(season, locked, proposed + parts, resource, week, rain)
       prove if it.week <= week <= min(rain_week, it.week + it.species.oldest) {
         needed(parts, resource, week, rain_week)
-          == resource.per_bag(it.species) * parts.sum(part => part.bags)
+          == resource.per_bag(it.species.usual_bag()) * parts.sum(part => part.bags)
       } by {
         sum_scaled(
           parts,
-          resource.per_bag(it.species),
+          resource.per_bag(it.species.usual_bag()),
           part => part.bags,
-          part => part.standing(week, rain_week) * resource.per_bag(part.species),
+          part => part.standing(week, rain_week) * resource.per_bag(part.bag()),
         )
       }
     }

@@ -216,3 +216,29 @@ test "a form that was left open doesn't take a size that another tab gave the sp
   tab.click(saver)
   expect needs_in(tab, "Mar 1")[1] == room
 }
+
+const too_soon = "That week hasn't come yet. Give the date on which it was really sown."
+
+test "a sowing is refused for next Monday, and locked for this Sunday" {
+  tab = open_with(half_sown())
+  saved = tab.stored(:unsent, "nursery")
+  tab.click("Record another sowing")
+  tab.type(css("dialog select"), "Acacia")
+  tab.type("Sown in the week of", "2027-03-08")
+  tab.type("Bags sown", "100")
+  tab.click("Lock batch")
+  expect tab.stored(:unsent, "nursery") == saved and tab.is_visible(too_soon)
+  expect tab.value("Sown in the week of") == "2027-03-08" and tab.value("Bags sown") == "100"
+  tab.type("Sown in the week of", "2027-03-07")
+  tab.click("Lock batch")
+  expect tab.texts(css(".batch.locked small")) == ["1,000 bags", "100 bags"]
+}
+
+test "a batch's date can't be corrected to next Monday" {
+  tab = open_with(half_sown())
+  saved = tab.stored(:unsent, "nursery")
+  tab.click("Open Acacia of Mar 1")
+  tab.type("Sown in the week of", "2027-03-08")
+  tab.click("Save and replan")
+  expect tab.stored(:unsent, "nursery") == saved and tab.is_visible(too_soon)
+}

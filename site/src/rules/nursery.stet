@@ -294,6 +294,14 @@ pub fn Nursery.apply(edit self, change: Change, this_week: Int) {
   claim if succeeds and change is :unlock(id, _) { not @sown.has(id) }
   claim if succeeds and change is :start_season(_, _) { @sown.is_empty() }
 
+  // No batch is locked for a week that hasn't come, unless it was already saved so. Even then she
+  // can't amend it and leave it there.
+  claim every id, sowing in @sown {
+    sowing.week <= this_week or (old @sown).get(id)?.week == sowing.week
+  }
+
+  claim if succeeds and change is :amend(_, _, sowing) { sowing.week <= this_week }
+
   // A proposal that's no longer on offer may have been locked already, so it can't be locked now.
   claim if succeeds and change is :lock(_, some(planned)) { (old self).offers(planned, this_week) }
 

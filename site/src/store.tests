@@ -118,6 +118,16 @@ test "a sowing that's recorded in a tab from last week is of this week"
   expect tab.value("Sown in the week of") == "2027-03-08"
 }
 
+test "a form that was opened on Sunday takes Monday's sowing on Monday"
+    with Clock = clock_at(sunday_night) {
+  tab = open_with(two_species())
+  tab.click("Open Acacia of Mar 1")
+  tab.type("Sown in the week of", "2027-03-08")
+  wait(2m)
+  tab.click("Lock batch")
+  expect tab.count(css(".batch.locked")) == 1
+}
+
 test "her nursery still opens if the device's clock has been reset"
     with Clock = clock_at("1970-01-01T00:10:00Z") {
   tab = open_with(two_species())

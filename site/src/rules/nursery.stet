@@ -196,6 +196,9 @@ pub type Change =
 // What a change is about is no longer as she saw it, as when another tab has changed or removed it.
 pub data Stale {}
 
+// A sowing is dated in a week that hasn't come.
+pub data NotYetSown {}
+
 spec fn may_alter(change: Change, before: Nursery, id: Int, sowing: Sowing) -> Bool {
   match change {
     :amend(chosen, seen, _) | :unlock(chosen, seen) => chosen == id and seen == sowing
@@ -271,6 +274,13 @@ spec fn is_stale(change: Change, nursery: Nursery, this_week: Int) -> Bool {
   }
 }
 
+spec fn is_ahead(change: Change, this_week: Int) -> Bool {
+  match change {
+    :lock(sowing, _) | :amend(_, _, sowing) => sowing.week > this_week
+    else => false
+  }
+}
+
 // Makes a change, and replans unless it only did what the plan said.
 pub fn Nursery.apply(edit self, change: Change, this_week: Int) {
   // A locked batch stays just as it is, until the manager herself changes or removes it. A form
@@ -311,18 +321,24 @@ pub fn Nursery.apply(edit self, change: Change, this_week: Int) {
     every id: Int { is_species_after(change, old self, id, @species.get(id)) }
   }
 
-  // A change is only refused if what it's about has changed or gone, and then nothing is saved.
-  claim fails == is_stale(change, old self, this_week)
+  // A change is only refused if it's dated ahead, or what it's about has changed or gone. Then
+  // nothing is saved.
+  claim fails == (is_ahead(change, this_week) or is_stale(change, old self, this_week))
   claim if fails { identical(self, old self) }
 
-  // Locking a batch of this week's plan, just as it was proposed, leaves the others alone.
+  // Locking one of this week's batches, just as it was proposed, leaves the others alone.
   spec shown = (old self).plan(this_week).proposed
   claim if old @planned_in == this_week
       and change is :lock(sowing, proposal)
-      and proposal == sowing {
+      and proposal == sowing
+      and sowing.week <= this_week {
     if position_of(sowing, shown) is some(at) {
       succeeds and @plan(this_week).proposed == shown.without(at)
     }
+  }
+
+  if change is :lock(dated, _) | :amend(_, _, dated) and dated.week > this_week {
+    fail NotYetSown {}
   }
 
   if change is :lock(sowing, proposal)

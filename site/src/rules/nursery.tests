@@ -1,12 +1,15 @@
 import ./batch { Resource }
-import ./samples { acacia, march, moringa, season_with }
+import ./samples { acacia, march, moringa, save_ahead, season_with }
 import ./season { Rain }
 import ./species { BagSize, BagWater, Litres }
+
+// The week of April 26, when the first moringa is to be sown.
+const april = march + 8
 
 // It proposes 200 bags of moringa, whose id is 1, in each of two weeks.
 fn small_nursery() -> Nursery {
   var nursery = Nursery(season_with())
-  nursery.apply(:add_species(moringa()), march)
+  nursery.apply(:add_species(moringa()), april)
   nursery
 }
 
@@ -14,21 +17,21 @@ fn sowing(weeks_on: Int, bags: Bags) -> Sowing {
   Sowing { species_id: 1, week: march + weeks_on, bags }
 }
 
-fn proposed(nursery: Nursery, this_week: Int = march) -> List<Sowing> {
+fn proposed(nursery: Nursery, this_week: Int = april) -> List<Sowing> {
   nursery.plan(this_week).proposed.map(Sowing.of)
 }
 
 test "locking a batch as it was proposed leaves the rest alone" {
   var nursery = small_nursery()
-  nursery.apply(:lock(sowing(8, 200), sowing(8, 200)), march)
+  nursery.apply(:lock(sowing(8, 200), sowing(8, 200)), april)
   expect proposed(nursery) == [sowing(12, 200)]
-  nursery.apply(:unlock(2, sowing(8, 200)), march)
+  nursery.apply(:unlock(2, sowing(8, 200)), april)
   expect proposed(nursery) == [sowing(8, 200), sowing(12, 200)]
 }
 
 test "sowing fewer bags than proposed brings a batch for the rest" {
   var nursery = small_nursery()
-  nursery.apply(:lock(sowing(8, 150), sowing(8, 200)), march)
+  nursery.apply(:lock(sowing(8, 150), sowing(8, 200)), april)
   expect proposed(nursery) == [sowing(8, 50), sowing(12, 200)]
 }
 
@@ -71,7 +74,7 @@ test "however she records a forgotten batch, that answers its question and no ot
 
 test "counting part of a proposal doesn't answer whether the rest was sown" {
   var nursery = small_nursery()
-  nursery.apply(:lock(sowing(8, 150), sowing(8, 200)), march)
+  nursery.apply(:lock(sowing(8, 150), sowing(8, 200)), april)
   counted = Sowing { ..sowing(8, 150), count: Count { sprouted: 75 } }
   nursery.apply(:amend(2, sowing(8, 150), counted), march + 10)
   expect nursery.overdue(march + 10).map(Sowing.of) == [sowing(8, 50)]
@@ -79,7 +82,7 @@ test "counting part of a proposal doesn't answer whether the rest was sown" {
 
 test "a locked batch follows a change to its species' ages, rates and water" {
   var nursery = small_nursery()
-  nursery.apply(:lock(sowing(8, 200), sowing(8, 200)), march)
+  nursery.apply(:lock(sowing(8, 200), sowing(8, 200)), april)
   changed = Species {
     ..moringa(),
     id: 1,
@@ -91,8 +94,8 @@ test "a locked batch follows a change to its species' ages, rates and water" {
     water: 2,
   }
 
-  nursery.apply(:edit_species(nursery.species[1], changed), march)
-  plan = nursery.plan(march)
+  nursery.apply(:edit_species(nursery.species[1], changed), april)
+  plan = nursery.plan(april)
   expect Rain.all.map(rain => plan.ready(1, rain)) == [0, 90, 90]
   expect Resource.all.map(resource => plan.need(resource, march + 21, :late)) == [400_00, 4_00]
 }
@@ -102,14 +105,14 @@ test "however its species changes, a batch has its own room, and litres that sui
   edits: [(BagSize, BagWater); 4],
 ) {
   var nursery = Nursery(season_with())
-  nursery.apply(:add_species(Species { ..acacia(), target: 0, bag: sown_in }), march)
-  nursery.apply(:lock(sowing(0, 100), none), march)
+  nursery.apply(:add_species(Species { ..acacia(), target: 0, bag: sown_in }), april)
+  nursery.apply(:lock(sowing(0, 100), none), april)
   var litres = acacia().water
   for (bag, water) in edits {
     seen = copy nursery.species[1]
-    nursery.apply(:edit_species(seen, Species { ..seen, bag, water }), march)
+    nursery.apply(:edit_species(seen, Species { ..seen, bag, water }), april)
     if bag == sown_in { litres = water }
-    plan = json.decode<Nursery>(json.encode(nursery)).plan(march)
+    plan = json.decode<Nursery>(json.encode(nursery)).plan(april)
     expect plan.need(:beds, march, :late) == [1_00, 2_00, 4_00][Int(sown_in)]
     expect plan.need(:water, march, :late) == 100 * litres.units
   }
@@ -117,12 +120,12 @@ test "however its species changes, a batch has its own room, and litres that sui
 
 test "a species takes its batches and its place as a substitute with it" {
   var nursery = small_nursery()
-  nursery.apply(:add_species(Species { ..acacia(), substitutes: [1] }), march)
-  nursery.apply(:lock(sowing(8, 200), none), march)
-  nursery.apply(:remove_species(nursery.species[1]), march)
+  nursery.apply(:add_species(Species { ..acacia(), substitutes: [1] }), april)
+  nursery.apply(:lock(sowing(8, 200), none), april)
+  nursery.apply(:remove_species(nursery.species[1]), april)
   expect nursery.sown.is_empty() and nursery.species[2].substitutes.is_empty()
   expect proposed(nursery).all(it => it.species_id == 2)
-  expect nursery.apply(:lock(sowing(8, 200), none), march) fails Stale {}
+  expect nursery.apply(:lock(sowing(8, 200), none), april) fails Stale {}
 }
 
 test "a nursery reads back as it was saved, and a proposal that was edited is cut to fit" {
@@ -135,29 +138,29 @@ test "a nursery reads back as it was saved, and a proposal that was edited is cu
 test "locking one of a file's two identical proposals leaves the other" {
   text = json.encode(small_nursery()).replace("{march + 12}", "{march + 8}")
   var edited = json.decode<Nursery>(text)
-  edited.apply(:lock(sowing(8, 200), sowing(8, 200)), march)
+  edited.apply(:lock(sowing(8, 200), sowing(8, 200)), april)
   expect proposed(edited) == [sowing(8, 200)]
 }
 
 test "locking a proposal that was cut to fit leaves the rest alone" {
   var edited = small_nursery()
-  (edited.season.bed_area, edited.proposals) = (5, [sowing(7, 30), sowing(12, 300)])
-  edited.apply(:lock(sowing(12, 220), sowing(12, 220)), march)
-  expect proposed(edited) == [sowing(7, 30)]
+  (edited.season.bed_area, edited.proposals) = (5, [sowing(11, 30), sowing(8, 300)])
+  edited.apply(:lock(sowing(8, 220), sowing(8, 220)), april)
+  expect proposed(edited) == [sowing(11, 30)]
 }
 
 test "a proposal that was cut to fit isn't mistaken for one that another tab has locked" {
   var edited = small_nursery()
-  edited.apply(:lock(sowing(8, 100), none), march)
+  edited.apply(:lock(sowing(8, 100), none), april)
   edited.season.bed_area = 3
   expect proposed(edited) == [sowing(8, 50)]
-  expect edited.apply(:lock(sowing(8, 50), sowing(8, 50)), march) succeeds
-  expect edited.apply(:lock(sowing(8, 50), sowing(8, 50)), march) fails Stale {}
+  expect edited.apply(:lock(sowing(8, 50), sowing(8, 50)), april) succeeds
+  expect edited.apply(:lock(sowing(8, 50), sowing(8, 50)), april) fails Stale {}
 }
 
 test "a file is refused if a batch has no species, part of a bag, or more sprouts than bags" {
   var nursery = small_nursery()
-  nursery.apply(:lock(Sowing { ..sowing(8, 177), count: Count { sprouted: 99 } }, none), march)
+  nursery.apply(:lock(Sowing { ..sowing(8, 177), count: Count { sprouted: 99 } }, none), april)
   text = json.encode(nursery)
   for (good, bad) in [(`"species_id":1`, `"species_id":9`), (":177", ":177.5"), (":99", ":178")] {
     expect json.try_decode<Nursery>(text.replace(good, bad)) is none
@@ -202,7 +205,12 @@ fn after_entries(entries: [Entry]) -> Nursery {
   var nursery = Nursery(season_with(litres: 900, bed_area: 20))
   nursery.apply(:add_species(moringa()), march)
   nursery.apply(:add_species(Species { ..acacia(), substitutes: [1] }), march)
-  for entry in entries { nursery.apply(change_for(entry, nursery.species[1]), march) }
+  for entry in entries {
+    match change_for(entry, nursery.species[1]) {
+      :lock(sown, _) if sown.week > march => save_ahead(edit nursery, sown)
+      change => nursery.apply(change, march)
+    }
+  }
 
   nursery
 }

@@ -1,3 +1,4 @@
+import ./nursery { Nursery, Sowing }
 import ./season { BedArea, Rains, Season, Well, Yield }
 import ./species { Species }
 import ./weeks
@@ -45,4 +46,10 @@ pub fn moringa() -> Species {
     water: 1.5,
     bag: :medium,
   }
+}
+
+// No change can lock a batch ahead of its week, but a nursery may have been saved with one.
+pub fn save_ahead(edit nursery: Nursery, sowing: Sowing) {
+  nursery.apply(:lock(sowing, none), sowing.week)
+  nursery.replan(march)
 }

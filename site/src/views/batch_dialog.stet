@@ -45,6 +45,9 @@ view BatchForm(original: Batch?, locked_as: Int?) {
   live chosen = species_for(@species_id, original)
   live problem = problem_with(@day, @bags, @sprouted)
 
+  // A later proposal still has its forecast, though it can't be saved with that date.
+  live refusal = @problem else too_soon(@day, store.this_week)
+
   fn offer_usual_bag() {
     species = @chosen else return
     (@size, @water) = (species.bag, species.water)
@@ -72,7 +75,8 @@ view BatchForm(original: Batch?, locked_as: Int?) {
 
   fn submit() {
     @has_tried = true
-    save(entered() else return, original, locked_as)
+    store.check_date()
+    if @refusal is none { save(entered() else return, original, locked_as) }
   }
 
   <form on.submit={submit()}>
@@ -121,7 +125,7 @@ view BatchForm(original: Batch?, locked_as: Int?) {
       </label>
     }
     if entered() is some(batch) { <Forecast batch={batch}/> }
-    if @has_tried and @problem is some(message) {
+    if @has_tried and @refusal is some(message) {
       <p class="alert danger" role="alert">{message}</p>
     }
     <footer>
@@ -159,6 +163,11 @@ fn problem_with(day: Date?, bags: Bags?, sprouted: Sprouts?) -> Text? {
   } else {
     none
   }
+}
+
+fn too_soon(day: Date?, this_week: Int) -> Text? {
+  if weeks.containing(try day) <= this_week { return none }
+  "That week hasn't come yet. Give the date on which it was really sown."
 }
 
 fn save(batch: Batch, original: Batch?, locked_as: Int?) {
@@ -200,10 +209,5 @@ view Forecast(batch: Batch) {
         </div>
       }
     </dl>
-    if batch.week > store.this_week {
-      <p class="warning">
-        "That week hasn't come yet. The plan will work round this batch as if it had."
-      </p>
-    }
   </div>
 }

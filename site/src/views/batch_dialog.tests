@@ -1,4 +1,5 @@
 import test_tabs { BrowserTab, css, open_tab, role, wait }
+import ../rules/samples { march, save_ahead }
 import ../visits {
   bags_drawn, bags_proposed, count_first_acacia, half_sown, large, lock_first_acacia, medium,
   needs_in, open_with, small, switch_acacia, tallies, two_species,
@@ -137,16 +138,30 @@ test "a form that was left open doesn't erase a count from another tab" {
   expect tab.texts(css(".batch .note"))[0] == "300 ready"
 }
 
-// She records a batch with its empty bags cleared, and then corrects its date to February 8.
-fn recorded_in_error(mistyped: Str) -> BrowserTab {
-  tab = open_with(two_species(bed_area: 0))
+// The form refuses a date to come, so such a batch is one that was already saved.
+fn with_cleared_batch(day: Str) -> BrowserTab {
+  var nursery = two_species(bed_area: 0)
+  week = weeks.containing(Date.parse(day) else panic("that's a date"))
+  if week > march {
+    count = Count { sprouted: 100, cleared_in: week }
+    save_ahead(edit nursery, Sowing { species_id: 1, week, bags: 1000, count })
+    return open_with(nursery)
+  }
+
+  tab = open_with(nursery)
   tab.click("Record another sowing")
   tab.type(css("dialog select"), "Acacia")
-  tab.type("Sown in the week of", mistyped)
+  tab.type("Sown in the week of", day)
   tab.type("Bags sown", "1000")
   tab.type("Bags that sprouted", "100")
   tab.click("I've cleared away the empty bags")
   tab.click("Lock batch")
+  tab
+}
+
+// She has recorded a batch with its empty bags cleared, and corrects its date to February 8.
+fn recorded_in_error(mistyped: Str) -> BrowserTab {
+  tab = with_cleared_batch(mistyped)
   tab.click(css(".batch.locked button"))
   tab.type("Sown in the week of", "2027-02-08")
   tab.click("Save and replan")
@@ -217,7 +232,7 @@ test "a form that was left open doesn't take a size that another tab gave the sp
   expect needs_in(tab, "Mar 1")[1] == room
 }
 
-const too_soon = "That week hasn't come yet. Give the date on which it was really sown."
+const not_yet = "That week hasn't come yet. Give the date on which it was really sown."
 
 test "a sowing is refused for next Monday, and locked for this Sunday" {
   tab = open_with(half_sown())
@@ -227,7 +242,7 @@ test "a sowing is refused for next Monday, and locked for this Sunday" {
   tab.type("Sown in the week of", "2027-03-08")
   tab.type("Bags sown", "100")
   tab.click("Lock batch")
-  expect tab.stored(:unsent, "nursery") == saved and tab.is_visible(too_soon)
+  expect tab.stored(:unsent, "nursery") == saved and tab.is_visible(not_yet)
   expect tab.value("Sown in the week of") == "2027-03-08" and tab.value("Bags sown") == "100"
   tab.type("Sown in the week of", "2027-03-07")
   tab.click("Lock batch")
@@ -240,5 +255,30 @@ test "a batch's date can't be corrected to next Monday" {
   tab.click("Open Acacia of Mar 1")
   tab.type("Sown in the week of", "2027-03-08")
   tab.click("Save and replan")
-  expect tab.stored(:unsent, "nursery") == saved and tab.is_visible(too_soon)
+  expect tab.stored(:unsent, "nursery") == saved and tab.is_visible(not_yet)
+}
+
+test "a later proposal has its forecast, and is only locked with the date that it was sown on" {
+  tab = open_with(two_species())
+  tab.click("Open Acacia of Apr 12")
+  expect tab.texts(css(".forecast dd")) == ["too young", "too young", "600 ready"]
+  tab.click("Lock batch")
+  expect tab.is_visible(not_yet) and tab.count(css(".batch.locked")) == 0
+  tab.type("Sown in the week of", "2027-02-26")
+  tab.click("Lock batch")
+  expect tab.is_visible("Open Acacia of Feb 22") and tab.count(css(".batch.locked")) == 1
+}
+
+test "a batch that was saved ahead stays until she changes it" {
+  var nursery = two_species()
+  save_ahead(edit nursery, Sowing { species_id: 1, week: march + 6, bags: 1100 })
+  tab = open_with(nursery)
+  lock_first_acacia(tab)
+  tab.click("Open Acacia of Apr 12")
+  tab.type("Bags sown", "900")
+  tab.click("Save and replan")
+  expect tab.is_visible(not_yet)
+  expect tab.texts(css(".batch.locked small")) == ["1,000 bags", "1,100 bags"]
+  tab.click("Unlock: it wasn't sown")
+  expect tab.texts(css(".batch.locked small")) == ["1,000 bags"]
 }

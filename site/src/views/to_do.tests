@@ -1,7 +1,7 @@
 import test_tabs { BrowserTab, css, wait }
 import ../rules/batch { Count }
 import ../rules/nursery { Sowing }
-import ../rules/samples { march }
+import ../rules/samples { march, save_ahead }
 import ../rules/season { Rains }
 import ../rules/weeks
 import ../visits { count_first_acacia, go_to, open_with, tallies, two_species }
@@ -85,7 +85,7 @@ test "a sowing that overfills the beds is recorded, with a warning, and nothing 
 // It's sown after the usual rains, so the chart of the early ones shows nothing wrong.
 test "a week that only late rains would overfill is warned of, wherever she plans" {
   var nursery = two_species()
-  nursery.apply(:lock(Sowing { species_id: 2, week: march + 19, bags: 6000 }, none), march)
+  save_ahead(edit nursery, Sowing { species_id: 2, week: march + 19, bags: 6000 })
   tab = open_with(nursery)
   expect tab.count(css(".week.over")) == 0
   ending = "in the weeks of Jul 12 to Jul 26. The plan adds nothing to a week that's over."

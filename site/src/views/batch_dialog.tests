@@ -1,8 +1,8 @@
 import test_tabs { BrowserTab, css, open_tab, role, wait }
 import ../rules/samples { march, save_ahead }
 import ../visits {
-  bags_drawn, bags_proposed, count_first_acacia, half_sown, large, lock_first_acacia, medium,
-  needs_in, open_with, small, switch_acacia, tallies, two_species,
+  bags_drawn, bags_proposed, come_back, count_first_acacia, half_sown, large, lock_first_acacia,
+  medium, needs_in, open_with, small, switch_acacia, tallies, two_species,
 }
 
 with test_tabs
@@ -281,4 +281,33 @@ test "a batch that was saved ahead stays until she changes it" {
   expect tab.texts(css(".batch.locked small")) == ["1,000 bags", "1,100 bags"]
   tab.click("Unlock: it wasn't sown")
   expect tab.texts(css(".batch.locked small")) == ["1,000 bags"]
+}
+
+const box = "I've cleared away the empty bags"
+
+// She counted 800 on March 22 and cleared the rest, and it's now March 29.
+fn cleared_last_week() -> BrowserTab {
+  tab = come_back(open_with(half_sown()), 3)
+  tab.click("Open Acacia of Mar 1")
+  tab.type("Bags that sprouted", "800")
+  tab.click(box)
+  tab.click("Save and replan")
+  come_back(tab, 1)
+}
+
+test "a lower recount frees no room until the week after she clears again" {
+  tab = cleared_last_week()
+  expect bags_proposed(tab) == ["200 bags"] and tab.is_visible("Open Acacia of Mar 29")
+  count_first_acacia(tab, "500")
+  expect bags_proposed(tab) == ["200 bags"] and tallies(tab) == ["375", "375", "495"]
+
+  // From March 29, 200 L and 8 m² of these are for the proposal.
+  for week in ["Mar 22", "Mar 29", "Apr 5"] { expect needs_in(tab, week) == ["1,000 L", "40 m²"] }
+
+  tab.click("Open Acacia of Mar 1")
+  expect not tab.is_checked(box)
+  tab.click(box)
+  tab.click("Save and replan")
+  expect bags_proposed(tab) == ["200 bags"]
+  expect ["Mar 29", "Apr 5"].map(week => needs_in(tab, week)[0]) == ["1,000 L", "700 L"]
 }

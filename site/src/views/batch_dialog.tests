@@ -311,3 +311,36 @@ test "a lower recount frees no room until the week after she clears again" {
   expect bags_proposed(tab) == ["200 bags"]
   expect ["Mar 29", "Apr 5"].map(week => needs_in(tab, week)[0]) == ["1,000 L", "700 L"]
 }
+
+const mondays = ["Mar 1", "Mar 8", "Mar 15", "Mar 22", "Mar 29", "Apr 5"]
+
+type Hundreds = Int where 0 <= it <= 10
+
+data Recount { is_next_week: Bool, sprouted: Hundreds, clears: Bool }
+
+// `in_beds` has the bags that stand in each week. Only clearing takes any away, and a higher count
+// shows that some were there all along.
+test "after any recounts, the plan has each bag that she hasn't cleared" (recounts: [Recount; 4]) {
+  set_time_limit(120s)
+  var tab = open_with(half_sown(bed_area: 0))
+  var in_beds = [1000; 6], now = 0, saved = 1000, is_ticked = false
+  for recount in recounts {
+    if recount.is_next_week { (tab, now) = (come_back(tab, 1), now + 1) }
+    sprouted = recount.sprouted * 100
+    tab.click("Open Acacia of Mar 1")
+    tab.type("Bags that sprouted", "{sprouted}")
+    (is_ticked, saved) = (is_ticked and sprouted >= saved, sprouted)
+    expect tab.is_checked(box) == is_ticked
+    if recount.clears and not is_ticked {
+      tab.click(box)
+      is_ticked = true
+      in_beds[now + 1..].fill(sprouted)
+    }
+
+    tab.click("Save and replan")
+    for week, edit bags in in_beds {
+      bags = max(bags, sprouted)
+      expect needs_in(tab, mondays[week])[1] == "{bags / 25} m²"
+    }
+  }
+}

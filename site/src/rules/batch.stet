@@ -9,9 +9,82 @@ pub const max_bags = 1_000_000
 pub type Bags = Int where 1 <= it <= max_bags, "Enter a whole number of bags from 1 to 1,000,000."
 pub type Sprouts = Int where 0 <= it <= max_bags, "Enter a whole number from 0 to 1,000,000."
 
-// How many bags really came up. `cleared_in` is the week in which the rest were taken off the beds.
-pub data Count { sprouted: Sprouts, cleared_in: Week? = none }
+// In this week she took some of a batch's bags off the beds, and `left` stayed.
+pub data Clearing { week: Week, left: Sprouts }
+
+// How many bags really came up. `cleared_in` is the week in which the last of the rest were taken
+// off the beds, and `earlier` has the clearings from before the count fell.
+pub data Count { sprouted: Sprouts, cleared_in: Week? = none, earlier: List<Clearing> = [] }
 pub Count is Json
+
+// Returns how many of the sown bags haven't been cleared when a week begins.
+pub fn Count.bags_left(self, sown: Int, week: Int) -> Int {
+  // It's what the fullest clearing before that week left, but never less than the count.
+  spec is_cleared = @cleared_in is some(cleared_in) and cleared_in < week
+  claim @sprouted <= result <= max(sown, @sprouted)
+  claim every it in @earlier { it.week >= week or result <= max(it.left, @sprouted) }
+  claim if is_cleared {
+    result == @sprouted
+  } else {
+    result >= sown or any it in @earlier { it.week < week and result >= it.left }
+  }
+
+  if @cleared_in is some(cleared_in) and week > cleared_in { return @sprouted }
+  var left = sown
+  for clearing in @earlier {
+    if clearing.week < week { left = min(left, clearing.left) }
+  }
+
+  max(left, @sprouted)
+}
+
+// Returns the count that takes this one's place. `is_cleared` says that no empty bag is left.
+pub fn Count.recounted(self, sprouted: Sprouts, is_cleared: Bool, this_week: Week) -> Count {
+  claim result.sprouted == sprouted and (result.cleared_in is not none) == is_cleared
+
+  // No bag's water or room is given away until the week after she says that it's cleared.
+  claim every sown: Int {
+    every week: Int {
+      if sown >= @sprouted and (week <= this_week or not is_cleared) {
+        result.bags_left(sown, week) >= @bags_left(sown, week)
+      }
+    }
+  }
+
+  // A lower count brings back no bag that she had cleared, in any week.
+  claim every sown: Int {
+    every week: Int {
+      if sprouted < @sprouted { result.bags_left(sown, week) <= @bags_left(sown, week) }
+    }
+  }
+
+  // A count that was raised shows that at least as many bags were left each time.
+  var earlier = @earlier.map(it => Clearing { ..it, left: max(it.left, @sprouted) })
+  var cleared_in = this_week
+  if @cleared_in is some(week) {
+    if sprouted < @sprouted {
+      earlier.push(Clearing { week, left: @sprouted })
+    } else {
+      cleared_in = week
+    }
+  }
+
+  Count { sprouted, cleared_in: if is_cleared { cleared_in } else { none }, earlier }
+}
+
+// A mistyped sowing date can leave a clearing before the real one, or in a week to come.
+pub fn Count.cleared_between(self, sown_in: Week, this_week: Week) -> Count {
+  claim if sown_in <= (@cleared_in else sown_in) <= this_week
+      and @earlier.all(it => sown_in <= it.week <= this_week) {
+    result == self
+  }
+
+  Count {
+    ..self,
+    cleared_in: @cleared_in.map(week => max(sown_in, min(week, this_week))),
+    earlier: @earlier.map(it => Clearing { ..it, week: max(sown_in, min(it.week, this_week)) }),
+  }
+}
 
 // A batch has an `own_bag` while its bags aren't of its species' size.
 pub data Batch {
@@ -109,18 +182,14 @@ pub fn last_week(species: Species, sown_in: Int, rain_week: Int) -> Int {
 // week in which they're cleared.
 pub fn Batch.standing(self, week: Int, rain_week: Int) -> Int {
   spec is_in_beds = @week <= week <= rain_week and week - @week <= @species.oldest
-  spec is_cleared = @count?.cleared_in is some(cleared_in) and cleared_in < week
-  claim result == if not is_in_beds { 0 } else if is_cleared { @sprouts() } else { Int(@bags) }
+  claim result == if is_in_beds { @count?.bags_left(@bags, week) else @bags } else { 0 }
+  claim if is_in_beds { @sprouts() <= result <= @bags }
 
   // No seedling is counted on unless it has been provided for in every week of its life.
   claim if @week <= week <= rain_week { result >= @ready(rain_week) }
 
   if week < @week or week > last_week(@species, @week, rain_week) { return 0 }
-  if @count is some(count) and count.cleared_in is some(cleared_in) and week > cleared_in {
-    return count.sprouted
-  }
-
-  @bags
+  @count?.bags_left(@bags, week) else @bags
 }
 
 pub fn Batch.need(self, resource: Resource, week: Int, rain_week: Int) -> Int {

@@ -19,7 +19,7 @@ spec fn is_in_beds(job: Job, this_week: Int, late_week: Int) -> Bool {
       == if batch.count is some(count) and count.cleared_in is not none {
         Int(count.sprouted)
       } else {
-        Int(batch.bags)
+        batch.count?.bags_left(batch.bags, this_week + 1) else batch.bags
       }
 }
 
@@ -32,12 +32,14 @@ pub fn due(listings: [Listing], this_week: Int, late_week: Int) -> List<Job> {
   unplanted =
     listings.filter(it => this_week <= late_week or it.batch.stage(late_week) is not :ready)
   jobs = unplanted.filter_map(listing => task_for(listing, this_week, next_sowing)
-    .map(task => Job { task, listing, bags: bags_left(listing.batch) }))
+    .map(task => Job { task, listing, bags: bags_left(listing.batch, this_week) }))
   jobs.sorted_by(job => (job.listing.batch.week > this_week, Int(job.task)))
 }
 
-fn bags_left(batch: Batch) -> Int {
-  if batch.count?.cleared_in is none { batch.bags } else { batch.sprouts() }
+// Bags that she cleared this week have already gone, though the plan allows for them until Monday.
+fn bags_left(batch: Batch, this_week: Int) -> Int {
+  count = batch.count else return batch.bags
+  if count.cleared_in is none { count.bags_left(batch.bags, this_week + 1) } else { count.sprouted }
 }
 
 fn task_for(listing: Listing, this_week: Int, next_sowing: Int?) -> Task? {

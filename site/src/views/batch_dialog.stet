@@ -39,8 +39,14 @@ view BatchForm(original: Batch?, locked_as: Int?) {
   var size = original?.bag().size else BagSize.small
   var water: BagWater? = original?.bag().water
   var sprouted: Sprouts? = original?.count?.sprouted
-  var is_cleared = original?.count?.cleared_in is not none
   var has_tried = false
+
+  // A lower count has its own tick, or typing 900 over 800 would lose the saved one at the 9.
+  var is_ticked = original?.count?.cleared_in is not none
+  var is_lower_ticked = false
+  live is_lower =
+    @sprouted is some(number) and original?.count is some(saved) and number < saved.sprouted
+  live is_cleared = if @is_lower { @is_lower_ticked } else { @is_ticked }
 
   live chosen = species_for(@species_id, original)
   live problem = problem_with(@day, @bags, @sprouted)
@@ -57,18 +63,17 @@ view BatchForm(original: Batch?, locked_as: Int?) {
     if @problem is not none { return none }
     species = try @chosen
     week = weeks.containing(try @day)
-    cleared_in = if @is_cleared {
-      marked_in = min(store.this_week, original?.count?.cleared_in else store.this_week)
-      Week.of(max(week, marked_in))
-    } else {
-      none
-    }
+    this_week = try Week.of(store.this_week)
+    count = @sprouted.map(number => {
+      saved = original?.count else Count { sprouted: number }
+      saved.recounted(number, @is_cleared, this_week).cleared_between(week, this_week)
+    })
 
     Batch {
       species,
       week,
       bags: try @bags,
-      count: @sprouted.map(number => Count { sprouted: number, cleared_in }),
+      count,
       own_bag: if @size == species.bag { none } else { Bag { size: @size, water: try @water } },
     }
   }
@@ -117,11 +122,17 @@ view BatchForm(original: Batch?, locked_as: Int?) {
         placeholder="Not counted yet"
         autofocus={locked_as is not none}
         value={edit @sprouted}
+        on.input={@is_lower_ticked = false}
       />
     </label>
     if @sprouted is not none {
       <label>
-        <input type="checkbox" checked={edit @is_cleared}/>"I've cleared away the empty bags"
+        <input
+          type="checkbox"
+          checked={@is_cleared}
+          on.change={if @is_lower { @is_lower_ticked = checked } else { @is_ticked = checked }}
+        />
+        "I've cleared away the empty bags"
       </label>
     }
     if entered() is some(batch) { <Forecast batch={batch}/> }

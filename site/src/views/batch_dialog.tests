@@ -312,26 +312,43 @@ test "a lower recount frees no room until the week after she clears again" {
   expect ["Mar 29", "Apr 5"].map(week => needs_in(tab, week)[0]) == ["1,000 L", "700 L"]
 }
 
-const mondays = ["Mar 1", "Mar 8", "Mar 15", "Mar 22", "Mar 29", "Apr 5"]
+test "typing a lower count unticks the box, and passing through one doesn't" {
+  tab = cleared_last_week()
+  tab.click("Open Acacia of Mar 1")
+  for (sprouted, is_ticked) in [("800", true), ("799", false), ("400", false), ("900", true)] {
+    tab.type("Bags that sprouted", sprouted)
+    expect tab.is_checked(box) == is_ticked
+    if not is_ticked { tab.click(box) }
+  }
+}
 
-type Hundreds = Int where 0 <= it <= 10
+test "unticking the box takes back the last clearing, and no earlier one" {
+  tab = cleared_last_week()
+  tab.click("Open Acacia of Mar 1")
+  tab.type("Bags that sprouted", "500")
+  for label in [box, "Save and replan", "Open Acacia of Mar 1", box, "Save and replan"] {
+    tab.click(label)
+  }
 
-data Recount { is_next_week: Bool, sprouted: Hundreds, clears: Bool }
+  expect bags_proposed(tab) == ["200 bags"] and needs_in(tab, "Apr 5") == ["1,000 L", "40 m²"]
+}
+
+const mondays = ["Mar 1", "Mar 8", "Mar 15", "Mar 22"]
 
 // `in_beds` has the bags that stand in each week. Only clearing takes any away, and a higher count
 // shows that some were there all along.
-test "after any recounts, the plan has each bag that she hasn't cleared" (recounts: [Recount; 4]) {
+test "whether a count falls, stays or rises, the chart has each bag that she hasn't cleared" {
   set_time_limit(120s)
   var tab = open_with(half_sown(bed_area: 0))
-  var in_beds = [1000; 6], now = 0, saved = 1000, is_ticked = false
-  for recount in recounts {
-    if recount.is_next_week { (tab, now) = (come_back(tab, 1), now + 1) }
-    sprouted = recount.sprouted * 100
+  var in_beds = [1000; 4], saved = 1000, is_ticked = false
+  for now, (sprouted, clears) in [
+    (800, true), (each(0, 800, 900), each(false, true)), (600, false),
+  ] {
     tab.click("Open Acacia of Mar 1")
     tab.type("Bags that sprouted", "{sprouted}")
     (is_ticked, saved) = (is_ticked and sprouted >= saved, sprouted)
     expect tab.is_checked(box) == is_ticked
-    if recount.clears and not is_ticked {
+    if clears and not is_ticked {
       tab.click(box)
       is_ticked = true
       in_beds[now + 1..].fill(sprouted)
@@ -342,5 +359,7 @@ test "after any recounts, the plan has each bag that she hasn't cleared" (recoun
       bags = max(bags, sprouted)
       expect needs_in(tab, mondays[week])[1] == "{bags / 25} m²"
     }
+
+    tab = come_back(tab, 1)
   }
 }

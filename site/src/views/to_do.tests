@@ -1,5 +1,5 @@
 import test_tabs { BrowserTab, css, wait }
-import ../rules/batch { Count }
+import ../rules/batch { Clearing, Count }
 import ../rules/nursery { Sowing }
 import ../rules/samples { march, save_ahead }
 import ../rules/season { Rains }
@@ -34,7 +34,10 @@ test "a batch that has spoiled is to be cleared away" {
 
 test "only what's still in the beds is to be cleared away" {
   var nursery = two_species()
-  count = Count { sprouted: 400, cleared_in: march - 15 }
+  count = each(
+    Count { sprouted: 400, cleared_in: march - 15 },
+    Count { sprouted: 250, earlier: [Clearing { week: march - 15, left: 400 }] },
+  )
   nursery.apply(:lock(Sowing { species_id: 1, week: march - 19, bags: 1000, count }, none), march)
   expect titles(open_with(nursery)).has("Clear away 400 bags of Acacia")
 

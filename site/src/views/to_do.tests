@@ -2,9 +2,11 @@ import test_tabs { BrowserTab, css, wait }
 import ../rules/batch { Clearing, Count }
 import ../rules/nursery { Sowing }
 import ../rules/samples { march, save_ahead }
-import ../rules/season { Rains }
+import ../rules/season { Rains, Yield, YieldChange }
 import ../rules/weeks
-import ../visits { count_first_acacia, go_to, open_with, tallies, two_species }
+import ../visits {
+  come_back, count_first_acacia, go_to, half_sown, open_with, tallies, two_species,
+}
 
 with test_tabs
 
@@ -98,5 +100,60 @@ test "a week that only late rains would overfill is warned of, wherever she plan
       "Locked batches need up to 4,000 L more than the well gives, {ending}",
       "Locked batches need up to 20 m² more than the beds have, {ending}",
     ]
+  }
+}
+
+// She counted 800 on March 22. It's now April 5, and the well gives these litres until May 3.
+fn as_the_well_falls(litres: Yield) -> BrowserTab {
+  var nursery = half_sown()
+  nursery.apply(:set_yield_change(YieldChange { from: march + 5, litres }), march)
+  nursery.apply(:set_yield_change(YieldChange { from: march + 9, litres: 5000 }), march)
+  tab = come_back(open_with(nursery), 3)
+  count_first_acacia(tab, "800")
+  come_back(tab, 2)
+}
+
+fn expect_job_for(tab: BrowserTab, dry_week: Str) {
+  expect titles(tab) == ["Count what's alive in 1,000 bags of Acacia"]
+  expect tab.texts(css(".to-do li small"))
+    == ["Sown in the week of Mar 1, and short of water in the week of {dry_week}"]
+  expect tab.texts(css(".dry-spell")) == [
+    "These figures may be too high. The well has run short, so count 1 batch on the to-do list.",
+  ]
+}
+
+fn has_no_job(tab: BrowserTab) -> Bool { titles(tab) == [] and tab.count(css(".dry-spell")) == 0 }
+
+test "after a dry week she's asked for a count, until she saves one" {
+  var tab = as_the_well_falls(0)
+  expect has_no_job(tab)
+  for (weeks_on, dry_week) in [(1, "Apr 5"), (3, "Apr 26")] {
+    tab = come_back(tab, weeks_on)
+    expect_job_for(tab, dry_week)
+    expect tallies(tab) == ["600", "600", "600"]
+  }
+
+  (sprouted, ready) = each(("200", "150"), ("800", "600"))
+  count_first_acacia(tab, sprouted)
+  tab.reload()
+  expect has_no_job(tab) and tallies(tab) == [ready, ready, ready]
+}
+
+test "a count in a dry week only answers for the weeks before it" {
+  tab = come_back(as_the_well_falls(0), 2)
+  expect_job_for(tab, "Apr 12")
+  count_first_acacia(tab, "800")
+  expect has_no_job(tab)
+  expect_job_for(come_back(tab, 1), "Apr 19")
+}
+
+test "a week is dry if the well is one litre short, and not if it's just enough" {
+  weeks_on = each(1, 4)
+  litres = each(999, 1000)
+  tab = come_back(as_the_well_falls(litres), weeks_on)
+  if litres == 999 {
+    expect_job_for(tab, if weeks_on == 1 { "Apr 5" } else { "Apr 26" })
+  } else {
+    expect has_no_job(tab)
   }
 }

@@ -13,8 +13,15 @@ pub type Sprouts = Int where 0 <= it <= max_bags, "Enter a whole number from 0 t
 pub data Clearing { week: Week, left: Sprouts }
 
 // How many bags really came up. `cleared_in` is the week in which the last of the rest were taken
-// off the beds, and `earlier` has the clearings from before the count fell.
-pub data Count { sprouted: Sprouts, cleared_in: Week? = none, earlier: List<Clearing> = [] }
+// off the beds, and `earlier` has the clearings from before the count fell. A count that was saved
+// with no `counted_in` is taken as older than any dry week.
+pub data Count {
+  sprouted: Sprouts,
+  cleared_in: Week? = none,
+  earlier: List<Clearing> = [],
+  counted_in: Week? = none,
+}
+
 pub Count is Json
 
 // Returns how many of the sown bags haven't been cleared when a week begins.
@@ -69,7 +76,7 @@ pub fn Count.recounted(self, sprouted: Sprouts, is_cleared: Bool, this_week: Wee
     }
   }
 
-  Count { sprouted, cleared_in: if is_cleared { cleared_in } else { none }, earlier }
+  Count { ..self, sprouted, cleared_in: if is_cleared { cleared_in } else { none }, earlier }
 }
 
 // A mistyped sowing date can leave a clearing before the real one, or in a week to come.

@@ -1,12 +1,14 @@
 // What the plan asks the manager to do now.
-import ./batch { Batch }
+import ./batch { Batch, needed }
 import ./options { weeks_to_sprout }
-import ./plan { plantable_from }
+import ./plan { Plan, plantable_from }
 import ./schedule { Listing }
+import ./species { one_litre }
 
 pub type Task = sow | count | throw_out
 
-pub data Job { task: Task, listing: Listing, bags: Int }
+// `dry_week` is the week whose lack of water is the reason for a count.
+pub data Job { task: Task, listing: Listing, bags: Int, dry_week: Int? = none }
 
 // The plan stops watering a batch once it's too old, so she's reminded of that for a while.
 const weeks_to_remind = 2
@@ -23,11 +25,52 @@ spec fn is_in_beds(job: Job, this_week: Int, late_week: Int) -> Bool {
       }
 }
 
-// The sowings are this week's, or else those of the next week that has any.
-pub fn due(listings: [Listing], this_week: Int, late_week: Int) -> List<Job> {
-  // No job is about seedlings that have been planted, or about empty bags that she has cleared.
-  claim every job in result { is_in_beds(job, this_week, late_week) }
+// It's a past week, in which the locked batches needed more than the well gave.
+spec fn was_dry(plan: Plan, week: Int) -> Bool {
+  week < plan.this_week
+    and needed(plan.locked, :water, week, plan.season.rains.week(:late))
+      > plan.season.well.litres_in(week) * one_litre.units
+}
 
+spec fn is_due_a_count(listing: Listing, plan: Plan, dry_week: Int) -> Bool {
+  (batch, late_week) = (listing.batch, plan.season.rains.week(:late))
+  listing.is_locked()
+    and was_dry(plan, dry_week)
+    and batch.standing(dry_week, late_week) > 0
+    and not (batch.count?.counted_in is some(week) and week > dry_week)
+    and not (batch.count is some(count) and count.sprouted == 0)
+    and 3 <= plan.this_week - batch.week <= batch.species.oldest
+    and plan.this_week <= late_week
+}
+
+// The sowings are this week's, or else those of the next week that has any.
+pub fn due(listings: [Listing], plan: Plan) -> List<Job> {
+  // No job is about seedlings that have been planted, or about empty bags that she has cleared.
+  claim every job in result {
+    is_in_beds(job, plan.this_week, plan.season.rains.week(:late))
+  }
+
+  // Every batch that's due a count after a dry week has that job, with a reason that's true.
+  claim every listing in listings {
+    every week: Int {
+      if is_due_a_count(listing, plan, week) {
+        any job in result { job.listing == listing and job.dry_week is not none }
+      }
+    }
+  }
+
+  claim every job in result {
+    if job.dry_week is some(week) {
+      job.task is :count and is_due_a_count(job.listing, plan, week)
+    }
+  }
+
+  // No batch has two jobs.
+  claim every listing: Listing {
+    result.count(job => job.listing == listing) <= listings.count(it => it == listing)
+  }
+
+  (this_week, late_week) = (plan.this_week, plan.season.rains.week(:late))
   next_sowing = listings.filter(it => not it.is_locked()).map(it => Int(it.batch.week)).min()
   unplanted =
     listings.filter(it => this_week <= late_week or it.batch.stage(late_week) is not :ready)

@@ -7,7 +7,7 @@ import ../words
 import ./batch_dialog
 
 pub view ToDo() {
-  live due = jobs.due(store.listings, store.this_week, store.rains.week(:late))
+  live due = jobs.due(store.listings, store.plan)
 
   <section class="panel to-do" tabindex="-1">
     <h2>"To do, week of {words.week(store.this_week)}"</h2>

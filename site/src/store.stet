@@ -5,6 +5,7 @@ import time { Date }
 import extra/undo { History }
 import widgets/toasts
 import ./rules/example
+import ./rules/jobs
 import ./rules/nursery { Change, Nursery }
 import ./rules/outlook { Outlook }
 import ./rules/proposal
@@ -40,6 +41,7 @@ pub live rains = @nursery.season.rains
 pub live all_species = @nursery.all_species()
 pub live plan = @nursery.plan(@this_week)
 pub live listings = schedule.listings(@nursery, @plan)
+pub live due = jobs.due(@listings, @plan)
 pub live excesses = proposal.excesses(@plan, @plan.season)
 pub live outlooks = Rain.all.map(rain => Outlook.of(@plan, @all_species, rain))
 

@@ -72,7 +72,7 @@ fn sown_by(this_week: Int, early: Int) -> List<Sowing> {
     var sowing = Sowing { species_id: tree.id(), week: early - weeks_before, bags }
     counted_in = sowing.week + weeks_to_sprout
     if counted_in < this_week {
-      sowing.count = sprouted.map(it => Count { sprouted: it, cleared_in: counted_in })
+      sowing.count = sprouted.map(it => Count { sprouted: it, cleared_in: counted_in, counted_in })
     }
 
     if sowing.week < this_week { sown.push(sowing) }

@@ -1,5 +1,5 @@
 // What the plan asks the manager to do now.
-import ./batch { Batch, needed }
+import ./batch { Batch, needed, total_need }
 import ./options { weeks_to_sprout }
 import ./plan { Plan, plantable_from }
 import ./schedule { Listing }
@@ -70,13 +70,48 @@ pub fn due(listings: [Listing], plan: Plan) -> List<Job> {
     result.count(job => job.listing == listing) <= listings.count(it => it == listing)
   }
 
-  (this_week, late_week) = (plan.this_week, plan.season.rains.week(:late))
   next_sowing = listings.filter(it => not it.is_locked()).map(it => Int(it.batch.week)).min()
-  unplanted =
-    listings.filter(it => this_week <= late_week or it.batch.stage(late_week) is not :ready)
-  jobs = unplanted.filter_map(listing => task_for(listing, this_week, next_sowing)
-    .map(task => Job { task, listing, bags: bags_left(listing.batch, this_week) }))
-  jobs.sorted_by(job => (job.listing.batch.week > this_week, Int(job.task)))
+  last_dry = last_dry_week(plan)
+  jobs = listings.filter_map(listing => job_for(listing, plan, next_sowing, last_dry))
+  jobs.sorted_by(job => (job.listing.batch.week > plan.this_week, Int(job.task)))
+}
+
+// A batch that stood in any dry week, and is still in the beds, stood in the last one too.
+fn last_dry_week(plan: Plan) -> Int? {
+  claim if result is some(last) { was_dry(plan, last) }
+  claim every week: Int {
+    if was_dry(plan, week) { result is some(last) and week <= last }
+  }
+
+  late_week = plan.season.rains.week(:late)
+  first_sown = try plan.locked.map(batch => batch.week).min()
+  for week in reverse first_sown..min(plan.this_week, late_week + 1) {
+    if total_need(plan.locked, :water, week, late_week) > plan.season.supply(:water, week) {
+      return week
+    }
+  }
+
+  none
+}
+
+fn job_for(listing: Listing, plan: Plan, next_sowing: Int?, last_dry: Int?) -> Job? {
+  (batch, this_week, late_week) = (listing.batch, plan.this_week, plan.season.rains.week(:late))
+  bags = bags_left(batch, this_week)
+  if this_week > late_week {
+    if batch.stage(late_week) is :ready { return none }
+  } else if last_dry is some(dry_week) and is_in_doubt(listing, dry_week, this_week) {
+    return Job { task: :count, listing, bags, dry_week }
+  }
+
+  Job { task: try task_for(listing, this_week, next_sowing), listing, bags }
+}
+
+fn is_in_doubt(listing: Listing, dry_week: Int, this_week: Int) -> Bool {
+  batch = listing.batch
+  listing.is_locked()
+    and max(batch.week, batch.count?.counted_in else batch.week) <= dry_week
+    and weeks_to_sprout <= this_week - batch.week <= batch.species.oldest
+    and batch.count?.sprouted != 0
 }
 
 // Bags that she cleared this week have already gone, though the plan allows for them until Monday.

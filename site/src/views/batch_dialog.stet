@@ -39,6 +39,7 @@ view BatchForm(original: Batch?, locked_as: Int?) {
   var size = original?.bag().size else BagSize.small
   var water: BagWater? = original?.bag().water
   var sprouted: Sprouts? = original?.count?.sprouted
+  var has_typed_count = false
   var has_tried = false
 
   // A lower count has its own tick, or typing 900 over 800 would lose the saved one at the 9.
@@ -62,20 +63,21 @@ view BatchForm(original: Batch?, locked_as: Int?) {
   fn entered() -> Batch? {
     if @problem is not none { return none }
     species = try @chosen
-    week = weeks.containing(try @day)
-    this_week = try Week.of(store.this_week)
-    count = @sprouted.map(number => {
-      saved = original?.count else Count { sprouted: number }
-      saved.recounted(number, @is_cleared, this_week).cleared_between(week, this_week)
-    })
-
-    Batch {
+    uncounted = Batch {
       species,
-      week,
+      week: weeks.containing(try @day),
       bags: try @bags,
-      count,
       own_bag: if @size == species.bag { none } else { Bag { size: @size, water: try @water } },
     }
+
+    number = @sprouted else return uncounted
+    this_week = try Week.of(store.this_week)
+    saved = original?.count else Count { sprouted: number }
+    var count = saved.recounted(number, @is_cleared, this_week)
+
+    // Correcting the date or the bags doesn't say that the old count still holds.
+    if @has_typed_count or not is_corrected(uncounted, original) { count.counted_in = this_week }
+    Batch { ..uncounted, count: count.cleared_between(uncounted.week, this_week) }
   }
 
   fn submit() {
@@ -122,7 +124,7 @@ view BatchForm(original: Batch?, locked_as: Int?) {
         placeholder="Not counted yet"
         autofocus={locked_as is not none}
         value={edit @sprouted}
-        on.input={@is_lower_ticked = false}
+        on.input={(@has_typed_count, @is_lower_ticked) = (true, false)}
       />
     </label>
     if @sprouted is not none {
@@ -156,6 +158,11 @@ view BatchForm(original: Batch?, locked_as: Int?) {
 // Another tab may have removed the species, and saving then tells her so.
 fn species_for(id: Int?, original: Batch?) -> Species? {
   store.nursery.species.get(try id) else original?.species
+}
+
+fn is_corrected(batch: Batch, original: Batch?) -> Bool {
+  original is some(was)
+    and (was.week, was.bags, was.own_bag) != (batch.week, batch.bags, batch.own_bag)
 }
 
 fn title(original: Batch?, locked_as: Int?) -> Text {

@@ -7,7 +7,7 @@ import ./season_chart { SeasonChart }
 import ./season_settings { SeasonOver }
 import ./shortfalls { Shortfalls }
 import ./species_table { AddSpecies }
-import ./to_do { Overdue, Overfull, ToDo }
+import ./to_do { DrySpell, Overdue, Overfull, ToDo }
 
 var rain = Rain.early
 
@@ -32,6 +32,7 @@ view Dashboard() {
   <Overdue/>
   <Verdict/>
   <Overfull/>
+  <DrySpell/>
   <RainCards chosen={edit @rain}/>
   <div class="spread">
     <div class="notes">

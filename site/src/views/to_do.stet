@@ -7,15 +7,13 @@ import ../words
 import ./batch_dialog
 
 pub view ToDo() {
-  live due = jobs.due(store.listings, store.plan)
-
   <section class="panel to-do" tabindex="-1">
     <h2>"To do, week of {words.week(store.this_week)}"</h2>
-    if @due.is_empty() {
+    if store.due.is_empty() {
       <p class="muted">"There's nothing to sow or count."</p>
     } else {
       <ul>
-        for i, job in @due key i { <JobItem job={job}/> }
+        for i, job in store.due key i { <JobItem job={job}/> }
       </ul>
     }
     <button class="link" on.click={batch_dialog.open(none)}>"Record another sowing"</button>
@@ -45,7 +43,14 @@ view JobItem(job: Job) {
       }
       :count => {
         <Icon name={icons.tally_5}/>
-        <Caption title="Count sprouts in {@bags}" detail={@sown_in}/>
+        if job.dry_week is some(week) {
+          <Caption
+            title="Count what's alive in {@bags}"
+            detail="{@sown_in}, and short of water in the week of {words.week(week)}"
+          />
+        } else {
+          <Caption title="Count sprouts in {@bags}" detail={@sown_in}/>
+        }
         <BatchButton listing={job.listing}/>
       }
       :throw_out => {
@@ -114,6 +119,17 @@ pub view Overfull() {
       if excess.resource is :water { "the well gives" } else { "the beds have" }
       ", in {words.week_range(excess.first_week, excess.last_week)}. "
       "The plan adds nothing to a week that's over."
+    </p>
+  }
+}
+
+pub view DrySpell() {
+  live uncounted = store.due.count(job => job.dry_week is not none)
+
+  if @uncounted > 0 {
+    <p class="alert warning dry-spell" role="alert">
+      "These figures may be too high. The well has run short, so count "
+      "{words.counted(@uncounted, "batch", "batches")} on the to-do list."
     </p>
   }
 }

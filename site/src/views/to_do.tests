@@ -5,7 +5,7 @@ import ../rules/samples { march, save_ahead }
 import ../rules/season { Rains, Yield, YieldChange }
 import ../rules/weeks
 import ../visits {
-  come_back, count_first_acacia, go_to, half_sown, open_with, tallies, two_species,
+  come_back, count_first_acacia, go_to, half_sown, medium, open_with, tallies, two_species,
 }
 
 with test_tabs
@@ -156,4 +156,30 @@ test "a week is dry if the well is one litre short, and not if it's just enough"
   } else {
     expect has_no_job(tab)
   }
+}
+
+test "saving the count's form untouched answers for a dry week, and so does correcting the well" {
+  tab = come_back(as_the_well_falls(0), 4)
+  if each(false, true) {
+    tab.click("Recount Acacia of Mar 1")
+    tab.click("Save and replan")
+  } else {
+    go_to(tab, "Rains, beds & well")
+    tab.click("Remove the change of Apr 5, 2027")
+    go_to(tab, "Plan")
+  }
+
+  expect has_no_job(tab)
+}
+
+test "correcting a batch only answers for a dry week if she enters a count too" {
+  tab = come_back(as_the_well_falls(0), 4)
+  (field, text) =
+    each(("Bag size", medium), ("Bags sown", "990"), ("Sown in the week of", "2027-02-22"))
+  is_counted = each(false, true)
+  tab.click("Recount Acacia of Mar 1")
+  tab.type(field, text)
+  if is_counted { tab.type("Bags that sprouted", "800") }
+  tab.click("Save and replan")
+  expect has_no_job(tab) == is_counted
 }

@@ -82,3 +82,30 @@ test "a nursery or a backup in the first layout has the same figures, and keeps 
   // The batch's 32 m² leave room for 800 small bags.
   expect bags_proposed(tab) == ["800 bags"] and needs_in(tab, "Mar 29") == ["1,600 L", "40 m²"]
 }
+
+fn named_as_made_up(tab: BrowserTab) -> List<Text> { tab.texts(css(".made-up b")) }
+
+fn unlock(tab: BrowserTab, batch: Str) {
+  tab.click("Open {batch}")
+  tab.click("Unlock: it wasn't sown")
+}
+
+const example_batches: List<Text> = [
+  "Baobab of Nov 16",
+  "Desert date of Dec 7",
+  "Desert date of Dec 14",
+]
+
+test "the example's batches are named as made up, until she has unlocked them all" {
+  tab = open_tab("/")
+  for label in ["Open Jujube of Mar 1", "Lock batch"] { tab.click(label) }
+
+  tab.reload()
+  expect named_as_made_up(tab) == example_batches
+  for batch in example_batches { unlock(tab, batch) }
+
+  expect tab.count(css(".made-up")) == 0
+  tab.click("Undo")
+  expect tab.texts(css(".made-up"))
+    == ["Made up for the example: Desert date of Dec 14. The plan counts it until you unlock it."]
+}

@@ -1,7 +1,7 @@
 import test_tabs { BrowserTab, css, open_tab }
 import ../visits {
-  bags_drawn, bags_proposed, come_back, count_first_acacia, lock_first_acacia, needs_in, open_with,
-  small, switch_acacia, tallies, two_species,
+  bags_drawn, bags_proposed, come_back, count_first_acacia, go_to, lock_first_acacia, needs_in,
+  open_with, small, switch_acacia, tallies, two_species,
 }
 
 with test_tabs
@@ -108,4 +108,60 @@ test "the example's batches are named as made up, until she has unlocked them al
   tab.click("Undo")
   expect tab.texts(css(".made-up"))
     == ["Made up for the example: Desert date of Dec 14. The plan counts it until you unlock it."]
+}
+
+type Deed = nothing | count | redate | switch_bags | remove_species | sow_her_own | back_up
+
+// Returns the made-up batches that are then left.
+fn do_to_baobab(tab: BrowserTab, deed: Deed) -> List<Text> {
+  var left = copy example_batches
+  match deed {
+    :nothing => {}
+    :count => {
+      tab.click("Open Baobab of Nov 16")
+      tab.type("Bags that sprouted", "200")
+      tab.click("Save and replan")
+    }
+    :redate => {
+      tab.click("Open Baobab of Nov 16")
+      tab.type("Sown in the week of", "2026-11-23")
+      tab.click("Save and replan")
+      left[0] = "Baobab of Nov 23"
+    }
+    :switch_bags => {
+      go_to(tab, "Species")
+      tab.click("Edit Baobab")
+      tab.type("Bag size", small)
+      tab.click("Save and replan")
+    }
+    :remove_species => {
+      go_to(tab, "Species")
+      for label in ["Edit Baobab", "Remove species", "Remove"] { tab.click(label) }
+      _ = left.remove(0)
+    }
+    :sow_her_own => {
+      unlock(tab, left.remove(0))
+      tab.click("Record another sowing")
+      tab.type(css("dialog select"), "Baobab")
+      tab.type("Sown in the week of", "2026-11-16")
+      tab.type("Bags sown", "740")
+      tab.click("Lock batch")
+    }
+    :back_up => {
+      for label in ["Nursery", "Download a backup", "Start my own"] { tab.click(label) }
+      expect named_as_made_up(tab) == []
+      open_backup(tab, tab.downloads()[0].text())
+    }
+  }
+
+  left
+}
+
+test "whatever she does to the example, just its batches that are left are named as made up" {
+  set_time_limit(120s)
+  tab = open_tab("/")
+  left = do_to_baobab(tab, each(Deed.all))
+  expect named_as_made_up(tab) == left
+  tab.reload()
+  expect named_as_made_up(tab) == left
 }

@@ -9,7 +9,7 @@ import ./sections { Section }
 import ./store
 import ./views/batch_dialog { BatchDialog }
 import ./views/batch_table { BatchTable }
-import ./views/nursery_menu { NurseryMenu, Welcome }
+import ./views/nursery_menu { MadeUpBatches, NurseryMenu, Welcome }
 import ./views/overview { Overview }
 import ./views/season_settings { SeasonSettings }
 import ./views/species_dialog { SpeciesDialog }
@@ -29,6 +29,7 @@ view Page() {
     <main>
       <tabs.Panel id="sections" class="page">
         <Welcome/>
+        <MadeUpBatches/>
         match sections.current {
           :plan => <Overview/>
           :batches => <BatchTable/>

@@ -92,6 +92,7 @@ pub fn nursery_for(today: Date) -> Nursery {
     nursery.apply(change, this_week) catch _ { panic("the example has each species that it sows") }
   }
 
+  nursery.mark_made_up()
   nursery
 }
 

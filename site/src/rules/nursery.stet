@@ -33,18 +33,21 @@ fn Sowing.answers(self, proposal: Sowing) -> Bool {
 
 // Proposals are kept so that locking one doesn't disturb the others, and so that the page can ask
 // about one whose week has gone. `planned_in` is the week in which they were made.
+// `made_up` has the ids of the batches that came with the example. No id is ever used again.
 pub type Nursery {
   pub readonly season: Season,
   pub readonly species: Map<Int, Species>,
   pub readonly sown: Map<Int, Sowing>,
   pub readonly sows_substitutes: Bool = false,
   pub readonly planned_in: Int? = none,
+  pub readonly made_up: List<Int> = [],
   proposals: List<Sowing> = [],
   next_id: Int = 1,
 }
   claim every id, species in @species { species.id == id and id < @next_id }
   claim every id, sowing in @sown { id < @next_id and @species.has(sowing.species_id) }
-  // Only `apply` and its private helpers touch what she has entered.
+  claim every id in @made_up { id < @next_id }
+  // Only `apply` and its private helpers touch what she has entered. The example marks its batches.
   claim every method except [
     apply,
     record,
@@ -53,6 +56,7 @@ pub type Nursery {
     add_sown,
     edit_species,
     remove_species,
+    mark_made_up,
   ] {
     identical(self, Nursery { ..old self, proposals: @proposals, planned_in: @planned_in })
   }
@@ -61,6 +65,12 @@ pub Nursery is Json
 
 pub fn Nursery.new(take season: Season) -> Nursery {
   Nursery { season, species: Map(), sown: Map() }
+}
+
+pub fn Nursery.mark_made_up(edit self) {
+  claim identical(self, Nursery { ..old self, made_up: @made_up }) and @made_up == @sown.keys()
+
+  @made_up = @sown.keys()
 }
 
 pub fn Nursery.all_species(self) -> List<Species> {
@@ -311,6 +321,10 @@ pub fn Nursery.apply(edit self, change: Change, this_week: Int) {
   }
 
   claim if succeeds and change is :amend(_, _, sowing) { sowing.week <= this_week }
+
+  // A made-up batch never passes for her own, and none of hers is taken as made up.
+  claim @made_up == old @made_up
+  claim every id, _ in @sown { (old @sown).has(id) or not @made_up.has(id) }
 
   // A proposal that's no longer on offer may have been locked already, so it can't be locked now.
   claim if succeeds and change is :lock(_, some(planned)) { (old self).offers(planned, this_week) }

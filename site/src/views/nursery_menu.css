@@ -9,3 +9,5 @@
 }
 
 .welcome button { flex: none }
+
+.made-up { padding: 0.6rem 0.9rem; border-radius: var(--radius); background: var(--warning-soft) }

@@ -9,6 +9,7 @@ import ../rules/example
 import ../rules/nursery { Nursery }
 import ../sections
 import ../store
+import ../words
 
 pub view NurseryMenu() {
   var is_opening = false
@@ -41,6 +42,25 @@ pub view Welcome() {
         "Choose a rain date to test its plan, or count a batch and watch it replan."
       </span>
       <button class="small" on.click={start_empty()}>"Start my own"</button>
+    </p>
+  }
+}
+
+pub view MadeUpBatches() {
+  live listings =
+    store.listings.filter(it => it.locked_as is some(id) and store.nursery.made_up.has(id))
+
+  if not @listings.is_empty() {
+    them = if @listings.size == 1 { "it" } else { "them" }
+    <p class="made-up">
+      "Made up for the example: "
+      for i, listing in @listings key i {
+        if i > 0 {
+          {if i < @listings.size - 1 { ", " } else { " and " }}
+        }
+        <b>{words.batch_name(listing.batch)}</b>
+      }
+      ". The plan counts {them} until you unlock {them}."
     </p>
   }
 }

@@ -77,6 +77,7 @@ test "a nursery or a backup in the first layout has the same figures, and keeps 
   }
 
   expect bags_proposed(tab) == ["200 bags"] and tallies(tab) == ["600", "600", "720"]
+  expect named_as_made_up(tab) == []
   switch_acacia(tab, small, "1")
 
   // The batch's 32 m² leave room for 800 small bags.

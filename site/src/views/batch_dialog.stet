@@ -161,8 +161,7 @@ fn species_for(id: Int?, original: Batch?) -> Species? {
 }
 
 fn is_corrected(batch: Batch, original: Batch?) -> Bool {
-  original is some(was)
-    and (was.week, was.bags, was.own_bag) != (batch.week, batch.bags, batch.own_bag)
+  original is some(was) and (was.week, was.bags, was.bag()) != (batch.week, batch.bags, batch.bag())
 }
 
 fn title(original: Batch?, locked_as: Int?) -> Text {
@@ -190,7 +189,7 @@ fn too_soon(day: Date?, this_week: Int) -> Text? {
 
 fn save(batch: Batch, original: Batch?, locked_as: Int?) {
   if locked_as is some(id) and original is some(seen) {
-    store.apply(:amend(id, Sowing.of(seen), Sowing.of(batch)), "Saved {words.batch_name(batch)}.")
+    store.apply(:amend(id, as_shown(seen), Sowing.of(batch)), "Saved {words.batch_name(batch)}.")
   } else {
     store.apply(
       :lock(Sowing.of(batch), original.map(Sowing.of)),
@@ -201,8 +200,18 @@ fn save(batch: Batch, original: Batch?, locked_as: Int?) {
   close()
 }
 
+// Returns what's saved of a batch if it's still as she saw it. Its species may have changed size.
+fn as_shown(seen: Batch) -> Sowing {
+  var sowing = Sowing.of(seen)
+  if store.nursery.species.get(seen.species.id) is some(now) and now.bag != seen.species.bag {
+    sowing.own_bag = now.bag_to_keep(seen.bag())
+  }
+
+  sowing
+}
+
 fn unlock(id: Int, seen: Batch) {
-  store.apply(:unlock(id, Sowing.of(seen)), "Unlocked the batch.")
+  store.apply(:unlock(id, as_shown(seen)), "Unlocked the batch.")
   close()
 }
 

@@ -232,6 +232,24 @@ test "a form that was left open doesn't take a size that another tab gave the sp
   expect needs_in(tab, "Mar 1")[1] == room
 }
 
+test "a form that was left open is refused if the batch's size has changed, and not its species'" {
+  tab = open_with(half_sown(bed_area: 0))
+  tab.click("Open Acacia of Mar 1")
+  tab.type("Bags that sprouted", "400")
+  (other, is_resized) = (open_tab("/"), each(true, false))
+  switch_acacia(other, small, "0.5")
+  if is_resized {
+    other.click("Open Acacia of Mar 1")
+    other.type("Bag size", small)
+    other.click("Save and replan")
+  }
+
+  tab.click("Save and replan")
+  expect needs_in(tab, "Mar 1")
+    == if is_resized { ["500 L", "10 m²"] } else { ["1,000 L", "40 m²"] }
+  expect tallies(tab)[0] == if is_resized { "600" } else { "300" }
+}
+
 const not_yet = "That week hasn't come yet. Give the date on which it was really sown."
 
 test "a sowing is refused for next Monday, and locked for this Sunday" {

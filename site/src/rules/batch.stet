@@ -58,6 +58,10 @@ pub fn Count.recounted(self, sprouted: Sprouts, is_cleared: Bool, this_week: Wee
     }
   }
 
+  claim if is_cleared and (sprouted < @sprouted or @cleared_in is none) {
+    result.cleared_in == this_week
+  }
+
   // A lower count brings back no bag that she had cleared, in any week.
   claim every sown: Int {
     every week: Int {

@@ -27,6 +27,8 @@ test "after sorting, a row's button still locks that row's batch" {
   go_to(tab, "Batches")
   tab.click(css("th button", text: "Bags"))
   tab.click(css("tbody tr:first-child button"))
+  expect tab.value("Sown in the week of") == "2027-04-26"
+  tab.type("Sown in the week of", "2027-03-01")
   tab.click("Lock batch")
-  expect cells(tab, 1)[..3] == ["Moringa", "Apr 26, 2027", "locked"]
+  expect cells(tab, 1)[..3] == ["Moringa", "Mar 1, 2027", "locked"]
 }

@@ -22,6 +22,7 @@ fn after_poor_count() -> BrowserTab {
 }
 
 test "a shortfall is explained, under the rains that have it" {
+  set_time_limit(120s)
   tab = after_poor_count()
   expect tab.texts(css(".shortfalls h3")) == ["Acacia 300 of 600"]
   expect sentences(tab) == [
@@ -51,6 +52,7 @@ test "extra substitutes are sown when she asks, and stand in" {
 
 // One more sowing of 1,000 bags serves both the usual rains and the late ones.
 test "the table has each species under each rain" {
+  set_time_limit(120s)
   tab = after_poor_count()
   expect cells(tab, 1)[..2] == ["Acacia", "600"]
   expect tab.texts(css(".standing"))

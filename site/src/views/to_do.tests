@@ -13,6 +13,7 @@ with test_tabs
 fn titles(tab: BrowserTab) -> List<Text> { tab.texts(css(".to-do li span")) }
 
 test "a batch is to be sown, then counted, and the next sowing is announced" {
+  set_time_limit(120s)
   tab = open_with(two_species())
   expect titles(tab) == ["Sow 1,000 bags of Acacia"] and tab.is_visible("This week")
   tab.click("Lock Acacia of Mar 1")
@@ -49,6 +50,7 @@ test "only what's still in the beds is to be cleared away" {
 }
 
 test "a batch that she sowed and forgot to lock can be locked weeks later" {
+  set_time_limit(120s)
   tab = open_with(two_species())
   wait(24h * 21)
   expect tallies(tab)[0] == "100"

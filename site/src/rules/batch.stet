@@ -204,7 +204,14 @@ pub fn Batch.standing(self, week: Int, rain_week: Int) -> Int {
 }
 
 pub fn Batch.need(self, resource: Resource, week: Int, rain_week: Int) -> Int {
-  @standing(week, rain_week) * resource.per_bag(@bag())
+  // This is the planner's innermost sum, and making a Bag for every batch slows it.
+  each_bag = match resource {
+    _ if @own_bag is not none => resource.per_bag(@bag())
+    :water => @species.water.units
+    :beds => @species.bag.footprint
+  }
+
+  @standing(week, rain_week) * each_bag
 }
 
 pub spec fn needed(batches: [Batch], resource: Resource, week: Int, rain_week: Int) -> Int {

@@ -118,7 +118,7 @@ pub view Overfull() {
       "Locked batches need up to {words.number(excess.amount)} {excess.resource.unit} more than "
       if excess.resource is :water { "the well gives" } else { "the beds have" }
       ", in {words.week_range(excess.first_week, excess.last_week)}. "
-      "The plan adds nothing to a week that's over."
+      "The plan adds nothing to a week that's overfull."
     </p>
   }
 }

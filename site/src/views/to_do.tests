@@ -95,7 +95,7 @@ test "a week that only late rains would overfill is warned of, wherever she plan
   save_ahead(edit nursery, Sowing { species_id: 2, week: march + 19, bags: 6000 })
   tab = open_with(nursery)
   expect tab.count(css(".week.over")) == 0
-  ending = "in the weeks of Jul 12 to Jul 26. The plan adds nothing to a week that's over."
+  ending = "in the weeks of Jul 12 to Jul 26. The plan adds nothing to a week that's overfull."
   for section in ["Plan", "Batches", "Rains, beds & well"] {
     go_to(tab, section)
     expect tab.texts(css(".overfull")) == [

@@ -1,4 +1,4 @@
-.chart { position: relative; padding-top: 1.6rem; font-size: 0.85rem }
+.chart { --head: 1.6rem; position: relative; padding-block: var(--head) 1.3rem; font-size: 0.85rem }
 
 .hint { font-size: 0.8rem }
 
@@ -45,12 +45,18 @@
 
 .wet {
   position: absolute;
-  inset: 1.6rem 0 0;
+  inset: var(--head) 0 1.3rem;
   background: color-mix(in srgb, var(--rain) 8%, transparent);
   transition: left 0.3s;
 }
 
-.marker { position: absolute; inset-block: 1.3rem 0; border-left: 1px dashed; color: var(--rain) }
+.marker {
+  position: absolute;
+  inset-block: calc(var(--head) - 0.3rem) 1.3rem;
+  border-left: 1px dashed;
+  color: var(--rain);
+}
+
 .marker.now { border-left-style: dotted; color: var(--foreground) }
 .marker.chosen { z-index: 1; margin-left: -1px; border-left: 2px solid }
 .marker.chosen span { background: var(--rain); color: var(--paper) }
@@ -64,6 +70,16 @@
   font-weight: 600;
   white-space: nowrap;
   translate: -50%;
+}
+
+/* The lines can be any distance apart, or none, so no two labels share a row and a side. */
+.marker.now span { top: 100%; bottom: auto }
+
+@media (min-width: 44.01rem) {
+  .chart { --head: 2.9rem }
+  .marker[data-label="early"] span { translate: calc(-100% - 3px) }
+  .marker[data-label="usual"] { top: 1.3rem }
+  .marker[data-label="late"] span { translate: 2px }
 }
 
 @media (max-width: 44rem) {

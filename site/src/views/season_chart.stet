@@ -107,6 +107,7 @@ view Markers(span: Span, chosen: Rain) {
       for rain in Rain.all {
         <div
           class="marker"
+          data-label={rain}
           class.chosen={rain == chosen}
           style.left="{span.middle_of(store.rains.week(rain))}%"
         >

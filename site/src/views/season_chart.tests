@@ -1,6 +1,8 @@
 import test_tabs { BrowserTab, css, role, wait }
+import ../rules/nursery { Sowing }
 import ../rules/samples { march }
-import ../rules/season { YieldChange }
+import ../rules/season { Rains, YieldChange }
+import ../rules/weeks
 import ../visits { choose_rain, lock_first_acacia, open_with, two_species }
 
 with test_tabs
@@ -80,4 +82,21 @@ test "the keyboard can read when a batch is ready, and each week's water and bed
   expect tip_after(tab, "end") == "Week of Aug 9: 0 L of 5,000 L"
   expect tip_after(tab, "tab") == "Week of Mar 1: 10 m² of 100 m²"
   expect tip_after(tab, "left") == "Week of Feb 22: 0 m² of 100 m²"
+}
+
+test "no label covers another, however close the rains are to each other or to this week" {
+  set_time_limit(120s)
+  var nursery = two_species()
+  (first, gap) = each((14, 1), (14, 0), (0, 1), (2, 1))
+  [early, usual, late] =
+    [0, 1, 2].map(n => weeks.monday(march + first + n * gap)) else panic("three dates")
+  nursery.apply(:set_rains(Rains { early, usual, late }), march)
+  nursery.apply(:lock(Sowing { species_id: 1, week: march - 20, bags: 10 }, none), march)
+  tab = open_with(nursery)
+  for (width, shown) in [(1280, 4), (720, 4), (360, 2)] {
+    tab.resize(width, 900)
+    labels = tab.bounding_boxes(css(".marker span"))
+    expect labels.size == shown
+    for at, label in labels { expect not labels[..at].any(other => other.overlaps(label)) }
+  }
 }

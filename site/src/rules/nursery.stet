@@ -1,6 +1,7 @@
 // All that the page saves: what the manager has entered, and the batches that were last proposed.
 import json { Json }
 import ./batch { Bags, Batch, Count }
+import ./cistern { Reading, is_recorded }
 import ./plan { Plan, all_fit, fits_once_locked, is_crowded_out, is_to_sow }
 import ./proposal
 import ./season { BedArea, Rains, Season, Well, Yield, YieldChange }
@@ -193,6 +194,7 @@ pub type Change =
   | set_yield(Yield)
   | set_yield_change(YieldChange)
   | remove_yield_change(week: Int)
+  | read_cistern(Reading)
   | add_species(Species)
   | edit_species(seen: Species, species: Species)
   | remove_species(seen: Species)
@@ -229,7 +231,7 @@ spec fn keeps_its_bags(before: Nursery, after: Nursery, id: Int) -> Bool {
     and has.water == if has.size == species.bag { species.water } else { had.water }
 }
 
-spec fn is_season_after(change: Change, was: Season, now: Season) -> Bool {
+spec fn is_season_after(change: Change, was: Season, now: Season, this_week: Int) -> Bool {
   has_same_rest = now == Season { ..was, well: Well { ..was.well, changes: now.well.changes } }
   match change {
     :set_rains(rains) => now == Season { ..was, rains }
@@ -242,6 +244,9 @@ spec fn is_season_after(change: Change, was: Season, now: Season) -> Bool {
       )
     :remove_yield_change(week) =>
       has_same_rest and now.well.changes == was.well.changes.filter(it => it.from != week)
+    :read_cistern(reading) if reading.week == this_week => now
+        == Season { ..was, cistern: now.cistern }
+      and is_recorded(was.cistern, now.cistern, reading)
     :start_season(seen, next) => now == if was == seen { next } else { was }
     else => now == was
   }
@@ -278,6 +283,7 @@ spec fn is_stale(change: Change, nursery: Nursery, this_week: Int) -> Bool {
       nursery.sown.get(id) != seen or not nursery.species.has(sowing.species_id)
     :unlock(id, seen) => nursery.sown.get(id) != seen
     :start_season(seen, _) => nursery.season != seen
+    :read_cistern(reading) => reading.week != this_week
     :lock(sowing, _) if not nursery.species.has(sowing.species_id) => true
     :lock(_, some(planned)) => not nursery.offers(planned, this_week)
     else => false
@@ -330,7 +336,7 @@ pub fn Nursery.apply(edit self, change: Change, this_week: Int) {
   claim if succeeds and change is :lock(_, some(planned)) { (old self).offers(planned, this_week) }
 
   // The season and the species are as she entered them, and nothing else changes them.
-  claim is_season_after(change, old @season, @season)
+  claim is_season_after(change, old @season, @season, this_week)
   claim if succeeds {
     every id: Int { is_species_after(change, old self, id, @species.get(id)) }
   }
@@ -441,6 +447,11 @@ fn Nursery.record(edit self, change: Change, this_week: Int) {
     :set_yield(litres) => @season.well.litres = litres
     :set_yield_change(step) => @season.well.set_change(step)
     :remove_yield_change(week) => @season.well.remove_change(week)
+    :read_cistern(reading) => {
+      // A form that was left open over Sunday night has last Monday's level.
+      if reading.week != this_week { fail Stale {} }
+      @season.cistern.record(reading)
+    }
     :add_species(species) => {
       @species[@next_id] = Species { ..species, id: @next_id }
       @next_id += 1

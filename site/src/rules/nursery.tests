@@ -167,6 +167,17 @@ test "a file is refused if a batch has no species, part of a bag, or more sprout
   }
 }
 
+test "a reading is saved for this week alone" {
+  var nursery = small_nursery()
+  reading = Reading { week: april, size: 2000, loss: 10, level: 500 }
+  for week in [april - 1, april + 1] {
+    expect nursery.apply(:read_cistern(reading), week) fails Stale {}
+  }
+
+  nursery.apply(:read_cistern(reading), april)
+  expect json.decode<Nursery>(json.encode(nursery)).season.cistern.readings.values() == [reading]
+}
+
 type Few = Int where 0 <= it <= 22
 
 type Entry =

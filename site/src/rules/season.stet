@@ -1,7 +1,8 @@
-// What a season offers: three dates on which the rains may begin, the beds, and the well.
+// What a season offers: three dates on which the rains may begin, the beds and the water.
 import json { Json }
 import time { Date }
 import ./batch { Resource }
+import ./cistern { Cistern }
 import ./species { one_litre }
 import ./weeks { Week }
 
@@ -53,7 +54,7 @@ pub type BedArea = Int where 0 <= it <= max_bed_area, "Enter whole square metres
 
 pub data YieldChange { key from: Week, litres: Yield }
 
-// The well gives `litres` a week until its first change. Water isn't stored from week to week.
+// The well gives `litres` a week until its first change.
 pub data Well { litres: Yield, changes: List<YieldChange> = [] }
   where Set.of(changes.map(change => change.from)).size == changes.size
 
@@ -89,10 +90,10 @@ pub fn Well.remove_change(edit self, from: Int) {
   @changes.retain(change => change.from != from)
 }
 
-pub data Season { rains: Rains, bed_area: BedArea, well: Well }
+pub data Season { rains: Rains, bed_area: BedArea, well: Well, cistern: Cistern = Cistern() }
 pub Season is Json
 
-// Returns what's available in a week, in hundredths of a litre or of a square metre.
+// Returns what the well or the beds give in a week, in hundredths of a litre or of a square metre.
 pub fn Season.supply(self, resource: Resource, week: Int) -> Int {
   claim if resource is :water { result == @well.litres_in(week) * one_litre.units }
   claim if resource is :beds { result == @bed_area * 100 }
@@ -103,12 +104,14 @@ pub fn Season.supply(self, resource: Resource, week: Int) -> Int {
   }
 }
 
-// Returns the same season 52 weeks later, which keeps the gaps between all its weeks.
-pub fn Season.a_year_on(self) -> Season? {
+// Returns the same season 52 weeks later, which keeps the gaps between all its weeks. Its cistern
+// starts from empty this week.
+pub fn Season.a_year_on(self, this_week: Int) -> Season? {
   [early, usual, late] =
     Rain.all.filter_map(rain => @rains.date(rain).plus_days(52 * 7)) else return none
   if problem_with_dates(early, usual, late) is not none { return none }
   var next = Season { ..self, rains: Rains { early, usual, late } }
+  next.cistern = @cistern.emptied_in(try Week.of(this_week))
   for edit change in next.well.changes { change.from = try Week.of(change.from + 52) }
 
   next

@@ -196,9 +196,12 @@ action start_next_season() {
   skip if running
 
   seen = copy store.nursery.season
-  detail =
+  var detail: Text =
     "The rain dates and the well's changes move on a year, and the locked batches are cleared."
+  if seen.cistern.exists_in(store.this_week) { detail.add(" The cistern is taken as empty.") }
   if await dialog.confirm("Start next season?", detail: detail, accept: "Start it") {
-    store.apply(:start_season(seen, seen.a_year_on() else return), "Started next season.")
+    store.check_date()
+    next = seen.a_year_on(store.this_week) else return
+    store.apply(:start_season(seen, next), "Started next season.")
   }
 }

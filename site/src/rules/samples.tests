@@ -1,5 +1,7 @@
+import ./batch { Batch }
+import ./cistern { Loss, Reading, Volume }
 import ./nursery { Nursery, Sowing }
-import ./season { BedArea, Rains, Season, Well, Yield }
+import ./season { BedArea, Rains, Season, Well, Yield, YieldChange }
 import ./species { Species }
 import ./weeks
 
@@ -53,3 +55,26 @@ pub fn save_ahead(edit nursery: Nursery, sowing: Sowing) {
   nursery.apply(:lock(sowing, none), sowing.week)
   nursery.replan(march)
 }
+
+// The rains may begin on June 7, 14 or 21. The well gives 3,000 L a week, and 1,000 L from May 31.
+pub fn dry_june() -> Season {
+  [early, usual, late] = [14, 15, 16].map(on => weeks.monday(march + on)) else panic("three dates")
+  well = Well { litres: 3000, changes: [YieldChange { from: march + 13, litres: 1000 }] }
+  Season { rains: Rains { early, usual, late }, bed_area: 100, well }
+}
+
+pub fn with_cistern(
+  take season: Season,
+  size: Volume,
+  loss: Loss = 0,
+  level: Volume = 0,
+  weeks_on: Int = 0,
+) -> Season {
+  season.cistern.record(Reading { week: march + weeks_on, size, loss, level })
+  season
+}
+
+// Its target takes 2,000 large bags, at a litre a week each.
+pub fn thirsty_acacia() -> Species { Species { ..acacia(), target: 1200, water: 1, bag: :large } }
+
+pub fn thirsty_batch(bags: Int) -> Batch { Batch { species: thirsty_acacia(), week: march, bags } }

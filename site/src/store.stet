@@ -38,6 +38,8 @@ pub live can_redo = @history.can_redo()
 pub live this_week = weeks.containing(@today)
 pub live nursery = up_to_date(@saved.value, @this_week)
 pub live rains = @nursery.season.rains
+pub live cistern = @nursery.season.cistern
+pub live has_cistern = @cistern.exists_in(@this_week)
 pub live all_species = @nursery.all_species()
 pub live plan = @nursery.plan(@this_week)
 pub live listings = schedule.listings(@nursery, @plan)

@@ -8,8 +8,8 @@
 import json
 import test_tabs { BrowserTab, css, open_tab, role, wait }
 import ./rules/nursery { Nursery, Sowing }
-import ./rules/samples { acacia, march, moringa, season_with }
-import ./rules/season { BedArea, Rains, Yield }
+import ./rules/samples { acacia, march, moringa, season_with, thirsty_acacia }
+import ./rules/season { BedArea, Rains, Season, Yield }
 import ./rules/species { Species }
 import ./rules/weeks
 
@@ -32,6 +32,14 @@ pub fn half_sown(litres: Yield = 5000, bed_area: BedArea = 40) -> Nursery {
   nursery.apply(:set_rains(Rains { early, usual, late }), march)
   nursery.apply(:add_species(Species { ..acacia(), target: 1200, water: 1, bag: :large }), march)
   nursery.apply(:lock(Sowing { species_id: 1, week: march, bags: 1000 }, none), march)
+  nursery
+}
+
+// 1,200 acacias are wanted, and these bags of them are locked for March 1.
+pub fn acacia_in(season: Season, bags: Int = 0) -> Nursery {
+  var nursery = Nursery(season)
+  nursery.apply(:add_species(thirsty_acacia()), march)
+  if bags > 0 { nursery.apply(:lock(Sowing { species_id: 1, week: march, bags }, none), march) }
   nursery
 }
 

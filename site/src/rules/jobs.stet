@@ -1,9 +1,10 @@
 // What the plan asks the manager to do now.
-import ./batch { Batch, needed, total_need }
+import ./batch { Batch, needed }
 import ./options { weeks_to_sprout }
 import ./plan { Plan, plantable_from }
 import ./schedule { Listing }
 import ./species { one_litre }
+import ./water { level_on }
 
 pub type Task = sow | count | throw_out
 
@@ -25,11 +26,11 @@ spec fn is_in_beds(job: Job, this_week: Int, late_week: Int) -> Bool {
       }
 }
 
-// It's a past week, in which the locked batches needed more than the well gave.
+// It's a past week, in which the locked batches needed more than the well and the cistern gave.
 spec fn was_dry(plan: Plan, week: Int) -> Bool {
-  week < plan.this_week
-    and needed(plan.locked, :water, week, plan.season.rains.week(:late))
-      > plan.season.well.litres_in(week) * one_litre.units
+  late_week = plan.season.rains.week(:late)
+  litres = plan.season.well.litres_in(week) + level_on(plan.season, plan.locked, week, late_week)
+  week < plan.this_week and needed(plan.locked, :water, week, late_week) > litres * one_litre.units
 }
 
 spec fn is_due_a_count(listing: Listing, plan: Plan, dry_week: Int) -> Bool {
@@ -85,13 +86,9 @@ fn last_dry_week(plan: Plan) -> Int? {
 
   late_week = plan.season.rains.week(:late)
   first_sown = try plan.locked.map(batch => batch.week).min()
-  for week in reverse first_sown..min(plan.this_week, late_week + 1) {
-    if total_need(plan.locked, :water, week, late_week) > plan.season.supply(:water, week) {
-      return week
-    }
-  }
-
-  none
+  end = min(plan.this_week, late_week + 1)
+  lacks = water.lacks(plan.season, plan.locked, :water, late_week, first_sown, end)
+  first_sown + try lacks.find_last_where(it => it > 0)
 }
 
 fn job_for(listing: Listing, plan: Plan, next_sowing: Int?, last_dry: Int?) -> Job? {

@@ -1,6 +1,6 @@
 // Makes the whole proposal: each species' own target first, and then substitutes in the room that's
 // left. It also works out what the nursery would need in order to do better.
-import ./batch { Resource, needed }
+import ./batch { Resource }
 import ./options { Goal, options_for, target_of }
 import ./outlook { Line, Outlook }
 import ./plan { Plan }
@@ -8,6 +8,7 @@ import ./planner
 import ./season { Rain, Season, Well }
 import ./species { Species }
 import ./substitutes
+import ./water { lack }
 
 pub fn sow_targets(edit plan: Plan, all_species: [Species]) {
   planner.fill(edit plan, all_species.map(target_of))
@@ -59,10 +60,9 @@ fn can_grow_more(plan: Plan, species: Species, rain: Rain) -> Bool {
 // Between two weeks, inclusive, a resource is exceeded by up to `amount` litres or square metres.
 pub data Excess { key resource: Resource, amount: Int, first_week: Int, last_week: Int }
 
-// How much more a plan needs in a week than `season` supplies, in hundredths.
+// How much more a plan needs in a week than `season` supplies or has stored, in hundredths.
 spec fn over_by(plan: Plan, season: Season, resource: Resource, week: Int, rain: Rain) -> Int {
-  rain_week = plan.season.rains.week(rain)
-  needed(plan.locked + plan.proposed, resource, week, rain_week) - season.supply(resource, week)
+  lack(season, plan.locked + plan.proposed, resource, week, plan.season.rains.week(rain))
 }
 
 spec fn covers(excess: Excess, week: Int, hundredths: Int) -> Bool {
@@ -118,12 +118,14 @@ fn excess_of(resource: Resource, plan: Plan, season: Season) -> Excess? {
     }
   }
 
-  first_sown = try (plan.locked + plan.proposed).map(batch => batch.week).min()
+  batches = plan.locked + plan.proposed
+  first_sown = try batches.map(batch => batch.week).min()
   (start, end) = (max(plan.this_week, first_sown), plan.season.rains.week(:late) + 1)
   prove every week: Int {
     if week < first_sown or week >= end { over_by(plan, season, resource, week, :late) <= 0 }
   }
 
+  lacks = water.lacks(season, batches, resource, end - 1, start, end)
   var over = List<Int>(), most = 0
   for week in start..end {
     invariant every it in over {
@@ -144,7 +146,7 @@ fn excess_of(resource: Resource, plan: Plan, season: Season) -> Excess? {
       any it in over { over_by(plan, season, resource, it, :late) == most }
     }
 
-    excess = plan.need(resource, week, :late) - season.supply(resource, week)
+    excess = lacks[week - start]
     if excess > 0 { over.push(week) }
     most = max(most, excess)
   }
@@ -162,7 +164,7 @@ fn excess_of(resource: Resource, plan: Plan, season: Season) -> Excess? {
 // enough, there's no remedy to offer.
 pub fn remedies(plan: Plan, all_species: [Species]) -> List<Excess> {
   plenty = Season {
-    ..plan.season,
+    rains: plan.season.rains,
     bed_area: season.max_bed_area,
     well: Well { litres: season.max_yield },
   }

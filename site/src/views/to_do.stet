@@ -116,7 +116,10 @@ pub view Overfull() {
   for excess in store.excesses {
     <p class="alert danger overfull" role="alert">
       "Locked batches need up to {words.number(excess.amount)} {excess.resource.unit} more than "
-      if excess.resource is :water { "the well gives" } else { "the beds have" }
+      match excess.resource {
+        :water => if store.has_cistern { "the well and the cistern give" } else { "the well gives" }
+        :beds => "the beds have"
+      }
       ", in {words.week_range(excess.first_week, excess.last_week)}. "
       "The plan adds nothing to a week that's overfull."
     </p>
@@ -125,10 +128,14 @@ pub view Overfull() {
 
 pub view DrySpell() {
   live uncounted = store.due.count(job => job.dry_week is not none)
+  live had_cistern =
+    store.due.any(job => job.dry_week is some(week) and store.cistern.exists_in(week))
 
   if @uncounted > 0 {
     <p class="alert warning dry-spell" role="alert">
-      "These figures may be too high. The well has run short, so count "
+      "These figures may be too high. "
+      if @had_cistern { "The well and the cistern have" } else { "The well has" }
+      " run short, so count "
       "{words.counted(@uncounted, "batch", "batches")} on the to-do list."
     </p>
   }

@@ -1,11 +1,12 @@
 import test_tabs { BrowserTab, css, wait }
 import ../rules/batch { Clearing, Count }
 import ../rules/nursery { Sowing }
-import ../rules/samples { march, save_ahead }
+import ../rules/samples { dry_june, march, save_ahead, with_cistern }
 import ../rules/season { Rains, Yield, YieldChange }
 import ../rules/weeks
 import ../visits {
-  come_back, count_first_acacia, go_to, half_sown, medium, open_with, tallies, two_species,
+  acacia_in, come_back, count_first_acacia, go_to, half_sown, medium, open_with, tallies,
+  two_species,
 }
 
 with test_tabs
@@ -184,4 +185,26 @@ test "correcting a batch only answers for a dry week if she enters a count too" 
   if is_counted { tab.type("Bags that sprouted", "800") }
   tab.click("Save and replan")
   expect has_no_job(tab) == is_counted
+}
+
+test "a week is only overfull by what the well and the cistern together lack" {
+  season = with_cistern(dry_june(), 2000, loss: 10)
+  expect open_with(acacia_in(season, bags: 1381)).count(css(".overfull")) == 0
+  expect open_with(acacia_in(season, bags: 1500)).has_text(
+    css(".overfull"),
+    "need up to 408 L more than the well and the cistern give, in the week of Jun 21.",
+  )
+}
+
+test "a week is dry if the well and the cistern are one litre short, and not if it's just enough" {
+  size = each(1499, 1500)
+  tab = come_back(open_with(acacia_in(with_cistern(dry_june(), size), bags: 1500)), 16)
+  expect tab.texts(css(".dry-spell"))
+    == if size == 1500 {
+      []
+    } else {
+      [
+        "These figures may be too high. The well and the cistern have run short, so count 1 batch on the to-do list.",
+      ]
+    }
 }

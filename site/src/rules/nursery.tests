@@ -1,3 +1,4 @@
+import time { Date }
 import ./batch { Resource }
 import ./samples { acacia, march, moringa, save_ahead, season_with }
 import ./season { Rain }
@@ -188,6 +189,7 @@ type Entry =
   | counted(Few, Few)
   | substitutes(Bool)
   | bag(BagSize, Few)
+  | cistern(Few, Few, Few)
 
 fn change_for(entry: Entry, seen: Species) -> Change {
   match entry {
@@ -209,6 +211,8 @@ fn change_for(entry: Entry, seen: Species) -> Change {
     :substitutes(is_on) => :sow_substitutes(is_on)
     :bag(bag, thirst) =>
       :edit_species(seen, Species { ..seen, bag, water: Litres.units(thirst * 10 + 10) })
+    :cistern(size, loss, fill) =>
+      :read_cistern(Reading { week: march, size: size * 220, loss, level: size * 10 * fill })
   }
 }
 
@@ -236,26 +240,49 @@ test "whatever is entered, the plan is the one that the planner would make" (ent
   expect shown == fresh
 }
 
+// Returns the litres and the square centimetres that the batches take in each week.
+fn tally(batches: [Batch], rains: Date) -> (Map<Int, Litres>, Map<Int, Int>) {
+  var litres = Map<Int, Litres>(), square_cm = Map<Int, Int>()
+  for batch in batches {
+    for week in batch.week..=batch.week + batch.species.oldest {
+      if weeks.monday(week) > rains { break }
+      is_cleared = week > (batch.count?.cleared_in else week)
+      bags: Int = if is_cleared { batch.sprouts() } else { batch.bags }
+      size = batch.own_bag?.size else batch.species.bag
+      litres.get_or_insert(week, 0) += (batch.own_bag?.water else batch.species.water) * bags
+      square_cm.get_or_insert(week, 0) += bags * 10_000 / [100, 50, 25][Int(size)]
+    }
+  }
+
+  (litres, square_cm)
+}
+
+// Returns the hundredths of a litre that are lacking in each week from March 1.
+fn lacking(season: Season, litres: Map<Int, Litres>) -> List<Int> {
+  reading = season.cistern.readings.get(march)
+  (size, loss) = (Int(reading?.size else 0), Int(reading?.loss else 0))
+  var level: Int = reading?.level else 0, lacks = List<Int>()
+  for week in march..march + 50 {
+    left = (level + season.well.litres_in(week)) * 100 - (litres.get(week)?.units else 0)
+    lacks.push(max(0, -left))
+    level = min(max(0, left), size * 100) * (100 - loss) / 100 / 100
+  }
+
+  lacks
+}
+
 // This takes its own route from the entered figures to each week's totals, in case the claims
 // share a mistake with the code.
-test "whatever is entered, a tally by hand finds no proposed week overfull" (entries: [Entry; 8]) {
+test "whatever is entered, a tally by hand finds no proposed week overfull, and none made worse" (
+  entries: [Entry; 8],
+) {
   plan = after_entries(entries).plan(march)
   for date in [plan.season.rains.early, plan.season.rains.usual, plan.season.rains.late] {
-    var litres = Map<Int, Litres>(), square_cm = Map<Int, Int>(), used = Set<Int>()
-    for i, batch in plan.proposed + plan.locked {
-      for week in batch.week..=batch.week + batch.species.oldest {
-        if weeks.monday(week) > date { break }
-        is_cleared = week > (batch.count?.cleared_in else week)
-        bags: Int = if is_cleared { batch.sprouts() } else { batch.bags }
-        size = batch.own_bag?.size else batch.species.bag
-        litres.get_or_insert(week, 0) += (batch.own_bag?.water else batch.species.water) * bags
-        square_cm.get_or_insert(week, 0) += bags * 10_000 / [100, 50, 25][Int(size)]
-        if i < plan.proposed.size { used.add(week) }
-      }
-    }
-
-    for week in used {
-      expect litres[week] <= Litres.units(100) * plan.season.well.litres_in(week)
+    (litres, square_cm) = tally(plan.proposed + plan.locked, date)
+    lacks = lacking(plan.season, litres)
+    expect lacks == lacking(plan.season, tally(plan.locked, date).0)
+    for week in tally(plan.proposed, date).0.keys() {
+      expect lacks[week - march] == 0
       expect square_cm[week] <= plan.season.bed_area * 10_000
     }
   }

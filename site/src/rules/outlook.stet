@@ -151,8 +151,8 @@ fn substitutes_for(taker: Size, transfers: [Transfer], all_species: [Species]) -
 fn cause_of_shortfall(plan: Plan, species: Species, rain: Rain) -> Cause {
   week =
     options_for(plan, species).last_where(it => it.serves.has(rain))?.week else return :too_late
-  by_water = plan.room_in(:water, species, week, :late)
-  by_beds = plan.room_in(:beds, species, week, :late)
+  by_water = plan.room_in(:water, species, week)
+  by_beds = plan.room_in(:beds, species, week)
   :lack_of(if by_water < by_beds { :water } else { :beds })
 }
 

@@ -1,8 +1,9 @@
 // The sowing plan. Whatever suggests a batch, it only gets in through `propose`, which cuts it down
-// to what the well and the beds can carry.
+// to what the well, the cistern and the beds can carry.
 import ./batch { Bags, Batch, Resource, needed, total_need }
 import ./season { Rain, Season }
 import ./species { Species, one_litre }
+import ./water { Water, lack, level_on }
 import ./weeks { Week }
 
 part proofs/plan
@@ -13,9 +14,11 @@ pub type Plan {
   pub readonly this_week: Int,
   pub readonly locked: List<Batch>,
   pub readonly proposed: List<Batch>,
+  // The water that the locked batches leave, which is worked out once as it may go back years.
+  locked_water: List<Water>,
 }
-  // Whenever the rains come, no week that has a proposed batch in the beds needs more water or
-  // more room than there is.
+  // Whenever the rains come, no week that has a proposed batch in the beds lacks water or room, and
+  // no other week lacks more than it would with the locked batches alone.
   claim every rain: Rain {
     every resource: Resource {
       every week: Int { fits(@season, @locked, @proposed, resource, week, rain) }
@@ -23,6 +26,8 @@ pub type Plan {
   }
   // The plan never asks for a sowing in a week that has gone, and never makes up a count or a bag.
   claim every batch in @proposed { is_to_sow(batch, @this_week) }
+  claim @locked_water.is_empty()
+    or water.runs_to(@locked_water, @season, @locked, @season.rains.week(:late))
   // Planning changes nothing that's locked.
   claim every method { identical(self, Plan { ..old self, proposed: @proposed }) }
 
@@ -38,9 +43,10 @@ spec fn fits(
   week: Int,
   rain: Rain,
 ) -> Bool {
-  for_locked = needed(locked, resource, week, season.rains.week(rain))
-  for_proposed = needed(proposed, resource, week, season.rains.week(rain))
-  for_proposed == 0 or for_locked + for_proposed <= season.supply(resource, week)
+  rain_week = season.rains.week(rain)
+  is_used = needed(proposed, resource, week, rain_week) > 0
+  lack(season, locked + proposed, resource, week, rain_week)
+    <= if is_used { 0 } else { lack(season, locked, resource, week, rain_week) }
 }
 
 // The same rule in the figures that the manager entered. It doesn't go by `supply` or `per_bag`, so
@@ -48,15 +54,14 @@ spec fn fits(
 pub proof fn fits_what_was_entered(plan: Plan, week: Int, rain: Rain) {
   spec rain_week = plan.season.rains.week(rain)
   spec batches = plan.locked + plan.proposed
+  spec litres = plan.season.well.litres_in(week) + level_on(plan.season, batches, week, rain_week)
 
   require any it in plan.proposed { it.standing(week, rain_week) > 0 }
 
-  claim centilitres(batches, week, rain_week) <= plan.season.well.litres_in(week) * one_litre.units
+  claim centilitres(batches, week, rain_week) <= litres * one_litre.units
   claim square_centimetres(batches, week, rain_week) <= plan.season.bed_area * 10_000
 
-  prove every resource: Resource {
-    needed(batches, resource, week, rain_week) <= plan.season.supply(resource, week)
-  } by {
+  prove every resource: Resource { lack(plan.season, batches, resource, week, rain_week) == 0 } by {
     prove needed(plan.proposed, resource, week, rain_week) > 0
     prove fits(plan.season, plan.locked, plan.proposed, resource, week, rain)
   }
@@ -77,7 +82,14 @@ spec fn square_centimetres(batches: [Batch], week: Int, rain_week: Int) -> Int {
 pub fn Plan.new(take season: Season, this_week: Int, take locked: List<Batch>) -> Plan {
   claim result.locked == locked and result.proposed.is_empty()
 
-  Plan { season, this_week, locked, proposed: [] }
+  var locked_water = List<Water>()
+  if not season.cistern.readings.is_empty() {
+    first = max(this_week, season.rains.week(:early) - species.max_age)
+    late_week = season.rains.week(:late)
+    locked_water = water.course(season, locked, late_week, first, late_week + 1)
+  }
+
+  Plan { season, this_week, locked, proposed: [], locked_water }
 }
 
 pub fn Plan.need(self, resource: Resource, week: Int, rain: Rain) -> Int {
@@ -91,48 +103,112 @@ pub fn Plan.spare(self, resource: Resource, week: Int, rain: Rain) -> Int {
   max(0, @season.supply(resource, week) - @need(resource, week, rain))
 }
 
-// Returns how many more bags one resource could carry from their sowing to these rains.
-pub fn Plan.room_in(self, resource: Resource, species: Species, sown_in: Week, rain: Rain) -> Int {
-  spec last = batch.last_week(species, sown_in, @season.rains.week(rain))
+// One resource would do for these proposals under the late rains, which keep the beds full longest.
+spec fn lasts(season: Season, locked: [Batch], proposed: [Batch], resource: Resource) -> Bool {
+  every week: Int { fits(season, locked, proposed, resource, week, :late) }
+}
+
+// It would do for this many more bags, and no room is held back: one more would be too many.
+spec fn Plan.is_most(self, bags: Int, resource: Resource, species: Species, week: Week) -> Bool {
+  0 <= bags <= batch.max_bags
+    and (bags == 0
+      or lasts(@season, @locked, @proposed + [Batch { species, week, bags }], resource))
+    and (bags == batch.max_bags
+      or not lasts(
+        @season,
+        @locked,
+        @proposed + [Batch { species, week, bags: bags + 1 }],
+        resource,
+      ))
+}
+
+// Returns how many more bags one resource could carry, whenever the rains come.
+pub fn Plan.room_in(self, resource: Resource, species: Species, sown_in: Week) -> Int {
+  claim @is_most(result, resource, species, sown_in)
+
+  if resource is :water and not @season.cistern.readings.is_empty() {
+    @room_with_cistern(species, sown_in)
+  } else {
+    @room_in_supply(resource, species, sown_in)
+  }
+}
+
+// Where nothing is stored, it's the tightest week of the batch's life that decides.
+fn Plan.room_in_supply(self, resource: Resource, species: Species, sown_in: Week) -> Int {
+  spec last = batch.last_week(species, sown_in, @season.rains.week(:late))
   claim 0 <= result <= batch.max_bags
   claim every week in sown_in..=last {
-    result * resource.per_bag(species.usual_bag()) <= @spare(resource, week, rain)
+    result * resource.per_bag(species.usual_bag()) <= @spare(resource, week, :late)
   }
 
-  // No room is held back: one more bag would be too many in some week.
   claim result == batch.max_bags or any week in sown_in..=last {
-    (result + 1) * resource.per_bag(species.usual_bag()) > @spare(resource, week, rain)
+    (result + 1) * resource.per_bag(species.usual_bag()) > @spare(resource, week, :late)
   }
-
-  claim result == batch.max_bags
-    or are_too_many(@season, @locked + @proposed, species, sown_in, result + 1)
 
   var room = batch.max_bags
-  for week in sown_in..=batch.last_week(species, sown_in, @season.rains.week(rain)) {
-    room = min(room, @spare(resource, week, rain) / resource.per_bag(species.usual_bag()))
+  for week in sown_in..=batch.last_week(species, sown_in, @season.rains.week(:late)) {
+    room = min(room, @spare(resource, week, :late) / resource.per_bag(species.usual_bag()))
   }
 
   room
 }
 
-// Returns how many more bags could be sown in a week, whenever the rains come.
-pub fn Plan.room(self, species: Species, sown_in: Week) -> Int {
-  claim every rain: Rain {
-    every resource: Resource { result <= @room_in(resource, species, sown_in, rain) }
+// Water that's drawn or never stored can be missed in any later week, and each week's level is
+// rounded, so this searches by halves.
+fn Plan.room_with_cistern(self, species: Species, sown_in: Week) -> Int {
+  claim @is_most(result, :water, species, sown_in)
+
+  late_week = @season.rains.week(:late)
+  first = min(sown_in, @proposed.map(it => it.week).min() else sown_in)
+  left = @locked_water_from(first)
+  wanted = left.map(it => total_need(@proposed, :water, it.week, late_week))
+  var added = Batch { species, week: sown_in, bags: 1 }
+  var enough = 0, too_many = batch.max_bags + 1
+  while enough + 1 < too_many {
+    added.bags = (enough + too_many) / 2
+    if @has_water_for(added, left, wanted) { enough = added.bags } else { too_many = added.bags }
   }
 
-  claim any rain: Rain {
-    any resource: Resource { result == @room_in(resource, species, sown_in, rain) }
-  }
-
-  early = @room_until(:early, species, sown_in)
-  usual = @room_until(:usual, species, sown_in)
-  late = @room_until(:late, species, sown_in)
-  min(early, min(usual, late))
+  enough
 }
 
-fn Plan.room_until(self, rain: Rain, species: Species, sown_in: Week) -> Int {
-  min(@room_in(:water, species, sown_in, rain), @room_in(:beds, species, sown_in, rain))
+fn Plan.locked_water_from(self, first: Week) -> List<Water> {
+  late_week = @season.rains.week(:late)
+  if @locked_water.first() is some(earliest) and earliest.week <= first <= late_week {
+    return @locked_water[first - earliest.week..]
+  }
+
+  water.course(@season, @locked, late_week, first, late_week + 1)
+}
+
+// `left` is the water that the locked batches leave, from the first week that has any other batch,
+// and `wanted` is what the proposals need in each of those weeks.
+fn Plan.has_water_for(self, added: Batch, left: [Water], wanted: [Int]) -> Bool {
+  claim result == lasts(@season, @locked, @proposed + [added], :water)
+
+  late_week = @season.rains.week(:late)
+  var balance = 0
+  for at, alone in left {
+    level = if at == 0 {
+      alone.level
+    } else {
+      water.level_after(balance, alone.reading, alone.week)
+    }
+
+    extra = wanted[at] + added.need(:water, alone.week, late_week)
+    balance = level * 100 + alone.spare - extra
+    if balance < if extra > 0 { 0 } else { -alone.lacking() } { return false }
+  }
+
+  true
+}
+
+// Returns how many more bags could be sown in a week, whenever the rains come.
+pub fn Plan.room(self, species: Species, sown_in: Week) -> Int {
+  claim every resource: Resource { result <= @room_in(resource, species, sown_in) }
+  claim any resource: Resource { result == @room_in(resource, species, sown_in) }
+
+  min(@room_in(:water, species, sown_in), @room_in(:beds, species, sown_in))
 }
 
 // Adds a batch with as many of the wanted bags as there's room for, if there's room for any.
@@ -146,43 +222,12 @@ pub fn Plan.propose(edit self, species: Species, week: Week, wanted: Int) {
 
   // A batch is only cut where one more bag would be too many.
   claim if week >= @this_week and fitting < wanted <= batch.max_bags {
-    are_too_many(@season, @locked + old @proposed, species, week, fitting + 1)
+    not all_fit(@season, @locked, old @proposed + [Batch { species, week, bags: fitting + 1 }])
   }
 
   if week < @this_week { return }
   bags = Bags.of(min(wanted, @room(species, week))) else return
-  added = Batch { species, week, bags }
-  prove every rain: Rain {
-    every resource: Resource {
-      every later: Int {
-        has_room(@season, @locked, @proposed, added, resource, later, rain)
-      }
-    }
-  } by {
-    prove resource.per_bag(added.bag()) == resource.per_bag(species.usual_bag())
-    prove bags <= @room_in(resource, species, week, rain)
-    prove if added.standing(later, @season.rains.week(rain)) > 0 {
-      bags * resource.per_bag(species.usual_bag()) <= @spare(resource, later, rain)
-    }
-  }
-
-  @proposed.push(added)
-}
-
-// In any week, the added batch needs nothing, or else no more than the others leave.
-spec fn has_room(
-  season: Season,
-  locked: [Batch],
-  proposed: [Batch],
-  added: Batch,
-  resource: Resource,
-  week: Int,
-  rain: Rain,
-) -> Bool {
-  rain_week = season.rains.week(rain)
-  extra = added.standing(week, rain_week) * resource.per_bag(added.bag())
-  others = needed(locked, resource, week, rain_week) + needed(proposed, resource, week, rain_week)
-  extra == 0 or others + extra <= season.supply(resource, week)
+  @proposed.push(Batch { species, week, bags })
 }
 
 pub spec fn all_fit(season: Season, locked: [Batch], proposed: [Batch]) -> Bool {
@@ -252,39 +297,6 @@ fn Plan.propose_again(edit self, it: Batch) {
     and @proposed + [one_bag_of(it)] == earlier + (added + [one_bag_of(it)])
   proof overfills(@season, @locked, earlier, it, too_many, [it])
   proof overfills(@season, @locked, earlier, it, too_many, added + [one_bag_of(it)])
-}
-
-// In some week of their life, this many bags would need more than the others leave.
-spec fn are_too_many(
-  season: Season,
-  others: [Batch],
-  species: Species,
-  sown_in: Int,
-  bags: Int,
-) -> Bool {
-  any rain: Rain {
-    any resource: Resource {
-      any week: Int {
-        are_too_many_in(season, others, species, sown_in, bags, resource, week, rain)
-      }
-    }
-  }
-}
-
-spec fn are_too_many_in(
-  season: Season,
-  others: [Batch],
-  species: Species,
-  sown_in: Int,
-  bags: Int,
-  resource: Resource,
-  week: Int,
-  rain: Rain,
-) -> Bool {
-  rain_week = season.rains.week(rain)
-  spare = max(0, season.supply(resource, week) - needed(others, resource, week, rain_week))
-  sown_in <= week <= min(rain_week, sown_in + species.oldest)
-    and bags * resource.per_bag(species.usual_bag()) > spare
 }
 
 spec fn one_bag_of(it: Batch) -> Batch { Batch { species: it.species, week: it.week, bags: 1 } }

@@ -1,4 +1,6 @@
-import ./samples { acacia, march, moringa, season_with }
+import ./samples {
+  acacia, dry_june, march, moringa, season_with, thirsty_acacia, thirsty_batch, with_cistern,
+}
 import ./season { YieldChange }
 
 fn bags_of(plan: Plan) -> List<Int> { plan.proposed.map(batch => batch.bags) }
@@ -48,4 +50,26 @@ test "locked and proposed seedlings add up, for their own species alone" {
   plan.propose(acacia(), march + 5, 200)
   plan.propose(moringa(), march + 8, 200)
   expect Rain.all.map(rain => plan.ready(1, rain)) == [60, 180, 120]
+}
+
+test "a batch gets the stored water too, less what's lost" {
+  for (loss, bags) in [(0, 1500), (10, 1381), (100, 1000)] {
+    var plan = Plan(with_cistern(dry_june(), 2000, loss: loss), march, [])
+    plan.propose(thirsty_acacia(), march, 5000)
+    expect bags_of(plan) == [bags]
+  }
+}
+
+// The locked batch needs 2,000 L from the cistern, from May 31. The moringa is gone by May 10.
+test "a batch leaves the water that locked ones will need after it has gone" {
+  // The well has 5,500 L to spare in its ten weeks, and a bag of it takes 15 L in all.
+  for (size, bags) in [(1000, [300]), (2000, [233]), (9000, [233])] {
+    var season = with_cistern(dry_june(), size)
+    season.well.litres = 1500
+    season.well.set_change(YieldChange { from: march + 1, litres: 2050 })
+    season.well.set_change(YieldChange { from: march + 11, litres: 1500 })
+    var plan = Plan(season, march, [thirsty_batch(1500)])
+    plan.propose(moringa(), march + 1, 5000)
+    expect bags_of(plan) == bags
+  }
 }

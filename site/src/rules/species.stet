@@ -2,9 +2,11 @@
 import fields { Fields }
 import json { Json }
 
+pub const max_age = 104
+
 pub type Name = Text where not it.is_empty()
 pub type Target = Int where 0 <= it <= 1_000_000, "Enter a whole number from 0 to 1,000,000."
-pub type Age = Int where 1 <= it <= 104, "Enter a whole number of weeks from 1 to 104."
+pub type Age = Int where 1 <= it <= max_age, "Enter a whole number of weeks from 1 to 104."
 pub type Percent = Int where 1 <= it <= 100, "Enter a whole percentage from 1 to 100."
 pub type Litres = Decimal(2)
 pub type BagWater = Litres where 0.01 <= it <= 50, "Enter from 0.01 to 50 litres."

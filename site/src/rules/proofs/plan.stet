@@ -32,40 +32,9 @@ proof fn overfills(
     part.species == it.species and part.week == it.week and is_to_sow(part, it.week)
   }
 
-  claim if parts.sum(part => part.bags) >= bags and all_fit(season, locked, proposed + parts) {
-    not are_too_many(season, locked + proposed, it.species, it.week, bags)
-  }
-
-  if parts.sum(part => part.bags) >= bags and all_fit(season, locked, proposed + parts) {
-    prove every rain: Rain {
-      every resource: Resource {
-        every week: Int {
-          not are_too_many_in(
-            season,
-            locked + proposed,
-            it.species,
-            it.week,
-            bags,
-            resource,
-            week,
-            rain,
-          )
-        }
-      }
-    } by {
-      spec rain_week = season.rains.week(rain)
-      prove fits(season, locked, proposed + parts, resource, week, rain)
-      prove if it.week <= week <= min(rain_week, it.week + it.species.oldest) {
-        needed(parts, resource, week, rain_week)
-          == resource.per_bag(it.species.usual_bag()) * parts.sum(part => part.bags)
-      } by {
-        sum_scaled(
-          parts,
-          resource.per_bag(it.species.usual_bag()),
-          part => part.bags,
-          part => part.standing(week, rain_week) * resource.per_bag(part.bag()),
-        )
-      }
-    }
+  claim if 1 <= bags <= batch.max_bags
+      and parts.sum(part => part.bags) >= bags
+      and all_fit(season, locked, proposed + parts) {
+    all_fit(season, locked, proposed + [Batch { species: it.species, week: it.week, bags }])
   }
 }

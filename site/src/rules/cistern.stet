@@ -40,6 +40,8 @@ pub fn Cistern.as_of(self, week: Int) -> Reading {
   latest
 }
 
+pub fn Cistern.was_read(self) -> Bool { not @readings.is_empty() }
+
 pub fn Cistern.exists_in(self, week: Int) -> Bool { @as_of(week).size > 0 }
 
 // A week has one reading at most, so this replaces any that it had.
@@ -66,7 +68,7 @@ pub fn Cistern.emptied_in(self, week: Week) -> Cistern {
     }
 
   var emptied = Cistern()
-  if not @readings.is_empty() {
+  if @was_read() {
     emptied.readings[week] = Reading { ..@as_of(week), week, level: 0 }
   }
 

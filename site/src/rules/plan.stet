@@ -83,7 +83,7 @@ pub fn Plan.new(take season: Season, this_week: Int, take locked: List<Batch>) -
   claim result.locked == locked and result.proposed.is_empty()
 
   var locked_water = List<Water>()
-  if not season.cistern.readings.is_empty() {
+  if season.cistern.was_read() {
     first = max(this_week, season.rains.week(:early) - species.max_age)
     late_week = season.rains.week(:late)
     locked_water = water.course(season, locked, late_week, first, late_week + 1)
@@ -91,6 +91,9 @@ pub fn Plan.new(take season: Season, this_week: Int, take locked: List<Batch>) -
 
   Plan { season, this_week, locked, proposed: [], locked_water }
 }
+
+// Returns whether she has one in any week that's still to be planned.
+pub fn Plan.has_cistern(self) -> Bool { @locked_water.any(it => it.reading.size > 0) }
 
 pub fn Plan.need(self, resource: Resource, week: Int, rain: Rain) -> Int {
   claim result == needed(@locked + @proposed, resource, week, @season.rains.week(rain))
@@ -126,7 +129,7 @@ spec fn Plan.is_most(self, bags: Int, resource: Resource, species: Species, week
 pub fn Plan.room_in(self, resource: Resource, species: Species, sown_in: Week) -> Int {
   claim @is_most(result, resource, species, sown_in)
 
-  if resource is :water and not @season.cistern.readings.is_empty() {
+  if resource is :water and @season.cistern.was_read() {
     @room_with_cistern(species, sown_in)
   } else {
     @room_in_supply(resource, species, sown_in)

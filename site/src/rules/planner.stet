@@ -6,7 +6,8 @@ import ./plan { Plan }
 import ./rounding { Share }
 import ./season { Rain }
 import ./simplex { Activity, Program }
-import ./species { Species }
+import ./species { Species, one_litre }
+import ./water { Water }
 
 // What a seedling is worth in each quarter of its target. The first are worth far more than the
 // last, so a shortage is shared out, as long as there's room for a quarter of every target.
@@ -15,7 +16,7 @@ const worth_by_quarter = [64.0, 16.0, 4.0, 1.0]
 // Proposes the batches that bring the plan as near to its goals as water and room allow.
 pub fn fill(edit plan: Plan, goals: [Goal]) {
   options = goals.flat_map(goal => options_for(plan, goal.species))
-  bags = program_for(plan, goals, options).solve()
+  bags = program_for(plan, goals, options).solve(is_delicate: plan.has_cistern())
 
   var shares = List<Share>()
   for i, option in options {
@@ -33,7 +34,8 @@ fn seedlings_per_bag(species: Species) -> F64 {
   F64(species.sprouting * species.survival) / 10_000.0
 }
 
-// Its first activities are the options, in bags. The rest plant out the seedlings that those give.
+// Its first activities are the options, in bags. The rest plant out the seedlings that those give,
+// or use the cistern.
 fn program_for(plan: Plan, goals: [Goal], options: [Option]) -> Program {
   var program = Program()
 
@@ -43,11 +45,14 @@ fn program_for(plan: Plan, goals: [Goal], options: [Option]) -> Program {
     for rain in Rain.all { stocks[(goal.species.id, rain)] = program.add_limit(0.0) }
   }
 
-  supplies = add_supplies(edit program, plan, options)
+  late_week = plan.season.rains.week(:late)
+  first = options.map(option => Int(option.week)).min() else late_week + 1
+  course = water.course(plan.season, plan.locked + plan.proposed, late_week, first, late_week + 1)
+  supplies = add_supplies(edit program, plan, course)
   for option in options {
     (species, seedlings) = (option.species, seedlings_per_bag(option.species))
     var usage = option.serves.map(rain => (stocks[(species.id, rain)], -seedlings))
-    for week in option.week..=batch.last_week(species, option.week, plan.season.rains.week(:late)) {
+    for week in option.week..=batch.last_week(species, option.week, late_week) {
       for resource in Resource.all {
         usage.push((supplies[(resource, week)], F64(resource.per_bag(species.usual_bag()))))
       }
@@ -63,24 +68,60 @@ fn program_for(plan: Plan, goals: [Goal], options: [Option]) -> Program {
     }
   }
 
+  add_storage(edit program, course, supplies)
+  add_margins(edit program, course, supplies, goals)
   program
 }
 
 // Late rains keep the beds full for longest, so what fits them fits the others too.
-fn add_supplies(
-  edit program: Program,
-  plan: Plan,
-  options: [Option],
-) -> Map<(Resource, Int), Size> {
+fn add_supplies(edit program: Program, plan: Plan, course: [Water]) -> Map<(Resource, Int), Size> {
   var supplies = Map<(Resource, Int), Size>()
-  first = options.map(option => option.week).min() else return supplies
-  for week in first..=plan.season.rains.week(:late) {
-    for resource in Resource.all {
-      supplies[(resource, week)] = program.add_limit(F64(plan.spare(resource, week, :late)))
-    }
+  for it in course {
+    supplies[(:water, it.week)] = program.add_limit(F64(max(0, it.spare - it.put_in())))
+    supplies[(:beds, it.week)] = program.add_limit(F64(plan.spare(:beds, it.week, :late)))
   }
 
   supplies
+}
+
+// A week's supply is just the water that would go undrawn. It can also have what the cistern would
+// keep, and the next week then has to make that up in the same way, less what would have been lost.
+fn add_storage(edit program: Program, course: [Water], supplies: Map<(Resource, Int), Size>) {
+  for at, it in course {
+    kept = it.level * 100 + it.put_in() - it.drawn()
+    if kept == 0 { continue }
+    var usage: List<(Size, F64)> = [
+      (supplies[(:water, it.week)], -1.0),
+      (program.add_limit(F64(kept)), 1.0),
+    ]
+    if course.get(at + 1) is some(next) and next.reading == it.reading {
+      // This counts what's rounded away as lost, or an emptied cistern would seem to owe it.
+      usage.push((supplies[(:water, next.week)], F64(next.level * 100) / F64(kept)))
+    }
+
+    program.add_activity(Activity { gain: 0.0, usage })
+  }
+}
+
+// Whole bags take a little more than the solver allows, and if it has spent the cistern on sowing
+// at the best time, no other week has water to make that up. So it leaves some in each week, for a
+// gain that's above the cost of sowing a week off, and far below any seedling's worth.
+fn add_margins(
+  edit program: Program,
+  course: [Water],
+  supplies: Map<(Resource, Int), Size>,
+  goals: [Goal],
+) {
+  for_a_seedling = goals.map(goal => (goal.species.bags_for(1) + 1) * goal.species.water.units)
+  gain = 0.005 / F64(for_a_seedling.max() else return)
+  for it in course {
+    if it.reading.size == 0 { continue }
+    limit = program.add_limit(F64(for_a_seedling.sum() + one_litre.units))
+    program.add_activity(Activity {
+      gain,
+      usage: [(supplies[(:water, it.week)], 1.0), (limit, 1.0)],
+    })
+  }
 }
 
 fn add_planting(edit program: Program, stock: Size, ready: Int, wanted: Int) {

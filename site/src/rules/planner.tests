@@ -1,8 +1,9 @@
 import ./batch { Batch, Count }
 import ./options { target_of }
-import ./samples { acacia, march, moringa, season_with }
-import ./season { Season }
+import ./samples { acacia, dry_june, march, moringa, season_with, thirsty_acacia, with_cistern }
+import ./season { Rains, Season, Well, YieldChange }
 import ./species { BagSize, Litres }
+import ./weeks
 
 fn planned(
   season: Season,
@@ -98,8 +99,14 @@ test "no target is left short while there's room for a seedling" (
   traits: [Traits; 3],
   water: Small,
   beds: Small,
+  stored: (Small, Small)?,
 ) {
-  plan = planned(season_with(litres: water * 400, bed_area: beds * 8), numbered(traits))
+  var season = season_with(litres: water * 400, bed_area: beds * 8)
+  if stored is some((size, loss)) {
+    season = with_cistern(season, size * 500, loss: loss * 5 - 5)
+  }
+
+  plan = planned(season, numbered(traits))
   expect plan.proposed.all(batch => batch.seedlings() > 0)
   for species in numbered(traits) {
     for option in options_for(plan, species) {
@@ -117,4 +124,103 @@ test "a sowing that the solver split is joined, and loses nothing" {
   plan = planned(season_with(litres: 400, bed_area: 56), numbered([quick, middling, slow]))
   expect plan.proposed.count(batch => batch.species.id == 1) == 3
   expect Rain.all.map(rain => plan.ready(1, rain)) == [291, 291, 291]
+}
+
+fn ready(plan: Plan, id: Int) -> List<Int> { Rain.all.map(rain => plan.ready(id, rain)) }
+
+test "stored water meets more of a target" {
+  (size, loss, bags, seedlings) =
+    each((0, 0, 1000, 600), (4000, 0, 2000, 1200), (2000, 0, 1500, 900), (2000, 10, 1381, 828))
+  plan = planned(with_cistern(dry_june(), size, loss: loss), [thirsty_acacia()])
+  expect sowings(plan) == [(0, bags)] and ready(plan, 1) == [seedlings, seedlings, seedlings]
+}
+
+test "a shortage of stored water is shared between species" {
+  first = thirsty_acacia()
+  plan = planned(with_cistern(dry_june(), 4000), [first, Species { ..first, id: 2 }])
+  expect ready(plan, 1) + ready(plan, 2) == List.filled(6, 600)
+}
+
+test "a cistern that isn't needed moves no sowing" (size: Small, loss: Small) {
+  season = with_cistern(season_with(), size * 500, loss: loss * 5 - 5)
+  expect planned(season, [acacia(), moringa()]).proposed
+    == planned(season_with(), [acacia(), moringa()]).proposed
+}
+
+test "a cistern that has gone changes no sowing" (traits: [Traits; 3], water: Small, beds: Small) {
+  season = season_with(litres: water * 400, bed_area: beds * 8)
+  cracked = with_cistern(with_cistern(season, 5000, level: 5000, weeks_on: -2), 0, loss: 10)
+  expect planned(cracked, numbered(traits)).proposed == planned(season, numbered(traits)).proposed
+}
+
+fn season_of(rain_weeks: [Int; 3], litres: Int, change: (Int, Int)) -> Season {
+  dates = rain_weeks.map(on => weeks.monday(march + on))
+  Season {
+    rains: Rains { early: dates[0], usual: dates[1], late: dates[2] },
+    bed_area: 1000,
+    well: Well { litres, changes: [YieldChange { from: march + change.0, litres: change.1 }] },
+  }
+}
+
+// With no margin, the solver spent it all on sowing early, and rounding then lost a few seedlings.
+test "once a cistern is big enough for every target, so is a bigger one" {
+  wanted = [
+    Species {
+      id: 1,
+      name: "A",
+      target: 291,
+      youngest: 4,
+      oldest: 12,
+      sprouting: 45,
+      survival: 97,
+      water: 1.13,
+    },
+    Species {
+      id: 2,
+      name: "B",
+      target: 401,
+      youngest: 10,
+      oldest: 10,
+      sprouting: 91,
+      survival: 73,
+      water: 0.95,
+    },
+    Species {
+      id: 3,
+      name: "C",
+      target: 473,
+      youngest: 11,
+      oldest: 13,
+      sprouting: 65,
+      survival: 92,
+      water: 1.27,
+    },
+  ]
+  plan = planned(
+    with_cistern(season_of([14, 14, 16], 2721, (15, 2639)), each(14..40) * 100, loss: 10),
+    wanted,
+  )
+  expect wanted.all(species => ready(plan, species.id).all(it => it >= species.target))
+}
+
+fn worth(plan: Plan, wanted: [Species]) -> Int {
+  var total = 0
+  for species in wanted {
+    for seedlings in ready(plan, species.id) {
+      for nth in 0..min(seedlings, species.target) {
+        total += [64, 16, 4, 1][nth * 4 / species.target]
+      }
+    }
+  }
+
+  total
+}
+
+// What a leaky cistern keeps over many weeks is tiny, which once sent the solver astray.
+test "a cistern that loses most of its water doesn't spoil the plan" {
+  wanted = [acacia(), moringa(), Species { ..acacia(), id: 3, youngest: 30, oldest: 50, water: 2 }]
+  season = season_of([50, 58, 66], each(900, 2000, 3100), (each(20, 45), 1500))
+  without = planned(season, wanted)
+  plan = planned(with_cistern(season, 1_000_000, loss: each(50, 75, 90, 99)), wanted)
+  expect worth(plan, wanted) >= worth(without, wanted) * 99 / 100
 }

@@ -10,8 +10,19 @@ pub data Share { option: Option, seedlings: F64 }
 pub fn propose_shares(edit plan: Plan, shares: [Share]) {
   // Rounding up to whole bags can overfill a week, and then the last batches are trimmed. A share
   // with a fraction was already cut short by a limit, so those go last.
-  for share in shares.sorted_by(it => (it.seedlings - it.seedlings.round()).abs() > 1e-4) {
-    propose_seedlings(edit plan, share.option, whole(share.seedlings))
+  in_order = shares.sorted_by(it => (it.seedlings - it.seedlings.round()).abs() > 1e-4)
+  earlier = plan.proposed.size
+  for share in in_order { propose_seedlings(edit plan, share.option, whole(share.seedlings)) }
+
+  // Stored water ties all the weeks together, so one thirsty seedling too many can cost another
+  // batch hundreds. Then it's better to round down, and have `top_up` use what that leaves.
+  grown = plan.proposed[earlier..].sum(batch => batch.seedlings())
+  if plan.has_cistern() and grown < shares.sum(it => whole(it.seedlings)) {
+    while plan.proposed.size > earlier { plan.withdraw(earlier) }
+    for share in in_order {
+      seedlings = whole(share.seedlings - 0.499)
+      if seedlings > 0 { propose_seedlings(edit plan, share.option, seedlings) }
+    }
   }
 }
 

@@ -4,6 +4,9 @@
 // Anything nearer to zero than this is taken for rounding error.
 const tolerance = 1e-9
 
+// One step of a delicate program may go over a limit by this much.
+const leeway = 1e-6
+
 // One unit of an activity gains `gain`, and uses up an amount of each limit that it lists.
 pub data Activity { gain: F64, usage: List<(Size, F64)> }
 
@@ -21,15 +24,22 @@ pub fn Program.add_limit(edit self, most: F64) -> Size {
 
 pub fn Program.add_activity(edit self, take activity: Activity) { @activities.push(activity) }
 
-// Returns the amount of each activity, in the order that they were added.
-pub fn Program.solve(self) -> List<F64> {
+// Returns the amount of each activity, in the order that they were added. A program is delicate if
+// it has long chains of limits, which tie at zero and multiply into tiny entries. Taking care over
+// those can change which of several equally good answers is found.
+pub fn Program.solve(self, is_delicate: Bool = false) -> List<F64> {
   var tableau = Tableau.of(self)
+  if is_delicate { tableau.break_ties() }
 
   // Ties can in theory send the method round in a circle. Every step keeps within the limits, so
   // stopping early would only give a poorer answer.
   for _ in 0..20 * @limits.size {
     column = tableau.best_column() else break
-    row = tableau.tightest_row(column) else break
+    found = if is_delicate { tableau.steadiest_row(column) } else { tableau.tightest_row(column) }
+    row = found else break
+
+    // A row that has gone just below zero would otherwise take the search backward.
+    if is_delicate { tableau.rows[row][@activities.size] = tableau.value(row) }
     tableau.pivot(row, column)
   }
 
@@ -82,6 +92,21 @@ fn Tableau.tightest_row(self, column: Size) -> Size? {
   }
 
   tightest
+}
+
+// Loosens each limit by a slightly different amount.
+fn Tableau.break_ties(edit self) {
+  for row in 0..@row_variables.size {
+    @rows[row][@column_variables.size] += leeway * (10.0 + F64(row * 37 % 101) / 10.0)
+  }
+}
+
+// Of the rows that are all but the tightest, returns the one with the largest entry, since dividing
+// by a tiny one would blow up the rounding errors.
+fn Tableau.steadiest_row(self, column: Size) -> Size? {
+  rows = List.filled_by(@row_variables.size, row => row).filter(row => @rows[row][column] > tolerance)
+  furthest = try rows.map(row => (@value(row) + leeway) / @rows[row][column]).min()
+  rows.filter(row => @value(row) / @rows[row][column] <= furthest).max_by(row => @rows[row][column])
 }
 
 // Raises the column's variable until the row's falls to zero, and has them change places.

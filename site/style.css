@@ -69,6 +69,15 @@ form > footer { flex-wrap: wrap }
 form > footer > .aside { margin-inline-end: auto }
 .field { display: grid; gap: 0.35rem }
 
+.entries {
+  display: grid;
+  grid-template-columns: repeat(auto-fit, minmax(8.5rem, 1fr));
+  align-items: end;
+  gap: 0.75rem;
+}
+
+.entries button { align-self: end }
+
 .two-lines { display: inline-grid; line-height: 1.25 }
 .two-lines b { font-weight: 550 }
 .two-lines small { color: var(--muted-foreground) }

@@ -99,6 +99,22 @@ pub fn count_first_acacia(tab: BrowserTab, sprouted: Str) {
   tab.click("Save and replan")
 }
 
+pub const cistern_size = "Size in litres"
+pub const cistern_loss = "Weekly loss (%)"
+
+// Its label has this week's date.
+pub fn cistern_level() -> Text { css(".cistern label:nth-child(3) input") }
+
+// Types over some of what the cistern's form offers, saves it, and goes back to the plan.
+pub fn read_cistern(tab: BrowserTab, size: Str? = none, loss: Str? = none, level: Str? = none) {
+  go_to(tab, "Rains, beds & well")
+  if size is some(text) { tab.type(cistern_size, text) }
+  if loss is some(text) { tab.type(cistern_loss, text) }
+  if level is some(text) { tab.type(cistern_level(), text) }
+  tab.click("Save the reading")
+  go_to(tab, "Plan")
+}
+
 pub fn go_to(tab: BrowserTab, section: Str) { tab.click(role(:tab, section)) }
 
 // Returns the cells of a table's row, which counts from 1.

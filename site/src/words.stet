@@ -13,6 +13,8 @@ pub fn bags(value: Int) -> Text { counted(value, "bag", "bags") }
 
 pub fn seedlings(value: Int) -> Text { counted(value, "seedling", "seedlings") }
 
+pub fn litres(value: Int) -> Text { "{number(value)} L" }
+
 // A week is named by its Monday.
 pub fn week(value: Int) -> Text { locale.date(weeks.monday(value), :month_and_day) }
 

@@ -1,7 +1,7 @@
 import test_tabs { BrowserTab, css, open_tab }
 import ../visits {
-  bags_drawn, bags_proposed, come_back, count_first_acacia, go_to, lock_first_acacia, needs_in,
-  open_with, small, switch_acacia, tallies, two_species,
+  bags_drawn, bags_proposed, cells, come_back, count_first_acacia, go_to, lock_first_acacia,
+  needs_in, open_with, read_cistern, small, switch_acacia, tallies, two_species,
 }
 
 with test_tabs
@@ -82,6 +82,31 @@ test "a nursery or a backup in the first layout has the same figures, and keeps 
 
   // The batch's 32 m² leave room for 800 small bags.
   expect bags_proposed(tab) == ["800 bags"] and needs_in(tab, "Mar 29") == ["1,600 L", "40 m²"]
+}
+
+// The page made this of the example on March 1, before it knew of cisterns.
+const second_layout: Str = embed "second_layout.json"
+
+test "the example has the figures that it had before cisterns, and so does a backup of it" {
+  set_time_limit(120s)
+  tab = open_tab("/")
+  (drawn, ready) = (bags_drawn(tab), tallies(tab))
+  expect ready == ["5,955", "6,079", "5,816"]
+  tab.click("Start my own")
+  open_backup(tab, second_layout)
+  expect tallies(tab) == ready and bags_drawn(tab) == drawn
+}
+
+test "a backup carries the cistern's readings" {
+  set_time_limit(120s)
+  tab = open_with(two_species())
+  read_cistern(tab, size: "2000", loss: "10", level: "500")
+  for label in ["Nursery", "Download a backup"] { tab.click(label) }
+
+  phone = open_tab("/", browser: "phone")
+  open_backup(phone, tab.downloads()[0].text())
+  go_to(phone, "Rains, beds & well")
+  expect cells(phone, 1) == ["Mar 1, 2027", "500 L", "2,000 L", "10%"]
 }
 
 fn named_as_made_up(tab: BrowserTab) -> List<Text> { tab.texts(css(".made-up b")) }

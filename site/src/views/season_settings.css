@@ -5,15 +5,6 @@
   .well { grid-row: span 2 }
 }
 
-.entries {
-  display: grid;
-  grid-template-columns: repeat(auto-fit, minmax(8.5rem, 1fr));
-  align-items: end;
-  gap: 0.75rem;
-}
-
-.entries button { align-self: end }
-
 .panel.well { gap: 0.45rem }
 .well form { margin-top: 0.4rem; padding-top: 0.8rem; border-top: 1px solid var(--rule) }
 

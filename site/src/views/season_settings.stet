@@ -10,6 +10,7 @@ import ../rules/weeks
 import ../sections
 import ../store
 import ../words
+import ./cistern_settings { CisternSettings }
 import ./season_chart { SeasonChart }
 import ./to_do { Overfull }
 
@@ -20,6 +21,7 @@ pub view SeasonSettings() {
     <WellYield/>
     <BedSpace/>
   </div>
+  <CisternSettings/>
   <Overfull/>
   <SeasonChart rain={:late}/>
 }
@@ -111,7 +113,7 @@ view WellYield() {
     <hgroup>
       <h2>"The well's weekly yield"</h2>
       <p>
-        "Add a change for each week in which it falls or recovers. Unused water isn't carried over."
+        "Add a change for each week in which it falls or recovers. Only a cistern carries unused water over."
       </p>
     </hgroup>
     <label class="reading">

@@ -12,7 +12,6 @@ import ./rules/proposal
 import ./rules/schedule
 import ./rules/season { Rain }
 import ./rules/species { Species }
-import ./rules/water
 import ./rules/weeks
 import ./summary { Summary }
 
@@ -46,7 +45,7 @@ pub live plan = @nursery.plan(@this_week)
 pub live listings = schedule.listings(@nursery, @plan)
 pub live due = jobs.due(@listings, @plan)
 pub live excesses = proposal.excesses(@plan, @plan.season)
-pub live this_weeks_water = water.in_week(@plan.season, @plan.locked + @plan.proposed, @this_week, @rains.week(:late))
+pub live this_weeks_water = @plan.this_weeks_water()
 pub live outlooks = Rain.all.map(rain => Outlook.of(@plan, @all_species, rain))
 
 pub fn substitute_names(species: Species) -> List<Text> {

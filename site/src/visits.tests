@@ -103,7 +103,7 @@ pub const cistern_size = "Size in litres"
 pub const cistern_loss = "Weekly loss (%)"
 
 // Its label has this week's date.
-pub fn cistern_level() -> Text { css(".cistern label:nth-child(3) input") }
+pub fn cistern_level() -> Text { css("#cistern-level") }
 
 // Types over some of what the cistern's form offers, saves it, and goes back to the plan.
 pub fn read_cistern(tab: BrowserTab, size: Str? = none, loss: Str? = none, level: Str? = none) {

@@ -130,3 +130,46 @@ fn task_for(listing: Listing, this_week: Int, next_sowing: Int?) -> Task? {
 
   none
 }
+
+// The amounts are in hundredths of a litre.
+pub type CisternJob = put_in(Int) | draw(Int) | take_reading(last_week: Int)
+
+const weeks_between_readings = 4
+
+pub fn due_at_cistern(plan: Plan) -> List<CisternJob> {
+  spec season = plan.season
+  spec week = plan.this_week
+  spec rain_week = season.rains.week(:late)
+  spec batches = plan.locked + plan.proposed
+  spec latest = season.cistern.as_of(week)
+  spec is_in_use = latest.size > 0 and week <= rain_week
+  spec held = level_on(season, batches, week, rain_week) * 100
+  spec spare = season.well.litres_in(week) * 100 - needed(batches, :water, week, rain_week)
+
+  // She's told to store all that the well can spare and the cistern can hold, and to draw all that
+  // the batches need and it has.
+  claim every amount: Int {
+    result.has(:put_in(amount))
+      == (is_in_use and amount > 0 and amount == min(spare, latest.size * 100 - held))
+  }
+
+  claim every amount: Int {
+    result.has(:draw(amount)) == (is_in_use and amount > 0 and amount == min(-spare, held))
+  }
+
+  claim every last: Int {
+    result.has(:take_reading(last)) == (is_in_use and last == latest.week and week - last >= 4)
+  }
+
+  late_week = plan.season.rains.week(:late)
+  now = plan.this_weeks_water()
+  var jobs = List<CisternJob>()
+  if now.reading.size == 0 or plan.this_week > late_week { return jobs }
+  if now.put_in() > 0 { jobs.push(:put_in(now.put_in())) }
+  if now.drawn() > 0 { jobs.push(:draw(now.drawn())) }
+  if plan.this_week - now.reading.week >= weeks_between_readings {
+    jobs.push(:take_reading(now.reading.week))
+  }
+
+  jobs
+}

@@ -70,6 +70,7 @@ view ReadingForm() {
         <input
           inputmode="numeric"
           required
+          id="cistern-level"
           value={edit @level}
           on.invalid={refuse("What's in it has to be whole litres, from 0 to its size.")}
         />

@@ -1,18 +1,22 @@
 // This week's jobs, and the things that need an answer before the plan can be trusted.
 import icons { Icon }
-import ../rules/jobs { Job }
+import ../rules/jobs { CisternJob, Job }
 import ../rules/schedule { Listing }
+import ../sections
 import ../store
 import ../words
 import ./batch_dialog
 
 pub view ToDo() {
+  live cistern_jobs = jobs.due_at_cistern(store.plan)
+
   <section class="panel to-do" tabindex="-1">
     <h2>"To do, week of {words.week(store.this_week)}"</h2>
-    if store.due.is_empty() {
+    if store.due.is_empty() and @cistern_jobs.is_empty() {
       <p class="muted">"There's nothing to sow or count."</p>
     } else {
       <ul>
+        for i, job in @cistern_jobs key i { <CisternItem job={job}/> }
         for i, job in store.due key i { <JobItem job={job}/> }
       </ul>
     }
@@ -62,6 +66,42 @@ view JobItem(job: Job) {
       }
     }
   </li>
+}
+
+view CisternItem(job: CisternJob) {
+  <li class="cistern-job">
+    match job {
+      :put_in(amount) => {
+        <Icon name={icons.arrow_down_to_line}/>
+        <Caption
+          title="Put {words.amount(:water, amount)} in the cistern"
+          detail="The well has that to spare this week"
+        />
+      }
+      :draw(amount) => {
+        <Icon name={icons.arrow_up_from_line}/>
+        <Caption
+          title="Draw {words.amount(:water, amount)} from the cistern"
+          detail="The well won't be enough this week"
+        />
+      }
+      :take_reading(last_week) => {
+        <Icon name={icons.ruler}/>
+        <Caption
+          title="Read the cistern"
+          detail="Its latest reading is of {words.week(last_week)}"
+        />
+        <button class="small" aria-label="Enter a reading" on.click={go_to_reading()}>
+          "Enter"
+        </button>
+      }
+    }
+  </li>
+}
+
+fn go_to_reading() {
+  sections.show(:season)
+  Window.focus("cistern-level")
 }
 
 view Caption(title: Str, detail: Str) {

@@ -5,8 +5,8 @@ import ../rules/samples { dry_june, march, save_ahead, with_cistern }
 import ../rules/season { Rains, Yield, YieldChange }
 import ../rules/weeks
 import ../visits {
-  acacia_in, come_back, count_first_acacia, go_to, half_sown, medium, open_with, tallies,
-  two_species,
+  acacia_in, cistern_level, read_cistern, come_back, count_first_acacia, go_to, half_sown, medium,
+  open_with, tallies, two_species,
 }
 
 with test_tabs
@@ -207,4 +207,87 @@ test "a week is dry if the well and the cistern are one litre short, and not if 
         "These figures may be too high. The well and the cistern have run short, so count 1 batch on the to-do list.",
       ]
     }
+}
+
+fn cistern_jobs(tab: BrowserTab) -> List<Text> { tab.texts(css(".cistern-job span")) }
+
+// The cistern holds 2,000 L, which is just what these bags need from May 31.
+fn open_with_cistern() -> BrowserTab {
+  open_with(acacia_in(with_cistern(dry_june(), 2000), bags: 1500))
+}
+
+fn has_warning(tab: BrowserTab, ending: Str) -> Bool {
+  tab.has_text(
+    css(".overfull"),
+    "up to 500 L more than {ending}, in the weeks of Jun 14 to Jun 21.",
+  )
+}
+
+test "she's told what to put in and draw, and is asked for a reading after four weeks" {
+  set_time_limit(120s)
+  var tab = open_with_cistern()
+  expect titles(tab) == ["Put 1,500 L in the cistern"] and tab.count(css(".overfull")) == 0
+  tab = come_back(tab, 1)
+  expect titles(tab) == ["Put 500 L in the cistern"]
+  tab = come_back(tab, 1)
+  expect titles(tab) == []
+  tab = come_back(tab, 1)
+  count_first_acacia(tab, "1100")
+  expect titles(tab) == []
+  tab = come_back(tab, 1)
+  expect titles(tab) == ["Read the cistern"]
+  tab.click("Enter a reading")
+  expect tab.is_focused(cistern_level())
+  read_cistern(tab)
+  expect titles(tab) == []
+  tab = come_back(tab, 9)
+  expect titles(tab) == ["Draw 500 L from the cistern", "Read the cistern"]
+  tab = come_back(tab, 3)
+  expect titles(tab) == ["Draw 500 L from the cistern", "Read the cistern"]
+  expect tab.count(css(".dry-spell")) == 0 and titles(come_back(tab, 1)) == []
+}
+
+test "what's to be put in allows for this week's proposals" {
+  tab = open_with(acacia_in(with_cistern(dry_june(), 4000)))
+  expect titles(tab) == ["Put 1,000 L in the cistern", "Sow 2,000 bags of Acacia"]
+}
+
+// She counted 1,100 on March 22, and it's now this many weeks after that.
+fn counted_and_left(take tab: BrowserTab, weeks_on: Int) -> BrowserTab {
+  tab = come_back(tab, 3)
+  count_first_acacia(tab, "1100")
+  come_back(tab, weeks_on)
+}
+
+test "a low reading brings a warning, and a count once a week has been dry" {
+  set_time_limit(120s)
+  var tab = counted_and_left(open_with_cistern(), 10)
+  go_to(tab, "Rains, beds & well")
+  expect tab.value(cistern_level()) == "2000"
+  read_cistern(tab, level: "1200")
+  expect has_warning(tab, "the well and the cistern give")
+  tab = come_back(tab, 2)
+  expect titles(tab) == ["Draw 200 L from the cistern"]
+  expect_job_of_1500(come_back(tab, 1), "Jun 14")
+}
+
+fn expect_job_of_1500(tab: BrowserTab, dry_week: Str) {
+  expect titles(tab).has("Count what's alive in 1,500 bags of Acacia")
+  expect tab.is_visible("Sown in the week of Mar 1, and short of water in the week of {dry_week}")
+}
+
+test "a cistern that cracks makes no past week dry" {
+  set_time_limit(120s)
+  tab = counted_and_left(open_with_cistern(), 12)
+  read_cistern(tab, size: "0", level: "0")
+  expect has_warning(tab, "the well gives") and has_no_job(tab)
+}
+
+test "a new cistern ends the warning, but not the count after the weeks that were dry" {
+  set_time_limit(120s)
+  tab = counted_and_left(open_with(acacia_in(dry_june(), bags: 1500)), 12)
+  expect has_warning(tab, "the well gives") and cistern_jobs(tab) == []
+  read_cistern(tab, size: "2000", level: "2000")
+  expect tab.count(css(".overfull")) == 0 and cistern_jobs(tab) == ["Draw 500 L from the cistern"]
+  expect_job_of_1500(tab, "Jun 7")
 }

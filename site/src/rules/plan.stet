@@ -95,6 +95,11 @@ pub fn Plan.new(take season: Season, this_week: Int, take locked: List<Batch>) -
 // Returns whether she has one in any week that's still to be planned.
 pub fn Plan.has_cistern(self) -> Bool { @locked_water.any(it => it.reading.size > 0) }
 
+// Returns the water of each week from `first`, up to but not including `end`.
+pub fn Plan.water_in(self, rain: Rain, first: Int, end: Int) -> List<Water> {
+  water.course(@season, @locked + @proposed, @season.rains.week(rain), first, end)
+}
+
 // It goes by the late rains, as if the seedlings were still in the beds until then.
 pub fn Plan.this_weeks_water(self) -> Water {
   water.in_week(@season, @locked + @proposed, @this_week, @season.rains.week(:late))

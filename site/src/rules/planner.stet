@@ -47,7 +47,7 @@ fn program_for(plan: Plan, goals: [Goal], options: [Option]) -> Program {
 
   late_week = plan.season.rains.week(:late)
   first = options.map(option => Int(option.week)).min() else late_week + 1
-  course = water.course(plan.season, plan.locked + plan.proposed, late_week, first, late_week + 1)
+  course = plan.water_in(:late, first, late_week + 1)
   supplies = add_supplies(edit program, plan, course)
   for option in options {
     (species, seedlings) = (option.species, seedlings_per_bag(option.species))

@@ -37,12 +37,14 @@ pub fn listings(nursery: Nursery, plan: Plan) -> List<Listing> {
 // The weeks that the charts cover, from `first` up to but not including `end`.
 pub data Span { first: Int, end: Int } where first < end
 
-// It starts with the first batch, but one that was left over from long ago can't stretch it.
+// It starts with the first batch, but one that was left over from long ago can't stretch it. A
+// cistern may be filling before then, so with one it has this week too.
 pub fn Span.of(plan: Plan) -> Span {
   early = plan.season.rains.week(:early)
   first_sown = (plan.locked + plan.proposed).map(batch => Int(batch.week)).min() else early
+  start = if plan.has_cistern() { min(first_sown, plan.this_week) } else { first_sown }
   Span {
-    first: (first_sown - 1).clamp(early - 105, early - 8),
+    first: (start - 1).clamp(early - 105, early - 8),
     end: plan.season.rains.week(:late) + 3,
   }
 }

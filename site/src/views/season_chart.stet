@@ -7,10 +7,11 @@ import ../rules/season { Rain }
 import ../store
 import ../words
 import ./batch_dialog
-import ./load_lane { LoadLane }
+import ./load_lane { CisternLane, LoadLane }
 
 pub view SeasonChart(rain: Rain) {
   live span = Span.of(store.plan)
+  live course = store.plan.water_in(rain, @span.first, @span.end)
 
   <section class="panel">
     <header>
@@ -24,7 +25,10 @@ pub view SeasonChart(rain: Rain) {
       }
       if store.listings.is_empty() { <p class="muted">"Nothing can be sown."</p> }
       for resource in Resource.all {
-        <LoadLane resource={resource} span={@span} rain={rain}/>
+        <LoadLane resource={resource} span={@span} rain={rain} course={@course}/>
+        if resource is :water and @course.any(it => it.reading.size > 0) {
+          <CisternLane span={@span} course={@course}/>
+        }
       }
       <Markers span={@span} chosen={rain}/>
     </div>

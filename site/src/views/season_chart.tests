@@ -1,9 +1,10 @@
-import test_tabs { BrowserTab, css, role, wait }
+import test_tabs { BrowserTab, css, open_blank_tab, role, wait }
 import ../rules/nursery { Sowing }
-import ../rules/samples { march }
+import ../rules/samples { dry_june, march, with_cistern }
 import ../rules/season { Rains, YieldChange }
+import ../rules/species { Species }
 import ../rules/weeks
-import ../visits { choose_rain, lock_first_acacia, open_with, two_species }
+import ../visits { acacia_in, choose_rain, read_cistern, lock_first_acacia, open_with, two_species }
 
 with test_tabs
 
@@ -99,4 +100,66 @@ test "no label covers another, however close the rains are to each other or to t
     expect labels.size == shown
     for at, label in labels { expect not labels[..at].any(other => other.overlaps(label)) }
   }
+}
+
+fn cistern_weeks(tab: BrowserTab, weeks_after_march: [Int]) -> List<Text> {
+  weeks_after_march.filter_map(on => reading(tab, "cistern", on))
+}
+
+test "the cistern's level is drawn for the chosen rains, and a week that it covers isn't over" {
+  tab = open_with(acacia_in(dry_june()))
+  expect tab.count(css("[data-resource=cistern]")) == 0
+  read_cistern(tab, size: "2000")
+  choose_rain(tab, "late")
+  expect cistern_weeks(tab, [-1, 0, 2, 13, 14, 15, 16]) == [
+    "Week of Feb 22: no cistern",
+    "Week of Mar 1: 0 L on Monday, 1,500 L put in",
+    "Week of Mar 15: 2,000 L on Monday, none put in or drawn",
+    "Week of May 31: 2,000 L on Monday, 500 L drawn",
+    "Week of Jun 7: 1,500 L on Monday, 500 L drawn",
+    "Week of Jun 14: 1,000 L on Monday, 500 L drawn",
+    "Week of Jun 21: 500 L on Monday, 500 L drawn",
+  ]
+  expect tab.count(css(".week.over")) == 0
+    and tab.is_visible(
+      "Tightest in the week of Jun 21: 1,500 L of 1,000 L, with 500 L more in the cistern"
+    )
+  choose_rain(tab, "early")
+  expect cistern_weeks(tab, [15]) == ["Week of Jun 14: 1,000 L on Monday, 1,000 L put in"]
+}
+
+test "a week is over once the cistern runs out" {
+  set_time_limit(120s)
+  tab = open_with(acacia_in(with_cistern(dry_june(), 2000, loss: 10), bags: 1500))
+  choose_rain(tab, "late")
+  expect tab.count(css(".week.over")) == 1 and tab.count(css("{column("water", 16)}.over")) == 1
+  expect cistern_weeks(tab, [16]) == ["Week of Jun 21: 92 L on Monday, 92 L drawn"]
+  expect tab.attribute(css("{column("cistern", 13)} .needed"), "style") == "height: 90%;"
+}
+
+test "the chart has the weeks in which the cistern fills, before anything is sown" {
+  var nursery = acacia_in(with_cistern(dry_june(), 9000))
+  seen = copy nursery.species[1]
+  nursery.apply(:edit_species(seen, Species { ..seen, youngest: 4 }), march)
+  expect cistern_weeks(open_with(nursery), [1])
+    == ["Week of Mar 8: 3,000 L on Monday, 3,000 L put in"]
+}
+
+test "the keyboard and a finger can read each of the cistern's weeks" {
+  set_time_limit(120s)
+  tab = open_with(acacia_in(with_cistern(dry_june(), 2000), bags: 1500))
+  tab.focus("The cistern's week after")
+  expect tip_after(tab, "tab") == "Week of Mar 1: 0 L on Monday, 1,500 L put in"
+  expect tip_after(tab, "right") == "Week of Mar 8: 1,500 L on Monday, 500 L put in"
+
+  phone = open_blank_tab()
+  phone.add_touch_screen()
+  phone.visit("/")
+  phone.resize(360, 740)
+  phone.tap(css(column("cistern", 13)))
+  written = css("[data-resource=cistern] .label small")
+  expect phone.texts(written) == ["Week of May 31: 2,000 L on Monday, 500 L drawn"]
+  phone.tap("The cistern's week after")
+  expect phone.texts(written) == ["Week of Jun 7: 1,500 L on Monday, 500 L drawn"]
+  expect not phone.overflows_horizontally(css("html"))
 }

@@ -20,6 +20,10 @@ pub fn target_of(species: Species) -> Goal {
 // the best time to sow for those.
 pub data Option { species: Species, week: Week, serves: List<Rain>, weeks_off: Int }
 
+pub fn Option.is_for(self, species_id: Int, rain: Rain) -> Bool {
+  @species.id == species_id and @serves.has(rain)
+}
+
 pub fn options_for(plan: Plan, species: Species) -> List<Option> {
   rains = plan.season.rains
   first = max(plan.this_week, rains.week(:early) - species.oldest)

@@ -16,18 +16,54 @@ const worth_by_quarter = [64.0, 16.0, 4.0, 1.0]
 // Proposes the batches that bring the plan as near to its goals as water and room allow.
 pub fn fill(edit plan: Plan, goals: [Goal]) {
   options = goals.flat_map(goal => options_for(plan, goal.species))
-  bags = program_for(plan, goals, options).solve(is_delicate: plan.has_cistern())
+  shares = solve(plan, goals, options, has_margins: false)
+  var filled = rounded(plan, goals, shares)
 
+  // Whole bags take a little more than the solver allows. If it has spent the cistern on sowing at
+  // the best time, no other week has the water to make that up, so it's asked to leave some.
+  if plan.has_cistern()
+      and would_meet(plan, goals, options, shares)
+      and not would_meet(filled, goals, options, []) {
+    other = rounded(plan, goals, solve(plan, goals, options, has_margins: true))
+    if would_meet(other, goals, options, []) { filled = other }
+  }
+
+  plan = filled
+}
+
+fn solve(plan: Plan, goals: [Goal], options: [Option], has_margins: Bool) -> List<Share> {
+  bags = program_for(plan, goals, options, has_margins).solve(is_delicate: plan.has_cistern())
   var shares = List<Share>()
   for i, option in options {
     seedlings = bags[i] * seedlings_per_bag(option.species)
     if seedlings >= 0.5 { shares.push(Share { option, seedlings }) }
   }
 
+  shares
+}
+
+fn rounded(take plan: Plan, goals: [Goal], shares: [Share]) -> Plan {
   rounding.propose_shares(edit plan, shares)
   rounding.gather(edit plan)
   plan = rounding.merged(plan)
   for goal in goals { rounding.top_up(edit plan, goal) }
+
+  plan
+}
+
+// Returns whether the plan and the shares come within a seedling of each goal that there's time
+// for.
+fn would_meet(plan: Plan, goals: [Goal], options: [Option], shares: [Share]) -> Bool {
+  for goal in goals {
+    for rain in Rain.all {
+      id = goal.species.id
+      if not options.any(it => it.is_for(id, rain)) { continue }
+      more = shares.sum(it => if it.option.is_for(id, rain) { it.seedlings } else { 0.0 })
+      if F64(goal.wanted[Int(rain)] - plan.ready(id, rain)) - more >= 1.0 { return false }
+    }
+  }
+
+  true
 }
 
 fn seedlings_per_bag(species: Species) -> F64 {
@@ -36,7 +72,7 @@ fn seedlings_per_bag(species: Species) -> F64 {
 
 // Its first activities are the options, in bags. The rest plant out the seedlings that those give,
 // or use the cistern.
-fn program_for(plan: Plan, goals: [Goal], options: [Option]) -> Program {
+fn program_for(plan: Plan, goals: [Goal], options: [Option], has_margins: Bool) -> Program {
   var program = Program()
 
   // Each of these limits says that no more are planted than were grown.
@@ -69,7 +105,7 @@ fn program_for(plan: Plan, goals: [Goal], options: [Option]) -> Program {
   }
 
   add_storage(edit program, course, supplies)
-  add_margins(edit program, course, supplies, goals)
+  if has_margins { add_margins(edit program, course, supplies, goals) }
   program
 }
 
@@ -103,9 +139,8 @@ fn add_storage(edit program: Program, course: [Water], supplies: Map<(Resource, 
   }
 }
 
-// Whole bags take a little more than the solver allows, and if it has spent the cistern on sowing
-// at the best time, no other week has water to make that up. So it leaves some in each week, for a
-// gain that's above the cost of sowing a week off, and far below any seedling's worth.
+// Leaves each week the water for one more seedling of each species. The gain for that is above the
+// cost of sowing a week off, and far below any seedling's worth.
 fn add_margins(
   edit program: Program,
   course: [Water],

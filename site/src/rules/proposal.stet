@@ -1,6 +1,7 @@
 // Makes the whole proposal: each species' own target first, and then substitutes in the room that's
 // left. It also works out what the nursery would need in order to do better.
 import ./batch { Resource }
+import ./cistern { Reading, Volume }
 import ./options { Goal, options_for, target_of }
 import ./outlook { Line, Outlook }
 import ./plan { Plan }
@@ -9,6 +10,7 @@ import ./season { Rain, Season, Well }
 import ./species { Species }
 import ./substitutes
 import ./water { lack }
+import ./weeks { Week }
 
 pub fn sow_targets(edit plan: Plan, all_species: [Species]) {
   planner.fill(edit plan, all_species.map(target_of))
@@ -169,9 +171,54 @@ pub fn remedies(plan: Plan, all_species: [Species]) -> List<Excess> {
     well: Well { litres: season.max_yield },
   }
 
-  var unlimited = Plan(plenty, plan.this_week, plan.locked)
-  sow_targets(edit unlimited, all_species)
-  lines = Rain.all.flat_map(rain => Outlook.of(unlimited, all_species, rain).lines)
-  if lines.any(line => line.cause is some(:lack_of(_))) { return [] }
+  unlimited = meeting_targets(plenty, plan, all_species) else return []
   excesses(unlimited, plan.season)
+}
+
+// Replans for another season. Returns none if that misses a target that there's still time for.
+fn meeting_targets(take season: Season, plan: Plan, all_species: [Species]) -> Plan? {
+  var other = Plan(season, plan.this_week, plan.locked)
+  sow_targets(edit other, all_species)
+  lines = Rain.all.flat_map(rain => Outlook.of(other, all_species, rain).lines)
+  if lines.any(line => line.cause is some(:lack_of(_))) { none } else { other }
+}
+
+// Returns the size of a bigger cistern that would do in place of the remedies' litres, if any
+// would. Each size is tried on the planner itself, so the search stops within a hundredth of the
+// least.
+pub fn size_instead(plan: Plan, all_species: [Species], remedies: [Excess]) -> Volume? {
+  if not remedies.any(it => it.resource is :water) { return none }
+  extra_beds = remedies.sum(it => if it.resource is :beds { it.amount } else { 0 })
+  roomier = Season {
+    ..plan.season,
+    bed_area: min(plan.season.bed_area + extra_beds, season.max_bed_area),
+  }
+
+  now = plan.this_weeks_water()
+  loss = if now.reading.size > 0 { now.reading.loss } else { 0 }
+  largest = Reading {
+    week: try Week.of(plan.this_week),
+    size: cistern.max_size,
+    loss,
+    level: now.level,
+  }
+
+  // These are in hundreds of litres.
+  var too_small = now.reading.size / 100, enough = cistern.max_size / 100
+  if too_small == enough or not would_do(largest, roomier, plan, all_species) { return none }
+  while enough - too_small > max(1, enough / 100) {
+    middle = (too_small * enough).isqrt().clamp(too_small + 1, enough - 1)
+    if would_do(Reading { ..largest, size: middle * 100 }, copy roomier, plan, all_species) {
+      enough = middle
+    } else {
+      too_small = middle
+    }
+  }
+
+  enough * 100
+}
+
+fn would_do(reading: Reading, take season: Season, plan: Plan, all_species: [Species]) -> Bool {
+  season.cistern.record(reading)
+  meeting_targets(season, plan, all_species) is not none
 }

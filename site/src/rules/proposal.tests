@@ -1,7 +1,9 @@
 import ./batch { Batch }
 import ./outlook { Cause }
-import ./samples { acacia, march, moringa, season_with }
-import ./season { YieldChange }
+import ./samples {
+  acacia, dry_june, march, moringa, season_with, thirsty_acacia, thirsty_batch, with_cistern,
+}
+import ./season { Rains, YieldChange }
 import ./species { BagWater, Percent, Target }
 
 fn planned(season: Season, all_species: [Species], this_week: Int = march) -> Plan {
@@ -109,8 +111,7 @@ fn is_remedied(take season: Season, all_species: [Species]) -> Bool {
     }
   }
 
-  plan = planned(season, all_species)
-  Rain.all.all(rain => Outlook.of(plan, all_species, rain).short() == 0)
+  meets_every_target(season, all_species)
 }
 
 test "the remedy is enough to meet every target" (litres: u8, beds: u8, target: u16) {
@@ -132,4 +133,104 @@ test "at any size, a remedy that's offered is enough" (
 test "no remedy is offered for a target that the largest beds couldn't meet" {
   all_species = [Species { ..acacia(), target: 400_000 }]
   expect remedies(planned(season_with(), all_species), all_species) == []
+}
+
+// The locked bags take all that the well gives, and 2,000 L from the cistern once it has failed.
+test "locked batches have first call on the cistern, even after a proposal would have gone" {
+  (june, july) = (weeks.monday(march + 14), weeks.monday(march + 18))
+  season = Season {
+    rains: Rains { early: june, usual: june, late: july },
+    bed_area: 100,
+    well: Well { litres: 1000, changes: [YieldChange { from: march + 17, litres: 0 }] },
+  }
+
+  all_species = [
+    Species { ..thirsty_acacia(), target: 600 },
+    Species { ..moringa(), oldest: 6, sprouting: 100, water: 1, bag: :small },
+  ]
+  size = each(1500, 2000, 3400)
+  locked = Batch { ..thirsty_batch(1000), species: all_species[0] }
+  var plan = Plan(with_cistern(season, size, level: size), march, [locked])
+  sow_targets(edit plan, all_species)
+  expect plan.proposed.map(it => (it.species.id, it.week - march, Int(it.bags)))
+    == if size == 3400 { [(2, 8, 100), (2, 12, 100)] } else { [] }
+  expect excesses(plan, plan.season).map(it => (it.amount, it.first_week, it.last_week))
+    == if size == 1500 { [(500, march + 18, march + 18)] } else { [] }
+  expect Rain.all.all(rain => Outlook.of(plan, all_species, rain).short() == 0) == (size == 3400)
+}
+
+// It's too late for the acacia, and the well has nothing to spare once the moringa could be sown.
+test "extra substitutes are sown with stored water" {
+  all_species = [Species { ..acacia(), substitutes: [2] }, Species { ..moringa(), target: 0 }]
+  var season = with_cistern(dry_june(), each(0, 20_000), weeks_on: 5)
+  season.well.set_change(YieldChange { from: march + 13, litres: 0 })
+  var plan = planned(season, all_species, this_week: march + 5)
+  sow_substitutes(edit plan, all_species)
+  expect Outlook.of(plan, all_species, :late).missing() == if plan.has_cistern() { 0 } else { 600 }
+}
+
+fn size_offered(season: Season, all_species: [Species], this_week: Int = march) -> Int? {
+  plan = planned(season, all_species, this_week: this_week)
+  size_instead(plan, all_species, remedies(plan, all_species)).map(size => Int(size))
+}
+
+test "the size that's offered goes by the loss, unless she has no cistern" {
+  // Each litre that's left after the four dry weeks' losses has to be stored too.
+  expect size_offered(with_cistern(dry_june(), 2000, loss: 10), [thirsty_acacia()]) == 5300
+  expect size_offered(with_cistern(dry_june(), 0, loss: 10), [thirsty_acacia()]) == 4000
+  expect size_offered(with_cistern(dry_june(), 2000, loss: 100), [thirsty_acacia()]) is none
+  expect size_offered(with_cistern(dry_june(), 3999), [thirsty_acacia()]) == 4000
+}
+
+type Few = Int where 0 <= it <= 20
+
+fn meets_every_target(season: Season, all_species: [Species]) -> Bool {
+  plan = planned(season, all_species)
+  Rain.all.all(rain => Outlook.of(plan, all_species, rain).short() == 0)
+}
+
+test "the size that's offered is enough with the extra beds, and a little less isn't" (
+  low: Few,
+  beds: Few,
+  size: Few,
+  loss: Few,
+  fill: Few,
+) {
+  all_species = [acacia(), Species { ..moringa(), target: 333, sprouting: 67, survival: 83 }]
+  var season = season_with(litres: 2500, bed_area: beds * 4)
+  season.well.set_change(YieldChange { from: march + 12, litres: low * 100 })
+  (level, lost) = (size * 7 * fill, if size == 0 { 0 } else { loss / 2 })
+  season = with_cistern(season, size * 140, loss: lost, level: level)
+  found = remedies(planned(season, all_species), all_species)
+  offered = size_offered(season, all_species)
+  season.bed_area += found.sum(it => if it.resource is :beds { it.amount } else { 0 })
+  if offered is some(litres) {
+    expect litres % 100 == 0 and litres > size * 140
+    expect meets_every_target(with_cistern(season, litres, loss: lost, level: level), all_species)
+    less = litres * 97 / 100 - 100
+    expect less <= size * 140
+      or not meets_every_target(with_cistern(season, less, loss: lost, level: level), all_species)
+  } else if found.any(it => it.resource is :water) {
+    vast = with_cistern(season, 1_000_000, loss: lost, level: level)
+    expect not meets_every_target(vast, all_species)
+  }
+}
+
+test "with a cistern, the remedy's litres are enough too" (
+  litres: u8,
+  size: u16,
+  loss: Few,
+  target: u8,
+) {
+  all_species = [acacia(), Species { ..moringa(), target, sprouting: 67, survival: 83 }]
+  expect is_remedied(
+    with_cistern(season_with(litres: Int(litres) * 10), size, loss: loss),
+    all_species,
+  )
+}
+
+// When the solver always left a margin, it split a sowing here, and rounding lost a seedling.
+test "a cistern doesn't spoil a remedy that's only just enough" {
+  all_species = [acacia(), Species { ..moringa(), target: 2, sprouting: 67, survival: 83 }]
+  expect is_remedied(with_cistern(season_with(litres: 1000), 1), all_species)
 }

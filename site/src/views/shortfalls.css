@@ -14,4 +14,5 @@ h3 small { color: var(--muted-foreground); font-weight: 400; white-space: nowrap
 
 .remedies { padding: 0.7rem 0.85rem; border-radius: var(--radius); background: var(--sky) }
 .remedies b { color: var(--rain) }
+.remedies p.instead { margin-top: 0.4rem }
 .remedies ul { margin: 0.3rem 0 0; padding-left: 1.1rem; list-style: disc }

@@ -68,13 +68,14 @@ fn explain(cause: Cause, species: Species, rain: Rain) -> Text {
   last_chance = store.rains.week(rain) - species.youngest
   match cause {
     :too_late => "The last chance to sow it was the week of {words.week(last_chance)}."
-    :lack_of(:water) => "The well can't water any more."
+    :lack_of(:water) => "{if store.has_cistern { "The well and the cistern" } else { "The well" }} can't water any more."
     :lack_of(:beds) => "The beds can't hold any more."
   }
 }
 
 view Remedies() {
   live remedies = proposal.remedies(store.plan, store.all_species)
+  live size = proposal.size_instead(store.plan, store.all_species, @remedies)
 
   if not @remedies.is_empty() {
     <div class="remedies">
@@ -82,14 +83,27 @@ view Remedies() {
       <ul>
         for remedy in @remedies { <li>{describe(remedy)}</li> }
       </ul>
+      if @size is some(size) { <p class="instead">{describe_cistern(size)}</p> }
     </div>
   }
 }
 
 fn describe(remedy: Excess) -> Text {
   amount = words.number(remedy.amount)
+  beyond = if store.has_cistern { " than the well and the cistern give" } else { "" }
   match remedy.resource {
-    :water => "{amount} L more a week, in {words.week_range(remedy.first_week, remedy.last_week)}"
+    :water =>
+      "{amount} L more a week{beyond}, in {words.week_range(remedy.first_week, remedy.last_week)}"
     :beds => "{amount} m² more of shaded beds"
   }
+}
+
+fn describe_cistern(size: Int) -> Text {
+  condition = if store.has_cistern {
+    "with the same level and loss as yours"
+  } else {
+    "if it starts empty this week and loses nothing"
+  }
+
+  "A cistern of {words.litres(size)} would do in place of the extra litres, {condition}."
 }

@@ -1,11 +1,12 @@
-import test_tabs { BrowserTab, css, wait }
+import test_tabs { BrowserTab, css, open_tab, wait }
 import ../rules/batch { Count }
 import ../rules/nursery { Nursery, Sowing }
-import ../rules/samples { acacia, march, moringa, season_with }
-import ../rules/season { Rains }
+import ../rules/samples { acacia, dry_june, march, moringa, season_with }
+import ../rules/season { Rains, Season, Well }
 import ../rules/weeks
 import ../visits {
-  cells, choose_rain, count_first_acacia, lock_first_acacia, open_with, two_species,
+  acacia_in, read_cistern, tallies, cells, choose_rain, count_first_acacia, lock_first_acacia,
+  open_with, two_species,
 }
 
 with test_tabs
@@ -106,4 +107,38 @@ test "where substitutes cover part of a shortfall, each figure is the right one"
   expect standings[3..6]
     == ["180 80 spare, 80 lent", "180 80 spare, 30 lent", "180 80 spare, 30 lent"]
   expect standings[6..] == ["110 60 spare, 60 lent", "0 50 short", "0 50 short"]
+}
+
+fn remedies(tab: BrowserTab) -> List<Text> { tab.texts(css(".remedies li, .remedies p")) }
+
+test "a cistern is offered beside the litres, and meets the target" {
+  set_time_limit(120s)
+  tab = open_with(acacia_in(dry_june()))
+  expect remedies(tab) == [
+    "1,000 L more a week, in the weeks of May 31 to Jun 21",
+    "A cistern of 4,000 L would do in place of the extra litres, if it starts empty this week and loses nothing.",
+  ]
+
+  read_cistern(tab, size: "2000")
+  expect sentences(tab)[0] == "300 short. The well and the cistern can't water any more."
+  expect remedies(tab) == [
+    "1,000 L more a week than the well and the cistern give, in the weeks of Jun 14 to Jun 21",
+    "A cistern of 4,000 L would do in place of the extra litres, with the same level and loss as yours.",
+  ]
+
+  read_cistern(tab, size: "4000")
+  expect tallies(tab) == ["1,200", "1,200", "1,200"] and remedies(tab) == []
+}
+
+test "no cistern is offered if the well would never fill it" {
+  tab = open_with(acacia_in(Season { ..dry_june(), well: Well { litres: 1000 } }))
+  expect remedies(tab) == ["1,000 L more a week, in the weeks of Mar 1 to Jun 21"]
+}
+
+test "a small cistern meets all of the example's targets that there's time for" {
+  set_time_limit(120s)
+  tab = open_tab("/")
+  expect tab.has_text(css(".instead"), "A cistern of 400 L would do")
+  read_cistern(tab, size: "400")
+  expect tallies(tab) == ["6,079", "6,079", "6,079"]
 }

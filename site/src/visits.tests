@@ -39,7 +39,10 @@ pub fn half_sown(litres: Yield = 5000, bed_area: BedArea = 40) -> Nursery {
 pub fn acacia_in(season: Season, bags: Int = 0) -> Nursery {
   var nursery = Nursery(season)
   nursery.apply(:add_species(thirsty_acacia()), march)
-  if bags > 0 { nursery.apply(:lock(Sowing { species_id: 1, week: march, bags }, none), march) }
+  if bags > 0 {
+    nursery.apply(:lock(Sowing { species_id: 1, week: march, bags }, none), march)
+  }
+
   nursery
 }
 

@@ -12,7 +12,9 @@ pub fn propose_shares(edit plan: Plan, shares: [Share]) {
   // with a fraction was already cut short by a limit, so those go last.
   in_order = shares.sorted_by(it => (it.seedlings - it.seedlings.round()).abs() > 1e-4)
   earlier = plan.proposed.size
-  for share in in_order { propose_seedlings(edit plan, share.option, whole(share.seedlings)) }
+  for share in in_order {
+    propose_seedlings(edit plan, share.option, whole(share.seedlings))
+  }
 
   // Stored water ties all the weeks together, so one thirsty seedling too many can cost another
   // batch hundreds. Then it's better to round down, and have `top_up` use what that leaves.

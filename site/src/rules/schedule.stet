@@ -43,10 +43,7 @@ pub fn Span.of(plan: Plan) -> Span {
   early = plan.season.rains.week(:early)
   first_sown = (plan.locked + plan.proposed).map(batch => Int(batch.week)).min() else early
   start = if plan.has_cistern() { min(first_sown, plan.this_week) } else { first_sown }
-  Span {
-    first: (start - 1).clamp(early - 105, early - 8),
-    end: plan.season.rains.week(:late) + 3,
-  }
+  Span { first: (start - 1).clamp(early - 105, early - 8), end: plan.season.rains.week(:late) + 3 }
 }
 
 // Returns how far along the span a week begins, from 0 to 100.

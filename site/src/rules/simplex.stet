@@ -7,6 +7,9 @@ const tolerance = 1e-9
 // One step of a delicate program may go over a limit by this much.
 const leeway = 1e-6
 
+// In a delicate program, what's left when entries cancel would spread through every row.
+const noise = 1e-13
+
 // One unit of an activity gains `gain`, and uses up an amount of each limit that it lists.
 pub data Activity { gain: F64, usage: List<(Size, F64)> }
 
@@ -40,7 +43,7 @@ pub fn Program.solve(self, is_delicate: Bool = false) -> List<F64> {
 
     // A row that has gone just below zero would otherwise take the search backward.
     if is_delicate { tableau.rows[row][@activities.size] = tableau.value(row) }
-    tableau.pivot(row, column)
+    tableau.pivot(row, column, negligible: if is_delicate { noise } else { 0.0 })
   }
 
   var amounts = List.filled(@activities.size, 0.0)
@@ -104,19 +107,21 @@ fn Tableau.break_ties(edit self) {
 // Of the rows that are all but the tightest, returns the one with the largest entry, since dividing
 // by a tiny one would blow up the rounding errors.
 fn Tableau.steadiest_row(self, column: Size) -> Size? {
-  rows = List.filled_by(@row_variables.size, row => row).filter(row => @rows[row][column] > tolerance)
+  rows =
+    List.filled_by(@row_variables.size, row => row).filter(row => @rows[row][column] > tolerance)
   furthest = try rows.map(row => (@value(row) + leeway) / @rows[row][column]).min()
   rows.filter(row => @value(row) / @rows[row][column] <= furthest).max_by(row => @rows[row][column])
 }
 
 // Raises the column's variable until the row's falls to zero, and has them change places.
-fn Tableau.pivot(edit self, row: Size, column: Size) {
+fn Tableau.pivot(edit self, row: Size, column: Size, negligible: F64) {
   corner = replace(edit @rows[row][column], 1.0)
   scaled = @rows[row].map(entry => entry / corner)
+  used = List.filled_by(scaled.size, at => at).filter(at => scaled[at].abs() > negligible)
   for edit other in @rows {
     factor = replace(edit other[column], 0.0)
-    if factor == 0.0 { continue }
-    for at, entry in scaled { other[at] -= factor * entry }
+    if factor.abs() <= negligible { continue }
+    for at in used { other[at] -= factor * scaled[at] }
   }
 
   @rows[row] = scaled

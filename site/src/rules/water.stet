@@ -40,7 +40,9 @@ pub spec fn Water.is_of(self, season: Season, batches: [Batch], rain_week: Int) 
 
 // These are the batches' weeks, one after another, through that of the rains.
 pub spec fn runs_to(all: [Water], season: Season, batches: [Batch], rain_week: Int) -> Bool {
-  every at, it in all { it.week == rain_week + 1 - all.size + at and it.is_of(season, batches, rain_week) }
+  every at, it in all {
+    it.week == rain_week + 1 - all.size + at and it.is_of(season, batches, rain_week)
+  }
 }
 
 // Returns what the well and the cistern together have to spare, which may be negative too.

@@ -37,6 +37,7 @@ pub view LoadLane(resource: Resource, span: Span, rain: Rain, course: [Water]) {
     is_over: load.spare() < 0,
     description: "Week of {words.week(load.week)}: {usage(resource, load)}",
   })
+
   var chosen_week: Int? = none
 
   <div class="lane load" data-resource={resource}>
@@ -58,7 +59,10 @@ pub view LoadLane(resource: Resource, span: Span, rain: Rain, course: [Water]) {
 
 fn usage(resource: Resource, load: Load) -> Text {
   var text = "{words.amount(resource, load.needed)} of {words.amount(resource, load.supply)}"
-  if load.stored > 0 { text.add(", with {words.amount(resource, load.stored)} more in the cistern") }
+  if load.stored > 0 {
+    text.add(", with {words.amount(resource, load.stored)} more in the cistern")
+  }
+
   text
 }
 
@@ -70,6 +74,7 @@ pub view CisternLane(span: Span, course: [Water]) {
     line: it.reading.size,
     description: "Week of {words.week(it.week)}: {level_and_flow(it)}",
   })
+
   var chosen_week: Int? = none
   live week = week_to_read(@chosen_week, span)
 
@@ -77,10 +82,18 @@ pub view CisternLane(span: Span, course: [Water]) {
     <div class="label">
       <div class="stepper">
         <strong><Icon name={icons.cylinder}/>"Cistern"</strong>
-        <button class="ghost icon small" aria-label="The cistern's week before" on.click={@chosen_week = @week - 1}>
+        <button
+          class="ghost icon small"
+          aria-label="The cistern's week before"
+          on.click={@chosen_week = @week - 1}
+        >
           <Icon name={icons.chevron_left}/>
         </button>
-        <button class="ghost icon small" aria-label="The cistern's week after" on.click={@chosen_week = @week + 1}>
+        <button
+          class="ghost icon small"
+          aria-label="The cistern's week after"
+          on.click={@chosen_week = @week + 1}
+        >
           <Icon name={icons.chevron_right}/>
         </button>
       </div>

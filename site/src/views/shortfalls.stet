@@ -1,5 +1,7 @@
 // What's short under the chosen rains, why, what can stand in for it, and what would close the gap.
 import icons { Icon }
+import worker
+import ../rules/cistern { Volume }
 import ../rules/outlook { Cause, Line }
 import ../rules/proposal { Excess }
 import ../rules/season { Rain }
@@ -75,7 +77,6 @@ fn explain(cause: Cause, species: Species, rain: Rain) -> Text {
 
 view Remedies() {
   live remedies = proposal.remedies(store.plan, store.all_species)
-  live size = proposal.size_instead(store.plan, store.all_species, @remedies)
 
   if not @remedies.is_empty() {
     <div class="remedies">
@@ -83,8 +84,32 @@ view Remedies() {
       <ul>
         for remedy in @remedies { <li>{describe(remedy)}</li> }
       </ul>
-      if @size is some(size) { <p class="instead">{describe_cistern(size)}</p> }
+      if @remedies.any(it => it.resource is :water) { <CisternInstead remedies={@remedies}/> }
     </div>
+  }
+}
+
+// The search replans about ten times, which takes seconds in a large nursery.
+view CisternInstead(remedies: List<Excess>) {
+  var is_searching = true
+  var size: Volume? = none
+
+  task search {
+    restart on store.plan, store.all_species, remedies
+
+    @is_searching = true
+    (plan, all_species, asked) = (copy store.plan, copy store.all_species, copy remedies)
+    found = await worker.run(() => proposal.size_instead(plan, all_species, asked))
+
+    // A worker can't be loaded if the network has gone since the page was opened.
+    @size = found else proposal.size_instead(plan, all_species, asked)
+    @is_searching = false
+  }
+
+  if @is_searching {
+    <p class="instead muted">"Working out whether a cistern would do…"</p>
+  } else if @size is some(size) {
+    <p class="instead">{describe_cistern(size)}</p>
   }
 }
 

@@ -109,7 +109,11 @@ test "where substitutes cover part of a shortfall, each figure is the right one"
   expect standings[6..] == ["110 60 spare, 60 lent", "0 50 short", "0 50 short"]
 }
 
-fn remedies(tab: BrowserTab) -> List<Text> { tab.texts(css(".remedies li, .remedies p")) }
+// A cistern's size is worked out in the background.
+fn remedies(tab: BrowserTab) -> List<Text> {
+  wait(1s)
+  tab.texts(css(".remedies li, .remedies p"))
+}
 
 test "a cistern is offered beside the litres, and meets the target" {
   set_time_limit(120s)
@@ -138,7 +142,16 @@ test "no cistern is offered if the well would never fill it" {
 test "a small cistern meets all of the example's targets that there's time for" {
   set_time_limit(120s)
   tab = open_tab("/")
-  expect tab.has_text(css(".instead"), "A cistern of 400 L would do")
+  expect remedies(tab)[1].starts_with("A cistern of 400 L would do")
   read_cistern(tab, size: "400")
   expect tallies(tab) == ["6,079", "6,079", "6,079"]
+}
+
+test "a size isn't left showing once the plan that it was for has changed" {
+  tab = open_with(acacia_in(dry_june()))
+  read_cistern(tab, size: "2000", loss: "10")
+  expect remedies(tab)[1].starts_with("A cistern of 5,300 L")
+  tab.click("Undo")
+  expect not tab.has_text(css(".remedies"), "5,300")
+  expect remedies(tab)[1].starts_with("A cistern of 4,000 L")
 }

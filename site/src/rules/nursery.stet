@@ -109,7 +109,7 @@ fn Nursery.locked(self) -> List<Batch> {
 
 // Saved proposals pass the same check as new ones, so not even an edited file can overfill a week.
 pub fn Nursery.plan(self, this_week: Int) -> Plan {
-  claim result.season == @season and result.this_week == this_week
+  claim identical(result.season, @season) and result.this_week == this_week
   claim result.locked.map(Sowing.of) == @sown.values()
   claim result.locked == batches_of(@sown.values(), @species)
   claim every batch in result.locked + result.proposed { @is_current(batch) }

@@ -112,7 +112,18 @@ pub fn Plan.need(self, resource: Resource, week: Int, rain: Rain) -> Int {
   total_need(@locked, resource, week, rain_week) + total_need(@proposed, resource, week, rain_week)
 }
 
+spec fn Plan.unused(self, resource: Resource, week: Int, rain: Rain) -> Int {
+  max(
+    0,
+    @season.supply(resource, week)
+      - needed(@locked + @proposed, resource, week, @season.rains.week(rain)),
+  )
+}
+
+// Returns what's left of the well's yield or the beds. It leaves out the cistern.
 pub fn Plan.spare(self, resource: Resource, week: Int, rain: Rain) -> Int {
+  claim result == @unused(resource, week, rain)
+
   max(0, @season.supply(resource, week) - @need(resource, week, rain))
 }
 
@@ -142,7 +153,20 @@ pub fn Plan.room_in(self, resource: Resource, species: Species, sown_in: Week) -
   if resource is :water and @season.cistern.was_read() {
     @room_with_cistern(species, sown_in)
   } else {
-    @room_in_supply(resource, species, sown_in)
+    room = @room_in_supply(resource, species, sown_in)
+    if room > 0 {
+      proof lasts_if_each_week_does(self, resource, Batch { species, week: sown_in, bags: room })
+    }
+
+    if room < batch.max_bags {
+      proof lasts_if_each_week_does(self, resource, Batch {
+        species,
+        week: sown_in,
+        bags: room + 1,
+      })
+    }
+
+    room
   }
 }
 
@@ -151,11 +175,11 @@ fn Plan.room_in_supply(self, resource: Resource, species: Species, sown_in: Week
   spec last = batch.last_week(species, sown_in, @season.rains.week(:late))
   claim 0 <= result <= batch.max_bags
   claim every week in sown_in..=last {
-    result * resource.per_bag(species.usual_bag()) <= @spare(resource, week, :late)
+    result * resource.per_bag(species.usual_bag()) <= @unused(resource, week, :late)
   }
 
   claim result == batch.max_bags or any week in sown_in..=last {
-    (result + 1) * resource.per_bag(species.usual_bag()) > @spare(resource, week, :late)
+    (result + 1) * resource.per_bag(species.usual_bag()) > @unused(resource, week, :late)
   }
 
   var room = batch.max_bags
@@ -186,6 +210,9 @@ fn Plan.room_with_cistern(self, species: Species, sown_in: Week) -> Int {
 }
 
 fn Plan.locked_water_from(self, first: Week) -> List<Water> {
+  claim result.size == max(0, @season.rains.week(:late) + 1 - first)
+  claim water.runs_to(result, @season, @locked, @season.rains.week(:late))
+
   late_week = @season.rains.week(:late)
   if @locked_water.first() is some(earliest) and earliest.week <= first <= late_week {
     return @locked_water[first - earliest.week..]
@@ -197,11 +224,34 @@ fn Plan.locked_water_from(self, first: Week) -> List<Water> {
 // `left` is the water that the locked batches leave, from the first week that has any other batch,
 // and `wanted` is what the proposals need in each of those weeks.
 fn Plan.has_water_for(self, added: Batch, left: [Water], wanted: [Int]) -> Bool {
-  claim result == lasts(@season, @locked, @proposed + [added], :water)
+  spec rain_week = @season.rains.week(:late)
+  spec first = rain_week + 1 - left.size
+  spec batches = @proposed + [added]
+  proved require water.runs_to(left, @season, @locked, rain_week)
+  proved require every it in batches { it.week >= first }
+  proved require wanted.size == left.size
+    and every at, it in left { wanted[at] == needed(@proposed, :water, it.week, rain_week) }
+  claim result == lasts(@season, @locked, batches, :water)
 
   late_week = @season.rains.week(:late)
+  prove every week: Int {
+    if week < first or week > rain_week { fits(@season, @locked, batches, :water, week, :late) }
+  } by {
+    if week < first { untouched_until(@season, @locked, batches, week, rain_week) }
+  }
+
   var balance = 0
   for at, alone in left {
+    invariant at == 0
+      or balance == water.balance_in(@season, @locked + batches, first + at - 1, rain_week)
+    invariant every week: Int {
+      if week < first + at { fits(@season, @locked, batches, :water, week, :late) }
+    }
+
+    if at == 0 {
+      proof untouched_until(@season, @locked, batches, alone.week, rain_week)
+    }
+
     level = if at == 0 {
       alone.level
     } else {
@@ -210,6 +260,11 @@ fn Plan.has_water_for(self, added: Batch, left: [Water], wanted: [Int]) -> Bool 
 
     extra = wanted[at] + added.need(:water, alone.week, late_week)
     balance = level * 100 + alone.spare - extra
+    prove level == level_on(@season, @locked + batches, alone.week, rain_week)
+    prove extra == needed(batches, :water, alone.week, rain_week)
+    prove balance == water.balance_in(@season, @locked + batches, alone.week, rain_week)
+    prove fits(@season, @locked, batches, :water, alone.week, :late)
+      == (balance >= if extra > 0 { 0 } else { -alone.lacking() })
     if balance < if extra > 0 { 0 } else { -alone.lacking() } { return false }
   }
 
@@ -239,7 +294,12 @@ pub fn Plan.propose(edit self, species: Species, week: Week, wanted: Int) {
   }
 
   if week < @this_week { return }
+  prove if fitting < wanted <= batch.max_bags {
+    not all_fit(@season, @locked, @proposed + [Batch { species, week, bags: fitting + 1 }])
+  }
+
   bags = Bags.of(min(wanted, @room(species, week))) else return
+  proof fits_in_room(self, Batch { species, week, bags })
   @proposed.push(Batch { species, week, bags })
 }
 
@@ -254,7 +314,9 @@ pub spec fn all_fit(season: Season, locked: [Batch], proposed: [Batch]) -> Bool 
 // Rebuilds a plan from the batches that were proposed earlier.
 pub fn Plan.restore(season: Season, this_week: Int, locked: [Batch], saved: [Batch]) -> Plan {
   proved require every it in saved { is_to_sow(it, this_week) }
-  claim result.season == season and result.this_week == this_week and result.locked == locked
+  claim identical(result.season, season)
+    and result.this_week == this_week
+    and result.locked == locked
 
   // If they still fit, the plan has them all, whole and in order.
   claim if all_fit(season, locked, saved) { result.proposed == saved }
@@ -273,7 +335,9 @@ pub fn Plan.restore(season: Season, this_week: Int, locked: [Batch], saved: [Bat
 
   var plan = Plan(season, this_week, locked)
   for at, it in saved {
-    invariant plan.season == season and plan.this_week == this_week and plan.locked == locked
+    invariant identical(plan.season, season)
+      and plan.this_week == this_week
+      and plan.locked == locked
     invariant if all_fit(season, locked, saved) { plan.proposed == saved[..at] }
     invariant every done in saved[..at] {
       plan.proposed.has(done) or is_crowded_out(season, locked, plan.proposed, done)
@@ -333,12 +397,14 @@ pub proof fn fits_once_locked(plan: Plan, at: Size) {
     }
   } by {
     prove fits(plan.season, plan.locked, plan.proposed, resource, week, rain)
+    fits_week_once_locked(plan.season, plan.locked, plan.proposed, at, resource, week, rain)
   }
 }
 
 pub fn Plan.withdraw(edit self, position: Size) {
   require position < @proposed.size
 
+  proof less_all_fit(@season, @locked, @proposed, @proposed.without(position))
   _ = @proposed.remove(position)
 }
 

@@ -118,6 +118,15 @@ fn excess_of(resource: Resource, plan: Plan, season: Season) -> Excess? {
     every week: Int {
       over_by(plan, season, resource, week, rain) <= over_by(plan, season, resource, week, :late)
     }
+  } by {
+    water.same_until_rains(
+      season,
+      plan.locked + plan.proposed,
+      resource,
+      week,
+      plan.season.rains.week(rain),
+      plan.season.rains.week(:late),
+    )
   }
 
   batches = plan.locked + plan.proposed
@@ -187,6 +196,10 @@ fn meeting_targets(take season: Season, plan: Plan, all_species: [Species]) -> P
 // would. Each size is tried on the planner itself, so the search stops within a hundredth of the
 // least.
 pub fn size_instead(plan: Plan, all_species: [Species], remedies: [Excess]) -> Volume? {
+  claim if result is some(size) {
+    size % 100 == 0 and size > plan.season.cistern.as_of(plan.this_week).size
+  }
+
   if not remedies.any(it => it.resource is :water) { return none }
   extra_beds = remedies.sum(it => if it.resource is :beds { it.amount } else { 0 })
   roomier = Season {

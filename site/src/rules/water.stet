@@ -4,6 +4,8 @@ import ./batch { Batch, Resource, needed, total_need }
 import ./cistern { Reading }
 import ./season { Season }
 
+part proofs/water
+
 // The litres in the cistern on a week's Monday.
 pub spec fn level_on(season: Season, batches: [Batch], week: Int, rain_week: Int) -> Int {
   // It never holds more than its size, so with no cistern nothing is stored.
@@ -26,6 +28,13 @@ pub spec fn lack(
 ) -> Int {
   stored = if resource is :water { level_on(season, batches, week, rain_week) * 100 } else { 0 }
   max(0, needed(batches, resource, week, rain_week) - season.supply(resource, week) - stored)
+}
+
+// What the well and the cistern together have to spare in a week, which may be negative.
+pub spec fn balance_in(season: Season, batches: [Batch], week: Int, rain_week: Int) -> Int {
+  level_on(season, batches, week, rain_week) * 100
+    + season.supply(:water, week)
+    - needed(batches, :water, week, rain_week)
 }
 
 // One week's water. `spare` is what the well gives beyond the batches' need, and may be negative.
@@ -65,6 +74,24 @@ pub fn Water.drawn(self) -> Int {
   (-@spare).clamp(0, @level * 100)
 }
 
+// No water comes from nowhere. Unless she reads it, the cistern has no more on Monday than it had
+// the Monday before, with what was put in and less what was drawn.
+pub proof fn gains_nothing(
+  season: Season,
+  batches: [Batch],
+  rain_week: Int,
+  last: Water,
+  next: Water,
+) {
+  require last.is_of(season, batches, rain_week) and next.is_of(season, batches, rain_week)
+  require next.week == last.week + 1
+  claim if season.cistern.readings.get(next.week) is some(reading) {
+    next.level == reading.level
+  } else {
+    next.level * 100 <= last.level * 100 + last.put_in() - last.drawn()
+  }
+}
+
 // Returns a Monday's level, from the reading that holds then and the balance of the week before.
 pub fn level_after(balance: Int, reading: Reading, week: Int) -> Int {
   if week <= reading.week { return reading.level }
@@ -85,11 +112,24 @@ pub fn course(
   }
 
   latest = season.cistern.as_of(first)
+  start = if latest.size > 0 { Int(latest.week) } else { first }
   var found = List<Water>(), balance = 0
-  for week in (if latest.size > 0 { Int(latest.week) } else { first })..end {
+  for week in start..end {
+    invariant found.size == max(0, week - first)
+    invariant every at, it in found {
+      it.week == first + at and it.is_of(season, batches, rain_week)
+    }
+
+    invariant if week > start {
+      balance == balance_in(season, batches, week - 1, rain_week)
+    } else {
+      balance == 0
+    }
+
     reading = season.cistern.as_of(week)
     spare = season.supply(:water, week) - total_need(batches, :water, week, rain_week)
     water = Water { week, reading, level: level_after(balance, reading, week), spare }
+    prove water.level == level_on(season, batches, week, rain_week)
     balance = water.balance()
     if week >= first { found.push(water) }
   }

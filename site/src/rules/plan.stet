@@ -63,7 +63,6 @@ pub proof fn fits_what_was_entered(plan: Plan, week: Int, rain: Rain) {
 
   prove every resource: Resource { lack(plan.season, batches, resource, week, rain_week) == 0 } by {
     prove needed(plan.proposed, resource, week, rain_week) > 0
-    prove fits(plan.season, plan.locked, plan.proposed, resource, week, rain)
   }
 
   units_agree(batches, week, rain_week)
@@ -158,6 +157,7 @@ pub fn Plan.room_in(self, resource: Resource, species: Species, sown_in: Week) -
       proof lasts_if_each_week_does(self, resource, Batch { species, week: sown_in, bags: room })
     }
 
+    // The same lemma shows that one more bag is too many.
     if room < batch.max_bags {
       proof lasts_if_each_week_does(self, resource, Batch {
         species,
@@ -396,7 +396,6 @@ pub proof fn fits_once_locked(plan: Plan, at: Size) {
       }
     }
   } by {
-    prove fits(plan.season, plan.locked, plan.proposed, resource, week, rain)
     fits_week_once_locked(plan.season, plan.locked, plan.proposed, at, resource, week, rain)
   }
 }

@@ -116,10 +116,6 @@ pub fn course(
   var found = List<Water>(), balance = 0
   for week in start..end {
     invariant found.size == max(0, week - first)
-    invariant every at, it in found {
-      it.week == first + at and it.is_of(season, batches, rain_week)
-    }
-
     invariant if week > start {
       balance == balance_in(season, batches, week - 1, rain_week)
     } else {

@@ -69,7 +69,6 @@ proof fn late_is_enough(
   spec sooner = season.rains.week(rain)
   spec later = season.rains.week(:late)
   water.same_until_rains(season, locked, resource, week, sooner, later)
-  water.same_until_rains(season, proposed, resource, week, sooner, later)
   water.same_until_rains(season, locked + proposed, resource, week, sooner, later)
 }
 
@@ -89,6 +88,7 @@ proof fn untouched_until(
     if earlier < week { needed(proposed, :water, earlier, rain_week) == 0 }
   }
 
+  // Neither has needed more than the other, so neither leaves less.
   water.more_leaves_less(season, locked, rain_week, locked + proposed, rain_week, week)
   water.more_leaves_less(season, locked + proposed, rain_week, locked, rain_week, week)
 }
@@ -131,7 +131,6 @@ proof fn fits_in_room(plan: Plan, added: Batch) {
     }
   } by {
     spec room = plan.room_in(resource, added.species, added.week)
-    prove added.bags <= room <= batch.max_bags
     spec most = Batch { species: added.species, week: added.week, bags: room }
     prove fits(plan.season, plan.locked, plan.proposed + [most], resource, week, :late)
     prove every other: Int {

@@ -61,12 +61,6 @@ pub proof fn same_until_rains(
     == if week <= sooner { lack(season, batches, resource, week, later) } else { 0 }
 
   if week <= sooner {
-    prove every earlier: Int {
-      if earlier <= week {
-        needed(batches, :water, earlier, sooner) == needed(batches, :water, earlier, later)
-      }
-    }
-
     more_leaves_less(season, batches, sooner, batches, later, week)
     more_leaves_less(season, batches, later, batches, sooner, week)
   }

@@ -24,3 +24,7 @@ i { position: absolute; inset: auto 1px 0 0; transition: height 0.3s }
 @media (max-width: 44rem) {
   .track { margin-top: 0.5rem }
 }
+
+@media print {
+  .stepper button { display: none }
+}

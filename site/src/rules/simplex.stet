@@ -7,8 +7,9 @@ const tolerance = 1e-9
 // One step of a delicate program may go over a limit by this much.
 const leeway = 1e-6
 
-// In a delicate program, what's left when entries cancel would spread through every row.
-const noise = 1e-13
+// In a delicate program, an entry that falls below this share of itself has canceled out. What's
+// left of it would spread through every row, and slow each step.
+const noise = 1e-11
 
 // One unit of an activity gains `gain`, and uses up an amount of each limit that it lists.
 pub data Activity { gain: F64, usage: List<(Size, F64)> }
@@ -117,11 +118,14 @@ fn Tableau.steadiest_row(self, column: Size) -> Size? {
 fn Tableau.pivot(edit self, row: Size, column: Size, negligible: F64) {
   corner = replace(edit @rows[row][column], 1.0)
   scaled = @rows[row].map(entry => entry / corner)
-  used = List.filled_by(scaled.size, at => at).filter(at => scaled[at].abs() > negligible)
+  used = List.filled_by(scaled.size, at => at).filter(at => scaled[at] != 0.0)
   for edit other in @rows {
     factor = replace(edit other[column], 0.0)
-    if factor.abs() <= negligible { continue }
-    for at in used { other[at] -= factor * scaled[at] }
+    if factor == 0.0 { continue }
+    for at in used {
+      left = other[at] - factor * scaled[at]
+      other[at] = if left.abs() < negligible * other[at].abs() { 0.0 } else { left }
+    }
   }
 
   @rows[row] = scaled

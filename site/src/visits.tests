@@ -91,6 +91,24 @@ pub fn switch_acacia(tab: BrowserTab, size: Str, litres: Str) {
   go_to(tab, "Plan")
 }
 
+pub fn set_row(tab: BrowserTab, name: Str, bags: Str) {
+  go_to(tab, "Species")
+  tab.click("Edit {name}")
+  tab.type("Bags to a row", bags)
+  tab.click("Save and replan")
+  go_to(tab, "Plan")
+}
+
+// Returns the bags to a row that a species' form shows.
+pub fn row_of(tab: BrowserTab, name: Str) -> Text {
+  go_to(tab, "Species")
+  tab.click("Edit {name}")
+  bags = tab.value("Bags to a row")
+  tab.click("Cancel")
+  go_to(tab, "Plan")
+  bags
+}
+
 pub fn lock_first_acacia(tab: BrowserTab) {
   tab.click("Open Acacia of Mar 1")
   tab.click("Lock batch")

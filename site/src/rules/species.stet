@@ -8,6 +8,7 @@ pub type Name = Text where not it.is_empty()
 pub type Target = Int where 0 <= it <= 1_000_000, "Enter a whole number from 0 to 1,000,000."
 pub type Age = Int where 1 <= it <= max_age, "Enter a whole number of weeks from 1 to 104."
 pub type Percent = Int where 1 <= it <= 100, "Enter a whole percentage from 1 to 100."
+pub type RowLength = Int where 1 <= it <= 1000, "Enter a whole number of bags from 1 to 1,000."
 pub type Litres = Decimal(2)
 pub type BagWater = Litres where 0.01 <= it <= 50, "Enter from 0.01 to 50 litres."
 
@@ -38,6 +39,7 @@ pub data Species {
   survival: Percent,
   water: BagWater,
   bag: BagSize = :small,
+  bags_to_a_row: RowLength = 1,
   substitutes: List<Int> = [],
 } where youngest <= oldest
 

@@ -1,7 +1,7 @@
 import test_tabs { BrowserTab, css, open_tab }
 import ../visits {
   bags_drawn, bags_proposed, cells, come_back, count_first_acacia, go_to, lock_first_acacia,
-  needs_in, open_with, read_cistern, small, switch_acacia, tallies, two_species,
+  needs_in, open_with, read_cistern, row_of, small, switch_acacia, tallies, two_species,
 }
 
 with test_tabs
@@ -95,6 +95,30 @@ test "the example has the figures that it had before cisterns, and so does a bac
   tab.click("Start my own")
   open_backup(tab, second_layout)
   expect tallies(tab) == ready and bags_drawn(tab) == drawn
+}
+
+// The page made this of the example on March 1, before it knew of rows.
+const third_layout: Str = embed "third_layout.json"
+
+test "the example has one bag to a row and its old figures, and so does an older save of it" {
+  set_time_limit(120s)
+  tab = open_tab("/")
+  match each("example", "save", "backup") {
+    "save" => {
+      tab.store(:unsent, "nursery", third_layout)
+      tab.reload()
+    }
+    "backup" => {
+      tab.click("Start my own")
+      open_backup(tab, third_layout)
+    }
+    else => {}
+  }
+
+  expect tallies(tab) == ["5,955", "6,079", "5,816"]
+  for name in ["Gum arabic", "Gao", "Desert date", "Jujube", "Baobab", "Moringa"] {
+    expect row_of(tab, name) == "1"
+  }
 }
 
 test "a backup carries the cistern's readings" {

@@ -3,7 +3,7 @@ import text_search
 import unicode
 import widgets/combobox { MultiSelect, Option }
 import widgets/dialog
-import ../rules/species { Age, BagSize, BagWater, Percent, Species, Target }
+import ../rules/species { Age, BagSize, BagWater, Percent, RowLength, Species, Target }
 import ../store
 import ../words
 
@@ -34,11 +34,12 @@ view SpeciesForm(original: Species?) {
   var survival: Percent? = original?.survival
   var water: BagWater? = original?.water
   var bag = original?.bag else BagSize.small
+  var bags_to_a_row: RowLength? = original?.bags_to_a_row else 1
   var substitutes: List<Int> = original?.substitutes else []
   var has_tried = false
 
   live others = store.all_species.filter(species => species.id != original?.id)
-  live problem = problem_with(@name, @youngest, @oldest, @others)
+  live problem = problem_with(@name, @youngest, @oldest, @bags_to_a_row, @others)
 
   fn entered() -> Species? {
     if @problem is not none { return none }
@@ -53,6 +54,7 @@ view SpeciesForm(original: Species?) {
       survival: try @survival,
       water: try @water,
       bag: @bag,
+      bags_to_a_row: try @bags_to_a_row,
       substitutes: @substitutes,
     }
   }
@@ -93,6 +95,15 @@ view SpeciesForm(original: Species?) {
       <label>
         "Litres a week for one bag" <input required inputmode="decimal" value={edit @water}/>
       </label>
+      <label>
+        "Bags to a row"
+        <input
+          required
+          inputmode="numeric"
+          value={edit @bags_to_a_row}
+          on.invalid={@has_tried = true}
+        />
+      </label>
     </div>
     if not @others.is_empty() {
       <SubstituteChoice ids={edit @substitutes} others={@others}/>
@@ -112,10 +123,20 @@ view SpeciesForm(original: Species?) {
   </form>
 }
 
-fn problem_with(name: Str, youngest: Age?, oldest: Age?, others: [Species]) -> Text? {
+fn problem_with(
+  name: Str,
+  youngest: Age?,
+  oldest: Age?,
+  bags_to_a_row: RowLength?,
+  others: [Species],
+) -> Text? {
   if unicode.trim(name).is_empty() { return "Give the species a name." }
   if others.first_where(it => unicode.name_key(it.name) == unicode.name_key(name)) is some(twin) {
     return "There's already a species called {twin.name}."
+  }
+
+  if bags_to_a_row is none {
+    return "A row has to be a whole number of bags, from 1 to 1,000."
   }
 
   if (try youngest) > (try oldest) {

@@ -1,7 +1,7 @@
 import test_tabs { BrowserTab, css, open_tab, role }
 import ../visits {
   bags_drawn, bags_proposed, cells, count_first_acacia, go_to, half_sown, large, lock_first_acacia,
-  needs_in, open_with, small, switch_acacia, tallies, two_species,
+  needs_in, open_with, row_of, set_row, small, switch_acacia, tallies, two_species,
 }
 
 with test_tabs
@@ -50,6 +50,27 @@ test "a species that makes no sense is refused, with the reason" {
   expect tab.count(css("tbody tr")) == 2
   tab.click("Add a species")
   expect tab.value("Seedlings wanted") == ""
+}
+
+test "a new species has one bag to a row, and can have up to 1,000" {
+  tab = open_with(two_species())
+  fill_in_neem(tab)
+  tab.click("Save and replan")
+  expect row_of(tab, "Neem") == "1"
+  set_row(tab, "Neem", "1,000")
+  expect row_of(tab, "Neem") == "1000" and row_of(tab, "Acacia") == "1"
+}
+
+test "a row that isn't from 1 to 1,000 whole bags is refused, with the reason" {
+  tab = open_with(two_species())
+  saved = tab.stored(:unsent, "nursery")
+  go_to(tab, "Species")
+  tab.click("Edit Acacia")
+  tab.type("Bags to a row", each("0", "1,001", "1001", "2.5", "-30", "thirty", ""))
+  tab.click("Save and replan")
+  expect tab.texts(css("dialog .alert"))
+    == ["A row has to be a whole number of bags, from 1 to 1,000."]
+  expect tab.stored(:unsent, "nursery") == saved
 }
 
 test "a new sprouting rate changes estimates, and never a count" {

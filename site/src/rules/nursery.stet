@@ -133,7 +133,7 @@ pub fn Nursery.plan(self, this_week: Int) -> Plan {
 spec fn upcoming(proposals: [Sowing], all_species: Map<Int, Species>, this_week: Int) -> [Batch] {
   proposals.flat_map(
     it => if it.week >= this_week and all_species.get(it.species_id) is some(species) {
-      [Batch { species, week: it.week, bags: it.bags }]
+      [Batch { species, week: it.week, bags: in_whole_rows(species, it.bags) }]
     } else {
       []
     }
@@ -148,11 +148,19 @@ fn Nursery.still_to_sow(self, this_week: Int) -> List<Batch> {
   for it in @proposals {
     species = @species.get(it.species_id) else continue
     if it.week >= this_week {
-      batches.push(Batch { species, week: it.week, bags: it.bags })
+      batches.push(Batch { species, week: it.week, bags: in_whole_rows(species, it.bags) })
     }
   }
 
   batches
+}
+
+// The planner's proposals are in whole rows already, but an edited file's may not be.
+fn in_whole_rows(species: Species, bags: Bags) -> Bags {
+  claim result % species.bags_to_a_row == 0
+  claim if bags % species.bags_to_a_row == 0 { result == bags }
+
+  min(species.rounded_up(bags), species.rounded_down(batch.max_bags))
 }
 
 // Returns the proposals whose week went by without their being locked. The plan doesn't count them.

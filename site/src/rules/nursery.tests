@@ -1,6 +1,6 @@
 import time { Date }
 import ./batch { Resource }
-import ./samples { acacia, march, moringa, save_ahead, season_with }
+import ./samples { acacia, in_rows, march, moringa, save_ahead, season_with }
 import ./season { Rain }
 import ./species { BagSize, BagWater, Litres }
 
@@ -136,6 +136,20 @@ test "a nursery reads back as it was saved, and a proposal that was edited is cu
   expect proposed(edited) == [sowing(8, 200), sowing(12, 50)]
 }
 
+test "a file whose rows were edited still proposes whole rows" {
+  text = json.encode(small_nursery()).replace(`"bags_to_a_row":1`, `"bags_to_a_row":12`)
+  expect proposed(json.decode<Nursery>(text)) == [sowing(8, 204), sowing(12, 204)]
+  expect json.try_decode<Nursery>(text.replace(`_row":12`, `_row":0`)) is none
+}
+
+test "changing a row's length leaves a proposal whose week has gone as it was" {
+  var nursery = small_nursery()
+  seen = copy nursery.species[1]
+  nursery.apply(:edit_species(seen, in_rows(seen, 12)), march + 9)
+  expect nursery.overdue(march + 9).map(Sowing.of) == [sowing(8, 200)]
+  expect proposed(nursery, this_week: march + 9)[0] == sowing(9, 204)
+}
+
 test "locking one of a file's two identical proposals leaves the other" {
   text = json.encode(small_nursery()).replace("{march + 12}", "{march + 8}")
   var edited = json.decode<Nursery>(text)
@@ -189,6 +203,7 @@ type Entry =
   | counted(Few, Few)
   | substitutes(Bool)
   | bag(BagSize, Few)
+  | row(Few)
   | cistern(Few, Few, Few)
 
 fn change_for(entry: Entry, seen: Species) -> Change {
@@ -211,6 +226,7 @@ fn change_for(entry: Entry, seen: Species) -> Change {
     :substitutes(is_on) => :sow_substitutes(is_on)
     :bag(bag, thirst) =>
       :edit_species(seen, Species { ..seen, bag, water: Litres.units(thirst * 10 + 10) })
+    :row(length) => :edit_species(seen, in_rows(seen, length * length + 1))
     :cistern(size, loss, fill) =>
       :read_cistern(Reading { week: march, size: size * 220, loss, level: size * 10 * fill })
   }

@@ -1,5 +1,5 @@
-// The sowing plan. Whatever suggests a batch, it only gets in through `propose`, which cuts it down
-// to what the well, the cistern and the beds can carry.
+// The sowing plan. Whatever suggests a batch, it only gets in through `propose`, which rounds it up
+// to whole rows, and cuts it down to those that the well, the cistern and the beds can carry.
 import ./batch { Bags, Batch, Resource, needed, total_need }
 import ./season { Rain, Season }
 import ./species { Species, one_litre }
@@ -25,6 +25,7 @@ pub type Plan {
     }
   }
   // The plan never asks for a sowing in a week that has gone, and never makes up a count or a bag.
+  // Each batch that it proposes is a whole number of its species' rows.
   claim every batch in @proposed { is_to_sow(batch, @this_week) }
   claim @locked_water.is_empty()
     or water.runs_to(@locked_water, @season, @locked, @season.rains.week(:late))
@@ -32,7 +33,10 @@ pub type Plan {
   claim every method { identical(self, Plan { ..old self, proposed: @proposed }) }
 
 pub spec fn is_to_sow(it: Batch, this_week: Int) -> Bool {
-  it.week >= this_week and it.count is none and it.own_bag is none
+  it.week >= this_week
+    and it.count is none
+    and it.own_bag is none
+    and it.bags % it.species.bags_to_a_row == 0
 }
 
 spec fn fits(
@@ -279,26 +283,35 @@ pub fn Plan.room(self, species: Species, sown_in: Week) -> Int {
   min(@room_in(:water, species, sown_in), @room_in(:beds, species, sown_in))
 }
 
-// Adds a batch with as many of the wanted bags as there's room for, if there's room for any.
+// Returns whether the whole rows that would fit are enough to give one seedling.
+pub fn Plan.has_room_to_grow(self, species: Species, sown_in: Week) -> Bool {
+  species.rounded_down(@room(species, sown_in)) >= species.bags_for(1)
+}
+
+// Rounds the wanted bags up to whole rows, and adds a batch with as many of those as there's room
+// for, if there's room for any.
 pub fn Plan.propose(edit self, species: Species, week: Week, wanted: Int) {
-  spec fitting = if week < old @this_week { 0 } else { min(wanted, (old self).room(species, week)) }
+  spec row = species.bags_to_a_row
+  spec most = species.rounded_down((old self).room(species, week))
+  spec fitting = if week < old @this_week { 0 } else { min(species.rounded_up(wanted), most) }
   claim if fitting <= 0 {
     @proposed == old @proposed
   } else {
     @proposed == old @proposed + [Batch { species, week, bags: fitting }]
   }
 
-  // A batch is only cut where one more bag would be too many.
-  claim if week >= @this_week and fitting < wanted <= batch.max_bags {
-    not all_fit(@season, @locked, old @proposed + [Batch { species, week, bags: fitting + 1 }])
+  // A batch is only cut where one more row would be too many.
+  claim if week >= @this_week and fitting < wanted and fitting + row <= batch.max_bags {
+    not all_fit(@season, @locked, old @proposed + [Batch { species, week, bags: fitting + row }])
   }
 
   if week < @this_week { return }
-  prove if fitting < wanted <= batch.max_bags {
-    not all_fit(@season, @locked, @proposed + [Batch { species, week, bags: fitting + 1 }])
+  prove if fitting < wanted and fitting + row <= batch.max_bags {
+    not all_fit(@season, @locked, @proposed + [Batch { species, week, bags: fitting + row }])
   }
 
-  bags = Bags.of(min(wanted, @room(species, week))) else return
+  room = species.rounded_down(@room(species, week))
+  bags = Bags.of(min(species.rounded_up(wanted), room)) else return
   proof fits_in_room(self, Batch { species, week, bags })
   @proposed.push(Batch { species, week, bags })
 }
@@ -321,7 +334,7 @@ pub fn Plan.restore(season: Season, this_week: Int, locked: [Batch], saved: [Bat
   // If they still fit, the plan has them all, whole and in order.
   claim if all_fit(season, locked, saved) { result.proposed == saved }
 
-  // Otherwise a batch is only cut or left out if there's no room for one more bag of it.
+  // Otherwise a batch is only cut or left out if there's no room for one more row of it.
   claim every it in saved {
     result.proposed.has(it) or is_crowded_out(season, locked, result.proposed, it)
   }
@@ -353,7 +366,7 @@ pub fn Plan.restore(season: Season, this_week: Int, locked: [Batch], saved: [Bat
       }
     } by {
       prove before + plan.proposed[before.size..] == plan.proposed
-      fewer_fit(season, locked, before, plan.proposed[before.size..], [one_bag_of(done)])
+      fewer_fit(season, locked, before, plan.proposed[before.size..], [one_row_of(done)])
     }
   }
 
@@ -369,17 +382,19 @@ fn Plan.propose_again(edit self, it: Batch) {
   spec earlier = @proposed
   @propose(it.species, it.week, it.bags)
   spec added = @proposed[earlier.size..]
-  spec too_many = added.sum(part => part.bags) + 1
+  spec too_many = added.sum(part => part.bags) + it.species.bags_to_a_row
   prove @proposed == earlier + added
-    and @proposed + [one_bag_of(it)] == earlier + (added + [one_bag_of(it)])
+    and @proposed + [one_row_of(it)] == earlier + (added + [one_row_of(it)])
   proof overfills(@season, @locked, earlier, it, too_many, [it])
-  proof overfills(@season, @locked, earlier, it, too_many, added + [one_bag_of(it)])
+  proof overfills(@season, @locked, earlier, it, too_many, added + [one_row_of(it)])
 }
 
-spec fn one_bag_of(it: Batch) -> Batch { Batch { species: it.species, week: it.week, bags: 1 } }
+spec fn one_row_of(it: Batch) -> Batch {
+  Batch { species: it.species, week: it.week, bags: it.species.bags_to_a_row }
+}
 
 pub spec fn is_crowded_out(season: Season, locked: [Batch], proposed: [Batch], it: Batch) -> Bool {
-  not all_fit(season, locked, proposed + [one_bag_of(it)])
+  not all_fit(season, locked, proposed + [one_row_of(it)])
 }
 
 // Locking one of its proposals leaves room for all the others.

@@ -1,5 +1,6 @@
 import ./samples {
-  acacia, dry_june, march, moringa, season_with, thirsty_acacia, thirsty_batch, with_cistern,
+  acacia, dry_june, in_rows, march, moringa, season_with, thirsty_acacia, thirsty_batch,
+  with_cistern,
 }
 import ./season { YieldChange }
 
@@ -17,6 +18,26 @@ test "the beds limit a batch too" {
   var plan = Plan(season_with(bed_area: 3), march, [])
   plan.propose(moringa(), march + 8, 1000)
   expect bags_of(plan) == [150]
+}
+
+test "a batch is rounded up to whole rows, and cut to those that fit" {
+  // The well can water 200 bags.
+  (wanted, bags) = each((0, 0), (1, 30), (150, 150), (151, 180), (181, 180), (5000, 180))
+  var plan = Plan(season_with(litres: 100), march, [])
+  plan.propose(in_rows(acacia(), 30), march, wanted)
+  expect bags_of(plan).sum() == bags
+}
+
+test "nothing is proposed where there's room for only part of a row" {
+  var plan = Plan(season_with(litres: 100), march, [])
+  plan.propose(in_rows(acacia(), 201), march, 10)
+  expect plan.proposed.is_empty()
+}
+
+test "the largest batch is in whole rows too" {
+  var plan = Plan(season_with(litres: 10_000_000, bed_area: 10_000), march, [])
+  plan.propose(in_rows(acacia(), 30), march, 1_000_000)
+  expect bags_of(plan) == [999_990]
 }
 
 test "a dry spell that only late rains would reach still limits a batch" {

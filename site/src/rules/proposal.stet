@@ -54,9 +54,8 @@ fn candidates(lines: [Line]) -> Set<Size> {
 }
 
 fn can_grow_more(plan: Plan, species: Species, rain: Rain) -> Bool {
-  options_for(plan, species).any(option => {
-    option.serves.has(rain) and plan.room(species, option.week) >= species.bags_for(1)
-  })
+  options_for(plan, species)
+    .any(it => it.serves.has(rain) and plan.has_room_to_grow(species, it.week))
 }
 
 // Between two weeks, inclusive, a resource is exceeded by up to `amount` litres or square metres.

@@ -8,7 +8,7 @@ import ./season { Rain }
 pub data Share { option: Option, seedlings: F64 }
 
 pub fn propose_shares(edit plan: Plan, shares: [Share]) {
-  // Rounding up to whole bags can overfill a week, and then the last batches are trimmed. A share
+  // Rounding up to whole rows can overfill a week, and then the last batches are trimmed. A share
   // with a fraction was already cut short by a limit, so those go last.
   in_order = shares.sorted_by(it => (it.seedlings - it.seedlings.round()).abs() > 1e-4)
   earlier = plan.proposed.size
@@ -96,7 +96,7 @@ pub fn merged(plan: Plan) -> Plan {
 // A scrap of room that wouldn't give one seedling is left empty.
 fn propose_seedlings(edit plan: Plan, option: Option, seedlings: Int) {
   species = option.species
-  if plan.room(species, option.week) < species.bags_for(1) { return }
+  if not plan.has_room_to_grow(species, option.week) { return }
   plan.propose(species, option.week, species.bags_for(seedlings))
 }
 

@@ -2,7 +2,7 @@ import ./batch { Batch }
 import ./cistern { Loss, Reading, Volume }
 import ./nursery { Nursery, Sowing }
 import ./season { BedArea, Rains, Season, Well, Yield, YieldChange }
-import ./species { Species }
+import ./species { RowLength, Species }
 import ./weeks
 
 // The week of Monday, March 1, 2027, which is also where a page test's clock starts.
@@ -48,6 +48,10 @@ pub fn moringa() -> Species {
     water: 1.5,
     bag: :medium,
   }
+}
+
+pub fn in_rows(species: Species, bags_to_a_row: RowLength) -> Species {
+  Species { ..species, bags_to_a_row }
 }
 
 // No change can lock a batch ahead of its week, but a nursery may have been saved with one.

@@ -73,3 +73,17 @@ pub fn Species.bags_for(self, seedlings: Int) -> Int {
   sprouts = (seedlings * 100).ceil_div(@survival)
   (sprouts * 100).ceil_div(@sprouting)
 }
+
+// Returns the bags in the fewest whole rows that hold this many.
+pub fn Species.rounded_up(self, bags: Int) -> Int {
+  claim result % @bags_to_a_row == 0 and bags <= result < bags + @bags_to_a_row
+
+  bags.ceil_div(@bags_to_a_row) * @bags_to_a_row
+}
+
+// Returns the bags in the most whole rows that this many fill.
+pub fn Species.rounded_down(self, bags: Int) -> Int {
+  claim result % @bags_to_a_row == 0 and bags - @bags_to_a_row < result <= bags
+
+  bags.floor_div(@bags_to_a_row) * @bags_to_a_row
+}

@@ -11,6 +11,13 @@ pub fn counted(value: Int, one: Str, many: Str) -> Text {
 
 pub fn bags(value: Int) -> Text { counted(value, "bag", "bags") }
 
+// A proposal is in whole rows, which are only worth giving if they have more than one bag.
+pub fn rows(proposal: Batch) -> Text? {
+  length = proposal.species.bags_to_a_row
+  if length == 1 { return none }
+  "{counted(proposal.bags / length, "row", "rows")} of {number(length)}"
+}
+
 pub fn seedlings(value: Int) -> Text { counted(value, "seedling", "seedlings") }
 
 pub fn litres(value: Int) -> Text { "{number(value)} L" }

@@ -34,7 +34,7 @@ view JobItem(job: Job) {
       :sow => {
         <Icon name={icons.sprout}/>
         <Caption
-          title="Sow {@bags}"
+          title={if words.rows(@batch) is some(rows) { "Sow {@bags}, in {rows}" } else { "Sow {@bags}" }}
           detail={
             if @batch.week == store.this_week {
               "This week"

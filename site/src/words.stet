@@ -13,8 +13,8 @@ pub fn bags(value: Int) -> Text { counted(value, "bag", "bags") }
 
 // A proposal is in whole rows, which are only worth giving if they have more than one bag.
 pub fn rows(proposal: Batch) -> Text? {
+  if not proposal.species.has_rows() { return none }
   length = proposal.species.bags_to_a_row
-  if length == 1 { return none }
   "{counted(proposal.bags / length, "row", "rows")} of {number(length)}"
 }
 

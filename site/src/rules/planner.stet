@@ -46,9 +46,15 @@ fn rounded(take plan: Plan, goals: [Goal], shares: [Share]) -> Plan {
   rounding.propose_shares(edit plan, shares)
   rounding.gather(edit plan)
   plan = rounding.merged(plan)
-  for goal in goals { rounding.top_up(edit plan, goal) }
 
-  plan
+  // Dropping rows frees room for top-ups, whose own rows can make others needless in turn.
+  for goal in goals { rounding.drop_needless_rows(edit plan, goal) }
+  loop {
+    for goal in goals { rounding.top_up(edit plan, goal) }
+    topped_up = copy plan.proposed
+    for goal in goals { rounding.drop_needless_rows(edit plan, goal) }
+    if plan.proposed == topped_up { return plan }
+  }
 }
 
 // Returns whether the plan and the shares come within a seedling of each goal that there's time

@@ -1,6 +1,8 @@
 import ./batch { Batch, Count }
 import ./options { target_of }
-import ./samples { acacia, dry_june, march, moringa, season_with, thirsty_acacia, with_cistern }
+import ./samples {
+  acacia, dry_june, in_rows, march, moringa, season_with, thirsty_acacia, with_cistern,
+}
 import ./season { Rains, Season, Well, YieldChange }
 import ./species { BagSize, Litres }
 import ./weeks
@@ -66,6 +68,7 @@ data Traits {
   rate: Small,
   thirst: Small,
   bag: BagSize,
+  row: Small = 1,
 }
 
 fn species_from(id: Int, traits: Traits) -> Species {
@@ -78,6 +81,7 @@ fn species_from(id: Int, traits: Traits) -> Species {
     sprouting: 40 + traits.rate * 3,
     water: Litres.units(traits.thirst * 10),
     bag: traits.bag,
+    bags_to_a_row: traits.row * traits.row,
   }
 }
 
@@ -111,8 +115,36 @@ test "no target is left short while there's room for a seedling" (
   for species in numbered(traits) {
     for option in options_for(plan, species) {
       if option.serves.all(rain => plan.ready(species.id, rain) >= species.target) { continue }
-      expect plan.room(species, option.week) < species.bags_for(1)
+      expect plan.room(species, option.week) < species.rounded_up(species.bags_for(1))
     }
+  }
+}
+
+// The locked batch is too old for the late rains. It leaves 310 bags to sow for the others, and the
+// late ones take 690 more. Rounded up one by one, those would be 400 and 700.
+test "a row isn't sown if another batch's spare seedlings cover it" {
+  patient = in_rows(Species { ..acacia(), oldest: 20 }, 100)
+  plan =
+    planned(season_with(), [patient], locked: [Batch { species: patient, week: march, bags: 690 }])
+  expect plan.proposed.sum(batch => batch.bags) == 1000 and ready(plan, 1).all(it => it >= 600)
+}
+
+test "no row is proposed that every target could do without" (
+  traits: [Traits; 3],
+  water: Small,
+  sown: Small,
+) {
+  wanted = numbered(traits)
+  locked = wanted.map(species => Batch { species, week: march - 2, bags: sown * 37 })
+  plan = planned(season_with(litres: water * 1000), wanted, locked: locked)
+  for at, batch in plan.proposed {
+    species = batch.species
+    if species.bags_to_a_row == 1 { continue }
+    var fewer = copy plan
+    fewer.withdraw(at)
+    fewer.propose(species, batch.week, batch.bags - species.bags_to_a_row)
+    served = Rain.all.filter(rain => batch.ready(plan.season.rains.week(rain)) > 0)
+    expect served.any(rain => fewer.ready(species.id, rain) < species.target)
   }
 }
 

@@ -76,6 +76,23 @@ fn enlarge(edit plan: Plan, option: Option, extra: Int) {
   propose_seedlings(edit plan, option, seedlings)
 }
 
+// A species' batches are rounded up one by one, so together they can have rows that no rains need.
+pub fn drop_needless_rows(edit plan: Plan, goal: Goal) {
+  species = goal.species
+  if not species.has_rows() { return }
+
+  // The smallest goes first, since that may save a sowing.
+  for batch in plan.proposed.filter(it => it.species.id == species.id).sorted_by(it => it.bags) {
+    served = Rain.all.filter(rain => batch.stage(plan.season.rains.week(rain)) is :ready)
+    spare = served.map(rain => plan.ready(species.id, rain) - goal.wanted[Int(rain)])
+    needed = batch.seedlings() - (spare.min() else panic("a proposal is for one of the rains"))
+    bags = if needed > 0 { species.rounded_up(species.bags_for(needed)) } else { 0 }
+    if bags >= batch.bags { continue }
+    plan.withdraw(plan.proposed.find(batch) else panic("only this loop has changed the plan"))
+    plan.propose(species, batch.week, bags)
+  }
+}
+
 // Returns the same plan in order of sowing, with one batch for each species in a week.
 pub fn merged(plan: Plan) -> Plan {
   var tidy = Plan(copy plan.season, plan.this_week, copy plan.locked)

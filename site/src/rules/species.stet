@@ -74,6 +74,8 @@ pub fn Species.bags_for(self, seedlings: Int) -> Int {
   (sprouts * 100).ceil_div(@sprouting)
 }
 
+pub fn Species.has_rows(self) -> Bool { @bags_to_a_row > 1 }
+
 // Returns the bags in the fewest whole rows that hold this many.
 pub fn Species.rounded_up(self, bags: Int) -> Int {
   claim result % @bags_to_a_row == 0 and bags <= result < bags + @bags_to_a_row

@@ -42,8 +42,39 @@ fn solve(plan: Plan, goals: [Goal], options: [Option], has_margins: Bool) -> Lis
   shares
 }
 
-fn rounded(take plan: Plan, goals: [Goal], shares: [Share]) -> Plan {
-  rounding.propose_shares(edit plan, shares)
+fn rounded(plan: Plan, goals: [Goal], shares: [Share]) -> Plan {
+  var best = copy plan
+  rounding.propose_shares(edit best, shares)
+  finish(edit best, goals)
+  if not goals.any(it => it.species.has_rows()) { return best }
+
+  // Where the last rows don't all fit, one that's mostly spare can crowd out another's target, and
+  // a cut can cost a small batch its only row. So this tries other ways to round them too.
+  for most_spare in [100, 50, 0] {
+    var other = copy plan
+    rounding.propose_rows(edit other, shares, most_spare)
+    finish(edit other, goals)
+    if worth_of(other, goals) > worth_of(best, goals) { best = other }
+  }
+
+  best
+}
+
+fn worth_of(plan: Plan, goals: [Goal]) -> F64 {
+  var total = 0.0
+  for goal in goals {
+    for rain in Rain.all {
+      (ready, wanted) = (plan.ready(goal.species.id, rain), goal.wanted[Int(rain)])
+      for quarter, worth in worth_by_quarter {
+        total += worth * F64(max(0, min(ready, wanted * (quarter + 1) / 4) - wanted * quarter / 4))
+      }
+    }
+  }
+
+  total
+}
+
+fn finish(edit plan: Plan, goals: [Goal]) {
   rounding.gather(edit plan)
   plan = rounding.merged(plan)
 
@@ -53,7 +84,7 @@ fn rounded(take plan: Plan, goals: [Goal], shares: [Share]) -> Plan {
     for goal in goals { rounding.top_up(edit plan, goal) }
     topped_up = copy plan.proposed
     for goal in goals { rounding.drop_needless_rows(edit plan, goal) }
-    if plan.proposed == topped_up { return plan }
+    if plan.proposed == topped_up { return }
   }
 }
 

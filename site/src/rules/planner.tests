@@ -129,6 +129,26 @@ test "a row isn't sown if another batch's spare seedlings cover it" {
   expect plan.proposed.sum(batch => batch.bags) == 1000 and ready(plan, 1).all(it => it >= 600)
 }
 
+// The beds hold 1,000 bags. A row of the first species would take 900, for just 30 seedlings.
+test "a row that's mostly spare doesn't crowd out another species' target" {
+  patient = Species { ..acacia(), oldest: 30 }
+  wanted = [
+    in_rows(Species { ..patient, target: 30 }, 900),
+    in_rows(Species { ..patient, id: 2, target: 540 }, 30),
+  ]
+  plan =
+    planned(season_with(bed_area: 10), if each(false, true) { wanted } else { wanted.reversed() })
+  expect ready(plan, 1) + ready(plan, 2) == [0, 0, 0, 540, 540, 540]
+}
+
+test "a shortage doesn't cost a small target its only row" {
+  patient = in_rows(Species { ..acacia(), oldest: 30 }, 100)
+  wanted = [patient, Species { ..patient, id: 2, target: 50 }]
+  plan =
+    planned(season_with(bed_area: 10), if each(false, true) { wanted } else { wanted.reversed() })
+  expect ready(plan, 1) + ready(plan, 2) == [540, 540, 540, 60, 60, 60]
+}
+
 test "no row is proposed that every target could do without" (
   traits: [Traits; 3],
   water: Small,
@@ -165,6 +185,11 @@ test "stored water meets more of a target" {
     each((0, 0, 1000, 600), (4000, 0, 2000, 1200), (2000, 0, 1500, 900), (2000, 10, 1381, 828))
   plan = planned(with_cistern(dry_june(), size, loss: loss), [thirsty_acacia()])
   expect sowings(plan) == [(0, bags)] and ready(plan, 1) == [seedlings, seedlings, seedlings]
+}
+
+test "stored water is used in whole rows" {
+  plan = planned(with_cistern(dry_june(), 2000, loss: 10), [in_rows(thirsty_acacia(), 30)])
+  expect sowings(plan) == [(0, 1380)]
 }
 
 test "a shortage of stored water is shared between species" {

@@ -28,6 +28,30 @@ pub fn propose_shares(edit plan: Plan, shares: [Share]) {
   }
 }
 
+// Rounds up the shares that would leave no more than `most_spare` percent of their last row spare,
+// and the others down. The smallest go first, since they have most to lose if a week fills up.
+pub fn propose_rows(edit plan: Plan, shares: [Share], most_spare: Int) {
+  for share in shares.sorted_by(it => (not it.rounds_up(most_spare), it.seedlings)) {
+    (species, week) = (share.option.species, share.option.week)
+    bags = if share.rounds_up(most_spare) {
+      share.bags()
+    } else {
+      species.rounded_down(share.bags())
+    }
+
+    if bags >= species.bags_for(1) and plan.has_room_to_grow(species, week) {
+      plan.propose(species, week, bags)
+    }
+  }
+}
+
+fn Share.bags(self) -> Int { @option.species.bags_for(whole(@seedlings)) }
+
+fn Share.rounds_up(self, most_spare: Int) -> Bool {
+  species = @option.species
+  (species.rounded_up(@bags()) - @bags()) * 100 <= most_spare * species.bags_to_a_row
+}
+
 // Moves a batch into the week of another of its species, wherever there's room and it would be
 // ready for no fewer rains. That's one sowing less, for at least as many seedlings.
 pub fn gather(edit plan: Plan) {

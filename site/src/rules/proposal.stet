@@ -13,7 +13,36 @@ import ./water { lack }
 import ./weeks { Week }
 
 pub fn sow_targets(edit plan: Plan, all_species: [Species]) {
+  require plan.proposed.is_empty()
+
+  // Near a limit, the planner may split a sowing, and have no room for both halves' last rows. A
+  // remedy is measured by the plan for plenty, so that plan has to be found wherever it fits.
+  if all_species.any(it => it.has_rows()) {
+    var unlimited = Plan(plenty(plan.season), plan.this_week, plan.locked)
+    planner.fill(edit unlimited, all_species.map(target_of))
+    trial = Plan.restore(plan.season, plan.this_week, plan.locked, unlimited.proposed)
+    if trial.proposed == unlimited.proposed and meets_targets(trial, all_species) {
+      plan = trial
+      return
+    }
+  }
+
   planner.fill(edit plan, all_species.map(target_of))
+}
+
+// Returns a season with the same rains, and the most beds and water that she could enter.
+fn plenty(actual: Season) -> Season {
+  Season {
+    rains: actual.rains,
+    bed_area: season.max_bed_area,
+    well: Well { litres: season.max_yield },
+  }
+}
+
+// Returns whether it meets every target that there's still time for.
+fn meets_targets(plan: Plan, all_species: [Species]) -> Bool {
+  lines = Rain.all.flat_map(rain => Outlook.of(plan, all_species, rain).lines)
+  not lines.any(line => line.cause is some(:lack_of(_)))
 }
 
 // A species' first choice may run out of room, so each round moves on to those that still have
@@ -173,13 +202,7 @@ fn excess_of(resource: Resource, plan: Plan, season: Season) -> Excess? {
 // from planning with the most that she could enter, so a little less might do. If even that isn't
 // enough, there's no remedy to offer.
 pub fn remedies(plan: Plan, all_species: [Species]) -> List<Excess> {
-  plenty = Season {
-    rains: plan.season.rains,
-    bed_area: season.max_bed_area,
-    well: Well { litres: season.max_yield },
-  }
-
-  unlimited = meeting_targets(plenty, plan, all_species) else return []
+  unlimited = meeting_targets(plenty(plan.season), plan, all_species) else return []
   excesses(unlimited, plan.season)
 }
 
@@ -187,8 +210,7 @@ pub fn remedies(plan: Plan, all_species: [Species]) -> List<Excess> {
 fn meeting_targets(take season: Season, plan: Plan, all_species: [Species]) -> Plan? {
   var other = Plan(season, plan.this_week, plan.locked)
   sow_targets(edit other, all_species)
-  lines = Rain.all.flat_map(rain => Outlook.of(other, all_species, rain).lines)
-  if lines.any(line => line.cause is some(:lack_of(_))) { none } else { other }
+  if meets_targets(other, all_species) { other } else { none }
 }
 
 // Returns the size of a bigger cistern that would do in place of the remedies' litres, if any

@@ -1,10 +1,11 @@
 import ./batch { Batch }
 import ./outlook { Cause }
 import ./samples {
-  acacia, dry_june, march, moringa, season_with, thirsty_acacia, thirsty_batch, with_cistern,
+  acacia, dry_june, in_rows, march, moringa, season_with, thirsty_acacia, thirsty_batch,
+  with_cistern,
 }
 import ./season { Rains, YieldChange }
-import ./species { BagWater, Percent, Target }
+import ./species { BagWater, Percent, RowLength, Target }
 
 fn planned(season: Season, all_species: [Species], this_week: Int = march) -> Plan {
   var plan = Plan(season, this_week, [])
@@ -233,4 +234,67 @@ test "with a cistern, the remedy's litres are enough too" (
 test "a cistern doesn't spoil a remedy that's only just enough" {
   all_species = [acacia(), Species { ..moringa(), target: 2, sprouting: 67, survival: 83 }]
   expect is_remedied(with_cistern(season_with(litres: 1000), 1), all_species)
+}
+
+test "in rows, the remedy is enough too" (
+  rows: (RowLength, RowLength),
+  litres: u8,
+  beds: u8,
+  size: u16,
+  target: u8,
+) {
+  all_species = [
+    in_rows(acacia(), rows.0),
+    in_rows(Species { ..moringa(), target, sprouting: 67, survival: 83 }, rows.1),
+  ]
+  season = season_with(litres: Int(litres) * 10, bed_area: beds)
+  expect is_remedied(with_cistern(season, size, loss: 10), all_species)
+}
+
+// The beds hold 1,000 bags, and the well waters 1,000, so it's only the last row that's left out.
+test "a last row that doesn't fit is a shortfall, with its cause and its remedy" {
+  (season, resource, amount) = each(
+    (season_with(bed_area: 10), Resource.beds, 1),
+    (season_with(litres: 500), Resource.water, 10),
+  )
+  all_species = [in_rows(Species { ..acacia(), oldest: 30 }, 30)]
+  plan = planned(season, all_species)
+  expect plan.proposed.map(it => Int(it.bags)) == [990]
+  line = Outlook.of(plan, all_species, :usual).lines[0]
+  expect line.missing() == 6 and line.cause == :lack_of(resource)
+  expect remedies(plan, all_species).map(it => (it.resource, it.amount)) == [(resource, amount)]
+}
+
+// Left to itself, the planner split a sowing here, and came up short with the remedy's litres.
+test "a remedy that's only just enough for the rows is enough" {
+  [early, usual, late] = [20, 22, 25].map(on => weeks.monday(march + on)) else panic("three dates")
+  season = Season { rains: Rains { early, usual, late }, bed_area: 3, well: Well { litres: 161 } }
+
+  species = Species {
+    ..acacia(),
+    target: 44,
+    youngest: 7,
+    oldest: 10,
+    sprouting: 46,
+    survival: 85,
+    water: 1.19,
+  }
+
+  expect is_remedied(with_cistern(season, 635, loss: 10), [in_rows(species, 30)])
+}
+
+test "the size that's offered has the water for the last row" {
+  // 2,010 bags draw 1,010 L in each of the four dry weeks.
+  expect size_offered(dry_june(), [in_rows(thirsty_acacia(), 30)]) == 4100
+}
+
+// It's too late for the acacia. The moringa's own 204 bags leave room for 96 more.
+test "extra substitutes take the whole rows that there's room for" {
+  all_species = [
+    Species { ..acacia(), youngest: 18, substitutes: [2] },
+    in_rows(moringa(), each(12, 34, 102)),
+  ]
+  var plan = planned(Season { ..dry_june(), bed_area: 6 }, all_species)
+  sow_substitutes(edit plan, all_species)
+  expect plan.proposed.sum(it => it.bags) == 300 - 300 % all_species[1].bags_to_a_row
 }

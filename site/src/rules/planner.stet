@@ -19,7 +19,7 @@ pub fn fill(edit plan: Plan, goals: [Goal]) {
   shares = solve(plan, goals, options, has_margins: false)
   var filled = rounded(plan, goals, shares)
 
-  // Whole bags take a little more than the solver allows. If it has spent the cistern on sowing at
+  // Whole rows take a little more than the solver allows. If it has spent the cistern on sowing at
   // the best time, no other week has the water to make that up, so it's asked to leave some.
   if plan.has_cistern()
       and would_meet(plan, goals, options, shares)
@@ -176,8 +176,8 @@ fn add_storage(edit program: Program, course: [Water], supplies: Map<(Resource, 
   }
 }
 
-// Leaves each week the water for one more seedling of each species. The gain for that is above the
-// cost of sowing a week off, and far below any seedling's worth.
+// Leaves each week the water for one more seedling of each species, and the rest of its row. The
+// gain for that is above the cost of sowing a week off, and far below any seedling's worth.
 fn add_margins(
   edit program: Program,
   course: [Water],
@@ -186,9 +186,10 @@ fn add_margins(
 ) {
   for_a_seedling = goals.map(goal => (goal.species.bags_for(1) + 1) * goal.species.water.units)
   gain = 0.005 / F64(for_a_seedling.max() else return)
+  for_last_rows = goals.sum(goal => (goal.species.bags_to_a_row - 1) * goal.species.water.units)
   for it in course {
     if it.reading.size == 0 { continue }
-    limit = program.add_limit(F64(for_a_seedling.sum() + one_litre.units))
+    limit = program.add_limit(F64(for_a_seedling.sum() + for_last_rows + one_litre.units))
     program.add_activity(Activity {
       gain,
       usage: [(supplies[(:water, it.week)], 1.0), (limit, 1.0)],

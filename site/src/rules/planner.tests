@@ -260,6 +260,29 @@ test "once a cistern is big enough for every target, so is a bigger one" {
   expect wanted.all(species => ready(plan, species.id).all(it => it >= species.target))
 }
 
+// With a margin of just one seedling, some of these sizes had no water for a last row.
+test "once a cistern is big enough for every target in rows, so is a bigger one" {
+  species = in_rows(
+    Species {
+      ..acacia(),
+      target: 76,
+      youngest: 5,
+      oldest: 9,
+      sprouting: 51,
+      survival: 80,
+      water: 1.28,
+    },
+    30,
+  )
+  season = season_of([14, 16, 20], 343, (21, 329))
+  is_enough = List.filled_by(40, step => {
+    plan = planned(with_cistern(season, step * 100, loss: 10), [species])
+    ready(plan, 1).all(it => it >= species.target)
+  })
+
+  expect is_enough.has(true) and is_enough == is_enough.sorted()
+}
+
 fn worth(plan: Plan, wanted: [Species]) -> Int {
   var total = 0
   for species in wanted {

@@ -17,14 +17,14 @@ const worth_by_quarter = [64.0, 16.0, 4.0, 1.0]
 pub fn fill(edit plan: Plan, goals: [Goal]) {
   options = goals.flat_map(goal => options_for(plan, goal.species))
   shares = solve(plan, goals, options, has_margins: false)
-  var filled = rounded(plan, goals, shares)
+  var filled = rounded(plan, goals, options, shares)
 
   // Whole rows take a little more than the solver allows. If it has spent the cistern on sowing at
   // the best time, no other week has the water to make that up, so it's asked to leave some.
   if plan.has_cistern()
       and would_meet(plan, goals, options, shares)
       and not would_meet(filled, goals, options, []) {
-    other = rounded(plan, goals, solve(plan, goals, options, has_margins: true))
+    other = rounded(plan, goals, options, solve(plan, goals, options, has_margins: true))
     if would_meet(other, goals, options, []) { filled = other }
   }
 
@@ -42,11 +42,13 @@ fn solve(plan: Plan, goals: [Goal], options: [Option], has_margins: Bool) -> Lis
   shares
 }
 
-fn rounded(plan: Plan, goals: [Goal], shares: [Share]) -> Plan {
+fn rounded(plan: Plan, goals: [Goal], options: [Option], shares: [Share]) -> Plan {
   var best = copy plan
   rounding.propose_shares(edit best, shares)
   finish(edit best, goals)
-  if not goals.any(it => it.species.has_rows()) { return best }
+  if not goals.any(it => it.species.has_rows()) or would_meet(best, goals, options, []) {
+    return best
+  }
 
   // Where the last rows don't all fit, one that's mostly spare can crowd out another's target, and
   // a cut can cost a small batch its only row. So this tries other ways to round them too.

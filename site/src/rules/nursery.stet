@@ -114,6 +114,11 @@ pub fn Nursery.plan(self, this_week: Int) -> Plan {
   claim result.locked == batches_of(@sown.values(), @species)
   claim every batch in result.locked + result.proposed { @is_current(batch) }
 
+  // Every proposal is a whole number of the rows that its species has now, whatever was saved.
+  claim every batch in result.proposed {
+    @species.get(batch.species.id) is some(now) and batch.bags % now.bags_to_a_row == 0
+  }
+
   // The saved proposals that still fit reach the plan, and no others do.
   spec saved = upcoming(@proposals, @species, this_week)
   claim if all_fit(@season, result.locked, saved) { result.proposed == saved }
@@ -157,7 +162,7 @@ fn Nursery.still_to_sow(self, this_week: Int) -> List<Batch> {
 
 // The planner's proposals are in whole rows already, but an edited file's may not be.
 fn in_whole_rows(species: Species, bags: Bags) -> Bags {
-  claim result % species.bags_to_a_row == 0
+  claim result % species.bags_to_a_row == 0 and (result - bags).abs() < species.bags_to_a_row
   claim if bags % species.bags_to_a_row == 0 { result == bags }
 
   min(species.rounded_up(bags), species.rounded_down(batch.max_bags))

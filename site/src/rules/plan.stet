@@ -308,6 +308,8 @@ pub fn Plan.propose(edit self, species: Species, week: Week, wanted: Int) {
   if week < @this_week { return }
   prove if fitting < wanted and fitting + row <= batch.max_bags {
     not all_fit(@season, @locked, @proposed + [Batch { species, week, bags: fitting + row }])
+  } by {
+    overfills_beyond_room(self, Batch { species, week, bags: fitting + row })
   }
 
   room = species.rounded_down(@room(species, week))

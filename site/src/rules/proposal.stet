@@ -20,8 +20,9 @@ pub fn sow_targets(edit plan: Plan, all_species: [Species]) {
   if all_species.any(it => it.has_rows()) {
     var unlimited = Plan(plenty(plan.season), plan.this_week, plan.locked)
     planner.fill(edit unlimited, all_species.map(target_of))
-    trial = Plan.restore(plan.season, plan.this_week, plan.locked, unlimited.proposed)
-    if trial.proposed == unlimited.proposed and meets_targets(trial, all_species) {
+    var trial = copy plan
+    for it in unlimited.proposed { trial.propose(it.species, it.week, it.bags) }
+    if meets_targets(trial, all_species) {
       plan = trial
       return
     }

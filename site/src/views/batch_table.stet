@@ -86,9 +86,11 @@ view Cell(row: Row, listing: Listing, field: Str) {
     >
       {row.status.name}
     </span>
-    "bags" if not listing.is_locked() and words.rows(listing.batch) is some(rows) => <span class="two-lines">
-      "{words.number(row.bags)} "<small>{rows}</small>
-    </span>
+    "bags"
+      if not listing.is_locked()
+        and words.rows(listing.batch) is some(rows) => <span class="two-lines">
+          "{words.number(row.bags)} "<small>{rows}</small>
+        </span>
     "bags" => "{words.number(row.bags)}"
     "sprouts" => "{if row.status is :counted { "" } else { "≈ " }}{words.number(row.sprouts)}"
     else => <BatchButton listing={listing}/>

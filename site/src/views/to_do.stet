@@ -34,7 +34,9 @@ view JobItem(job: Job) {
       :sow => {
         <Icon name={icons.sprout}/>
         <Caption
-          title={if words.rows(@batch) is some(rows) { "Sow {@bags}, in {rows}" } else { "Sow {@bags}" }}
+          title={
+            if words.rows(@batch) is some(rows) { "Sow {@bags}, in {rows}" } else { "Sow {@bags}" }
+          }
           detail={
             if @batch.week == store.this_week {
               "This week"

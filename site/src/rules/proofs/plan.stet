@@ -151,6 +151,20 @@ proof fn fits_in_room(plan: Plan, added: Batch) {
   }
 }
 
+// With more bags than there's room for, it doesn't.
+proof fn overfills_beyond_room(plan: Plan, added: Batch) {
+  require is_to_sow(added, added.week) and added.bags > plan.room(added.species, added.week)
+  claim not all_fit(plan.season, plan.locked, plan.proposed + [added])
+
+  spec bags = plan.room(added.species, added.week) + 1
+  prove not all_fit(
+    plan.season,
+    plan.locked,
+    plan.proposed + [Batch { species: added.species, week: added.week, bags }],
+  )
+  overfills(plan.season, plan.locked, plan.proposed, added, bags, [added])
+}
+
 // Leaving out a proposal never overfills a week.
 proof fn fewer_fit(
   season: Season,

@@ -157,11 +157,6 @@ proof fn overfills_beyond_room(plan: Plan, added: Batch) {
   claim not all_fit(plan.season, plan.locked, plan.proposed + [added])
 
   spec bags = plan.room(added.species, added.week) + 1
-  prove not all_fit(
-    plan.season,
-    plan.locked,
-    plan.proposed + [Batch { species: added.species, week: added.week, bags }],
-  )
   overfills(plan.season, plan.locked, plan.proposed, added, bags, [added])
 }
 

@@ -64,6 +64,14 @@ test "a new row's length replans, and rows of one bag aren't mentioned" {
   expect jobs(tab) == [job] and bags_listed(tab) == [listed]
 }
 
+test "the rows are on paper too" {
+  set_time_limit(120s)
+  tab = open_in_rows()
+  go_to(tab, "Batches")
+  tab.set_printing(true)
+  expect tab.is_visible("34 rows of 30") and not tab.is_visible("Spreadsheet")
+}
+
 test "the spreadsheet keeps its columns" {
   tab = open_in_rows()
   go_to(tab, "Batches")

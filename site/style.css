@@ -86,4 +86,5 @@ form > footer > .aside { margin-inline-end: auto }
   html, body { background: none; print-color-adjust: exact }
   .page { padding: 0 }
   .panel > header > button, td button { display: none }
+  .two-lines small { white-space: normal }
 }

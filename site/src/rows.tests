@@ -72,6 +72,18 @@ test "the rows are on paper too" {
   expect tab.is_visible("34 rows of 30") and not tab.is_visible("Spreadsheet")
 }
 
+test "the longest rows don't push the calendar off the paper" {
+  set_time_limit(120s)
+  vast = Season { ..season_with(litres: 10_000_000, bed_area: 10_000), rains: dry_june().rains }
+  tab = open_in_rows(season: vast, others: [
+    in_rows(Species { ..moringa(), target: 200_000 }, 1000),
+  ])
+  go_to(tab, "Batches")
+  tab.resize(720, 900)
+  tab.set_printing(true)
+  expect tab.is_visible("400 rows of 1,000") and not tab.overflows_horizontally(css("html"))
+}
+
 test "the spreadsheet keeps its columns" {
   tab = open_in_rows()
   go_to(tab, "Batches")

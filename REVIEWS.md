@@ -1,5 +1,61 @@
 # Reviews
 
+## January 8, 2027, a second look (67b5714)
+
+This review looked where the one below didn't, and found three more bugs. Each was seen on the released page in Chromium. That review's three are still open. Every case starts on Monday, March 1, 2027, with no cistern, nothing locked and one bag to a row, unless it says otherwise.
+
+### 1. A second tab takes away Undo, and the nursery that she replaced is lost
+
+**Input.** She has a nursery with a count in it, and the page is open in two tabs. In the first she chooses "Start an empty nursery", or opens a backup from an earlier week. A second or two later she looks at the other tab, stays for five seconds, and comes back. She does nothing in the other tab.
+
+**Right answer.** Undo brings her nursery back. The question before an empty nursery promises that: "Undo brings them back until you leave the page". Opening a backup asks nothing further, so Undo is her only way back from a wrong file.
+
+**What it did.** Undo is disabled in both tabs, with no message. Her species, batches and counts are gone, unless she has a backup of them. That happened in 12 of 12 tries. Undo survived when she stayed in the first tab, or waited five seconds before leaving it.
+
+### 2. The order in which she picked two substitutes leaves her 367 short
+
+**Input.** The rains are June 7, 14 and 21, with 100 m² and 1,500 L. "Sow extra substitutes if there's room" is on. In Baobab's form she picks Moringa and then Acacia as substitutes.
+
+| Species | Wanted | Weeks | Sprout | Survive | A bag | Size |
+|-|-|-|-|-|-|-|
+| Acacia | 600 | 12 to 18 | 80% | 75% | 0.5 L | small |
+| Moringa | 100 | 6 to 9 | 50% | 100% | 1.5 L | medium |
+| Baobab | 600 | 26 to 40 | 60% | 90% | 1 L | large |
+
+**Right answer.** She has enough. 2,000 bags of acacia and 200 of moringa take 1,300 L and 24 m², and cover all 600 baobabs. The page proposes just that if she picks Acacia first. The order can't be meant as her preference: nothing says that it counts, and Species shows "Acacia, Moringa" either way.
+
+**What it did.** It proposes 1,000 bags of acacia and 666 of moringa, says "You'll be 367 seedlings short, whenever the rains come", and offers no remedy.
+
+Reversing the picks made the difference between enough and short in 111 of 20,000 generated nurseries of three species. README.md admits that the plan can miss by much with extra substitutes, but not that this decides it.
+
+### 3. The remedy asks for nine times the beds that she needs, and for water that she doesn't need
+
+**Input.** The rains are July 19, August 16 and September 6, with 60 m² and 1,600 L. Moringa: 600 wanted, 6 to 8 weeks, 75% sprout, 100% survive, 1 L, large. She's 75 short for the usual rains, and chooses those.
+
+**Right answer.** About 4 m² more, and no water. When she enters 64 m² and changes nothing else, the page itself says "You'll have enough seedlings, whenever the rains come". She would build or buy on this advice, and the page doesn't say that less might do.
+
+**What it did.** It tells her to find "36 m² more of shaded beds" and "800 L more a week, in the weeks of Jul 12 to Jul 19", and offers a cistern in place of the litres.
+
+This is rare. Of 5,351 generated nurseries that were 5% short of beds or of water, 46 were asked for over twice what would do. Of 4,995 others with a remedy, 19 were asked for water or beds that they didn't need at all.
+
+### More gaps for the owner to decide
+
+Each was seen in Chromium, and may be deliberate.
+
+1. **"A cistern would do in place of the extra litres" can be untrue of the locked batches,** as README.md says and the page doesn't. With 1,000 bags locked at 1 L, the well gives 500 L, then 3,000 L from April 5 and 1,000 L from May 31. The rains and the moringa are as in bug 2. She's offered 1,200 L in place of "500 L more a week, in the weeks of Mar 1 to Jun 21". With that cistern the batch still lacks half its water all March. The warning does stay up.
+2. **"Clear away" doesn't say which batch, and can't be ticked off.** With 1,000 bags of acacia from March 1 and 1,000 from April 12, for rains as late as July 26, the job on both July 12 and July 19 is "Clear away 1,000 bags of Acacia". If she does it twice, she throws out the good batch.
+3. **Nothing suggests clearing empty bags.** She counts 0 in the 1,000 bags that fill her 10 m², and leaves the box unticked. She's told that she's 600 short and has to find 10 m² more, with no job to do. Ticking the box gives her enough.
+4. **A dry week's warning can go without a count.** Two batches shared four dry weeks. Removing one's species ends the other's job and the warning, and leaves "You'll have enough seedlings". Opening a batch only to tick its empty bags as cleared also ends its job.
+
+### What else was tried
+
+- Killing the browser 0.3 s after a count, and opening it two weeks later. The count was kept. With storage blocked, the page warns.
+- Numbers under seven locales, including French, Hausa and Arabic with its digits, and Sunday night in four time zones. Nothing was misread. "1 200" is refused, even in French.
+- Names with markup, Arabic, an emoji or half of one. Ctrl+Z in date fields and selects, and Escape and Enter in the list of substitutes. A rain date that another tab changes while it has the focus here.
+- The calendar in print at A4's width with a long name, and each section on a 360-pixel phone. All fitted.
+- Speed in the browser, with 40 species, rows, a cistern, extra substitutes and a 15-month season. A save took under a second, and the search for a cistern up to 7 s in the background, where README.md says about three.
+- A native build of the rules, against a separate model. In 30,000 nurseries, the numbers missing agreed, and no proposed batch was needless. In 56,000, more water, beds or cistern never turned enough into short. In 30,000 with a cistern that loses 30% to 99%, it did so twice, by one seedling. Each of 1,192 offered cisterns met the targets.
+
 ## January 8, 2027, after whole rows (27ac166)
 
 Three bugs were found, and each was seen on the page in Chromium. Every case starts on Monday, March 1, 2027, with no cistern, nothing locked and one bag to a row, unless it says otherwise.

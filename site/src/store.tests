@@ -133,3 +133,26 @@ test "her nursery still opens if the device's clock has been reset"
   tab = open_with(two_species())
   expect bags_drawn(tab) == ["1,000", "1,000", "200", "200"]
 }
+
+// She stays in it for a while, and touches nothing.
+fn look_at(other: BrowserTab, from: BrowserTab, time: Duration) {
+  from.hide()
+  other.show()
+  wait(time)
+  other.hide()
+  from.show()
+}
+
+test "Undo brings back her nursery after a glance at another tab" {
+  first = open_with(two_species())
+  lock_first_acacia(first)
+  count_first_acacia(first, "400")
+  first.hide()
+  second = open_tab("/")
+  take_step(second, :start_afresh)
+  wait(1s)
+  look_at(first, second, 5s)
+  expect second.is_enabled("Undo")
+  second.click("Undo")
+  for tab in [first, second] { expect tab.texts(css(".batch .note"))[0] == "300 ready" }
+}

@@ -2,7 +2,7 @@ import clock { FakeClock }
 import json
 import test_tabs { BrowserTab, css, open_tab, wait }
 import ./rules/samples { march }
-import ./visits { bags_drawn, count_first_acacia, lock_first_acacia, open_with, two_species }
+import ./visits { bags_drawn, count_first_acacia, go_to, lock_first_acacia, open_with, two_species }
 
 with test_tabs
 
@@ -155,4 +155,107 @@ test "Undo brings back her nursery after a glance at another tab" {
   expect second.is_enabled("Undo")
   second.click("Undo")
   for tab in [first, second] { expect tab.texts(css(".batch .note"))[0] == "300 ready" }
+}
+
+type Deed =
+  | set_beds
+  | open_old_backup
+  | start_empty
+  | deny_sowing
+  | save_unchanged
+  | undo
+  | redo
+  | switch_tabs
+  | reload
+  | stay_a_moment
+  | stay_a_week
+
+// How many steps a tab should be able to undo, and to redo.
+data Reach { back: Int = 0, forward: Int = 0 }
+
+// Returns whether she changed the nursery. `area` is one that it has never had.
+fn changes_by(deed: Deed, tab: BrowserTab, area: Int) -> Bool {
+  has_species = not tab.is_visible("There's nothing to plan yet")
+  match deed {
+    :set_beds => {
+      go_to(tab, "Rains, beds & well")
+      tab.type("Square metres of beds", "{area}")
+      tab.press("enter")
+      go_to(tab, "Plan")
+    }
+    :open_old_backup => {
+      var backup = two_species(bed_area: area)
+      backup.replan(march - 2)
+      for label in ["Nursery", "Open a backup…"] { tab.click(label) }
+      tab.add_file("{area}.json", "application/json", json.encode(backup).bytes)
+      tab.type(css("input[type=file]"), "{area}.json")
+    }
+    :start_empty if has_species => take_step(tab, :start_afresh)
+    :deny_sowing if tab.is_visible("Did you sow these?") => tab.click("No, these weren't sown")
+    :save_unchanged if has_species => {
+      go_to(tab, "Species")
+      for label in ["Edit Acacia", "Save and replan"] { tab.click(label) }
+      go_to(tab, "Plan")
+      return false
+    }
+    else => return false
+  }
+
+  true
+}
+
+fn expect_undo_to_last(deeds: [Deed]) {
+  tabs = [open_with(two_species()), open_tab("/")]
+  var reaches = [Reach {}, Reach {}], here = 1
+  for at, deed in deeds {
+    (tab, Reach { back, forward }) = (tabs[here], copy reaches[here])
+    var after: Reach? = none
+    match deed {
+      :undo if back > 0 => {
+        tab.click("Undo")
+        after = Reach { back: back - 1, forward: forward + 1 }
+      }
+      :redo if forward > 0 => {
+        tab.click("Redo")
+        after = Reach { back: back + 1, forward: forward - 1 }
+      }
+      :switch_tabs => {
+        tab.hide()
+        here = 1 - here
+        tabs[here].show()
+      }
+      :reload => {
+        tab.reload()
+        reaches[here] = Reach {}
+      }
+      :stay_a_moment => wait(5s)
+      :stay_a_week => wait(24h * 7)
+      else => if changes_by(deed, tab, 200 + at) { after = Reach { back: back + 1 } }
+    }
+
+    if after is some(reach) { (reaches[here], reaches[1 - here]) = (reach, Reach {}) }
+    for i, reach in reaches {
+      expect tabs[i].is_enabled("Undo") == (reach.back > 0)
+      expect tabs[i].is_enabled("Redo") == (reach.forward > 0)
+    }
+  }
+}
+
+test "only a change of her own, or leaving the page, takes away Undo or Redo" (deeds: [Deed; 8]) {
+  set_time_limit(120s)
+  expect_undo_to_last([Deed.set_beds] + deeds)
+}
+
+test "after a Monday, her other tab takes away Undo and Redo just if she changes something there" {
+  set_time_limit(120s)
+  expect_undo_to_last([
+    :set_beds,
+    :open_old_backup,
+    :set_beds,
+    :undo,
+    :switch_tabs,
+    :stay_a_week,
+    each(Deed.all),
+    :stay_a_moment,
+  ])
 }

@@ -1,4 +1,5 @@
 // The nursery as it's saved in this browser, and the plan that follows from it.
+import json { Json }
 import locale
 import storage
 import time { Date }
@@ -20,7 +21,8 @@ var example_nursery = example.nursery_for(local_today())
 var history = History<Nursery>.new(max_steps: 100)
 
 // Counts can't be taken again, so they go in the area that outlasts a crash or a power cut. Undo
-// would erase another tab's work, so it starts afresh after that.
+// would erase another tab's work, so it starts afresh after that. Only her own changes are saved
+// here, or a tab that's just open would end Undo in the others.
 live saved = storage.slot(
   "nursery",
   @example_nursery,
@@ -29,6 +31,12 @@ live saved = storage.slot(
   on.outside_change: @history.clear(),
 )
 
+// What the Mondays since her last change have made of the saved nursery.
+data Replanned { from: Nursery, to: Nursery }
+Replanned is Json
+
+live replanned = storage.slot<Replanned?>("replanned", none, shows_notice: false)
+
 pub live is_example = @saved.found is none
 pub live is_unreadable = @saved.is_unreadable
 pub live is_unsaved = @saved.has_failed
@@ -36,7 +44,7 @@ pub live can_undo = @history.can_undo()
 pub live can_redo = @history.can_redo()
 
 pub live this_week = weeks.containing(@today)
-pub live nursery = up_to_date(@saved.value, @this_week)
+pub live nursery = up_to_date(@saved.value, @replanned.value, @this_week)
 pub live rains = @nursery.season.rains
 pub live cistern = @nursery.season.cistern
 pub live has_cistern = @cistern.exists_in(@this_week)
@@ -56,17 +64,20 @@ fn local_today() -> Date { locale.local_date(Clock.now()) else time.date(Clock.n
 
 pub fn check_date() { @today = local_today() }
 
-fn up_to_date(take current: Nursery, week: Int) -> Nursery {
+fn up_to_date(stored: Nursery, latest: Replanned?, week: Int) -> Nursery {
+  var current = if latest is some(it) and it.from == stored { it.to } else { stored }
   if current.planned_in != week { current.replan(week) }
   current
 }
 
-fn apply_in_week(edit current: Nursery, change: Change, week: Int) {
+fn apply_in_week(edit stored: Nursery, latest: Replanned?, change: Change, week: Int) {
   // A lock only leaves the other proposals alone if they were planned in the same week.
   claim before Nursery.apply(changed, _, in_week) { changed.planned_in == in_week }
 
-  current = up_to_date(current, week)
+  shown = up_to_date(stored, latest, week)
+  var current = copy shown
   current.apply(change, week)
+  if current != shown { stored = current }
 }
 
 // A plan goes out of date each Monday, even if the page is left open.
@@ -85,22 +96,22 @@ task follow_returns {
   }
 }
 
-// The new week's plan is saved so that its batches can be asked about later. This waits, because
-// whatever a crash had taken comes back a moment after the page opens, and mustn't be written over.
+// The new week's plan is saved so that its batches can be asked about later.
 task save_new_week {
-  restart on @this_week, @saved.value.planned_in
+  restart on @this_week, @saved.value
 
-  await sleep(3s)
   check_date()
-  week = @this_week
-  if @saved.value.planned_in != week and not @is_example { @saved.change(it => it.replan(week)) }
+  if @saved.value != @nursery and not @is_example {
+    @replanned.set(Replanned { from: @saved.value, to: @nursery })
+  }
 }
 
 // Saves a change. The notice says what was `done`, and what that did to the plan.
 pub fn apply(change: Change, done: Str) {
   check_date()
   (week, before, earlier) = (@this_week, copy @nursery, Summary.of(@plan, @outlooks))
-  @saved.change(it => apply_in_week(edit it, change, week)) catch _ {
+  latest = copy @replanned.value
+  @saved.change(it => apply_in_week(edit it, latest, change, week)) catch _ {
     return toasts.show("That has changed since you opened it, so nothing was saved.", kind: :error)
   }
 

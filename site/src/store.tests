@@ -1,8 +1,11 @@
 import clock { FakeClock }
 import json
+import random
 import test_tabs { BrowserTab, css, open_tab, wait }
 import ./rules/samples { march }
-import ./visits { bags_drawn, count_first_acacia, go_to, lock_first_acacia, open_with, two_species }
+import ./visits {
+  bags_drawn, come_back, count_first_acacia, go_to, lock_first_acacia, open_with, two_species,
+}
 
 with test_tabs
 
@@ -241,9 +244,11 @@ fn expect_undo_to_last(deeds: [Deed]) {
   }
 }
 
-test "only a change of her own, or leaving the page, takes away Undo or Redo" (deeds: [Deed; 8]) {
+// Opening a tab is slow, so this draws a few long visits.
+test "only a change of her own, or leaving the page, takes away Undo or Redo" {
   set_time_limit(120s)
-  expect_undo_to_last([Deed.set_beds] + deeds)
+  var rng = random.new(each(0..6))
+  expect_undo_to_last(List.filled_by(30, _ => Deed.all[rng.below(Deed.all.size)]))
 }
 
 test "after a Monday, her other tab takes away Undo and Redo just if she changes something there" {
@@ -258,4 +263,10 @@ test "after a Monday, her other tab takes away Undo and Redo just if she changes
     each(Deed.all),
     :stay_a_moment,
   ])
+}
+
+test "a Monday's plan is asked about later, however briefly she saw it" {
+  tab = come_back(come_back(open_with(two_species()), 1), 1)
+  expect tab.texts(css(".overdue small"))
+    == ["Proposed for the week of Mar 1", "Proposed for the week of Mar 8"]
 }

@@ -1,8 +1,9 @@
 import ./batch { Batch }
 import ./cistern { Loss, Reading, Volume }
 import ./nursery { Nursery, Sowing }
-import ./season { BedArea, Rains, Season, Well, Yield, YieldChange }
-import ./species { RowLength, Species }
+import ./outlook { Outlook }
+import ./season { BedArea, Rain, Rains, Season, Well, Yield, YieldChange }
+import ./species { BagSize, BagWater, RowLength, Species }
 import ./weeks
 
 // The week of Monday, March 1, 2027, which is also where a page test's clock starts.
@@ -82,3 +83,62 @@ pub fn with_cistern(
 pub fn thirsty_acacia() -> Species { Species { ..acacia(), target: 1200, water: 1, bag: :large } }
 
 pub fn thirsty_batch(bags: Int) -> Batch { Batch { species: thirsty_acacia(), week: march, bags } }
+
+// The rains and the well's changes are given in weeks after March 1.
+pub fn season_of(
+  rain_weeks: [Int; 3],
+  bed_area: BedArea,
+  litres: Yield,
+  changes: List<(Int, Int)> = [],
+) -> Season {
+  dates = rain_weeks.map(on => weeks.monday(march + on))
+  Season {
+    rains: Rains { early: dates[0], usual: dates[1], late: dates[2] },
+    bed_area,
+    well: Well {
+      litres,
+      changes: changes.map(it => YieldChange { from: march + it.0, litres: it.1 }),
+    },
+  }
+}
+
+// `rates` are the percentages that sprout and that survive.
+pub fn tree(
+  name: Str,
+  target: Int,
+  ages: (Int, Int),
+  rates: (Int, Int),
+  water: BagWater,
+  bag: BagSize,
+  accepts: List<Int> = [],
+) -> Species {
+  Species {
+    id: 0,
+    name,
+    target,
+    youngest: ages.0,
+    oldest: ages.1,
+    sprouting: rates.0,
+    survival: rates.1,
+    water,
+    bag,
+    substitutes: accepts,
+  }
+}
+
+// The species are numbered from 1, in this order.
+pub fn nursery_of(season: Season, all_species: [Species], sows_substitutes: Bool = false) -> Nursery {
+  var nursery = Nursery(season)
+  for species in all_species { nursery.apply(:add_species(species), march) }
+
+  nursery.apply(:sow_substitutes(sows_substitutes), march)
+  nursery
+}
+
+// Returns what the page shows for each of the rains, in the week that was last planned.
+pub fn outlooks(nursery: Nursery) -> List<Outlook> {
+  plan = nursery.plan(nursery.planned_in else march)
+  Rain.all.map(rain => Outlook.of(plan, nursery.all_species(), rain))
+}
+
+pub fn missing(nursery: Nursery) -> List<Int> { outlooks(nursery).map(it => it.missing()) }

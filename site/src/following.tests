@@ -1,0 +1,63 @@
+// Following the plan through a season, with each proposal locked as it stands, in its week.
+import test_tabs { BrowserTab, css }
+import ./rules/nursery { Nursery, Sowing }
+import ./rules/samples { in_rows, march, missing, nursery_of, season_of, tree }
+import ./visits { come_back, open_with }
+
+const enough = "With substitutes, you'll have enough whenever the rains come"
+
+// The dates can't be watered until the late rains, so extra moringa stands in for them.
+fn dates_and_moringa() -> Nursery {
+  all_species = [
+    tree("Moringa", 600, (6, 9), (60, 90), 1.25, :large),
+    tree("Date", 1800, (20, 28), (50, 100), 0.75, :large, accepts: [1]),
+  ]
+  season = season_of([19, 21, 22], 500, 8300, changes: [(21, 4100)])
+  nursery_of(season, all_species, sows_substitutes: true)
+}
+
+// The moringa's last row covers what the beds leave the acacia short of.
+fn tight_rows() -> Nursery {
+  nursery_of(season_of([12, 13, 14], 46, 10_700), [
+    in_rows(tree("Acacia", 1600, (8, 14), (50, 85), 1.25, :small, accepts: [2]), 12),
+    in_rows(tree("Moringa", 500, (7, 14), (75, 80), 0.75, :small), 50),
+  ])
+}
+
+fn lock_proposals(edit nursery: Nursery, week: Int) {
+  for batch in nursery.plan(week).proposed.filter(it => it.week == week) {
+    nursery.apply(:lock(Sowing.of(batch), Sowing.of(batch)), week)
+  }
+}
+
+test "a plan that has enough still has on every Monday" {
+  var nursery = each(dates_and_moringa(), tight_rows())
+  for week in march..=nursery.season.rains.week(:late) {
+    if week > march { nursery.replan(week) }
+    expect missing(nursery) == [0, 0, 0]
+    lock_proposals(edit nursery, week)
+  }
+}
+
+fn lock(tab: BrowserTab, batch: Str) {
+  for label in ["Lock {batch}", "Lock batch"] { tab.click(label) }
+}
+
+test "she still has enough on the next Monday, or after a count that's just as expected"
+    with test_tabs {
+  set_time_limit(120s)
+  var tab = open_with(dates_and_moringa())
+  lock(tab, "Date of Mar 1")
+  tab = come_back(tab, 10)
+  lock(tab, "Moringa of May 10")
+  expect tab.texts(css("h1")) == [enough]
+  if each(false, true) {
+    tab.click("Count Date of Mar 1")
+    tab.type("Bags that sprouted", "1800")
+    tab.click("Save and replan")
+  } else {
+    tab = come_back(tab, 1)
+  }
+
+  expect tab.texts(css("h1")) == [enough]
+}

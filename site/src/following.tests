@@ -1,7 +1,10 @@
 // Following the plan through a season, with each proposal locked as it stands, in its week.
+import random
 import test_tabs { BrowserTab, css }
-import ./rules/nursery { Nursery, Sowing }
-import ./rules/samples { in_rows, march, missing, nursery_of, season_of, tree }
+import ./rules/batch { Count }
+import ./rules/cistern { Reading }
+import ./rules/nursery { Change, Nursery, Sowing }
+import ./rules/samples { drawn, in_rows, march, missing, nursery_of, outlooks, season_of, tree }
 import ./visits { come_back, open_with }
 
 const enough = "With substitutes, you'll have enough whenever the rains come"
@@ -36,6 +39,56 @@ test "a plan that has enough still has on every Monday" {
     if week > march { nursery.replan(week) }
     expect missing(nursery) == [0, 0, 0]
     lock_proposals(edit nursery, week)
+  }
+}
+
+// Returns what she might enter this week if all goes to plan, or better.
+fn good_news(nursery: Nursery, week: Int, edit rng: random.Rng) -> List<Change> {
+  plan = nursery.plan(week)
+  var changes = List<Change>()
+  for id, seen in nursery.sown {
+    if seen.count is not none or rng.chance(0.7) { continue }
+    estimate = nursery.batch_of(seen).sprouts()
+    count = Count {
+      sprouted: if rng.chance(0.5) { estimate } else { rng.between(estimate, seen.bags) },
+      cleared_in: if rng.chance(0.5) { week } else { none },
+      counted_in: week,
+    }
+
+    changes.push(:amend(id, seen, Sowing { ..seen, count }))
+  }
+
+  now = plan.this_weeks_water()
+  if now.reading.size > 0 and rng.chance(0.25) {
+    changes.push(:read_cistern(Reading { ..now.reading, week, level: now.level }))
+  }
+
+  changes
+}
+
+fn expect_no_worse(now: Nursery, shown: Nursery) {
+  before = outlooks(shown)
+  for at, after in outlooks(now) {
+    expect after.missing() <= before[at].missing()
+    expect after.short() <= before[at].short()
+  }
+}
+
+test "while she follows the plan, no Monday and no good news leaves her worse off" (seed: u32) {
+  var nursery = drawn(seed), rng = random.new(seed)
+  for week in march..=nursery.season.rains.week(:late) {
+    var shown = copy nursery
+    if week > march { nursery.replan(week) }
+    expect_no_worse(nursery, shown)
+    for change in good_news(nursery, week, edit rng) {
+      shown = copy nursery
+      nursery.apply(change, week)
+      expect_no_worse(nursery, shown)
+    }
+
+    shown = copy nursery
+    lock_proposals(edit nursery, week)
+    expect_no_worse(nursery, shown)
   }
 }
 

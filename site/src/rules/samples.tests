@@ -1,9 +1,10 @@
+import random
 import ./batch { Batch }
 import ./cistern { Loss, Reading, Volume }
 import ./nursery { Nursery, Sowing }
 import ./outlook { Outlook }
 import ./season { BedArea, Rain, Rains, Season, Well, Yield, YieldChange }
-import ./species { BagSize, BagWater, RowLength, Species }
+import ./species { BagSize, BagWater, Litres, RowLength, Species }
 import ./weeks
 
 // The week of Monday, March 1, 2027, which is also where a page test's clock starts.
@@ -142,3 +143,39 @@ pub fn outlooks(nursery: Nursery) -> List<Outlook> {
 }
 
 pub fn missing(nursery: Nursery) -> List<Int> { outlooks(nursery).map(it => it.missing()) }
+
+// Returns a nursery of up to four species, which is often short of water, beds or time. Some have
+// rows, a cistern or extra substitutes.
+pub fn drawn(seed: Int) -> Nursery {
+  var rng = random.new(seed)
+  (count, has_rows) = (rng.between(1, 4), rng.chance(0.5))
+  var all_species = List<Species>()
+  for id in 1..=count {
+    youngest = rng.between(5, 18)
+    species = tree(
+      "Tree {id}",
+      rng.between(1, 18) * 100,
+      (youngest, youngest + rng.between(1, 9)),
+      (rng.between(45, 95), rng.between(55, 100)),
+      Litres.units(rng.between(30, 150)),
+      BagSize.all[rng.below(3)],
+      accepts: [1, 2, 3, 4].filter(other => other <= count and other != id and rng.chance(0.6)),
+    )
+    all_species.push(in_rows(species, if has_rows { rng.between(1, 100) } else { 1 }))
+  }
+
+  early = rng.between(11, 20)
+  usual = early + rng.between(0, 4)
+  litres = count * rng.between(500, 3500)
+  var season = season_of(
+    [early, usual, usual + rng.between(0, 4)],
+    count * rng.between(15, 90),
+    litres,
+    changes: [(rng.between(8, 24), litres * rng.between(40, 110) / 100)],
+  )
+  if rng.chance(0.25) {
+    season = with_cistern(season, rng.between(1, 80) * 100, loss: rng.between(0, 20))
+  }
+
+  nursery_of(season, all_species, sows_substitutes: rng.chance(0.5))
+}

@@ -5,7 +5,7 @@ import ./rules/batch { Count }
 import ./rules/cistern { Reading }
 import ./rules/nursery { Change, Nursery, Sowing }
 import ./rules/samples { drawn, in_rows, march, missing, nursery_of, outlooks, season_of, tree }
-import ./visits { come_back, open_with }
+import ./visits { come_back, open_with, two_species }
 
 const enough = "With substitutes, you'll have enough whenever the rains come"
 
@@ -90,6 +90,16 @@ test "while she follows the plan, no Monday and no good news leaves her worse of
     lock_proposals(edit nursery, week)
     expect_no_worse(nursery, shown)
   }
+}
+
+test "a count that's better than expected still saves her bags" {
+  var nursery = two_species()
+  lock_proposals(edit nursery, march)
+  seen = Sowing { species_id: 1, week: march + 6, bags: 600 }
+  nursery.apply(:lock(seen, none), march + 6)
+  expect nursery.plan(march + 6).proposed[0].bags == 400
+  nursery.apply(:amend(4, seen, Sowing { ..seen, count: Count { sprouted: 600 } }), march + 6)
+  expect nursery.plan(march + 6).proposed[0].bags == 250 and missing(nursery) == [0, 0, 0]
 }
 
 fn lock(tab: BrowserTab, batch: Str) {

@@ -2,9 +2,10 @@
 import json { Json }
 import ./batch { Bags, Batch, Count }
 import ./cistern { Reading, is_recorded }
+import ./outlook { Outlook }
 import ./plan { Plan, all_fit, fits_once_locked, is_crowded_out, is_to_sow }
 import ./proposal
-import ./season { BedArea, Rains, Season, Well, Yield, YieldChange }
+import ./season { BedArea, Rain, Rains, Season, Well, Yield, YieldChange }
 import ./species { Bag, Species, have_distinct_ids }
 import ./weeks { Week }
 
@@ -174,13 +175,55 @@ pub fn Nursery.overdue(self, this_week: Int) -> List<Batch> {
   missed.map(sowing => @batch_of(sowing))
 }
 
+// Brings the plan up to another week.
 pub fn Nursery.replan(edit self, this_week: Int) {
   claim identical(self, Nursery { ..old self, proposals: @proposals, planned_in: this_week })
 
-  all_species = @all_species()
+  if @planned_in is some(earlier) and earlier < this_week {
+    @replan_without_loss(@plan(earlier), this_week)
+  } else {
+    @plan_afresh(this_week)
+  }
+}
+
+fn Nursery.plan_afresh(edit self, this_week: Int) {
+  claim identical(self, Nursery { ..old self, proposals: @proposals, planned_in: this_week })
+
   var plan = Plan(copy @season, this_week, @locked())
-  proposal.sow_targets(edit plan, all_species)
-  if @sows_substitutes { proposal.sow_substitutes(edit plan, all_species) }
+  proposal.sow_targets(edit plan, @all_species())
+  @adopt(plan, this_week)
+}
+
+// Planning afresh can lose seedlings to rounding, or trade one rain's for another's. Then the
+// proposals that are left stay, if they still give what she was shown, and are only added to.
+fn Nursery.replan_without_loss(edit self, shown: Plan, this_week: Int) {
+  claim identical(self, Nursery { ..old self, proposals: @proposals, planned_in: this_week })
+  claim if (old self).lives_up_to(shown, this_week) { @lives_up_to(shown, this_week) }
+
+  kept = Nursery { ..self, planned_in: this_week }
+  @plan_afresh(this_week)
+  if @lives_up_to(shown, this_week) or not kept.lives_up_to(shown, this_week) { return }
+
+  var plan = kept.plan(this_week)
+  proposal.add_to(edit plan, @all_species())
+  @adopt(plan, this_week)
+  if not @lives_up_to(shown, this_week) { self = kept }
+}
+
+// Returns whether none of the rains would leave her shorter, with substitutes or without.
+fn Nursery.lives_up_to(self, shown: Plan, this_week: Int) -> Bool {
+  (plan, all_species) = (@plan(this_week), @all_species())
+  Rain.all.all(rain => {
+    (now, was) = (Outlook.of(plan, all_species, rain), Outlook.of(shown, all_species, rain))
+    now.missing() <= was.missing() and now.short() <= was.short()
+  })
+}
+
+// Saves a plan for the species' own targets, with extra substitutes if she has asked for those.
+fn Nursery.adopt(edit self, take plan: Plan, this_week: Int) {
+  claim identical(self, Nursery { ..old self, proposals: @proposals, planned_in: this_week })
+
+  if @sows_substitutes { proposal.sow_substitutes(edit plan, @all_species()) }
   @save_proposals(plan.proposed, this_week)
   @planned_in = this_week
 }
@@ -379,9 +422,28 @@ pub fn Nursery.apply(edit self, change: Change, this_week: Int) {
       and @planned_in == this_week
       and @proposed_beside(sowing, this_week) is some(others) {
     @follow_plan(sowing, others, this_week)
+  } else if @is_progress(change, this_week) {
+    before = @plan(this_week)
+    @record(change, this_week)
+    @replan_without_loss(before, this_week)
   } else {
     @record(change, this_week)
-    @replan(this_week)
+    @plan_afresh(this_week)
+  }
+}
+
+// Returns whether a change only reports how the plan is going, and alters nothing that it went by.
+fn Nursery.is_progress(self, change: Change, this_week: Int) -> Bool {
+  match change {
+    :lock(sowing, some(seen)) | :amend(_, seen, sowing) => Sowing { ..sowing, count: none }
+      == Sowing { ..seen, count: none }
+    :read_cistern(reading) => {
+      expected = @plan(this_week).this_weeks_water()
+      reading == Reading { ..expected.reading, week: reading.week, level: expected.level }
+    }
+    :edit_species(seen, species) => species == seen
+    :forget_overdue => true
+    else => false
   }
 }
 

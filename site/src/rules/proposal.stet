@@ -31,6 +31,16 @@ pub fn sow_targets(edit plan: Plan, all_species: [Species]) {
   planner.fill(edit plan, all_species.map(target_of))
 }
 
+// Uses any room that's left for the targets, and gives up no seedling that the plan already has.
+pub fn add_to(edit plan: Plan, all_species: [Species]) {
+  goals = all_species.map(species => Goal {
+    species,
+    wanted: Rain.all.map(rain => max(species.target, plan.ready(species.id, rain))),
+  })
+
+  planner.fill(edit plan, goals)
+}
+
 // Returns a season with the same rains, and the most beds and water that she could enter.
 fn plenty(actual: Season) -> Season {
   Season {

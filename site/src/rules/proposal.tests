@@ -23,6 +23,17 @@ test "a shortfall is put down to time, water or beds" {
   expect causes(planned(season_with(bed_area: 1), [acacia()])).all(it => it == :lack_of(:beds))
 }
 
+test "a plan that's added to keeps its spare seedlings, and drops a row that no rains would use" {
+  all_species = [in_rows(acacia(), 100)]
+  var plan = Plan(season_with(), march, [])
+  for (weeks_on, bags) in [(0, 1500), (20, 100)] {
+    plan.propose(all_species[0], march + weeks_on, bags)
+  }
+
+  add_to(edit plan, all_species)
+  expect plan.proposed.map(it => (it.week - march, Int(it.bags))).sorted() == [(0, 1500), (6, 1000)]
+}
+
 test "when it's too late for a species, extra of its substitute is sown" {
   all_species = [Species { ..acacia(), substitutes: [2] }, moringa()]
   var plan = planned(season_with(), all_species, this_week: march + 3)

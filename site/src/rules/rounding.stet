@@ -109,7 +109,9 @@ pub fn drop_needless_rows(edit plan: Plan, goal: Goal) {
   for batch in plan.proposed.filter(it => it.species.id == species.id).sorted_by(it => it.bags) {
     served = Rain.all.filter(rain => batch.stage(plan.season.rains.week(rain)) is :ready)
     spare = served.map(rain => plan.ready(species.id, rain) - goal.wanted[Int(rain)])
-    needed = batch.seedlings() - (spare.min() else panic("a proposal is for one of the rains"))
+
+    // One that was kept from an edited backup may be for none of the rains.
+    needed = if spare.min() is some(least) { batch.seedlings() - least } else { 0 }
     bags = if needed > 0 { species.rounded_up(species.bags_for(needed)) } else { 0 }
     if bags >= batch.bags { continue }
     plan.withdraw(plan.proposed.find(batch) else panic("only this loop has changed the plan"))

@@ -1,7 +1,9 @@
 import test_tabs { BrowserTab, css, open_tab, wait }
 import ../rules/batch { Count }
 import ../rules/nursery { Nursery, Sowing }
-import ../rules/samples { acacia, dry_june, march, moringa, season_with }
+import ../rules/samples {
+  acacia, dry_june, march, moringa, nursery_of, season_of, season_with, tree,
+}
 import ../rules/season { Rains, Season, Well }
 import ../rules/weeks
 import ../visits {
@@ -49,6 +51,20 @@ test "extra substitutes are sown when she asks, and stand in" {
   for (part, share) in [("own", 300), ("substitute", 300), ("missing", 0)] {
     expect tab.attribute(css(".meter .{part}"), "style") == "flex-grow: {share};"
   }
+}
+
+// It's too late for the baobab. The well can water 600 more acacias, but not 600 more moringas.
+test "she has enough in whichever order she picked the substitutes, or added the species" {
+  set_time_limit(120s)
+  (acacia_at, moringa_at, baobab_at) =
+    each((0, 1, 2), (0, 2, 1), (1, 0, 2), (1, 2, 0), (2, 0, 1), (2, 1, 0))
+  picks: List<Int> = each([moringa_at + 1, acacia_at + 1], [acacia_at + 1, moringa_at + 1])
+  var all_species = List.filled(3, acacia())
+  all_species[moringa_at] = moringa()
+  all_species[baobab_at] = tree("Baobab", 600, (26, 40), (60, 90), 1, :large, accepts: picks)
+  season = season_of([14, 15, 16], 100, 1500)
+  tab = open_with(nursery_of(season, all_species, sows_substitutes: true))
+  expect tab.texts(css("h1")) == ["With substitutes, you'll have enough whenever the rains come"]
 }
 
 // One more sowing of 1,000 bags serves both the usual rains and the late ones.

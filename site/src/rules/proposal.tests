@@ -1,7 +1,7 @@
 import ./batch { Batch }
 import ./outlook { Cause }
 import ./samples {
-  acacia, dry_june, in_rows, march, moringa, season_with, thirsty_acacia, thirsty_batch,
+  acacia, drawn, dry_june, in_rows, march, moringa, season_with, thirsty_acacia, thirsty_batch,
   with_cistern,
 }
 import ./season { Rains, YieldChange }
@@ -96,6 +96,66 @@ test "once substitutes are sown, no other sowing would leave fewer missing" (
       expect Outlook.of(trial, all_species, rain).missing()
         == Outlook.of(plan, all_species, rain).missing()
     }
+  }
+}
+
+fn with_extras(season: Season, all_species: [Species]) -> Plan {
+  var plan = planned(season, all_species)
+  sow_substitutes(edit plan, all_species)
+  plan
+}
+
+// Returns each batch that's proposed, and who stands in for whom under each of the rains.
+fn figures(season: Season, all_species: [Species]) -> List<(Int, Int, Int)> {
+  plan = with_extras(season, all_species)
+  var found = plan.proposed.map(it => (it.species.id, Int(it.week), Int(it.bags)))
+  for line in Rain.all.flat_map(rain => Outlook.of(plan, all_species, rain).lines) {
+    for it in line.substitutes {
+      found.push((line.balance.species.id, it.species.id, it.seedlings))
+    }
+  }
+
+  found
+}
+
+test "the order of her picks changes no figure" (seed: u32) {
+  nursery = drawn(seed)
+  reversed =
+    nursery.all_species().map(it => Species { ..it, substitutes: it.substitutes.reversed() })
+  expect figures(nursery.season, nursery.all_species()) == figures(nursery.season, reversed)
+}
+
+// With one date for the rains and no rows, only a few seedlings can be lost to rounding.
+test "extra sowings cover as much as any two that she could choose by hand" (seed: u32) {
+  nursery = drawn(seed)
+  date = nursery.season.rains.early
+  season = Season { ..nursery.season, rains: Rains { early: date, usual: date, late: date } }
+  all_species = nursery.all_species().map(it => in_rows(it, 1))
+  (own, plan) = (planned(season, all_species), with_extras(season, all_species))
+  lasts = all_species.filter_map(species => options_for(own, species).last())
+  for first in lasts {
+    for second in lasts {
+      for tenths in 1..=10 {
+        var by_hand = copy own
+        by_hand.propose(
+          first.species,
+          first.week,
+          own.room(first.species, first.week) * tenths / 10,
+        )
+        by_hand.propose(second.species, second.week, batch.max_bags)
+        expect Outlook.of(plan, all_species, :early).missing()
+          <= Outlook.of(by_hand, all_species, :early).missing() + 5
+      }
+    }
+  }
+}
+
+test "in any nursery, extra sowings cost no species a seedling of its own" (seed: u32) {
+  nursery = drawn(seed)
+  (season, all_species) = (nursery.season, nursery.all_species())
+  (own, plan) = (planned(season, all_species), with_extras(season, all_species))
+  for rain in Rain.all {
+    expect all_species.all(it => plan.ready(it.id, rain) >= min(it.target, own.ready(it.id, rain)))
   }
 }
 

@@ -81,7 +81,7 @@ pub fn Outlook.of(plan: Plan, all_species: [Species], rain: Rain) -> Outlook {
     every line in result.lines { promised(result.lines, line.balance.species.id) == line.lent }
   }
 
-  balances = all_species.map(species => Balance { species, ready: plan.ready(species.id, rain) })
+  balances = balances_of(plan, all_species, rain)
   transfers = substitutes.share_out(balances)
 
   var lines = List<Line>()
@@ -113,6 +113,10 @@ pub fn Outlook.of(plan: Plan, all_species: [Species], rain: Rain) -> Outlook {
   }
 
   Outlook { rain, lines }
+}
+
+pub fn balances_of(plan: Plan, all_species: [Species], rain: Rain) -> List<Balance> {
+  all_species.map(species => Balance { species, ready: plan.ready(species.id, rain) })
 }
 
 // What one species gives to those that are listed before position `end`.

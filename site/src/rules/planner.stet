@@ -2,11 +2,13 @@
 // choice goes through `Plan.propose`. It only decides how good the plan is.
 import ./batch { Resource }
 import ./options { Goal, Option, options_for }
+import ./outlook
 import ./plan { Plan }
 import ./rounding { Share }
 import ./season { Rain }
 import ./simplex { Activity, Program }
 import ./species { Species, one_litre }
+import ./substitutes { Balance }
 import ./water { Water }
 
 // What a seedling is worth in each quarter of its target. The first are worth far more than the
@@ -120,10 +122,112 @@ fn program_for(plan: Plan, goals: [Goal], options: [Option], has_margins: Bool) 
     for rain in Rain.all { stocks[(goal.species.id, rain)] = program.add_limit(0.0) }
   }
 
+  course = course_for(plan, options)
+  supplies = add_supplies(edit program, plan, course)
+  add_sowings(edit program, plan, options, stocks, supplies)
+  for goal in goals {
+    for rain in Rain.all {
+      id = goal.species.id
+      add_planting(edit program, stocks[(id, rain)], plan.ready(id, rain), goal.wanted[Int(rain)])
+    }
+  }
+
+  add_storage(edit program, course, supplies)
+  if has_margins { add_margins(edit program, course, supplies, goals) }
+  program
+}
+
+// Returns a goal for each species whose extra seedlings would best stand in for those that are
+// short. Its program's first activities are the options, and the next lend what those give.
+pub fn goals_for_substitutes(plan: Plan, all_species: [Species]) -> List<Goal> {
+  balances = Rain.all.map(rain => outlook.balances_of(plan, all_species, rain))
+  short = balances.flat_map(all => all.filter(it => it.short() > 0))
+  givers = all_species.filter(giver => short.any(it => it.species.substitutes.has(giver.id)))
+  all_options = givers.flat_map(species => options_for(plan, species))
+  options = all_options.filter(it => plan.has_room_to_grow(it.species, it.week))
+  if options.is_empty() { return [] }
+
+  // Each of these limits says that no more are lent than are spare.
+  var program = Program(), stocks = Map<(Int, Rain), Size>()
+  for rain in Rain.all {
+    for it in balances[Int(rain)] {
+      stocks[(it.species.id, rain)] = program.add_limit(F64(it.spare()))
+    }
+  }
+
+  course = course_for(plan, options)
+  supplies = add_supplies(edit program, plan, course)
+  add_sowings(edit program, plan, options, stocks, supplies)
+  loans = add_loans(edit program, balances, givers, stocks)
+  add_storage(edit program, course, supplies)
+  add_room_to_round(edit program, supplies, givers)
+  amounts = program.solve(is_delicate: plan.has_cistern())
+  var lent = Map<(Int, Rain), F64>()
+  for at, loan in loans { lent.get_or_insert(loan, 0.0) += amounts[options.size + at] }
+
+  givers.filter_map(species => goal_to_lend(plan, species, lent))
+}
+
+// Returns none if the species has that many spare already.
+fn goal_to_lend(plan: Plan, species: Species, lent: Map<(Int, Rain), F64>) -> Goal? {
+  ready = Rain.all.map(rain => plan.ready(species.id, rain))
+  wanted = Rain.all.map(rain => {
+    // Part of a seedling takes a whole one, unless it's just the solver's noise.
+    extra = rounding.whole((lent.get((species.id, rain)) else 0.0) + 0.49)
+    max(ready[Int(rain)], if extra > 0 { species.target + extra } else { 0 })
+  })
+
+  if wanted == ready { none } else { Goal { species, wanted } }
+}
+
+// Adds an activity for each pair of a short species and a giver that it accepts, and returns the
+// giver and the rains of each. The rains with most missing are served first, but under each it's
+// only the total that counts.
+fn add_loans(
+  edit program: Program,
+  balances: [List<Balance>],
+  givers: [Species],
+  stocks: Map<(Int, Rain), Size>,
+) -> List<(Int, Rain)> {
+  covered = List.filled_by(Rain.all.size, _ => program.add_limit(0.0))
+  var loans = List<(Int, Rain)>()
+  for at, rain in Rain.all {
+    for taker in balances[at].filter(it => it.short() > 0) {
+      need = program.add_limit(F64(taker.short()))
+      for giver in givers.filter(it => taker.species.substitutes.has(it.id)) {
+        program.add_activity(Activity {
+          gain: 0.0,
+          usage: [(stocks[(giver.id, rain)], 1.0), (need, 1.0), (covered[at], -1.0)],
+        })
+
+        loans.push((giver.id, rain))
+      }
+    }
+  }
+
+  totals = balances.map(all => all.sum(it => it.short()))
+  worst = totals.max() else 0
+  for at, total in totals {
+    add_planting(edit program, covered[at], worst - total, worst)
+  }
+
+  loans
+}
+
+fn course_for(plan: Plan, options: [Option]) -> List<Water> {
   late_week = plan.season.rains.week(:late)
   first = options.map(option => Int(option.week)).min() else late_week + 1
-  course = plan.water_in(:late, first, late_week + 1)
-  supplies = add_supplies(edit program, plan, course)
+  plan.water_in(:late, first, late_week + 1)
+}
+
+fn add_sowings(
+  edit program: Program,
+  plan: Plan,
+  options: [Option],
+  stocks: Map<(Int, Rain), Size>,
+  supplies: Map<(Resource, Int), Size>,
+) {
+  late_week = plan.season.rains.week(:late)
   for option in options {
     (species, seedlings) = (option.species, seedlings_per_bag(option.species))
     var usage = option.serves.map(rain => (stocks[(species.id, rain)], -seedlings))
@@ -135,17 +239,6 @@ fn program_for(plan: Plan, goals: [Goal], options: [Option], has_margins: Bool) 
 
     program.add_activity(Activity { gain: -seedlings * cost_per_seedling(option), usage })
   }
-
-  for goal in goals {
-    for rain in Rain.all {
-      id = goal.species.id
-      add_planting(edit program, stocks[(id, rain)], plan.ready(id, rain), goal.wanted[Int(rain)])
-    }
-  }
-
-  add_storage(edit program, course, supplies)
-  if has_margins { add_margins(edit program, course, supplies, goals) }
-  program
 }
 
 // Late rains keep the beds full for longest, so what fits them fits the others too.
@@ -196,6 +289,22 @@ fn add_margins(
       gain,
       usage: [(supplies[(:water, it.week)], 1.0), (limit, 1.0)],
     })
+  }
+}
+
+// Of two species that would cover as many, one may only just fit, and then lose a few to rounding.
+// So wherever it costs no seedling, each week is left the room for a little more of each.
+fn add_room_to_round(
+  edit program: Program,
+  supplies: Map<(Resource, Int), Size>,
+  givers: [Species],
+) {
+  for (resource, _), supply in supplies {
+    amounts =
+      givers.map(it => (it.bags_for(1) + it.bags_to_a_row) * resource.per_bag(it.usual_bag()))
+    limit = program.add_limit(F64(amounts.sum()))
+    gain = 0.002 / F64(amounts.max() else return)
+    program.add_activity(Activity { gain, usage: [(supply, 1.0), (limit, 1.0)] })
   }
 }
 

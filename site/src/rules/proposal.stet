@@ -2,13 +2,12 @@
 // left. It also works out what the nursery would need in order to do better.
 import ./batch { Resource }
 import ./cistern { Reading, Volume }
-import ./options { Goal, options_for, target_of }
-import ./outlook { Line, Outlook }
+import ./options { Goal, target_of }
+import ./outlook { Outlook }
 import ./plan { Plan }
 import ./planner
 import ./season { Rain, Season, Well }
 import ./species { Species }
-import ./substitutes
 import ./water { lack }
 import ./weeks { Week }
 
@@ -56,46 +55,13 @@ fn meets_targets(plan: Plan, all_species: [Species]) -> Bool {
   not lines.any(line => line.cause is some(:lack_of(_)))
 }
 
-// A species' first choice may run out of room, so each round moves on to those that still have
-// some.
+// Rounding can leave a little uncovered, so each round tries the species that still have room.
 pub fn sow_substitutes(edit plan: Plan, all_species: [Species]) {
   for _ in 0..all_species.size {
-    goals = goals_for_substitutes(plan, all_species)
+    goals = planner.goals_for_substitutes(plan, all_species)
     if goals.is_empty() { return }
     planner.fill(edit plan, goals)
   }
-}
-
-fn goals_for_substitutes(plan: Plan, all_species: [Species]) -> List<Goal> {
-  var goals = Map<Int, Goal>()
-  for rain in Rain.all {
-    lines = Outlook.of(plan, all_species, rain).lines
-    var balances = lines.map(line => line.balance)
-    for at in candidates(lines) {
-      species = all_species[at]
-      if not can_grow_more(plan, species, rain) { continue }
-      extra = substitutes.demand_for(balances, at)
-      if extra == 0 { continue }
-      balances[at].ready += extra
-      wanted = Rain.all.map(each => plan.ready(species.id, each))
-      goals.get_or_insert(species.id, Goal { species, wanted }).wanted[Int(rain)] += extra
-    }
-  }
-
-  goals.values()
-}
-
-// Returns the positions of the species that a short one accepts, starting with the choices of those
-// that still have seedlings missing.
-fn candidates(lines: [Line]) -> Set<Size> {
-  short = lines.filter(line => line.balance.short() > 0).sorted_by(line => line.missing() == 0)
-  accepted = short.flat_map(line => line.balance.species.substitutes)
-  Set.of(accepted.filter_map(id => lines.find_where(line => line.balance.species.id == id)))
-}
-
-fn can_grow_more(plan: Plan, species: Species, rain: Rain) -> Bool {
-  options_for(plan, species)
-    .any(it => it.serves.has(rain) and plan.has_room_to_grow(species, it.week))
 }
 
 // Between two weeks, inclusive, a resource is exceeded by up to `amount` litres or square metres.

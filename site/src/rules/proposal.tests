@@ -1,4 +1,5 @@
 import ./batch { Batch }
+import ./options { options_for }
 import ./outlook { Cause }
 import ./samples {
   acacia, drawn, dry_june, in_rows, march, moringa, season_with, thirsty_acacia, thirsty_batch,
@@ -148,6 +149,13 @@ test "extra sowings cover as much as any two that she could choose by hand" (see
       }
     }
   }
+}
+
+// With no room left to round, the solver chose a mix that only just fitted, and a few were lost.
+test "where one substitute has room to spare, rounding leaves none missing" {
+  nursery = drawn(each(1127, 2089, 7468))
+  plan = with_extras(nursery.season, nursery.all_species())
+  expect Rain.all.all(rain => Outlook.of(plan, nursery.all_species(), rain).missing() == 0)
 }
 
 test "in any nursery, extra sowings cost no species a seedling of its own" (seed: u32) {

@@ -143,6 +143,6 @@ fn propose_seedlings(edit plan: Plan, option: Option, seedlings: Int) {
   plan.propose(species, option.week, species.bags_for(seedlings))
 }
 
-fn whole(seedlings: F64) -> Int {
+pub fn whole(seedlings: F64) -> Int {
   seedlings.round().to_int() else panic("a number of seedlings is finite")
 }

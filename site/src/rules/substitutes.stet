@@ -72,18 +72,6 @@ pub fn share_out(balances: [Balance]) -> List<Transfer> {
   transfers
 }
 
-// Returns how many more of one species would be of use. They may go to a species that's covered
-// already, if that frees its substitutes for another.
-pub fn demand_for(balances: [Balance], giver: Size) -> Int {
-  var with_plenty: List<Balance> = copy balances
-  with_plenty[giver].ready += balances.sum(balance => balance.short())
-  still_missing(balances) - still_missing(with_plenty)
-}
-
-fn still_missing(balances: [Balance]) -> Int {
-  balances.sum(balance => balance.short()) - share_out(balances).sum(it => it.seedlings)
-}
-
 // Serving the species in turn could give away the only substitute that a later one accepts, so this
 // finds the largest flow from those with seedlings to spare to those that are short.
 fn best_offers(balances: [Balance]) -> List<Transfer> {

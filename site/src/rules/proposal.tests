@@ -1,9 +1,10 @@
 import ./batch { Batch }
+import ./nursery { Nursery }
 import ./options { options_for }
 import ./outlook { Cause }
 import ./samples {
-  acacia, drawn, dry_june, in_rows, march, moringa, season_with, thirsty_acacia, thirsty_batch,
-  with_cistern,
+  acacia, drawn, dry_june, in_rows, march, moringa, nursery_of, outlooks, season_of, season_with,
+  tree, thirsty_acacia, thirsty_batch, with_cistern,
 }
 import ./season { Rains, YieldChange }
 import ./species { BagWater, Percent, RowLength, Target }
@@ -207,6 +208,48 @@ test "at any size, a remedy that's offered is enough" (
   all_species = [acacia(), Species { ..moringa(), target, sprouting, water }]
   expect remedies(planned(season_with(), all_species), all_species).is_empty()
     or is_remedied(season_with(), all_species)
+}
+
+fn remedies_in(nursery: Nursery) -> List<Excess> {
+  remedies(nursery.plan(nursery.planned_in else march), nursery.all_species())
+}
+
+// Enters them as she would, and returns whether the page then blames no shortfall on the water or
+// the beds, and warns of no week.
+fn does_its_job(take nursery: Nursery, found: [Excess]) -> Bool {
+  (was, week) = (copy nursery.season, nursery.planned_in else march)
+  for it in found.filter(it => it.amount > 0) {
+    if it.resource is :beds {
+      nursery.apply(:set_bed_area(was.bed_area + it.amount), week)
+      continue
+    }
+
+    steps = was.well.changes.map(step => Int(step.from)) + [it.first_week, it.last_week + 1]
+    for from in steps {
+      more = if it.first_week <= from <= it.last_week { it.amount } else { 0 }
+      litres = was.well.litres_in(from) + more
+      nursery.apply(:set_yield_change(YieldChange { from, litres }), week)
+    }
+  }
+
+  lines = outlooks(nursery).flat_map(it => it.lines)
+  lines.all(line => line.cause is none or line.cause == :too_late)
+    and excesses(nursery.plan(week), nursery.season).is_empty()
+}
+
+test "a few seedlings aren't lost to rounding, once she has found the water" {
+  nursery = each(
+    nursery_of(season_of([14, 16, 18], 218, 4828), [
+      tree("Acacia", 1800, (13, 15), (73, 59), 0.76, :medium),
+    ]),
+    nursery_of(season_of([12, 15, 18], 142, 6300, changes: [(12, 5600)]), [
+      tree("Acacia", 1500, (10, 13), (65, 70), 0.5, :small),
+      tree("Moringa", 900, (8, 15), (60, 75), 1.25, :medium),
+    ]),
+  )
+  found = remedies_in(nursery)
+  expect found.size == 1 and found[0].resource is :water and found[0].amount < 1700
+  expect does_its_job(nursery, found)
 }
 
 // The two sowings that it takes would cover 13,334 m².

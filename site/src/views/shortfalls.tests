@@ -7,8 +7,8 @@ import ../rules/samples {
 import ../rules/season { Rains, Season, Well }
 import ../rules/weeks
 import ../visits {
-  acacia_in, read_cistern, tallies, cells, choose_rain, count_first_acacia, lock_first_acacia,
-  open_with, two_species,
+  acacia_in, bags_drawn, go_to, read_cistern, tallies, cells, choose_rain, count_first_acacia,
+  lock_first_acacia, open_with, two_species,
 }
 
 with test_tabs
@@ -170,4 +170,25 @@ test "a size isn't left showing once the plan that it was for has changed" {
   tab.click("Undo")
   expect not tab.has_text(css(".remedies"), "5,300")
   expect remedies(tab)[1].starts_with("A cistern of 4,000 L")
+}
+
+const every_target = "You'll have enough seedlings, whenever the rains come"
+
+test "the remedy asks for no water, and no more beds than will do" {
+  all_species = [tree("Moringa", 600, (6, 8), (75, 100), 1, :large)]
+  tab = open_with(nursery_of(season_of([20, 24, 27], 60, 1600), all_species))
+  choose_rain(tab, "usual")
+  expect tab.texts(css("h1")) == ["At worst you'll be 75 seedlings short, with usual rains"]
+  expect remedies(tab) == ["4 m² more of shaded beds"]
+  go_to(tab, "Rains, beds & well")
+  tab.type("Square metres of beds", "64")
+  tab.press("enter")
+  go_to(tab, "Plan")
+  expect tab.texts(css("h1")) == [every_target]
+}
+
+test "a well that's just enough for the plan with plenty meets every target" {
+  season = season_of([14, 16, 18], 218, 4828, changes: [(4, 6354), (17, 4828)])
+  tab = open_with(nursery_of(season, [tree("Acacia", 1800, (13, 15), (73, 59), 0.76, :medium)]))
+  expect tab.texts(css("h1")) == [every_target] and bags_drawn(tab) == ["4,180", "4,180"]
 }

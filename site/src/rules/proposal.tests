@@ -1,5 +1,5 @@
 import ./batch { Batch }
-import ./nursery { Nursery }
+import ./nursery { Nursery, Sowing }
 import ./options { options_for }
 import ./outlook { Cause }
 import ./samples {
@@ -250,6 +250,30 @@ test "a few seedlings aren't lost to rounding, once she has found the water" {
   found = remedies_in(nursery)
   expect found.size == 1 and found[0].resource is :water and found[0].amount < 1700
   expect does_its_job(nursery, found)
+}
+
+// What she has sown may be more than the nursery can carry.
+test "a shortage has a remedy that does its job, and wouldn't with a part left out or cut" (
+  seed: u32,
+  sown: u16?,
+  weeks_on: Pick,
+) {
+  var nursery = drawn(seed)
+  if sown is some(bags) {
+    nursery.apply(:lock(Sowing { species_id: 1, week: march, bags: bags % 5000 + 1 }, none), march)
+  }
+
+  if weeks_on > 0 { nursery.replan(march + weeks_on) }
+  if does_its_job(nursery, []) { return }
+  found = remedies_in(nursery)
+  expect does_its_job(nursery, found)
+  for at, remedy in found {
+    for amount in [0, remedy.amount - remedy.amount.ceil_div(10)] {
+      var less = copy found
+      less[at].amount = amount
+      expect not does_its_job(nursery, less)
+    }
+  }
 }
 
 // The two sowings that it takes would cover 13,334 m².

@@ -14,20 +14,17 @@ import ./weeks { Week }
 pub fn sow_targets(edit plan: Plan, all_species: [Species]) {
   require plan.proposed.is_empty()
 
-  // Near a limit, the planner may split a sowing, and have no room for both halves' last rows. A
-  // remedy is measured by the plan for plenty, so that plan has to be found wherever it fits.
-  if all_species.any(it => it.has_rows()) {
-    var unlimited = Plan(plenty(plan.season), plan.this_week, plan.locked)
-    planner.fill(edit unlimited, all_species.map(target_of))
-    var trial = copy plan
-    for it in unlimited.proposed { trial.propose(it.species, it.week, it.bags) }
-    if meets_targets(trial, all_species) {
-      plan = trial
-      return
-    }
+  // Near a limit, the planner may split a sowing, and have no room to round up both halves. A
+  // remedy starts from the plan for plenty, so that plan has to be found wherever it fits.
+  var unlimited = Plan(plenty(plan.season), plan.this_week, plan.locked)
+  planner.fill(edit unlimited, all_species.map(target_of))
+  var trial = copy plan
+  for it in unlimited.proposed { trial.propose(it.species, it.week, it.bags) }
+  if meets_targets(trial, all_species) {
+    plan = trial
+  } else {
+    planner.fill(edit plan, all_species.map(target_of))
   }
-
-  planner.fill(edit plan, all_species.map(target_of))
 }
 
 // Uses any room that's left for the targets, and gives up no seedling that the plan already has.

@@ -172,12 +172,79 @@ fn excess_of(resource: Resource, plan: Plan, season: Season) -> Excess? {
   }
 }
 
-// Returns extra water and beds that would meet every target that there's still time for. It comes
-// from planning with the most that she could enter, so a little less might do. If even that isn't
-// enough, there's no remedy to offer.
+// Returns extra water and beds that would meet every target that there's still time for. It starts
+// from what the plan for plenty needs, and cuts that for as long as the planner can do with less.
+// If even the most that she could enter isn't enough, there's no remedy to offer.
 pub fn remedies(plan: Plan, all_species: [Species]) -> List<Excess> {
+  claim result.is_empty() or does_job(result, plan, all_species)
+  claim every at in 0..result.size { is_needed(result, at, plan, all_species) }
+
   unlimited = meeting_targets(plenty(plan.season), plan, all_species) else return []
-  excesses(unlimited, plan.season)
+  var found = excesses(unlimited, plan.season)
+  if does_job([], plan, all_species) or not does_job(found, plan, all_species) { return [] }
+
+  // Less of one can change how much of the other will do, so each cut starts the checks again.
+  while lesser(found, plan, all_species) is some(less) { found = less }
+
+  found
+}
+
+// It wouldn't do its job with this part left out, or cut by a tenth.
+spec fn is_needed(found: [Excess], at: Size, plan: Plan, all_species: [Species]) -> Bool {
+  amount = found[at].amount
+  not does_job(with_amount(found, at, 0), plan, all_species)
+    and not does_job(with_amount(found, at, amount - amount.ceil_div(10)), plan, all_species)
+}
+
+// Returns a smaller remedy that does the job too, if it finds one.
+fn lesser(found: [Excess], plan: Plan, all_species: [Species]) -> List<Excess>? {
+  for at in 0..found.size {
+    rest = with_amount(found, at, 0)
+    if does_job(rest, plan, all_species) { return rest }
+  }
+
+  for at, it in found {
+    var too_little = 0, enough = it.amount - it.amount.ceil_div(10)
+    if not does_job(with_amount(found, at, enough), plan, all_species) { continue }
+    while enough - too_little > max(1, enough / 50) {
+      middle = (too_little + enough) / 2
+      if does_job(with_amount(found, at, middle), plan, all_species) {
+        enough = middle
+      } else {
+        too_little = middle
+      }
+    }
+
+    return with_amount(found, at, enough)
+  }
+
+  none
+}
+
+// An amount of 0 leaves that part out.
+fn with_amount(found: [Excess], at: Size, amount: Int) -> List<Excess> {
+  var changed: List<Excess> = copy found
+  if amount > 0 { changed[at].amount = amount } else { _ = changed.remove(at) }
+  changed
+}
+
+// Returns whether the page would meet its targets, and warn of no week, once she had entered these.
+fn does_job(found: [Excess], plan: Plan, all_species: [Species]) -> Bool {
+  // With nothing to enter, it wouldn't replan.
+  if found.is_empty() {
+    return meets_targets(plan, all_species) and excesses(plan, plan.season).is_empty()
+  }
+
+  var entered = copy plan.season
+  for it in found {
+    match it.resource {
+      :water => entered.well = entered.well.raised(it.amount, it.first_week, it.last_week)
+      :beds => entered.bed_area = min(entered.bed_area + it.amount, season.max_bed_area)
+    }
+  }
+
+  meeting_targets(entered, plan, all_species) is some(other)
+    and excesses(other, other.season).is_empty()
 }
 
 // Replans for another season. Returns none if that misses a target that there's still time for.

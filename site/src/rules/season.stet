@@ -90,6 +90,17 @@ pub fn Well.remove_change(edit self, from: Int) {
   @changes.retain(change => change.from != from)
 }
 
+// Returns the well with more litres in each of these weeks, up to the most that can be entered.
+pub fn Well.raised(self, more: Int, first_week: Week, last_week: Week) -> Well {
+  var well = copy self
+  for from in @changes.map(it => Int(it.from)) + [first_week, last_week + 1] {
+    extra = if first_week <= from <= last_week { more } else { 0 }
+    well.set_change(YieldChange { from, litres: min(@litres_in(from) + extra, max_yield) })
+  }
+
+  well
+}
+
 pub data Season { rains: Rains, bed_area: BedArea, well: Well, cistern: Cistern = Cistern() }
 pub Season is Json
 

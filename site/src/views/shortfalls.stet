@@ -75,21 +75,35 @@ fn explain(cause: Cause, species: Species, rain: Rain) -> Text {
   }
 }
 
+// Each amount is tried on the planner, which takes seconds in a large nursery.
 view Remedies() {
-  live remedies = proposal.remedies(store.plan, store.all_species)
+  var found: List<Excess>? = none
 
-  if not @remedies.is_empty() {
+  task search {
+    restart on store.plan, store.all_species
+
+    @found = none
+    (plan, all_species) = (copy store.plan, copy store.all_species)
+    answer = await worker.run(() => proposal.remedies(plan, all_species))
+
+    // A worker can't be loaded if the network has gone since the page was opened.
+    @found = answer else proposal.remedies(plan, all_species)
+  }
+
+  if @found is none {
+    <p class="remedies muted">"Working out what would meet every target…"</p>
+  } else if @found is some(remedies) and not remedies.is_empty() {
     <div class="remedies">
       <b>"To meet every target that there's still time for, whenever the rains come, find:"</b>
       <ul>
-        for remedy in @remedies { <li>{describe(remedy)}</li> }
+        for remedy in remedies { <li>{describe(remedy)}</li> }
       </ul>
-      if @remedies.any(it => it.resource is :water) { <CisternInstead remedies={@remedies}/> }
+      if remedies.any(it => it.resource is :water) { <CisternInstead remedies={remedies}/> }
     </div>
   }
 }
 
-// The search replans about ten times, which takes seconds in a large nursery.
+// This search replans about ten times more.
 view CisternInstead(remedies: List<Excess>) {
   var is_searching = true
   var size: Volume? = none
@@ -100,8 +114,6 @@ view CisternInstead(remedies: List<Excess>) {
     @is_searching = true
     (plan, all_species, asked) = (copy store.plan, copy store.all_species, copy remedies)
     found = await worker.run(() => proposal.size_instead(plan, all_species, asked))
-
-    // A worker can't be loaded if the network has gone since the page was opened.
     @size = found else proposal.size_instead(plan, all_species, asked)
     @is_searching = false
   }

@@ -80,13 +80,15 @@ test "a weak well is blamed, with the water that would be enough" {
   tab = open_with(two_species(litres: 1000))
   choose_rain(tab, "late")
   expect tab.has_text(css(".shortfalls"), "The well can't water any more.")
+  expect tab.is_visible("Working out what would meet every target…")
+  wait(1s)
   expect tab.texts(css(".remedies li")) == ["600 L more a week, in the weeks of Apr 26 to Jul 5"]
 }
 
 test "small beds are blamed, with the room that would be enough" {
   tab = open_with(two_species(bed_area: 10))
   expect tab.has_text(css(".shortfalls"), "The beds can't hold any more.")
-  expect tab.texts(css(".remedies li")) == ["18 m² more of shaded beds"]
+  expect remedies(tab) == ["18 m² more of shaded beds"]
 }
 
 // The rains come in this week or the next two, so it's too late to sow. No two figures are alike,
@@ -125,7 +127,7 @@ test "where substitutes cover part of a shortfall, each figure is the right one"
   expect standings[6..] == ["110 60 spare, 60 lent", "0 50 short", "0 50 short"]
 }
 
-// A cistern's size is worked out in the background.
+// A remedy and a cistern's size are worked out in the background.
 fn remedies(tab: BrowserTab) -> List<Text> {
   wait(1s)
   tab.texts(css(".remedies li, .remedies p"))
@@ -170,6 +172,19 @@ test "a size isn't left showing once the plan that it was for has changed" {
   tab.click("Undo")
   expect not tab.has_text(css(".remedies"), "5,300")
   expect remedies(tab)[1].starts_with("A cistern of 4,000 L")
+}
+
+test "a remedy isn't left showing once the plan that it was for has changed" {
+  tab = open_with(two_species(bed_area: 10))
+  expect remedies(tab) == ["18 m² more of shaded beds"]
+  go_to(tab, "Rains, beds & well")
+  tab.type("Square metres of beds", "11")
+  tab.press("enter")
+  go_to(tab, "Plan")
+  expect remedies(tab) == ["17 m² more of shaded beds"]
+  tab.click("Undo")
+  expect not tab.has_text(css(".remedies"), "17")
+  expect remedies(tab) == ["18 m² more of shaded beds"]
 }
 
 const every_target = "You'll have enough seedlings, whenever the rains come"

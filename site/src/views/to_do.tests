@@ -1,7 +1,7 @@
 import test_tabs { BrowserTab, css, wait }
 import ../rules/batch { Clearing, Count }
 import ../rules/nursery { Sowing }
-import ../rules/samples { dry_june, march, save_ahead, with_cistern }
+import ../rules/samples { acacia, dry_june, march, nursery_of, save_ahead, season_of, with_cistern }
 import ../rules/season { Rains, Yield, YieldChange }
 import ../rules/weeks
 import ../visits {
@@ -34,6 +34,33 @@ test "a batch that has spoiled is to be cleared away" {
   expect not titles(tab).has("Clear away 1,000 bags of Acacia")
   wait(24h * 7)
   expect titles(tab).has("Clear away 1,000 bags of Acacia")
+}
+
+// Two batches of 1,000 bags are locked, for March 1 and April 12. The first is too old from
+// July 12.
+fn with_spoiled_batch(count: Count?, weeks_on: Int) -> BrowserTab {
+  var nursery = nursery_of(season_of([14, 17, 21], 100, 5000), [acacia()])
+  nursery.apply(:lock(Sowing { species_id: 1, week: march, bags: 1000, count }, none), march + 3)
+  nursery.apply(:lock(Sowing { species_id: 1, week: march + 6, bags: 1000 }, none), march + 6)
+  come_back(open_with(nursery), weeks_on)
+}
+
+fn jobs_to_clear(tab: BrowserTab) -> List<Text> {
+  details = tab.texts(css(".to-do li small"))
+  jobs = List.filled_by(details.size, at => "{titles(tab)[at]}: {details[at]}")
+  jobs.filter(job => job.starts_with("Clear away"))
+}
+
+test "the job to clear a batch away says when it was sown, and why" {
+  tab = with_spoiled_batch(each(none, Count { sprouted: 0 }), each(19, 20))
+  expect jobs_to_clear(tab) == [
+    "Clear away 1,000 bags of Acacia: Sown in the week of Mar 1. It's too old, so the plan gives it no water or room",
+  ]
+}
+
+test "a batch whose bags have all been cleared isn't to be cleared away" {
+  tab = with_spoiled_batch(Count { sprouted: 0, cleared_in: march + 3 }, each(19, 20))
+  expect jobs_to_clear(tab) == []
 }
 
 test "only what's still in the beds is to be cleared away" {

@@ -51,6 +51,9 @@ pub fn due(listings: [Listing], plan: Plan) -> List<Job> {
     is_in_beds(job, plan.this_week, plan.season.rains.week(:late))
   }
 
+  // Nor is one about a batch that has no bags left.
+  claim every job in result { job.bags > 0 }
+
   // Every batch that's due a count after a dry week has that job, with a reason that's true.
   claim every listing in listings {
     every week: Int {

@@ -63,6 +63,18 @@ test "a batch whose bags have all been cleared isn't to be cleared away" {
   expect jobs_to_clear(tab) == []
 }
 
+// The batches differ only in their weeks, and are of every age that has a job or none.
+test "every job says which batch it's about" {
+  var nursery = two_species(litres: each(1000, 100_000), bed_area: 1000)
+  for age in 0..=22 {
+    nursery.apply(:lock(Sowing { species_id: 1, week: march - age, bags: 1000 }, none), march)
+  }
+
+  tab = open_with(nursery)
+  jobs = tab.texts(css(".to-do li div"))
+  expect jobs.size >= 18 and Set.of(jobs).size == jobs.size
+}
+
 test "only what's still in the beds is to be cleared away" {
   var nursery = two_species()
   count = each(

@@ -97,6 +97,7 @@ fn last_dry_week(plan: Plan) -> Int? {
 fn job_for(listing: Listing, plan: Plan, next_sowing: Int?, last_dry: Int?) -> Job? {
   (batch, this_week, late_week) = (listing.batch, plan.this_week, plan.season.rains.week(:late))
   bags = bags_left(batch, this_week)
+  if bags == 0 { return none }
   if this_week > late_week {
     if batch.stage(late_week) is :ready { return none }
   } else if last_dry is some(dry_week) and is_in_doubt(listing, dry_week, this_week) {

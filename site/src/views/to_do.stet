@@ -63,7 +63,7 @@ view JobItem(job: Job) {
         <Icon name={icons.trash_2}/>
         <Caption
           title="Clear away {@bags}"
-          detail="It's too old, so the plan gives it no water or room"
+          detail="{@sown_in}. It's too old, so the plan gives it no water or room"
         />
       }
     }

@@ -1,5 +1,7 @@
 # Reviews
 
+The six bugs below have since been fixed, and "Clear away" now says which batch. The other gaps stand.
+
 ## January 8, 2027, a second look (67b5714)
 
 This review looked where the one below didn't, and found three more bugs. Each was seen on the released page in Chromium. That review's three are still open. Every case starts on Monday, March 1, 2027, with no cistern, nothing locked and one bag to a row, unless it says otherwise.

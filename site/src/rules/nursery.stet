@@ -2,7 +2,7 @@
 import json { Json }
 import ./batch { Bags, Batch, Count }
 import ./cistern { Reading, is_recorded }
-import ./outlook { Outlook }
+import ./outlook { Outlook, have_same_batches }
 import ./plan { Plan, all_fit, fits_once_locked, is_crowded_out, is_to_sow }
 import ./proposal
 import ./season { BedArea, Rain, Rains, Season, Well, Yield, YieldChange }
@@ -179,11 +179,27 @@ pub fn Nursery.overdue(self, this_week: Int) -> List<Batch> {
 pub fn Nursery.replan(edit self, this_week: Int) {
   claim identical(self, Nursery { ..old self, proposals: @proposals, planned_in: this_week })
 
+  // If no proposal's week has gone by unlocked, none of the rains has more missing than before.
+  claim if old @planned_in is some(earlier) and (old self).is_followed(earlier, this_week) {
+    every rain: Rain {
+      Outlook.of(@plan(this_week), @all_species(), rain).missing()
+        <= Outlook.of((old self).plan(earlier), @all_species(), rain).missing()
+    }
+  }
+
   if @planned_in is some(earlier) and earlier < this_week {
     @replan_without_loss(@plan(earlier), this_week)
   } else {
     @plan_afresh(this_week)
   }
+}
+
+// No saved proposal falls between the two weeks, and they all fit, unless a file was edited.
+spec fn Nursery.is_followed(self, earlier: Int, this_week: Int) -> Bool {
+  saved = upcoming(@proposals, @species, earlier)
+  earlier < this_week
+    and saved == upcoming(@proposals, @species, this_week)
+    and all_fit(@season, batches_of(@sown.values(), @species), saved)
 }
 
 fn Nursery.plan_afresh(edit self, this_week: Int) {
@@ -199,6 +215,7 @@ fn Nursery.plan_afresh(edit self, this_week: Int) {
 fn Nursery.replan_without_loss(edit self, shown: Plan, this_week: Int) {
   claim identical(self, Nursery { ..old self, proposals: @proposals, planned_in: this_week })
   claim if (old self).lives_up_to(shown, this_week) { @lives_up_to(shown, this_week) }
+  claim if have_same_batches((old self).plan(this_week), shown) { @lives_up_to(shown, this_week) }
 
   kept = Nursery { ..self, planned_in: this_week }
   @plan_afresh(this_week)
@@ -212,11 +229,10 @@ fn Nursery.replan_without_loss(edit self, shown: Plan, this_week: Int) {
 
 // Returns whether none of the rains would leave her shorter, with substitutes or without.
 fn Nursery.lives_up_to(self, shown: Plan, this_week: Int) -> Bool {
+  claim if have_same_batches(@plan(this_week), shown) { result }
+
   (plan, all_species) = (@plan(this_week), @all_species())
-  Rain.all.all(rain => {
-    (now, was) = (Outlook.of(plan, all_species, rain), Outlook.of(shown, all_species, rain))
-    now.missing() <= was.missing() and now.short() <= was.short()
-  })
+  Rain.all.all(rain => outlook.is_no_worse(plan, shown, all_species, rain))
 }
 
 // Saves a plan for the species' own targets, with extra substitutes if she has asked for those.

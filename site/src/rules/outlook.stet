@@ -81,6 +81,12 @@ pub fn Outlook.of(plan: Plan, all_species: [Species], rain: Rain) -> Outlook {
     every line in result.lines { promised(result.lines, line.balance.species.id) == line.lent }
   }
 
+  // What each borrows depends on nothing but what's ready.
+  claim every at, line in result.lines {
+    borrowed(line)
+      == substitutes.all_taken(substitutes.share_out(balances_of(plan, all_species, rain)), at)
+  }
+
   balances = balances_of(plan, all_species, rain)
   transfers = substitutes.share_out(balances)
 
@@ -88,6 +94,7 @@ pub fn Outlook.of(plan: Plan, all_species: [Species], rain: Rain) -> Outlook {
   for at, balance in balances {
     invariant lines.size == at and every i, line in lines { line.balance == balances[i] }
     invariant every line in lines { borrowed(line) <= lacking(line) }
+    invariant every i, line in lines { borrowed(line) == substitutes.all_taken(transfers, i) }
     invariant every line in lines { has_only_accepted(line, all_species) }
     invariant if have_distinct_ids(all_species) {
       every giver, species in all_species {
@@ -117,6 +124,33 @@ pub fn Outlook.of(plan: Plan, all_species: [Species], rain: Rain) -> Outlook {
 
 pub fn balances_of(plan: Plan, all_species: [Species], rain: Rain) -> List<Balance> {
   all_species.map(species => Balance { species, ready: plan.ready(species.id, rain) })
+}
+
+// Returns whether these rains find no more short, and no more missing, than under the `shown` plan.
+pub fn is_no_worse(plan: Plan, shown: Plan, all_species: [Species], rain: Rain) -> Bool {
+  claim if result {
+    Outlook.of(plan, all_species, rain).missing() <= Outlook.of(shown, all_species, rain).missing()
+      and Outlook.of(plan, all_species, rain).short()
+        <= Outlook.of(shown, all_species, rain).short()
+  }
+
+  // The week in which they're looked at makes no difference.
+  claim if have_same_batches(plan, shown) { result }
+
+  (now, was) = (Outlook.of(plan, all_species, rain), Outlook.of(shown, all_species, rain))
+  prove if have_same_batches(plan, shown) {
+    balances_of(plan, all_species, rain) == balances_of(shown, all_species, rain)
+  }
+
+  prove if have_same_batches(plan, shown) { now.lines.map(lacking) == was.lines.map(lacking) }
+  prove if have_same_batches(plan, shown) { now.lines.map(borrowed) == was.lines.map(borrowed) }
+  now.missing() <= was.missing() and now.short() <= was.short()
+}
+
+pub spec fn have_same_batches(one: Plan, other: Plan) -> Bool {
+  identical(one.season, other.season)
+    and one.locked == other.locked
+    and one.proposed == other.proposed
 }
 
 // What one species gives to those that are listed before position `end`.

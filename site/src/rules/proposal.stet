@@ -184,9 +184,11 @@ pub fn remedies(plan: Plan, all_species: [Species]) -> List<Excess> {
   if does_job([], plan, all_species) or not does_job(found, plan, all_species) { return [] }
 
   // Less of one can change how much of the other will do, so each cut starts the checks again.
-  while lesser(found, plan, all_species) is some(less) { found = less }
+  loop {
+    invariant does_job(found, plan, all_species)
 
-  found
+    found = lesser(found, plan, all_species) else return found
+  }
 }
 
 // It wouldn't do its job with this part left out, or cut by a tenth.
@@ -198,6 +200,12 @@ spec fn is_needed(found: [Excess], at: Size, plan: Plan, all_species: [Species])
 
 // Returns a smaller remedy that does the job too, if it finds one.
 fn lesser(found: [Excess], plan: Plan, all_species: [Species]) -> List<Excess>? {
+  claim if result is some(less) {
+    does_job(less, plan, all_species)
+  } else {
+    every at in 0..found.size { is_needed(found, at, plan, all_species) }
+  }
+
   for at in 0..found.size {
     rest = with_amount(found, at, 0)
     if does_job(rest, plan, all_species) { return rest }
@@ -207,6 +215,8 @@ fn lesser(found: [Excess], plan: Plan, all_species: [Species]) -> List<Excess>? 
     var too_little = 0, enough = it.amount - it.amount.ceil_div(10)
     if not does_job(with_amount(found, at, enough), plan, all_species) { continue }
     while enough - too_little > max(1, enough / 50) {
+      invariant does_job(with_amount(found, at, enough), plan, all_species)
+
       middle = (too_little + enough) / 2
       if does_job(with_amount(found, at, middle), plan, all_species) {
         enough = middle

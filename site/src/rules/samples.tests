@@ -128,7 +128,11 @@ pub fn tree(
 }
 
 // The species are numbered from 1, in this order.
-pub fn nursery_of(season: Season, all_species: [Species], sows_substitutes: Bool = false) -> Nursery {
+pub fn nursery_of(
+  season: Season,
+  all_species: [Species],
+  sows_substitutes: Bool = false,
+) -> Nursery {
   var nursery = Nursery(season)
   for species in all_species { nursery.apply(:add_species(species), march) }
 

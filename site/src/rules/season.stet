@@ -92,6 +92,12 @@ pub fn Well.remove_change(edit self, from: Int) {
 
 // Returns the well with more litres in each of these weeks, up to the most that can be entered.
 pub fn Well.raised(self, more: Int, first_week: Week, last_week: Week) -> Well {
+  require first_week <= last_week
+  tested claim every week: Int {
+    result.litres_in(week)
+      == min(@litres_in(week) + if first_week <= week <= last_week { more } else { 0 }, max_yield)
+  }
+
   var well = copy self
   for from in @changes.map(it => Int(it.from)) + [first_week, last_week + 1] {
     extra = if first_week <= from <= last_week { more } else { 0 }

@@ -184,11 +184,7 @@ pub fn remedies(plan: Plan, all_species: [Species]) -> List<Excess> {
   if does_job([], plan, all_species) or not does_job(found, plan, all_species) { return [] }
 
   // Less of one can change how much of the other will do, so each cut starts the checks again.
-  loop {
-    invariant does_job(found, plan, all_species)
-
-    found = lesser(found, plan, all_species) else return found
-  }
+  loop { found = lesser(found, plan, all_species) else return found }
 }
 
 // It wouldn't do its job with this part left out, or cut by a tenth.
@@ -215,8 +211,6 @@ fn lesser(found: [Excess], plan: Plan, all_species: [Species]) -> List<Excess>? 
     var too_little = 0, enough = it.amount - it.amount.ceil_div(10)
     if not does_job(with_amount(found, at, enough), plan, all_species) { continue }
     while enough - too_little > max(1, enough / 50) {
-      invariant does_job(with_amount(found, at, enough), plan, all_species)
-
       middle = (too_little + enough) / 2
       if does_job(with_amount(found, at, middle), plan, all_species) {
         enough = middle

@@ -5,6 +5,7 @@ import ./rules/batch { Count }
 import ./rules/cistern { Reading }
 import ./rules/nursery { Change, Nursery, Sowing }
 import ./rules/samples { drawn, in_rows, march, missing, nursery_of, outlooks, season_of, tree }
+import ./rules/species { Species }
 import ./visits { come_back, open_with, two_species }
 
 const enough = "With substitutes, you'll have enough whenever the rains come"
@@ -56,6 +57,12 @@ fn good_news(nursery: Nursery, week: Int, edit rng: random.Rng) -> List<Change> 
     }
 
     changes.push(:amend(id, seen, Sowing { ..seen, count }))
+  }
+
+  if rng.chance(0.1) { changes.push(:forget_overdue) }
+  if rng.chance(0.2) {
+    seen = copy nursery.species[1]
+    changes.push(:edit_species(seen, Species { ..seen, substitutes: seen.substitutes.reversed() }))
   }
 
   now = plan.this_weeks_water()

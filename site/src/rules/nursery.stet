@@ -451,13 +451,17 @@ pub fn Nursery.apply(edit self, change: Change, this_week: Int) {
 // Returns whether a change only reports how the plan is going, and alters nothing that it went by.
 fn Nursery.is_progress(self, change: Change, this_week: Int) -> Bool {
   match change {
-    :lock(sowing, some(seen)) | :amend(_, seen, sowing) => Sowing { ..sowing, count: none }
-      == Sowing { ..seen, count: none }
+    :lock(sowing, some(seen)) | :amend(_, seen, sowing) => {
+      Sowing { ..sowing, count: none } == Sowing { ..seen, count: none }
+    }
     :read_cistern(reading) => {
       expected = @plan(this_week).this_weeks_water()
       reading == Reading { ..expected.reading, week: reading.week, level: expected.level }
     }
-    :edit_species(seen, species) => species == seen
+    :edit_species(seen, species) => {
+      Species { ..species, substitutes: seen.substitutes } == seen
+        and species.substitutes.sorted() == seen.substitutes.sorted()
+    }
     :forget_overdue => true
     else => false
   }

@@ -92,7 +92,7 @@ pub fn Well.remove_change(edit self, from: Int) {
 
 // Returns the well with more litres in each of these weeks, up to the most that can be entered.
 pub fn Well.raised(self, more: Int, first_week: Week, last_week: Week) -> Well {
-  require first_week <= last_week
+  require more >= 0 and first_week <= last_week
   tested claim every week: Int {
     result.litres_in(week)
       == min(@litres_in(week) + if first_week <= week <= last_week { more } else { 0 }, max_yield)

@@ -6,8 +6,8 @@ import ./rules/samples { acacia, dry_june, in_rows, march, moringa, season_with 
 import ./rules/season { Season }
 import ./rules/species { Species }
 import ./visits {
-  bags_drawn, bags_proposed, cells, come_back, count_first_acacia, go_to, lock_first_acacia,
-  needs_in, open_with, row_of, set_row,
+  bags_drawn, bags_proposed, cells, come_back, count_first_acacia, go_to, job_titles,
+  lock_first_acacia, needs_in, open_with, row_of, set_row,
 }
 
 with test_tabs
@@ -23,8 +23,6 @@ fn open_in_rows(season: Season = close_rains(), others: [Species] = []) -> Brows
 
   open_with(nursery)
 }
-
-fn jobs(tab: BrowserTab) -> List<Text> { tab.texts(css(".to-do li span")) }
 
 // Returns how each species stands under each of the rains.
 fn standings(tab: BrowserTab) -> List<Text> { tab.texts(css(".standing")) }
@@ -47,7 +45,7 @@ fn lock_as(tab: BrowserTab, bags: Str) {
 
 test "the bags that fill the last row count in every figure" {
   tab = open_in_rows()
-  expect jobs(tab) == ["Sow 1,020 bags of Acacia, in 34 rows of 30"]
+  expect job_titles(tab) == ["Sow 1,020 bags of Acacia, in 34 rows of 30"]
   expect bags_listed(tab) == ["1,020 34 rows of 30"] and bags_proposed(tab) == ["1,020 bags"]
   expect standings(tab) == for_each_rain("612 12 spare")
   expect needs_in(tab, "Mar 1") == ["510 L", "10.2 m²"]
@@ -61,7 +59,7 @@ test "a new row's length replans, and rows of one bag aren't mentioned" {
     ("1", "Sow 1,000 bags of Acacia", "1,000"),
   )
   set_row(tab, "Acacia", length)
-  expect jobs(tab) == [job] and bags_listed(tab) == [listed]
+  expect job_titles(tab) == [job] and bags_listed(tab) == [listed]
 }
 
 test "the rows are on paper too" {
@@ -97,7 +95,8 @@ test "a top-up after a count is a whole row" {
   lock_first_acacia(tab)
   tab = come_back(tab, 3)
   count_first_acacia(tab, "790")
-  expect jobs(tab) == ["Sow 30 bags of Acacia, in 1 row of 30"] and tab.is_visible("This week")
+  expect job_titles(tab) == ["Sow 30 bags of Acacia, in 1 row of 30"]
+    and tab.is_visible("This week")
   expect bags_listed(tab) == ["1,020", "30 1 row of 30"]
   expect standings(tab) == ["592 8 short", "610 10 spare", "610 10 spare"]
 }
@@ -113,7 +112,8 @@ test "she can lock any number of bags, and a new row's length leaves them alone"
 test "locking too few bags brings a row for the rest" {
   tab = open_in_rows()
   lock_as(tab, "990")
-  expect jobs(tab) == ["Sow 30 bags of Acacia, in 1 row of 30"] and tab.is_visible("This week")
+  expect job_titles(tab) == ["Sow 30 bags of Acacia, in 1 row of 30"]
+    and tab.is_visible("This week")
   expect standings(tab) == for_each_rain("612 12 spare")
 }
 
@@ -147,7 +147,8 @@ test "the last row's seedlings can stand in, and extra substitutes are whole row
   tab = open_in_rows(others: [baobab])
   expect tab.texts(css(".swap")) == ["Plant 12 spare Acacia instead."]
   tab.click("Sow extra substitutes if there's room")
-  expect jobs(tab) == ["Sow 1,170 bags of Acacia, in 39 rows of 30"] and tab.is_visible("This week")
+  expect job_titles(tab) == ["Sow 1,170 bags of Acacia, in 39 rows of 30"]
+    and tab.is_visible("This week")
   expect standings(tab)[..3] == for_each_rain("702 102 spare, 100 lent")
 }
 

@@ -63,6 +63,14 @@ pub fn come_back(tab: BrowserTab, weeks_on: Int) -> BrowserTab {
 // Returns how many seedlings the cards say are ready, for early, usual and late rains.
 pub fn tallies(tab: BrowserTab) -> List<Text> { tab.texts(css(".tally b")) }
 
+pub fn job_titles(tab: BrowserTab) -> List<Text> { tab.texts(css(".to-do li span")) }
+
+// A remedy and a cistern's size are worked out in the background.
+pub fn remedies(tab: BrowserTab) -> List<Text> {
+  wait(1s)
+  tab.texts(css(".remedies li, .remedies p"))
+}
+
 pub fn choose_rain(tab: BrowserTab, name: Str) { tab.click(css(".rain-card[data-rain={name}]")) }
 
 // Returns the bags in each of the chart's batches, in order of sowing.
@@ -134,6 +142,19 @@ pub fn read_cistern(tab: BrowserTab, size: Str? = none, loss: Str? = none, level
   if level is some(text) { tab.type(cistern_level(), text) }
   tab.click("Save the reading")
   go_to(tab, "Plan")
+}
+
+// Fills in a field that saves itself.
+pub fn enter(tab: BrowserTab, field: Str, text: Str) {
+  tab.type(role(:field, field), text)
+  tab.press("enter")
+}
+
+pub fn open_backup(tab: BrowserTab, text: Str) {
+  tab.click("Nursery")
+  tab.click("Open a backup…")
+  tab.add_file("backup.json", "application/json", text.bytes)
+  tab.drop_files(css(".drop-zone"), ["backup.json"])
 }
 
 pub fn go_to(tab: BrowserTab, section: Str) { tab.click(role(:tab, section)) }

@@ -1,17 +1,11 @@
 import test_tabs { BrowserTab, css, open_tab }
 import ../visits {
   bags_drawn, bags_proposed, cells, come_back, count_first_acacia, go_to, lock_first_acacia,
-  needs_in, open_with, read_cistern, row_of, small, switch_acacia, tallies, two_species,
+  needs_in, open_backup, open_with, read_cistern, row_of, small, switch_acacia, tallies,
+  two_species,
 }
 
 with test_tabs
-
-fn open_backup(tab: BrowserTab, text: Str) {
-  tab.click("Nursery")
-  tab.click("Open a backup…")
-  tab.add_file("backup.json", "application/json", text.bytes)
-  tab.drop_files(css(".drop-zone"), ["backup.json"])
-}
 
 test "a first visit has the example, until she starts her own" {
   tab = open_tab("/")

@@ -1,7 +1,7 @@
 import test_tabs { BrowserTab, css, open_tab, role }
 import ../rules/nursery { Sowing }
 import ../rules/samples { march }
-import ../visits { bags_drawn, go_to, lock_first_acacia, open_with, tallies, two_species }
+import ../visits { bags_drawn, enter, go_to, lock_first_acacia, open_with, tallies, two_species }
 
 with test_tabs
 
@@ -9,11 +9,6 @@ fn open_settings() -> BrowserTab {
   tab = open_with(two_species())
   go_to(tab, "Rains, beds & well")
   tab
-}
-
-fn enter(tab: BrowserTab, field: Str, text: Str) {
-  tab.type(role(:field, field), text)
-  tab.press("enter")
 }
 
 test "rain dates are held back until all three are in order" {

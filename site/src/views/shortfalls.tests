@@ -7,8 +7,8 @@ import ../rules/samples {
 import ../rules/season { Rains, Season, Well }
 import ../rules/weeks
 import ../visits {
-  acacia_in, bags_drawn, go_to, read_cistern, tallies, cells, choose_rain, count_first_acacia,
-  lock_first_acacia, open_with, two_species,
+  acacia_in, bags_drawn, cells, choose_rain, count_first_acacia, go_to, lock_first_acacia,
+  open_with, read_cistern, remedies, tallies, two_species,
 }
 
 with test_tabs
@@ -125,12 +125,6 @@ test "where substitutes cover part of a shortfall, each figure is the right one"
   expect standings[3..6]
     == ["180 80 spare, 80 lent", "180 80 spare, 30 lent", "180 80 spare, 30 lent"]
   expect standings[6..] == ["110 60 spare, 60 lent", "0 50 short", "0 50 short"]
-}
-
-// A remedy and a cistern's size are worked out in the background.
-fn remedies(tab: BrowserTab) -> List<Text> {
-  wait(1s)
-  tab.texts(css(".remedies li, .remedies p"))
 }
 
 test "a cistern is offered beside the litres, and meets the target" {

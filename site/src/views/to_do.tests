@@ -5,35 +5,33 @@ import ../rules/samples { acacia, dry_june, march, nursery_of, save_ahead, seaso
 import ../rules/season { Rains, Yield, YieldChange }
 import ../rules/weeks
 import ../visits {
-  acacia_in, cistern_level, read_cistern, come_back, count_first_acacia, go_to, half_sown, medium,
-  open_with, tallies, two_species,
+  acacia_in, cistern_level, come_back, count_first_acacia, go_to, half_sown, job_titles, medium,
+  open_with, read_cistern, tallies, two_species,
 }
 
 with test_tabs
 
-fn titles(tab: BrowserTab) -> List<Text> { tab.texts(css(".to-do li span")) }
-
 test "a batch is to be sown, then counted, and the next sowing is announced" {
   set_time_limit(120s)
   tab = open_with(two_species())
-  expect titles(tab) == ["Sow 1,000 bags of Acacia"] and tab.is_visible("This week")
+  expect job_titles(tab) == ["Sow 1,000 bags of Acacia"] and tab.is_visible("This week")
   tab.click("Lock Acacia of Mar 1")
   tab.click("Lock batch")
   wait(24h * 14)
   expect tab.texts(css(".to-do li small")) == ["Not until the week of Apr 12"]
   wait(24h * 7)
-  expect titles(tab) == ["Count sprouts in 1,000 bags of Acacia", "Sow 1,000 bags of Acacia"]
+  expect job_titles(tab) == ["Count sprouts in 1,000 bags of Acacia", "Sow 1,000 bags of Acacia"]
   count_first_acacia(tab, "800")
-  expect titles(tab) == ["Sow 1,000 bags of Acacia"]
+  expect job_titles(tab) == ["Sow 1,000 bags of Acacia"]
 }
 
 test "a batch that has spoiled is to be cleared away" {
   var nursery = two_species()
   nursery.apply(:lock(Sowing { species_id: 1, week: march - 18, bags: 1000 }, none), march)
   tab = open_with(nursery)
-  expect not titles(tab).has("Clear away 1,000 bags of Acacia")
+  expect not job_titles(tab).has("Clear away 1,000 bags of Acacia")
   wait(24h * 7)
-  expect titles(tab).has("Clear away 1,000 bags of Acacia")
+  expect job_titles(tab).has("Clear away 1,000 bags of Acacia")
 }
 
 // Two batches of 1,000 bags are locked, for March 1 and April 12. The first is too old from
@@ -47,7 +45,7 @@ fn with_spoiled_batch(count: Count?, weeks_on: Int) -> BrowserTab {
 
 fn jobs_to_clear(tab: BrowserTab) -> List<Text> {
   details = tab.texts(css(".to-do li small"))
-  jobs = List.filled_by(details.size, at => "{titles(tab)[at]}: {details[at]}")
+  jobs = List.filled_by(details.size, at => "{job_titles(tab)[at]}: {details[at]}")
   jobs.filter(job => job.starts_with("Clear away"))
 }
 
@@ -82,7 +80,7 @@ test "only what's still in the beds is to be cleared away" {
     Count { sprouted: 250, earlier: [Clearing { week: march - 15, left: 400 }] },
   )
   nursery.apply(:lock(Sowing { species_id: 1, week: march - 19, bags: 1000, count }, none), march)
-  expect titles(open_with(nursery)).has("Clear away 400 bags of Acacia")
+  expect job_titles(open_with(nursery)).has("Clear away 400 bags of Acacia")
 
   planted_on = weeks.monday(march - 3)
   nursery.apply(:set_rains(Rains { early: planted_on, usual: planted_on, late: planted_on }), march)
@@ -156,7 +154,7 @@ fn as_the_well_falls(litres: Yield) -> BrowserTab {
 }
 
 fn expect_job_for(tab: BrowserTab, dry_week: Str) {
-  expect titles(tab) == ["Count what's alive in 1,000 bags of Acacia"]
+  expect job_titles(tab) == ["Count what's alive in 1,000 bags of Acacia"]
   expect tab.texts(css(".to-do li small"))
     == ["Sown in the week of Mar 1, and short of water in the week of {dry_week}"]
   expect tab.texts(css(".dry-spell")) == [
@@ -164,7 +162,9 @@ fn expect_job_for(tab: BrowserTab, dry_week: Str) {
   ]
 }
 
-fn has_no_job(tab: BrowserTab) -> Bool { titles(tab) == [] and tab.count(css(".dry-spell")) == 0 }
+fn has_no_job(tab: BrowserTab) -> Bool {
+  job_titles(tab) == [] and tab.count(css(".dry-spell")) == 0
+}
 
 test "after a dry week she's asked for a count, until she saves one" {
   var tab = as_the_well_falls(0)
@@ -265,30 +265,30 @@ fn has_warning(tab: BrowserTab, ending: Str) -> Bool {
 test "she's told what to put in and draw, and is asked for a reading after four weeks" {
   set_time_limit(120s)
   var tab = open_with_cistern()
-  expect titles(tab) == ["Put 1,500 L in the cistern"] and tab.count(css(".overfull")) == 0
+  expect job_titles(tab) == ["Put 1,500 L in the cistern"] and tab.count(css(".overfull")) == 0
   tab = come_back(tab, 1)
-  expect titles(tab) == ["Put 500 L in the cistern"]
+  expect job_titles(tab) == ["Put 500 L in the cistern"]
   tab = come_back(tab, 1)
-  expect titles(tab) == []
+  expect job_titles(tab) == []
   tab = come_back(tab, 1)
   count_first_acacia(tab, "1100")
-  expect titles(tab) == []
+  expect job_titles(tab) == []
   tab = come_back(tab, 1)
-  expect titles(tab) == ["Read the cistern"]
+  expect job_titles(tab) == ["Read the cistern"]
   tab.click("Enter a reading")
   expect tab.is_focused(cistern_level())
   read_cistern(tab)
-  expect titles(tab) == []
+  expect job_titles(tab) == []
   tab = come_back(tab, 9)
-  expect titles(tab) == ["Draw 500 L from the cistern", "Read the cistern"]
+  expect job_titles(tab) == ["Draw 500 L from the cistern", "Read the cistern"]
   tab = come_back(tab, 3)
-  expect titles(tab) == ["Draw 500 L from the cistern", "Read the cistern"]
-  expect tab.count(css(".dry-spell")) == 0 and titles(come_back(tab, 1)) == []
+  expect job_titles(tab) == ["Draw 500 L from the cistern", "Read the cistern"]
+  expect tab.count(css(".dry-spell")) == 0 and job_titles(come_back(tab, 1)) == []
 }
 
 test "what's to be put in allows for this week's proposals" {
   tab = open_with(acacia_in(with_cistern(dry_june(), 4000)))
-  expect titles(tab) == ["Put 1,000 L in the cistern", "Sow 2,000 bags of Acacia"]
+  expect job_titles(tab) == ["Put 1,000 L in the cistern", "Sow 2,000 bags of Acacia"]
 }
 
 // She counted 1,100 on March 22, and it's now this many weeks after that.
@@ -306,12 +306,12 @@ test "a low reading brings a warning, and a count once a week has been dry" {
   read_cistern(tab, level: "1200")
   expect has_warning(tab, "the well and the cistern give")
   tab = come_back(tab, 2)
-  expect titles(tab) == ["Draw 200 L from the cistern"]
+  expect job_titles(tab) == ["Draw 200 L from the cistern"]
   expect_job_of_1500(come_back(tab, 1), "Jun 14")
 }
 
 fn expect_job_of_1500(tab: BrowserTab, dry_week: Str) {
-  expect titles(tab).has("Count what's alive in 1,500 bags of Acacia")
+  expect job_titles(tab).has("Count what's alive in 1,500 bags of Acacia")
   expect tab.is_visible("Sown in the week of Mar 1, and short of water in the week of {dry_week}")
 }
 

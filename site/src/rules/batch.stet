@@ -2,6 +2,7 @@
 // seedlings it gives, when they're ready, and what it uses in the meantime.
 import json { Json }
 import ./species { Bag, BagSize, Litres, Species }
+import ./units { hundredths_per_litre, hundredths_per_square_metre }
 import ./weeks { Week }
 
 pub const max_bags = 1_000_000
@@ -106,10 +107,10 @@ pub data Batch {
   own_bag: Bag? = none,
 } where (count?.sprouted else 0) <= bags
 
-// Amounts of both are in hundredths of their unit, which keeps every sum exact.
-pub table Resource | label: Str | unit: Str {
-  water            | "Water"    | "L"
-  beds             | "Beds"     | "m²"
+// Amounts of both are in hundredths of their unit.
+pub table Resource | label: Str | unit: Str | hundredths_per_unit: Int {
+  water            | "Water"    | "L"       | hundredths_per_litre
+  beds             | "Beds"     | "m²"      | hundredths_per_square_metre
 }
 
 pub spec fn bags_to_a_square_metre(size: BagSize) -> Int {

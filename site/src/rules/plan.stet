@@ -3,6 +3,7 @@
 import ./batch { Bags, Batch, Resource, needed, total_need }
 import ./season { Rain, Season }
 import ./species { Species, one_litre }
+import ./units { hundredths_per_litre }
 import ./water { Water, lack, level_on }
 import ./weeks { Week }
 
@@ -263,7 +264,7 @@ fn Plan.has_water_for(self, added: Batch, left: [Water], wanted: [Int]) -> Bool 
     }
 
     extra = wanted[at] + added.need(:water, alone.week, late_week)
-    balance = level * 100 + alone.spare - extra
+    balance = level * hundredths_per_litre + alone.spare - extra
     prove level == level_on(@season, @locked + batches, alone.week, rain_week)
     prove extra == needed(batches, :water, alone.week, rain_week)
     prove balance == water.balance_in(@season, @locked + batches, alone.week, rain_week)

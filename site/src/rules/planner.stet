@@ -9,6 +9,7 @@ import ./season { Rain }
 import ./simplex { Activity, Program }
 import ./species { Species, one_litre }
 import ./substitutes { Balance }
+import ./units { hundred_percent }
 import ./water { Water }
 
 // What a seedling is worth in each quarter of its target. The first are worth far more than the
@@ -108,7 +109,7 @@ fn would_meet(plan: Plan, goals: [Goal], options: [Option], shares: [Share]) -> 
 }
 
 fn seedlings_per_bag(species: Species) -> F64 {
-  F64(species.sprouting * species.survival) / 10_000.0
+  F64(species.sprouting * species.survival) / F64(hundred_percent * hundred_percent)
 }
 
 // Its first activities are the options, in bags. The rest plant out the seedlings that those give,
@@ -256,7 +257,7 @@ fn add_supplies(edit program: Program, plan: Plan, course: [Water]) -> Map<(Reso
 // keep, and the next week then has to make that up in the same way, less what would have been lost.
 fn add_storage(edit program: Program, course: [Water], supplies: Map<(Resource, Int), Size>) {
   for at, it in course {
-    kept = it.level * 100 + it.put_in() - it.drawn()
+    kept = it.stored() + it.put_in() - it.drawn()
     if kept == 0 { continue }
     var usage: List<(Size, F64)> = [
       (supplies[(:water, it.week)], -1.0),
@@ -264,7 +265,7 @@ fn add_storage(edit program: Program, course: [Water], supplies: Map<(Resource, 
     ]
     if course.get(at + 1) is some(next) and next.reading == it.reading {
       // This counts what's rounded away as lost, or an emptied cistern would seem to owe it.
-      usage.push((supplies[(:water, next.week)], F64(next.level * 100) / F64(kept)))
+      usage.push((supplies[(:water, next.week)], F64(next.stored()) / F64(kept)))
     }
 
     program.add_activity(Activity { gain: 0.0, usage })

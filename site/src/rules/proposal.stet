@@ -8,6 +8,7 @@ import ./plan { Plan }
 import ./planner
 import ./season { Rain, Season, Well }
 import ./species { Species }
+import ./units { hundred_percent }
 import ./water { lack }
 import ./weeks { Week }
 
@@ -166,7 +167,7 @@ fn excess_of(resource: Resource, plan: Plan, season: Season) -> Excess? {
 
   Excess {
     resource,
-    amount: most.ceil_div(100),
+    amount: most.ceil_div(resource.hundredths_per_unit),
     first_week: try over.first(),
     last_week: try over.last(),
   }
@@ -258,9 +259,14 @@ fn meeting_targets(take season: Season, plan: Plan, all_species: [Species]) -> P
   if meets_targets(other, all_species) { other } else { none }
 }
 
+// A cistern is offered in steps of this many litres.
+const litres_per_step = 100
+
+// The search for one stops within this share of a size that's too small.
+const percent_of_leeway = 1
+
 // Returns the size of a bigger cistern that would do in place of the remedies' litres, if any
-// would. Each size is tried on the planner itself, so the search stops within a hundredth of the
-// least.
+// would. Each size is tried on the planner itself.
 pub fn size_instead(plan: Plan, all_species: [Species], remedies: [Excess]) -> Volume? {
   claim if result is some(size) {
     size % 100 == 0 and size > plan.season.cistern.as_of(plan.this_week).size
@@ -282,19 +288,24 @@ pub fn size_instead(plan: Plan, all_species: [Species], remedies: [Excess]) -> V
     level: now.level,
   }
 
-  // These are in hundreds of litres.
-  var too_small = now.reading.size / 100, enough = cistern.max_size / 100
+  // These are in steps.
+  var too_small = now.reading.size / litres_per_step, enough = cistern.max_size / litres_per_step
   if too_small == enough or not would_do(largest, roomier, plan, all_species) { return none }
-  while enough - too_small > max(1, enough / 100) {
+  while enough - too_small > max(1, enough * percent_of_leeway / hundred_percent) {
     middle = (too_small * enough).isqrt().clamp(too_small + 1, enough - 1)
-    if would_do(Reading { ..largest, size: middle * 100 }, copy roomier, plan, all_species) {
+    if would_do(
+      Reading { ..largest, size: middle * litres_per_step },
+      copy roomier,
+      plan,
+      all_species,
+    ) {
       enough = middle
     } else {
       too_small = middle
     }
   }
 
-  enough * 100
+  enough * litres_per_step
 }
 
 fn would_do(reading: Reading, take season: Season, plan: Plan, all_species: [Species]) -> Bool {

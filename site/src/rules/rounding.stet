@@ -4,6 +4,7 @@ import ./batch { Batch }
 import ./options { Goal, Option, options_for }
 import ./plan { Plan }
 import ./season { Rain }
+import ./units { hundred_percent }
 
 pub data Share { option: Option, seedlings: F64 }
 
@@ -49,7 +50,7 @@ fn Share.bags(self) -> Int { @option.species.bags_for(whole(@seedlings)) }
 
 fn Share.rounds_up(self, most_spare: Int) -> Bool {
   species = @option.species
-  (species.rounded_up(@bags()) - @bags()) * 100 <= most_spare * species.bags_to_a_row
+  (species.rounded_up(@bags()) - @bags()) * hundred_percent <= most_spare * species.bags_to_a_row
 }
 
 // Moves a batch into the week of another of its species, wherever there's room and it would be

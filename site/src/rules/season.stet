@@ -4,6 +4,7 @@ import time { Date }
 import ./batch { Resource }
 import ./cistern { Cistern }
 import ./species { one_litre }
+import ./units { hundredths_per_litre, hundredths_per_square_metre }
 import ./weeks { Week }
 
 pub table Rain | label: Str {
@@ -116,8 +117,8 @@ pub fn Season.supply(self, resource: Resource, week: Int) -> Int {
   claim if resource is :beds { result == @bed_area * 100 }
 
   match resource {
-    :water => @well.litres_in(week) * 100
-    :beds => @bed_area * 100
+    :water => @well.litres_in(week) * hundredths_per_litre
+    :beds => @bed_area * hundredths_per_square_metre
   }
 }
 

@@ -3,6 +3,7 @@
 import ./batch { Batch, Resource, needed, total_need }
 import ./cistern { Reading }
 import ./season { Season }
+import ./units { hundred_percent, hundredths_per_litre }
 
 part proofs/water
 
@@ -54,8 +55,11 @@ pub spec fn runs_to(all: [Water], season: Season, batches: [Batch], rain_week: I
   }
 }
 
+// Returns Monday's level in hundredths.
+pub fn Water.stored(self) -> Int { @level * hundredths_per_litre }
+
 // Returns what the well and the cistern together have to spare, which may be negative too.
-pub fn Water.balance(self) -> Int { @level * 100 + @spare }
+pub fn Water.balance(self) -> Int { @stored() + @spare }
 
 pub fn Water.lacking(self) -> Int { max(0, -@balance()) }
 
@@ -64,14 +68,14 @@ pub fn Water.put_in(self) -> Int {
   claim 0 <= result <= max(0, @spare) and @level * 100 + result <= @reading.size * 100
   claim result >= @spare or @level * 100 + result == @reading.size * 100
 
-  @spare.clamp(0, (@reading.size - @level) * 100)
+  @spare.clamp(0, (@reading.size - @level) * hundredths_per_litre)
 }
 
 pub fn Water.drawn(self) -> Int {
   // It's all that the well leaves them short of, or else all that's in the cistern.
   claim 0 <= result <= @level * 100 and result + @lacking() == max(0, -@spare)
 
-  (-@spare).clamp(0, @level * 100)
+  (-@spare).clamp(0, @stored())
 }
 
 // No water comes from nowhere. Unless she reads it, the cistern has no more on Monday than it had
@@ -95,7 +99,9 @@ pub proof fn gains_nothing(
 // Returns a Monday's level, from the reading that holds then and the balance of the week before.
 pub fn level_after(balance: Int, reading: Reading, week: Int) -> Int {
   if week <= reading.week { return reading.level }
-  balance.clamp(0, reading.size * 100) * (100 - reading.loss) / 10_000
+  hundredths_left = balance.clamp(0, reading.size * hundredths_per_litre)
+  percent_kept = hundred_percent - reading.loss
+  hundredths_left * percent_kept / (hundred_percent * hundredths_per_litre)
 }
 
 // Returns the water of each week from `first`, up to but not including `end`.

@@ -6,11 +6,12 @@ import ../rules/batch { Resource, total_need }
 import ../rules/plan { Plan }
 import ../rules/schedule { Span }
 import ../rules/season { Rain }
+import ../rules/units { hundred_percent }
 import ../rules/water { Water }
 import ../store
 import ../words
 
-// `stored` is what the cistern has on Monday.
+// The amounts are in hundredths, and `stored` is what the cistern has on Monday.
 data Load { key week: Int, locked: Int, needed: Int, supply: Int, stored: Int }
 
 fn load_in(plan: Plan, resource: Resource, its_water: Water, rain: Rain) -> Load {
@@ -20,7 +21,7 @@ fn load_in(plan: Plan, resource: Resource, its_water: Water, rain: Rain) -> Load
     locked: total_need(plan.locked, resource, week, plan.season.rains.week(rain)),
     needed: plan.need(resource, week, rain),
     supply: plan.season.supply(resource, week),
-    stored: if resource is :water { its_water.level * 100 } else { 0 },
+    stored: if resource is :water { its_water.stored() } else { 0 },
   }
 }
 
@@ -117,6 +118,7 @@ fn level_and_flow(it: Water) -> Text {
   "{words.litres(it.level)} on Monday, {flow}"
 }
 
+// A lane's bars share one unit, which is hundredths for a load and litres for the cistern.
 data Bar {
   key week: Int,
   pale: Int,
@@ -172,4 +174,6 @@ view Column(bar: Bar, scale: Int, ...div) {
   </div>
 }
 
-fn percent(amount: Int, scale: Int) -> F64 { 100.0 * F64(amount) / F64(max(1, scale)) }
+fn percent(amount: Int, scale: Int) -> F64 {
+  F64(hundred_percent) * F64(amount) / F64(max(1, scale))
+}

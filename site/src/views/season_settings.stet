@@ -6,6 +6,7 @@ import widgets/dialog
 import widgets/toasts
 import ../rules/season { BedArea, DateProblem, Rains, Yield, YieldChange }
 import ../rules/species { BagSize }
+import ../rules/units { hundredths_per_square_metre }
 import ../rules/weeks
 import ../sections
 import ../store
@@ -87,8 +88,9 @@ fn explain(problem: DateProblem) -> Text {
 
 view BedSpace() {
   live area: BedArea = store.nursery.season.bed_area
-  live capacities =
-    BagSize.all.map(size => "{words.number(@area * 100 / size.footprint)} {size.name}")
+  live capacities = BagSize.all.map(
+    size => "{words.number(@area * hundredths_per_square_metre / size.footprint)} {size.name}"
+  )
 
   <section class="panel">
     <hgroup>

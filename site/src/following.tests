@@ -37,7 +37,7 @@ fn lock_proposals(edit nursery: Nursery, week: Int) {
 test "a plan that has enough still has on every Monday" {
   var nursery = each(dates_and_moringa(), tight_rows())
   for week in march..=nursery.season.rains.week(:late) {
-    if week > march { nursery.replan(week) }
+    if week > march { nursery.replan_for_week(week) }
     expect missing(nursery) == [0, 0, 0]
     lock_proposals(edit nursery, week)
   }
@@ -85,7 +85,7 @@ test "while she follows the plan, no Monday and no good news leaves her worse of
   var nursery = drawn(seed), rng = random.new(seed)
   for week in march..=nursery.season.rains.week(:late) {
     var shown = copy nursery
-    if week > march { nursery.replan(week) }
+    if week > march { nursery.replan_for_week(week) }
     expect_no_worse(nursery, shown)
     for change in good_news(nursery, week, edit rng) {
       shown = copy nursery

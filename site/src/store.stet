@@ -66,7 +66,7 @@ pub fn check_date() { @today = local_today() }
 
 fn up_to_date(stored: Nursery, latest: Replanned?, week: Int) -> Nursery {
   var current = if latest is some(it) and it.from == stored { it.to } else { stored }
-  if current.planned_in != week { current.replan(week) }
+  if current.planned_in != week { current.replan_for_week(week) }
   current
 }
 

@@ -188,7 +188,7 @@ fn changes_by(deed: Deed, tab: BrowserTab, area: Int) -> Bool {
     }
     :open_old_backup => {
       var backup = two_species(bed_area: area)
-      backup.replan(march - 2)
+      backup.replan_for_week(march - 2)
       for label in ["Nursery", "Open a backup…"] { tab.click(label) }
       tab.add_file("{area}.json", "application/json", json.encode(backup).bytes)
       tab.type(css("input[type=file]"), "{area}.json")

@@ -50,9 +50,10 @@ pub type Nursery {
   // Only `apply` and its private helpers touch what she has entered. The example marks its batches.
   claim every method except [
     apply,
+    record_and_replan,
     record,
     lock,
-    follow_plan,
+    lock_and_keep_others,
     add_sown,
     edit_species,
     remove_species,

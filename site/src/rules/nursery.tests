@@ -38,8 +38,8 @@ test "sowing fewer bags than proposed brings a batch for the rest" {
 
 test "a proposal whose week has gone isn't counted, and is asked about until it's answered" {
   var nursery = small_nursery()
-  nursery.replan(march + 9)
-  nursery.replan(march + 10)
+  nursery.replan_for_week(march + 9)
+  nursery.replan_for_week(march + 10)
   expect nursery.plan(march + 10).ready(1, :early) == 0
 
   // The second was proposed in place of the first, and then its own week went by.
@@ -56,7 +56,7 @@ test "however she records a forgotten batch, that answers its question and no ot
 ) {
   var nursery = small_nursery()
   now = march + 10
-  for week in [now - 1, now] { nursery.replan(week) }
+  for week in [now - 1, now] { nursery.replan_for_week(week) }
 
   (forgotten, other) = each((8, 9), (9, 8))
   (sown, later) = (sowing(forgotten, bags), proposed(nursery, this_week: now)[0])

@@ -263,7 +263,7 @@ test "a shortage has a remedy that does its job, and wouldn't with a part left o
     nursery.apply(:lock(Sowing { species_id: 1, week: march, bags: bags % 5000 + 1 }, none), march)
   }
 
-  if weeks_on > 0 { nursery.replan(march + weeks_on) }
+  if weeks_on > 0 { nursery.replan_for_week(march + weeks_on) }
   if does_its_job(nursery, []) { return }
   found = remedies_in(nursery)
   expect does_its_job(nursery, found)

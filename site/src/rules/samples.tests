@@ -59,7 +59,7 @@ pub fn in_rows(species: Species, bags_to_a_row: RowLength) -> Species {
 // No change can lock a batch ahead of its week, but a nursery may have been saved with one.
 pub fn save_ahead(edit nursery: Nursery, sowing: Sowing) {
   nursery.apply(:lock(sowing, none), sowing.week)
-  nursery.replan(march)
+  nursery.replan_for_week(march)
 }
 
 // The rains may begin on June 7, 14 or 21. The well gives 3,000 L a week, and 1,000 L from May 31.

@@ -26,7 +26,7 @@ pub data Stale {}
 // A sowing is dated in a week that hasn't come.
 pub data NotYetSown {}
 
-// Makes a change, and replans unless it only did what the plan said.
+// Makes a change, or refuses it. replanning.stet says what becomes of the proposals.
 pub fn Nursery.apply(edit self, change: Change, this_week: Int) {
   // A locked batch stays just as it is, until the manager herself changes or removes it. A form
   // that shows something which has since changed can do neither.
@@ -90,19 +90,7 @@ pub fn Nursery.apply(edit self, change: Change, this_week: Int) {
     fail NotYetSown {}
   }
 
-  if change is :lock(sowing, proposal)
-      and proposal == sowing
-      and @planned_in == this_week
-      and @proposed_beside(sowing, this_week) is some(others) {
-    @follow_plan(sowing, others, this_week)
-  } else if @is_progress(change, this_week) {
-    before = @plan(this_week)
-    @record(change, this_week)
-    @replan_without_loss(before, this_week)
-  } else {
-    @record(change, this_week)
-    @plan_afresh(this_week)
-  }
+  @record_and_replan(change, this_week)
 }
 
 fn Nursery.record(edit self, change: Change, this_week: Int) {

@@ -1,8 +1,29 @@
-// When the saved proposals are kept, and when they're made afresh.
+// When the saved proposals are kept, and when they're made afresh. There are three ways to go on:
+//
+//   lock_and_keep_others  She locks one of this week's proposals just as it stands.
+//   replan_or_keep        A Monday comes, or she makes a change that `may_keep_proposals`.
+//   plan_afresh           She makes any other change.
 part of nursery
 
-// Brings the plan up to another week.
-pub fn Nursery.replan(edit self, this_week: Int) {
+fn Nursery.record_and_replan(edit self, change: Change, this_week: Int) {
+  if change is :lock(sowing, proposal)
+      and proposal == sowing
+      and @planned_in == this_week
+      and @other_proposals(sowing, this_week) is some(others) {
+    @lock_and_keep_others(sowing, others, this_week)
+  } else if @may_keep_proposals(change, this_week) {
+    before = @plan(this_week)
+    @record(change, this_week)
+    @replan_or_keep(before, this_week)
+  } else {
+    @record(change, this_week)
+    @plan_afresh(this_week)
+  }
+}
+
+// Brings the plan up to another week. It's made afresh if there was none, or the clock has gone
+// back.
+pub fn Nursery.replan_for_week(edit self, this_week: Int) {
   claim identical(self, Nursery { ..old self, proposals: @proposals, planned_in: this_week })
 
   // If no proposal's week has gone by unlocked, none of the rains has more missing than before.
@@ -14,33 +35,14 @@ pub fn Nursery.replan(edit self, this_week: Int) {
   }
 
   if @planned_in is some(earlier) and earlier < this_week {
-    @replan_without_loss(@plan(earlier), this_week)
+    @replan_or_keep(@plan(earlier), this_week)
   } else {
     @plan_afresh(this_week)
   }
 }
 
-// Returns whether a change only reports how the plan is going, and alters nothing that it went by.
-fn Nursery.is_progress(self, change: Change, this_week: Int) -> Bool {
-  match change {
-    :lock(sowing, some(seen)) | :amend(_, seen, sowing) => {
-      Sowing { ..sowing, count: none } == Sowing { ..seen, count: none }
-    }
-    :read_cistern(reading) => {
-      expected = @plan(this_week).this_weeks_water()
-      reading == Reading { ..expected.reading, week: reading.week, level: expected.level }
-    }
-    :edit_species(seen, species) => {
-      Species { ..species, substitutes: seen.substitutes } == seen
-        and species.substitutes.sorted() == seen.substitutes.sorted()
-    }
-    :forget_overdue => true
-    else => false
-  }
-}
-
 // Returns the plan's other proposals, or none if it doesn't propose this sowing.
-fn Nursery.proposed_beside(self, sowing: Sowing, this_week: Int) -> List<Batch>? {
+fn Nursery.other_proposals(self, sowing: Sowing, this_week: Int) -> List<Batch>? {
   spec shown = @plan(this_week).proposed
   claim if position_of(sowing, shown) is some(at) {
     result is some(others) and others == shown.without(at)
@@ -59,7 +61,7 @@ fn Nursery.proposed_beside(self, sowing: Sowing, this_week: Int) -> List<Batch>?
   others
 }
 
-fn Nursery.follow_plan(edit self, sowing: Sowing, others: [Batch], this_week: Int) {
+fn Nursery.lock_and_keep_others(edit self, sowing: Sowing, others: [Batch], this_week: Int) {
   proved require @can_keep(others, sowing, this_week)
   claim @plan(this_week).proposed == others
   claim every id, it in old @sown { @sown.get(id) == it }
@@ -68,25 +70,50 @@ fn Nursery.follow_plan(edit self, sowing: Sowing, others: [Batch], this_week: In
   @save_proposals(others, this_week)
 }
 
-// Planning afresh can lose seedlings to rounding, or trade one rain's for another's. Then the
-// proposals that are left stay, if they still give what she was shown, and are only added to.
-fn Nursery.replan_without_loss(edit self, shown: Plan, this_week: Int) {
+// Returns whether the change leaves the rains, beds, water and species as the plan had them, and
+// each batch's week and bags. It may still be bad news, since any count will do, even one of zero.
+fn Nursery.may_keep_proposals(self, change: Change, this_week: Int) -> Bool {
+  match change {
+    :lock(sowing, some(seen)) | :amend(_, seen, sowing) => {
+      Sowing { ..sowing, count: none } == Sowing { ..seen, count: none }
+    }
+    :read_cistern(reading) => {
+      expected = @plan(this_week).this_weeks_water()
+      reading == Reading { ..expected.reading, week: reading.week, level: expected.level }
+    }
+    :edit_species(seen, species) => {
+      Species { ..species, substitutes: seen.substitutes } == seen
+        and species.substitutes.sorted() == seen.substitutes.sorted()
+    }
+    :forget_overdue => true
+    else => false
+  }
+}
+
+// Planning afresh can lose seedlings to rounding, or trade one rain's for another's. So this takes
+// the first of these that's no worse than she was shown: a fresh plan, the saved proposals topped
+// up, or those alone. If even the saved ones are now worse, as after a poor count, it takes the
+// fresh plan.
+fn Nursery.replan_or_keep(edit self, shown: Plan, this_week: Int) {
   claim identical(self, Nursery { ..old self, proposals: @proposals, planned_in: this_week })
-  claim if (old self).lives_up_to(shown, this_week) { @lives_up_to(shown, this_week) }
-  claim if have_same_batches((old self).plan(this_week), shown) { @lives_up_to(shown, this_week) }
+  claim if (old self).is_no_worse_than(shown, this_week) { @is_no_worse_than(shown, this_week) }
+  claim if have_same_batches((old self).plan(this_week), shown) {
+    @is_no_worse_than(shown, this_week)
+  }
 
   kept = Nursery { ..self, planned_in: this_week }
   @plan_afresh(this_week)
-  if @lives_up_to(shown, this_week) or not kept.lives_up_to(shown, this_week) { return }
+  if @is_no_worse_than(shown, this_week) or not kept.is_no_worse_than(shown, this_week) { return }
 
   var plan = kept.plan(this_week)
   proposal.add_to(edit plan, @all_species())
-  @adopt(plan, this_week)
-  if not @lives_up_to(shown, this_week) { self = kept }
+  @save_with_substitutes(plan, this_week)
+  if not @is_no_worse_than(shown, this_week) { self = kept }
 }
 
-// Returns whether none of the rains would leave her shorter, with substitutes or without.
-fn Nursery.lives_up_to(self, shown: Plan, this_week: Int) -> Bool {
+// Returns whether none of the rains would leave her shorter than `shown`, with substitutes or
+// without.
+fn Nursery.is_no_worse_than(self, shown: Plan, this_week: Int) -> Bool {
   claim if have_same_batches(@plan(this_week), shown) { result }
 
   (plan, all_species) = (@plan(this_week), @all_species())
@@ -98,11 +125,11 @@ fn Nursery.plan_afresh(edit self, this_week: Int) {
 
   var plan = Plan(copy @season, this_week, @locked())
   proposal.sow_targets(edit plan, @all_species())
-  @adopt(plan, this_week)
+  @save_with_substitutes(plan, this_week)
 }
 
 // Saves a plan for the species' own targets, with extra substitutes if she has asked for those.
-fn Nursery.adopt(edit self, take plan: Plan, this_week: Int) {
+fn Nursery.save_with_substitutes(edit self, take plan: Plan, this_week: Int) {
   claim identical(self, Nursery { ..old self, proposals: @proposals, planned_in: this_week })
 
   if @sows_substitutes { proposal.sow_substitutes(edit plan, @all_species()) }
@@ -110,6 +137,7 @@ fn Nursery.adopt(edit self, take plan: Plan, this_week: Int) {
   @planned_in = this_week
 }
 
+// Those whose week has gone stay too, until she says whether they were sown.
 fn Nursery.save_proposals(edit self, batches: [Batch], this_week: Int) {
   claim if (old self).are_still_to_sow(batches, this_week) {
     upcoming(@proposals, @species, this_week) == batches

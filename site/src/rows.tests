@@ -2,7 +2,7 @@
 import json
 import test_tabs { BrowserTab, css }
 import ./rules/nursery { Nursery }
-import ./rules/samples { acacia, dry_june, in_rows, march, moringa, season_with }
+import ./rules/samples { acacia, in_rows, june_rains, moringa, nursery_of, season_of, season_with }
 import ./rules/season { Season }
 import ./rules/species { Species }
 import ./visits {
@@ -13,15 +13,11 @@ import ./visits {
 with test_tabs
 
 // The rains are June 7, 14 and 21, and there's plenty of everything.
-fn close_rains() -> Season { Season { ..season_with(), rains: dry_june().rains } }
+fn close_rains() -> Season { season_of(june_rains, 1000, 100_000) }
 
 // The first species is acacia, at 30 to a row.
 fn open_in_rows(season: Season = close_rains(), others: [Species] = []) -> BrowserTab {
-  var nursery = Nursery(season)
-  nursery.apply(:add_species(in_rows(acacia(), 30)), march)
-  for species in others { nursery.apply(:add_species(species), march) }
-
-  open_with(nursery)
+  open_with(nursery_of(season, [in_rows(acacia(), 30)] + others))
 }
 
 // Returns how each species stands under each of the rains.
@@ -72,7 +68,7 @@ test "the rows are on paper too" {
 
 test "the longest rows don't push the calendar off the paper" {
   set_time_limit(120s)
-  vast = Season { ..season_with(litres: 10_000_000, bed_area: 10_000), rains: dry_june().rains }
+  vast = season_of(june_rains, 10_000, 10_000_000)
   tab = open_in_rows(season: vast, others: [
     in_rows(Species { ..moringa(), target: 200_000 }, 1000),
   ])

@@ -8,37 +8,30 @@
 import json
 import test_tabs { BrowserTab, css, open_tab, role, wait }
 import ./rules/nursery { Nursery, Sowing }
-import ./rules/samples { acacia, march, moringa, season_with, thirsty_acacia }
-import ./rules/season { BedArea, Rains, Season, Yield }
+import ./rules/samples {
+  acacia, june_rains, march, moringa, nursery_of, season_of, season_with, thirsty_acacia,
+}
+import ./rules/season { BedArea, Season, Yield }
 import ./rules/species { Species }
-import ./rules/weeks
 
 pub const small = "Small, 100 to a m²"
 pub const medium = "Medium, 50 to a m²"
 pub const large = "Large, 25 to a m²"
 
 pub fn two_species(litres: Yield = 5000, bed_area: BedArea = 100) -> Nursery {
-  var nursery = Nursery(season_with(litres: litres, bed_area: bed_area))
-  nursery.apply(:add_species(Species { ..acacia(), substitutes: [2] }), march)
-  nursery.apply(:add_species(moringa()), march)
-  nursery
+  all_species = [Species { ..acacia(), substitutes: [2] }, moringa()]
+  nursery_of(season_with(litres: litres, bed_area: bed_area), all_species)
 }
 
 // The rains are June 7, 14 and 21, and 1,200 acacias are wanted. Half of those are locked for
 // March 1, in 1,000 large bags that take 40 m² and 1,000 L a week.
 pub fn half_sown(litres: Yield = 5000, bed_area: BedArea = 40) -> Nursery {
-  var nursery = Nursery(season_with(litres: litres, bed_area: bed_area))
-  [early, usual, late] = [14, 15, 16].map(on => weeks.monday(march + on)) else panic("three dates")
-  nursery.apply(:set_rains(Rains { early, usual, late }), march)
-  nursery.apply(:add_species(Species { ..acacia(), target: 1200, water: 1, bag: :large }), march)
-  nursery.apply(:lock(Sowing { species_id: 1, week: march, bags: 1000 }, none), march)
-  nursery
+  acacia_in(season_of(june_rains, bed_area, litres), bags: 1000)
 }
 
 // 1,200 acacias are wanted, and these bags of them are locked for March 1.
 pub fn acacia_in(season: Season, bags: Int = 0) -> Nursery {
-  var nursery = Nursery(season)
-  nursery.apply(:add_species(thirsty_acacia()), march)
+  var nursery = nursery_of(season, [thirsty_acacia()])
   if bags > 0 {
     nursery.apply(:lock(Sowing { species_id: 1, week: march, bags }, none), march)
   }

@@ -2,7 +2,7 @@
 // week. Each visit starts on March 1, and the rains are June 7, 14 and 21 unless it says otherwise.
 import test_tabs { BrowserTab, css, open_tab, wait }
 import ./rules/nursery { Sowing }
-import ./rules/samples { acacia, march, moringa, nursery_of, season_of }
+import ./rules/samples { acacia, june_rains, march, moringa, nursery_of, season_of }
 import ./visits {
   bags_proposed, come_back, count_first_acacia, enter, go_to, job_titles, lock_first_acacia,
   open_backup, open_with, remedies, tallies,
@@ -11,7 +11,7 @@ import ./visits {
 with test_tabs
 
 fn open_acacia(
-  rains: [Int; 3] = [14, 15, 16],
+  rains: [Int; 3] = june_rains,
   bed_area: Int = 100,
   litres: Int = 5000,
   changes: List<(Int, Int)> = [],
@@ -47,7 +47,7 @@ test "a well that falls twice and recovers gets one remedy, for all its low week
 }
 
 test "a warning is of what the locked batches lack, and a remedy is for the targets too" {
-  var nursery = nursery_of(season_of([14, 15, 16], 100, 400), [acacia(), moringa()])
+  var nursery = nursery_of(season_of(june_rains, 100, 400), [acacia(), moringa()])
   nursery.apply(:lock(Sowing { species_id: 1, week: march, bags: 1000 }, none), march)
   tab = open_with(nursery)
   expect bags_proposed(tab) == []

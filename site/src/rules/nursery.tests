@@ -1,6 +1,6 @@
 import time { Date }
 import ./batch { Resource }
-import ./samples { acacia, in_rows, march, moringa, save_ahead, season_with }
+import ./samples { acacia, in_rows, march, moringa, nursery_of, save_ahead, season_with }
 import ./season { Rain }
 import ./species { BagSize, BagWater, Litres }
 
@@ -193,18 +193,19 @@ test "a reading is saved for this week alone" {
   expect json.decode<Nursery>(json.encode(nursery)).season.cistern.readings.values() == [reading]
 }
 
-type Few = Int where 0 <= it <= 22
+// As weeks after March 1, these reach just past the late rains.
+type Figure = Int where 0 <= it <= 22
 
 type Entry =
-  | rains(Few, Few)
-  | beds(Few)
-  | well(Few, Few)
-  | sown(Few, Few)
-  | counted(Few, Few)
+  | rains(Figure, Figure)
+  | beds(Figure)
+  | well(Figure, Figure)
+  | sown(Figure, Figure)
+  | counted(Figure, Figure)
   | substitutes(Bool)
-  | bag(BagSize, Few)
-  | row(Few)
-  | cistern(Few, Few, Few)
+  | bag(BagSize, Figure)
+  | row(Figure)
+  | cistern(Figure, Figure, Figure)
 
 fn change_for(entry: Entry, seen: Species) -> Change {
   match entry {
@@ -233,9 +234,8 @@ fn change_for(entry: Entry, seen: Species) -> Change {
 }
 
 fn after_entries(entries: [Entry]) -> Nursery {
-  var nursery = Nursery(season_with(litres: 900, bed_area: 20))
-  nursery.apply(:add_species(moringa()), march)
-  nursery.apply(:add_species(Species { ..acacia(), substitutes: [1] }), march)
+  all_species = [moringa(), Species { ..acacia(), substitutes: [1] }]
+  var nursery = nursery_of(season_with(litres: 900, bed_area: 20), all_species)
   for entry in entries {
     match change_for(entry, nursery.species[1]) {
       :lock(sown, _) if sown.week > march => save_ahead(edit nursery, sown)
@@ -246,8 +246,12 @@ fn after_entries(entries: [Entry]) -> Nursery {
   nursery
 }
 
-// The claims start from what's saved, so they don't say that it's the planner's latest answer.
-test "whatever is entered, the plan is the one that the planner would make" (entries: [Entry; 4]) {
+// The claims start from what's saved, so they don't say that it's the planner's latest answer. No
+// entry here locks a proposal or counts a saved batch, and no Monday comes. Those can keep older
+// proposals, which following.tests covers.
+test "entering the season, the species and her own sowings leaves the plan that's made afresh" (
+  entries: [Entry; 4],
+) {
   nursery = after_entries(entries)
   shown = nursery.plan(march)
   var fresh = Plan(nursery.season, march, shown.locked)

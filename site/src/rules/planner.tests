@@ -1,18 +1,13 @@
 import ./batch { Batch, Count }
 import ./options { target_of }
 import ./samples {
-  acacia, dry_june, in_rows, march, moringa, season_with, thirsty_acacia, with_cistern,
+  acacia, dry_june, in_rows, march, moringa, season_of, season_with, thirsty_acacia, with_cistern,
 }
-import ./season { Rains, Season, Well, YieldChange }
+import ./season { Season }
 import ./species { BagSize, Litres }
-import ./weeks
 
-fn planned(
-  season: Season,
-  wanted: [Species],
-  this_week: Int = march,
-  locked: [Batch] = [],
-) -> Plan {
+// It calls `fill` alone, where the page would first try the plan for plenty.
+fn filled(season: Season, wanted: [Species], this_week: Int = march, locked: [Batch] = []) -> Plan {
   var plan = Plan(season, this_week, locked)
   fill(edit plan, wanted.map(target_of))
   plan
@@ -25,37 +20,37 @@ fn sowings(plan: Plan) -> List<(Int, Int)> {
 
 test "one batch serves all three rains if the species can wait, with weeks in hand" {
   patient = Species { ..acacia(), youngest: 8, oldest: 30 }
-  expect sowings(planned(season_with(), [patient])) == [(3, 1000)]
+  expect sowings(filled(season_with(), [patient])) == [(3, 1000)]
 }
 
 test "a species that spoils quickly is sown twice" {
-  expect sowings(planned(season_with(), [moringa()])) == [(8, 200), (12, 200)]
+  expect sowings(filled(season_with(), [moringa()])) == [(8, 200), (12, 200)]
 }
 
 test "a poor count is made up, for the rains that there's still time for" {
   patient = Species { ..acacia(), oldest: 30 }
   poor = Batch { species: patient, week: march, bags: 1000, count: Count { sprouted: 400 } }
-  plan = planned(season_with(), [patient], this_week: march + 3, locked: [poor])
+  plan = filled(season_with(), [patient], this_week: march + 3, locked: [poor])
   expect sowings(plan) == [(3, 500)]
   expect Rain.all.map(rain => plan.ready(1, rain)) == [300, 600, 600]
 }
 
 test "a shortage of beds is shared between species" {
   first = Species { ..acacia(), oldest: 30 }
-  plan = planned(season_with(bed_area: 10), [first, Species { ..first, id: 2 }])
+  plan = filled(season_with(bed_area: 10), [first, Species { ..first, id: 2 }])
   expect [plan.ready(1, :usual), plan.ready(2, :usual)] == [300, 300]
 }
 
 test "nothing is proposed with no water, no species, no target or no time" {
-  expect planned(season_with(litres: 0), [acacia()]).proposed.is_empty()
-  expect planned(season_with(), []).proposed.is_empty()
-  expect planned(season_with(), [Species { ..acacia(), target: 0 }]).proposed.is_empty()
-  expect planned(season_with(), [acacia()], this_week: march + 500).proposed.is_empty()
+  expect filled(season_with(litres: 0), [acacia()]).proposed.is_empty()
+  expect filled(season_with(), []).proposed.is_empty()
+  expect filled(season_with(), [Species { ..acacia(), target: 0 }]).proposed.is_empty()
+  expect filled(season_with(), [acacia()], this_week: march + 500).proposed.is_empty()
 }
 
 test "the largest target at the worst rates fills the beds and no more" {
   hopeless = Species { ..acacia(), target: 1_000_000, oldest: 30, sprouting: 1, survival: 1 }
-  plan = planned(season_with(litres: 10_000_000, bed_area: 10_000), [hopeless])
+  plan = filled(season_with(litres: 10_000_000, bed_area: 10_000), [hopeless])
   expect plan.proposed.sum(batch => batch.bags) == 1_000_000
 }
 
@@ -90,7 +85,7 @@ fn numbered(traits: [Traits]) -> List<Species> {
 }
 
 test "with plenty of everything, each target that there's time for is met" (traits: [Traits; 4]) {
-  plan = planned(season_with(litres: 10_000_000, bed_area: 10_000), numbered(traits))
+  plan = filled(season_with(litres: 10_000_000, bed_area: 10_000), numbered(traits))
   for species in numbered(traits) {
     for rain in Rain.all {
       has_time = march + species.youngest <= plan.season.rains.week(rain)
@@ -110,7 +105,7 @@ test "no target is left short while there's room for a seedling" (
     season = with_cistern(season, size * 500, loss: loss * 5 - 5)
   }
 
-  plan = planned(season, numbered(traits))
+  plan = filled(season, numbered(traits))
   expect plan.proposed.all(batch => batch.seedlings() > 0)
   for species in numbered(traits) {
     for option in options_for(plan, species) {
@@ -125,7 +120,7 @@ test "no target is left short while there's room for a seedling" (
 test "a row isn't sown if another batch's spare seedlings cover it" {
   patient = in_rows(Species { ..acacia(), oldest: 20 }, 100)
   plan =
-    planned(season_with(), [patient], locked: [Batch { species: patient, week: march, bags: 690 }])
+    filled(season_with(), [patient], locked: [Batch { species: patient, week: march, bags: 690 }])
   expect plan.proposed.sum(batch => batch.bags) == 1000 and ready(plan, 1).all(it => it >= 600)
 }
 
@@ -137,7 +132,7 @@ test "a row that's mostly spare doesn't crowd out another species' target" {
     in_rows(Species { ..patient, id: 2, target: 540 }, 30),
   ]
   plan =
-    planned(season_with(bed_area: 10), if each(false, true) { wanted } else { wanted.reversed() })
+    filled(season_with(bed_area: 10), if each(false, true) { wanted } else { wanted.reversed() })
   expect ready(plan, 1) + ready(plan, 2) == [0, 0, 0, 540, 540, 540]
 }
 
@@ -145,7 +140,7 @@ test "a shortage doesn't cost a small target its only row" {
   patient = in_rows(Species { ..acacia(), oldest: 30 }, 100)
   wanted = [patient, Species { ..patient, id: 2, target: 50 }]
   plan =
-    planned(season_with(bed_area: 10), if each(false, true) { wanted } else { wanted.reversed() })
+    filled(season_with(bed_area: 10), if each(false, true) { wanted } else { wanted.reversed() })
   expect ready(plan, 1) + ready(plan, 2) == [540, 540, 540, 60, 60, 60]
 }
 
@@ -156,7 +151,7 @@ test "no row is proposed that every target could do without" (
 ) {
   wanted = numbered(traits)
   locked = wanted.map(species => Batch { species, week: march - 2, bags: sown * 37 })
-  plan = planned(season_with(litres: water * 1000), wanted, locked: locked)
+  plan = filled(season_with(litres: water * 1000), wanted, locked: locked)
   for at, batch in plan.proposed {
     species = batch.species
     if species.bags_to_a_row == 1 { continue }
@@ -173,7 +168,7 @@ test "a sowing that the solver split is joined, and loses nothing" {
   quick = Traits { target: 1, youngest: 1, wait: 1, rate: 1, thirst: 1, bag: :medium }
   middling = Traits { ..quick, target: 3, youngest: 5, wait: 4 }
   slow = Traits { ..quick, youngest: 18, rate: 2, bag: :large }
-  plan = planned(season_with(litres: 400, bed_area: 56), numbered([quick, middling, slow]))
+  plan = filled(season_with(litres: 400, bed_area: 56), numbered([quick, middling, slow]))
   expect plan.proposed.count(batch => batch.species.id == 1) == 3
   expect Rain.all.map(rain => plan.ready(1, rain)) == [291, 291, 291]
 }
@@ -183,40 +178,31 @@ fn ready(plan: Plan, id: Int) -> List<Int> { Rain.all.map(rain => plan.ready(id,
 test "stored water meets more of a target" {
   (size, loss, bags, seedlings) =
     each((0, 0, 1000, 600), (4000, 0, 2000, 1200), (2000, 0, 1500, 900), (2000, 10, 1381, 828))
-  plan = planned(with_cistern(dry_june(), size, loss: loss), [thirsty_acacia()])
+  plan = filled(with_cistern(dry_june(), size, loss: loss), [thirsty_acacia()])
   expect sowings(plan) == [(0, bags)] and ready(plan, 1) == [seedlings, seedlings, seedlings]
 }
 
 test "stored water is used in whole rows" {
-  plan = planned(with_cistern(dry_june(), 2000, loss: 10), [in_rows(thirsty_acacia(), 30)])
+  plan = filled(with_cistern(dry_june(), 2000, loss: 10), [in_rows(thirsty_acacia(), 30)])
   expect sowings(plan) == [(0, 1380)]
 }
 
 test "a shortage of stored water is shared between species" {
   first = thirsty_acacia()
-  plan = planned(with_cistern(dry_june(), 4000), [first, Species { ..first, id: 2 }])
+  plan = filled(with_cistern(dry_june(), 4000), [first, Species { ..first, id: 2 }])
   expect ready(plan, 1) + ready(plan, 2) == List.filled(6, 600)
 }
 
 test "a cistern that isn't needed moves no sowing" (size: Small, loss: Small) {
   season = with_cistern(season_with(), size * 500, loss: loss * 5 - 5)
-  expect planned(season, [acacia(), moringa()]).proposed
-    == planned(season_with(), [acacia(), moringa()]).proposed
+  expect filled(season, [acacia(), moringa()]).proposed
+    == filled(season_with(), [acacia(), moringa()]).proposed
 }
 
 test "a cistern that has gone changes no sowing" (traits: [Traits; 3], water: Small, beds: Small) {
   season = season_with(litres: water * 400, bed_area: beds * 8)
   cracked = with_cistern(with_cistern(season, 5000, level: 5000, weeks_on: -2), 0, loss: 10)
-  expect planned(cracked, numbered(traits)).proposed == planned(season, numbered(traits)).proposed
-}
-
-fn season_of(rain_weeks: [Int; 3], litres: Int, change: (Int, Int)) -> Season {
-  dates = rain_weeks.map(on => weeks.monday(march + on))
-  Season {
-    rains: Rains { early: dates[0], usual: dates[1], late: dates[2] },
-    bed_area: 1000,
-    well: Well { litres, changes: [YieldChange { from: march + change.0, litres: change.1 }] },
-  }
+  expect filled(cracked, numbered(traits)).proposed == filled(season, numbered(traits)).proposed
 }
 
 // With no margin, the solver spent it all on sowing early, and rounding then lost a few seedlings.
@@ -253,8 +239,12 @@ test "once a cistern is big enough for every target, so is a bigger one" {
       water: 1.27,
     },
   ]
-  plan = planned(
-    with_cistern(season_of([14, 14, 16], 2721, (15, 2639)), each(14..40) * 100, loss: 10),
+  plan = filled(
+    with_cistern(
+      season_of([14, 14, 16], 1000, 2721, changes: [(15, 2639)]),
+      each(14..40) * 100,
+      loss: 10,
+    ),
     wanted,
   )
   expect wanted.all(species => ready(plan, species.id).all(it => it >= species.target))
@@ -274,9 +264,9 @@ test "once a cistern is big enough for every target in rows, so is a bigger one"
     },
     30,
   )
-  season = season_of([14, 16, 20], 343, (21, 329))
+  season = season_of([14, 16, 20], 1000, 343, changes: [(21, 329)])
   is_enough = List.filled_by(40, step => {
-    plan = planned(with_cistern(season, step * 100, loss: 10), [species])
+    plan = filled(with_cistern(season, step * 100, loss: 10), [species])
     ready(plan, 1).all(it => it >= species.target)
   })
 
@@ -299,8 +289,8 @@ fn worth(plan: Plan, wanted: [Species]) -> Int {
 // What a leaky cistern keeps over many weeks is tiny, which once sent the solver astray.
 test "a cistern that loses most of its water doesn't spoil the plan" {
   wanted = [acacia(), moringa(), Species { ..acacia(), id: 3, youngest: 30, oldest: 50, water: 2 }]
-  season = season_of([50, 58, 66], each(900, 2000, 3100), (each(20, 45), 1500))
-  without = planned(season, wanted)
-  plan = planned(with_cistern(season, 1_000_000, loss: each(50, 75, 90, 99)), wanted)
+  season = season_of([50, 58, 66], 1000, each(900, 2000, 3100), changes: [(each(20, 45), 1500)])
+  without = filled(season, wanted)
+  plan = filled(with_cistern(season, 1_000_000, loss: each(50, 75, 90, 99)), wanted)
   expect worth(plan, wanted) >= worth(without, wanted) * 99 / 100
 }

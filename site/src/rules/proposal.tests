@@ -3,17 +3,11 @@ import ./nursery { Nursery, Sowing }
 import ./options { options_for }
 import ./outlook { Cause }
 import ./samples {
-  acacia, drawn, dry_june, in_rows, march, moringa, nursery_of, outlooks, season_of, season_with,
-  tree, thirsty_acacia, thirsty_batch, with_cistern,
+  Few, acacia, drawn, dry_june, in_rows, march, moringa, nursery_of, outlooks, planned, rains_of,
+  season_of, season_with, thirsty_acacia, thirsty_batch, tree, with_cistern,
 }
-import ./season { Rains, YieldChange }
+import ./season { YieldChange }
 import ./species { BagWater, Percent, RowLength, Target }
-
-fn planned(season: Season, all_species: [Species], this_week: Int = march) -> Plan {
-  var plan = Plan(season, this_week, [])
-  sow_targets(edit plan, all_species)
-  plan
-}
 
 fn causes(plan: Plan) -> List<Cause?> {
   Rain.all.map(rain => Outlook.of(plan, [acacia()], rain).lines[0].cause)
@@ -130,8 +124,8 @@ test "the order of her picks changes no figure" (seed: u32) {
 // With one date for the rains and no rows, only a few seedlings can be lost to rounding.
 test "extra sowings cover as much as any two that she could choose by hand" (seed: u32) {
   nursery = drawn(seed)
-  date = nursery.season.rains.early
-  season = Season { ..nursery.season, rains: Rains { early: date, usual: date, late: date } }
+  early = nursery.season.rains.week(:early) - march
+  season = Season { ..nursery.season, rains: rains_of([early, early, early]) }
   all_species = nursery.all_species().map(it => in_rows(it, 1))
   (own, plan) = (planned(season, all_species), with_extras(season, all_species))
   lasts = all_species.filter_map(species => options_for(own, species).last())
@@ -284,13 +278,7 @@ test "no remedy is offered for a target that the largest beds couldn't meet" {
 
 // The locked bags take all that the well gives, and 2,000 L from the cistern once it has failed.
 test "locked batches have first call on the cistern, even after a proposal would have gone" {
-  (june, july) = (weeks.monday(march + 14), weeks.monday(march + 18))
-  season = Season {
-    rains: Rains { early: june, usual: june, late: july },
-    bed_area: 100,
-    well: Well { litres: 1000, changes: [YieldChange { from: march + 17, litres: 0 }] },
-  }
-
+  season = season_of([14, 14, 18], 100, 1000, changes: [(17, 0)])
   all_species = [
     Species { ..thirsty_acacia(), target: 600 },
     Species { ..moringa(), oldest: 6, sprouting: 100, water: 1, bag: :small },
@@ -328,8 +316,6 @@ test "the size that's offered goes by the loss, unless she has no cistern" {
   expect size_offered(with_cistern(dry_june(), 2000, loss: 100), [thirsty_acacia()]) is none
   expect size_offered(with_cistern(dry_june(), 3999), [thirsty_acacia()]) == 4000
 }
-
-type Few = Int where 0 <= it <= 20
 
 fn meets_every_target(season: Season, all_species: [Species]) -> Bool {
   plan = planned(season, all_species)
@@ -413,9 +399,7 @@ test "a last row that doesn't fit is a shortfall, with its cause and its remedy"
 
 // Left to itself, the planner split a sowing here, and came up short with the remedy's litres.
 test "a remedy that's only just enough for the rows is enough" {
-  [early, usual, late] = [20, 22, 25].map(on => weeks.monday(march + on)) else panic("three dates")
-  season = Season { rains: Rains { early, usual, late }, bed_area: 3, well: Well { litres: 161 } }
-
+  season = season_of([20, 22, 25], 3, 161)
   species = Species {
     ..acacia(),
     target: 44,

@@ -1,8 +1,11 @@
+// The species, seasons and nurseries that the tests share.
 import random
 import ./batch { Batch }
 import ./cistern { Loss, Reading, Volume }
 import ./nursery { Nursery, Sowing }
 import ./outlook { Outlook }
+import ./plan { Plan }
+import ./proposal
 import ./season { BedArea, Rain, Rains, Season, Well, Yield, YieldChange }
 import ./species { BagSize, BagWater, Litres, RowLength, Species }
 import ./weeks
@@ -10,18 +13,40 @@ import ./weeks
 // The week of Monday, March 1, 2027, which is also where a page test's clock starts.
 pub const march = 2983
 
-// The rains may begin 14, 17 or 21 weeks after that: on June 7, June 28 or July 26.
-pub fn season_with(litres: Yield = 100_000, bed_area: BedArea = 1000) -> Season {
-  rains = Rains {
-    early: weeks.monday(march + 14),
-    usual: weeks.monday(march + 17),
-    late: weeks.monday(march + 21),
-  }
+expect "{weeks.monday(march)}" == "2027-03-01"
 
-  Season { rains, bed_area, well: Well { litres } }
+pub type Few = Int where 0 <= it <= 20
+
+// The early, usual and late rains begin on the Mondays this many weeks after March 1.
+pub fn rains_of(rain_weeks: [Int; 3]) -> Rains {
+  dates = rain_weeks.map(on => weeks.monday(march + on))
+  Rains { early: dates[0], usual: dates[1], late: dates[2] }
 }
 
-expect "{weeks.monday(march)}" == "2027-03-01"
+// June 7, 14 and 21.
+pub const june_rains = [14, 15, 16]
+
+// The rains and the well's changes are given in weeks after March 1.
+pub fn season_of(
+  rain_weeks: [Int; 3],
+  bed_area: BedArea,
+  litres: Yield,
+  changes: List<(Int, Int)> = [],
+) -> Season {
+  Season {
+    rains: rains_of(rain_weeks),
+    bed_area,
+    well: Well {
+      litres,
+      changes: changes.map(it => YieldChange { from: march + it.0, litres: it.1 }),
+    },
+  }
+}
+
+// The rains may begin on June 7, June 28 or July 26.
+pub fn season_with(litres: Yield = 100_000, bed_area: BedArea = 1000) -> Season {
+  season_of([14, 17, 21], bed_area, litres)
+}
 
 // A hundred bags give 80 sprouts and 60 seedlings.
 pub fn acacia() -> Species {
@@ -62,12 +87,8 @@ pub fn save_ahead(edit nursery: Nursery, sowing: Sowing) {
   nursery.replan_for_week(march)
 }
 
-// The rains may begin on June 7, 14 or 21. The well gives 3,000 L a week, and 1,000 L from May 31.
-pub fn dry_june() -> Season {
-  [early, usual, late] = [14, 15, 16].map(on => weeks.monday(march + on)) else panic("three dates")
-  well = Well { litres: 3000, changes: [YieldChange { from: march + 13, litres: 1000 }] }
-  Season { rains: Rains { early, usual, late }, bed_area: 100, well }
-}
+// The rains are `june_rains`. The well gives 3,000 L a week, and 1,000 L from May 31.
+pub fn dry_june() -> Season { season_of(june_rains, 100, 3000, changes: [(13, 1000)]) }
 
 pub fn with_cistern(
   take season: Season,
@@ -84,24 +105,6 @@ pub fn with_cistern(
 pub fn thirsty_acacia() -> Species { Species { ..acacia(), target: 1200, water: 1, bag: :large } }
 
 pub fn thirsty_batch(bags: Int) -> Batch { Batch { species: thirsty_acacia(), week: march, bags } }
-
-// The rains and the well's changes are given in weeks after March 1.
-pub fn season_of(
-  rain_weeks: [Int; 3],
-  bed_area: BedArea,
-  litres: Yield,
-  changes: List<(Int, Int)> = [],
-) -> Season {
-  dates = rain_weeks.map(on => weeks.monday(march + on))
-  Season {
-    rains: Rains { early: dates[0], usual: dates[1], late: dates[2] },
-    bed_area,
-    well: Well {
-      litres,
-      changes: changes.map(it => YieldChange { from: march + it.0, litres: it.1 }),
-    },
-  }
-}
 
 // `rates` are the percentages that sprout and that survive.
 pub fn tree(
@@ -138,6 +141,13 @@ pub fn nursery_of(
 
   nursery.apply(:sow_substitutes(sows_substitutes), march)
   nursery
+}
+
+// Returns the proposals for the species' own targets, with nothing locked.
+pub fn planned(season: Season, all_species: [Species], this_week: Int = march) -> Plan {
+  var plan = Plan(season, this_week, [])
+  proposal.sow_targets(edit plan, all_species)
+  plan
 }
 
 // Returns what the page shows for each of the rains, in the week that was last planned.

@@ -1,4 +1,4 @@
-import ./samples { acacia, dry_june, march, season_with, thirsty_batch, with_cistern }
+import ./samples { Few, acacia, dry_june, march, season_with, thirsty_batch, with_cistern }
 import ./season { Rain, YieldChange }
 import ./species { Species }
 
@@ -34,9 +34,9 @@ test "a reading replaces the estimate, and a new size doesn't reach back" {
     == [2000, 1500, 1900, 1400]
 }
 
-type Few = Int where 0 <= it <= 20
-
-// The tally goes through the ticket's steps in order, from before the first reading.
+// The tally starts before the first reading. Each week it takes any reading, draws on the well and
+// then on the cistern, stores what the well has left, takes off the loss, and rounds down to a
+// litre.
 test "whatever is entered, each week is as a tally by hand has it" (
   readings: [(Few, Few, Few, Few); 3],
   yields: [(Few, Few); 3],

@@ -1,9 +1,8 @@
 import test_tabs { BrowserTab, css, open_blank_tab, role, wait }
 import ../rules/nursery { Sowing }
-import ../rules/samples { dry_june, march, with_cistern }
-import ../rules/season { Rains, YieldChange }
+import ../rules/samples { dry_june, march, rains_of, with_cistern }
+import ../rules/season { YieldChange }
 import ../rules/species { Species }
-import ../rules/weeks
 import ../visits { acacia_in, choose_rain, read_cistern, lock_first_acacia, open_with, two_species }
 
 with test_tabs
@@ -89,9 +88,7 @@ test "no label covers another, however close the rains are to each other or to t
   set_time_limit(120s)
   var nursery = two_species()
   (first, gap) = each((14, 1), (14, 0), (0, 1), (2, 1))
-  [early, usual, late] =
-    [0, 1, 2].map(n => weeks.monday(march + first + n * gap)) else panic("three dates")
-  nursery.apply(:set_rains(Rains { early, usual, late }), march)
+  nursery.apply(:set_rains(rains_of([first, first + gap, first + 2 * gap])), march)
   nursery.apply(:lock(Sowing { species_id: 1, week: march - 20, bags: 10 }, none), march)
   tab = open_with(nursery)
   for (width, shown) in [(1280, 4), (720, 4), (360, 2)] {

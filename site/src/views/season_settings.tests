@@ -1,6 +1,6 @@
 import test_tabs { BrowserTab, css, open_tab, role }
 import ../rules/nursery { Sowing }
-import ../rules/samples { march }
+import ../rules/samples { march, rains_of }
 import ../visits { bags_drawn, enter, go_to, lock_first_acacia, open_with, tallies, two_species }
 
 with test_tabs
@@ -90,9 +90,7 @@ test "a change in a mistyped year isn't added" {
 
 fn open_after_season() -> BrowserTab {
   var nursery = two_species()
-  [early, usual, late] =
-    [38, 35, 31].map(ago => weeks.monday(march - ago)) else panic("three dates")
-  nursery.apply(:set_rains(Rains { early, usual, late }), march)
+  nursery.apply(:set_rains(rains_of([-38, -35, -31])), march)
   nursery.apply(:set_yield_change(YieldChange { from: march - 45, litres: 4000 }), march)
   nursery.apply(:lock(Sowing { species_id: 1, week: march - 52, bags: 77 }, none), march)
   open_with(nursery)

@@ -1,11 +1,10 @@
 import test_tabs { BrowserTab, css, open_tab, wait }
 import ../rules/batch { Count }
-import ../rules/nursery { Nursery, Sowing }
+import ../rules/nursery { Sowing }
 import ../rules/samples {
-  acacia, dry_june, march, moringa, nursery_of, season_of, season_with, tree,
+  acacia, dry_june, june_rains, march, moringa, nursery_of, rains_of, season_of, season_with, tree,
 }
-import ../rules/season { Rains, Season, Well }
-import ../rules/weeks
+import ../rules/season { Season, Well }
 import ../visits {
   acacia_in, bags_drawn, cells, choose_rain, count_first_acacia, go_to, lock_first_acacia,
   open_with, read_cistern, remedies, tallies, two_species,
@@ -62,7 +61,7 @@ test "she has enough in whichever order she picked the substitutes, or added the
   var all_species = List.filled(3, acacia())
   all_species[moringa_at] = moringa()
   all_species[baobab_at] = tree("Baobab", 600, (26, 40), (60, 90), 1, :large, accepts: picks)
-  season = season_of([14, 15, 16], 100, 1500)
+  season = season_of(june_rains, 100, 1500)
   tab = open_with(nursery_of(season, all_species, sows_substitutes: true))
   expect tab.texts(css("h1")) == ["With substitutes, you'll have enough whenever the rains come"]
 }
@@ -94,12 +93,11 @@ test "small beds are blamed, with the room that would be enough" {
 // The rains come in this week or the next two, so it's too late to sow. No two figures are alike,
 // so one that's drawn in another's place will show.
 fn partly_covered() -> BrowserTab {
-  var nursery = Nursery(season_with())
-  dates = [0, 1, 2].map(weeks_on => weeks.monday(march + weeks_on))
-  nursery.apply(:set_rains(Rains { early: dates[0], usual: dates[1], late: dates[2] }), march)
-  nursery.apply(:add_species(Species { ..acacia(), substitutes: [2, 3] }), march)
-  nursery.apply(:add_species(moringa()), march)
-  nursery.apply(:add_species(Species { ..moringa(), name: "Neem", target: 50 }), march)
+  var nursery = nursery_of(Season { ..season_with(), rains: rains_of([0, 1, 2]) }, [
+    Species { ..acacia(), substitutes: [2, 3] },
+    moringa(),
+    Species { ..moringa(), name: "Neem", target: 50 },
+  ])
   for (species_id, age, sprouted) in [(1, 12, 440), (1, 11, 320), (2, 6, 180), (3, 9, 110)] {
     sowing = Sowing { species_id, week: march - age, bags: 500, count: Count { sprouted } }
     nursery.apply(:lock(sowing, none), march)

@@ -1,9 +1,10 @@
 import test_tabs { BrowserTab, css, wait }
 import ../rules/batch { Clearing, Count }
 import ../rules/nursery { Sowing }
-import ../rules/samples { acacia, dry_june, march, nursery_of, save_ahead, season_of, with_cistern }
-import ../rules/season { Rains, Yield, YieldChange }
-import ../rules/weeks
+import ../rules/samples {
+  acacia, dry_june, march, nursery_of, rains_of, save_ahead, season_of, with_cistern,
+}
+import ../rules/season { Yield, YieldChange }
 import ../visits {
   acacia_in, cistern_level, come_back, count_first_acacia, go_to, half_sown, job_titles, medium,
   open_with, read_cistern, tallies, two_species,
@@ -82,8 +83,7 @@ test "only what's still in the beds is to be cleared away" {
   nursery.apply(:lock(Sowing { species_id: 1, week: march - 19, bags: 1000, count }, none), march)
   expect job_titles(open_with(nursery)).has("Clear away 400 bags of Acacia")
 
-  planted_on = weeks.monday(march - 3)
-  nursery.apply(:set_rains(Rains { early: planted_on, usual: planted_on, late: planted_on }), march)
+  nursery.apply(:set_rains(rains_of([-3, -3, -3])), march)
   expect open_with(nursery).is_visible("There's nothing to sow or count.")
 }
 

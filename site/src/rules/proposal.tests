@@ -3,8 +3,8 @@ import ./nursery { Nursery, Sowing }
 import ./options { options_for }
 import ./outlook { Cause }
 import ./samples {
-  Few, acacia, drawn, dry_june, in_rows, march, moringa, nursery_of, outlooks, planned, rains_of,
-  season_of, season_with, thirsty_acacia, thirsty_batch, tree, with_cistern,
+  Few, acacia, drawn, dry_june, in_rows, march, missing, moringa, nursery_of, outlooks, planned,
+  rains_of, season_of, season_with, thirsty_acacia, thirsty_batch, tree, with_cistern,
 }
 import ./season { YieldChange }
 import ./species { BagWater, Percent, RowLength, Target }
@@ -146,9 +146,36 @@ test "extra sowings cover as much as any two that she could choose by hand" (see
   }
 }
 
+// Each of these can be covered by one mix of substitutes that only just fits, and by one with room.
+fn close_calls() -> List<Nursery> {
+  [
+    nursery_of(season_of([13, 16, 20], 156, 8104, changes: [(18, 7455)]), [
+      tree("Tree 1", 500, (10, 11), (94, 79), 0.66, :small, accepts: [3, 4]),
+      tree("Tree 2", 300, (15, 21), (49, 64), 0.72, :large, accepts: [3, 4]),
+      tree("Tree 3", 600, (7, 9), (63, 93), 0.94, :small, accepts: [1, 2, 4]),
+      tree("Tree 4", 600, (17, 25), (64, 97), 0.91, :small, accepts: [1, 2, 3]),
+    ]),
+    nursery_of(
+      with_cistern(season_of([13, 14, 15], 165, 7170, changes: [(13, 7098)]), 2600, loss: 20),
+      [
+        in_rows(tree("Tree 1", 1400, (15, 21), (75, 82), 0.97, :medium, accepts: [2, 3]), 28),
+        in_rows(tree("Tree 2", 1100, (11, 17), (84, 97), 1.39, :large, accepts: [1]), 17),
+        in_rows(tree("Tree 3", 1500, (12, 16), (94, 93), 0.83, :small, accepts: [2]), 68),
+      ],
+    ),
+    nursery_of(season_of([12, 13, 15], 192, 9748, changes: [(20, 9748)]), [
+      in_rows(tree("Tree 1", 900, (7, 16), (84, 61), 1.11, :medium), 28),
+      in_rows(tree("Tree 2", 1500, (7, 15), (46, 96), 1.47, :medium, accepts: [1, 4]), 98),
+      in_rows(tree("Tree 3", 1800, (17, 25), (94, 56), 0.95, :small, accepts: [1, 4]), 30),
+      in_rows(tree("Tree 4", 1700, (7, 14), (57, 87), 0.3, :small, accepts: [1, 3]), 31),
+    ]),
+  ]
+}
+
 // With no room left to round, the solver chose a mix that only just fitted, and a few were lost.
 test "where one substitute has room to spare, rounding leaves none missing" {
-  nursery = drawn(each(1127, 2089, 7468))
+  nursery = each(close_calls())
+  expect missing(nursery) != [0, 0, 0]
   plan = with_extras(nursery.season, nursery.all_species())
   expect Rain.all.all(rain => Outlook.of(plan, nursery.all_species(), rain).missing() == 0)
 }
@@ -170,47 +197,12 @@ test "locked batches that outrun the well are reported, from this week on" {
     == [Excess { resource: :water, amount: 31, first_week: march + 2, last_week: march + 18 }]
 }
 
-fn is_remedied(take season: Season, all_species: [Species]) -> Bool {
-  for remedy in remedies(planned(season, all_species), all_species) {
-    match remedy.resource {
-      :beds => season.bed_area += remedy.amount
-      :water => {
-        usual = season.well.litres
-        season.well.set_change(YieldChange {
-          from: remedy.first_week,
-          litres: usual + remedy.amount,
-        })
-
-        season.well.set_change(YieldChange { from: remedy.last_week + 1, litres: usual })
-      }
-    }
-  }
-
-  meets_every_target(season, all_species)
-}
-
-test "the remedy is enough to meet every target" (litres: u8, beds: u8, target: u16) {
-  all_species = [acacia(), Species { ..moringa(), target, sprouting: 67, survival: 83 }]
-  expect is_remedied(season_with(litres: Int(litres) * 10, bed_area: beds), all_species)
-}
-
-test "at any size, a remedy that's offered is enough" (
-  target: Target,
-  sprouting: Percent,
-  water: BagWater,
-) {
-  all_species = [acacia(), Species { ..moringa(), target, sprouting, water }]
-  expect remedies(planned(season_with(), all_species), all_species).is_empty()
-    or is_remedied(season_with(), all_species)
-}
-
 fn remedies_in(nursery: Nursery) -> List<Excess> {
   remedies(nursery.plan(nursery.planned_in else march), nursery.all_species())
 }
 
-// Enters them as she would, and returns whether the page then blames no shortfall on the water or
-// the beds, and warns of no week.
-fn does_its_job(take nursery: Nursery, found: [Excess]) -> Bool {
+// Returns the nursery once she has entered these, as she would.
+fn after_entering(take nursery: Nursery, found: [Excess]) -> Nursery {
   (was, week) = (copy nursery.season, nursery.planned_in else march)
   for it in found.filter(it => it.amount > 0) {
     if it.resource is :beds {
@@ -226,9 +218,32 @@ fn does_its_job(take nursery: Nursery, found: [Excess]) -> Bool {
     }
   }
 
-  lines = outlooks(nursery).flat_map(it => it.lines)
-  lines.all(line => line.cause is none or line.cause == :too_late)
-    and excesses(nursery.plan(week), nursery.season).is_empty()
+  nursery
+}
+
+// Returns whether the page then blames no shortfall on the water or the beds, and warns of no week.
+// Where there's time for every target, it mustn't blame one on that either.
+fn does_its_job(nursery: Nursery, found: [Excess], may_be_too_late: Bool = false) -> Bool {
+  after = after_entering(nursery, found)
+  lines = outlooks(after).flat_map(it => it.lines)
+  lines.all(line => line.balance.short() == 0 or (may_be_too_late and line.cause == :too_late))
+    and excesses(after.plan(after.planned_in else march), after.season).is_empty()
+}
+
+test "the remedy is enough to meet every target" (litres: u8, beds: u8, target: u16) {
+  all_species = [acacia(), Species { ..moringa(), target, sprouting: 67, survival: 83 }]
+  nursery = nursery_of(season_with(litres: Int(litres) * 10, bed_area: beds), all_species)
+  expect does_its_job(nursery, remedies_in(nursery))
+}
+
+test "at any size, a remedy that's offered is enough" (
+  target: Target,
+  sprouting: Percent,
+  water: BagWater,
+) {
+  nursery = nursery_of(season_with(), [acacia(), Species { ..moringa(), target, sprouting, water }])
+  found = remedies_in(nursery)
+  expect found.is_empty() or does_its_job(nursery, found)
 }
 
 test "a few seedlings aren't lost to rounding, once she has found the water" {
@@ -258,14 +273,14 @@ test "a shortage has a remedy that does its job, and wouldn't with a part left o
   }
 
   if weeks_on > 0 { nursery.replan_for_week(march + weeks_on) }
-  if does_its_job(nursery, []) { return }
+  if does_its_job(nursery, [], may_be_too_late: true) { return }
   found = remedies_in(nursery)
-  expect does_its_job(nursery, found)
+  expect does_its_job(nursery, found, may_be_too_late: true)
   for at, remedy in found {
     for amount in [0, remedy.amount - remedy.amount.ceil_div(10)] {
       var less = copy found
       less[at].amount = amount
-      expect not does_its_job(nursery, less)
+      expect not does_its_job(nursery, less, may_be_too_late: true)
     }
   }
 }
@@ -356,16 +371,16 @@ test "with a cistern, the remedy's litres are enough too" (
   target: u8,
 ) {
   all_species = [acacia(), Species { ..moringa(), target, sprouting: 67, survival: 83 }]
-  expect is_remedied(
-    with_cistern(season_with(litres: Int(litres) * 10), size, loss: loss),
-    all_species,
-  )
+  season = with_cistern(season_with(litres: Int(litres) * 10), size, loss: loss)
+  nursery = nursery_of(season, all_species)
+  expect does_its_job(nursery, remedies_in(nursery))
 }
 
 // When the solver always left a margin, it split a sowing here, and rounding lost a seedling.
 test "a cistern doesn't spoil a remedy that's only just enough" {
   all_species = [acacia(), Species { ..moringa(), target: 2, sprouting: 67, survival: 83 }]
-  expect is_remedied(with_cistern(season_with(litres: 1000), 1), all_species)
+  nursery = nursery_of(with_cistern(season_with(litres: 1000), 1), all_species)
+  expect does_its_job(nursery, remedies_in(nursery))
 }
 
 test "in rows, the remedy is enough too" (
@@ -380,7 +395,8 @@ test "in rows, the remedy is enough too" (
     in_rows(Species { ..moringa(), target, sprouting: 67, survival: 83 }, rows.1),
   ]
   season = season_with(litres: Int(litres) * 10, bed_area: beds)
-  expect is_remedied(with_cistern(season, size, loss: 10), all_species)
+  nursery = nursery_of(with_cistern(season, size, loss: 10), all_species)
+  expect does_its_job(nursery, remedies_in(nursery))
 }
 
 // The beds hold 1,000 bags, and the well waters 1,000, so it's only the last row that's left out.
@@ -410,7 +426,8 @@ test "a remedy that's only just enough for the rows is enough" {
     water: 1.19,
   }
 
-  expect is_remedied(with_cistern(season, 635, loss: 10), [in_rows(species, 30)])
+  nursery = nursery_of(with_cistern(season, 635, loss: 10), [in_rows(species, 30)])
+  expect does_its_job(nursery, remedies_in(nursery))
 }
 
 test "the size that's offered has the water for the last row" {

@@ -9,7 +9,7 @@ import ./rules/example
 import ./rules/jobs
 import ./rules/nursery { Change, Nursery }
 import ./rules/outlook { Outlook }
-import ./rules/proposal
+import ./rules/overfull
 import ./rules/schedule
 import ./rules/season { Rain }
 import ./rules/species { Species }
@@ -52,7 +52,7 @@ pub live all_species = @nursery.all_species()
 pub live plan = @nursery.plan(@this_week)
 pub live listings = schedule.listings(@nursery, @plan)
 pub live due = jobs.due(@listings, @plan)
-pub live excesses = proposal.excesses(@plan, @plan.season)
+pub live excesses = overfull.excesses(@plan, @plan.season)
 pub live this_weeks_water = @plan.this_weeks_water()
 pub live outlooks = Rain.all.map(rain => Outlook.of(@plan, @all_species, rain))
 

@@ -3,7 +3,7 @@ import icons { Icon }
 import worker
 import ../rules/cistern { Volume }
 import ../rules/outlook { Cause, Line }
-import ../rules/proposal { Excess }
+import ../rules/remedies { Increase }
 import ../rules/season { Rain }
 import ../rules/species { Species }
 import ../store
@@ -77,44 +77,44 @@ fn explain(cause: Cause, species: Species, rain: Rain) -> Text {
 
 // Each amount is tried on the planner, which takes seconds in a large nursery.
 view Remedies() {
-  var found: List<Excess>? = none
+  var found: List<Increase>? = none
 
   task search {
     restart on store.plan, store.all_species
 
     @found = none
     (plan, all_species) = (copy store.plan, copy store.all_species)
-    answer = await worker.run(() => proposal.remedies(plan, all_species))
+    answer = await worker.run(() => remedies.remedy_for(plan, all_species))
 
     // A worker can't be loaded if the network has gone since the page was opened.
-    @found = answer else proposal.remedies(plan, all_species)
+    @found = answer else remedies.remedy_for(plan, all_species)
   }
 
   if @found is none {
     <p class="remedies muted">"Working out what would meet every target…"</p>
-  } else if @found is some(remedies) and not remedies.is_empty() {
+  } else if @found is some(remedy) and not remedy.is_empty() {
     <div class="remedies">
       <b>"To meet every target that there's still time for, whenever the rains come, find:"</b>
       <ul>
-        for remedy in remedies { <li>{describe(remedy)}</li> }
+        for increase in remedy { <li>{describe(increase)}</li> }
       </ul>
-      if remedies.any(it => it.resource is :water) { <CisternInstead remedies={remedies}/> }
+      if remedy.any(it => it.resource is :water) { <CisternInstead remedy={remedy}/> }
     </div>
   }
 }
 
 // This search replans about ten times more.
-view CisternInstead(remedies: List<Excess>) {
+view CisternInstead(remedy: List<Increase>) {
   var is_searching = true
   var size: Volume? = none
 
   task search {
-    restart on store.plan, store.all_species, remedies
+    restart on store.plan, store.all_species, remedy
 
     @is_searching = true
-    (plan, all_species, asked) = (copy store.plan, copy store.all_species, copy remedies)
-    found = await worker.run(() => proposal.size_instead(plan, all_species, asked))
-    @size = found else proposal.size_instead(plan, all_species, asked)
+    (plan, all_species, asked) = (copy store.plan, copy store.all_species, copy remedy)
+    found = await worker.run(() => remedies.cistern_instead(plan, all_species, asked))
+    @size = found else remedies.cistern_instead(plan, all_species, asked)
     @is_searching = false
   }
 
@@ -125,12 +125,11 @@ view CisternInstead(remedies: List<Excess>) {
   }
 }
 
-fn describe(remedy: Excess) -> Text {
-  amount = words.number(remedy.amount)
+fn describe(increase: Increase) -> Text {
+  amount = words.number(increase.amount)
   beyond = if store.has_cistern { " than the well and the cistern give" } else { "" }
-  match remedy.resource {
-    :water =>
-      "{amount} L more a week{beyond}, in {words.week_range(remedy.first_week, remedy.last_week)}"
+  match increase.resource {
+    :water => "{amount} L more a week{beyond}, in {words.week_range(increase.first_week, increase.last_week)}"
     :beds => "{amount} m² more of shaded beds"
   }
 }

@@ -20,7 +20,7 @@ pub view Shortfalls(rain: Rain) {
     for line in @lines key line.balance.species.id {
       if line.cause is some(cause) { <Shortfall line={line} cause={cause} rain={rain}/> }
     }
-    if @lines.any(line => line.cause is some(:lack_of(_))) { <Remedies/> }
+    if @lines.any(line => line.cause is some(:lack_of(_))) { <Remedy/> }
     <label>
       <input
         type="checkbox"
@@ -75,24 +75,28 @@ fn explain(cause: Cause, species: Species, rain: Rain) -> Text {
   }
 }
 
-// Each amount is tried on the planner, which takes seconds in a large nursery.
-view Remedies() {
-  var found: List<Increase>? = none
+// Each of these searches replans many times, which takes seconds in a large nursery.
+type Search<Answer> = running | done(Answer)
 
-  task search {
+fn in_background<Answer: Owned + Copy>(search: pure fn() -> Answer uses nothing) -> Search<Answer> {
+  // A worker can't be loaded if the network has gone since the page was opened.
+  :done(await worker.run(search) else search())
+}
+
+view Remedy() {
+  var search: Search<List<Increase>> = :running
+
+  task find_remedy {
     restart on store.plan, store.all_species
 
-    @found = none
+    @search = :running
     (plan, all_species) = (copy store.plan, copy store.all_species)
-    answer = await worker.run(() => remedies.remedy_for(plan, all_species))
-
-    // A worker can't be loaded if the network has gone since the page was opened.
-    @found = answer else remedies.remedy_for(plan, all_species)
+    @search = await in_background(() => remedies.remedy_for(plan, all_species))
   }
 
-  if @found is none {
+  if @search is :running {
     <p class="remedies muted">"Working out what would meet every target…"</p>
-  } else if @found is some(remedy) and not remedy.is_empty() {
+  } else if @search is :done(remedy) and not remedy.is_empty() {
     <div class="remedies">
       <b>"To meet every target that there's still time for, whenever the rains come, find:"</b>
       <ul>
@@ -103,24 +107,20 @@ view Remedies() {
   }
 }
 
-// This search replans about ten times more.
 view CisternInstead(remedy: List<Increase>) {
-  var is_searching = true
-  var size: Volume? = none
+  var search: Search<Volume?> = :running
 
-  task search {
+  task find_size {
     restart on store.plan, store.all_species, remedy
 
-    @is_searching = true
+    @search = :running
     (plan, all_species, asked) = (copy store.plan, copy store.all_species, copy remedy)
-    found = await worker.run(() => remedies.cistern_instead(plan, all_species, asked))
-    @size = found else remedies.cistern_instead(plan, all_species, asked)
-    @is_searching = false
+    @search = await in_background(() => remedies.cistern_instead(plan, all_species, asked))
   }
 
-  if @is_searching {
+  if @search is :running {
     <p class="instead muted">"Working out whether a cistern would do…"</p>
-  } else if @size is some(size) {
+  } else if @search is :done(some(size)) {
     <p class="instead">{describe_cistern(size)}</p>
   }
 }

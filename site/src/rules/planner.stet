@@ -10,57 +10,54 @@ import ./season { Rain }
 import ./species { Species }
 import ./worth { worth_of }
 
+// The percentages of a last row that may be left spare. These round every share up, to its nearest
+// row, and down.
+const spare_percents_to_try = [100, 50, 0]
+
 // Proposes the batches that bring the plan as near to its goals as water and room allow.
 pub fn fill(edit plan: Plan, goals: [Goal]) {
   options = goals.flat_map(goal => options_for(plan, goal.species))
   shares = programs.best_shares(plan, goals, options, [])
-  var filled = rounded(plan, goals, options, shares)
+  var filled = best_rounding(plan, goals, options, shares)
 
-  // Whole rows take a little more than the solver allows. If it has spent the cistern on sowing at
-  // the best time, no other week has the water to make that up, so it's asked to leave some.
+  // If it's only rounding that misses a goal, a cistern's margin may mend that. It isn't asked for
+  // at first, since it can split a sowing that would have fitted whole.
   if plan.has_cistern()
       and would_meet(plan, goals, options, shares)
       and not would_meet(filled, goals, options, []) {
     to_leave = margins.for_cistern(goals.map(it => it.species))
-    other = rounded(plan, goals, options, programs.best_shares(plan, goals, options, to_leave))
+    with_margin = programs.best_shares(plan, goals, options, to_leave)
+    other = best_rounding(plan, goals, options, with_margin)
     if would_meet(other, goals, options, []) { filled = other }
   }
 
   plan = filled
 }
 
-fn rounded(plan: Plan, goals: [Goal], options: [Option], shares: [Share]) -> Plan {
-  var best = copy plan
-  rounding.propose_shares(edit best, shares)
-  finish(edit best, goals)
+// Returns the plan with the shares added, by whichever way of rounding them suits it.
+fn best_rounding(plan: Plan, goals: [Goal], options: [Option], shares: [Share]) -> Plan {
+  var best = rounding.to_nearest(plan, shares)
+
+  // Stored water ties all the weeks together, so one thirsty seedling too many can cost another
+  // batch hundreds. Then it's better to round down, and top up with what that leaves.
+  grown = best.proposed[plan.proposed.size..].sum(batch => batch.seedlings())
+  if plan.has_cistern() and grown < shares.sum(it => it.whole()) {
+    best = rounding.down(plan, shares)
+  }
+
+  best = rounding.tidied(best, goals)
   if not goals.any(it => it.species.has_rows()) or would_meet(best, goals, options, []) {
     return best
   }
 
   // Where the last rows don't all fit, one that's mostly spare can crowd out another's target, and
-  // a cut can cost a small batch its only row. So this tries other ways to round them too.
-  for most_spare in [100, 50, 0] {
-    var other = copy plan
-    rounding.propose_rows(edit other, shares, most_spare)
-    finish(edit other, goals)
+  // a cut can cost a small batch its only row.
+  for most_spare in spare_percents_to_try {
+    other = rounding.tidied(rounding.by_rows(plan, shares, most_spare), goals)
     if worth_of(other, goals) > worth_of(best, goals) { best = other }
   }
 
   best
-}
-
-fn finish(edit plan: Plan, goals: [Goal]) {
-  rounding.gather(edit plan)
-  plan = rounding.merged(plan)
-
-  // Dropping rows frees room for top-ups, whose own rows can make others needless in turn.
-  for goal in goals { rounding.drop_needless_rows(edit plan, goal) }
-  loop {
-    for goal in goals { rounding.top_up(edit plan, goal) }
-    topped_up = copy plan.proposed
-    for goal in goals { rounding.drop_needless_rows(edit plan, goal) }
-    if plan.proposed == topped_up { return }
-  }
 }
 
 // Returns whether the plan and the shares come within a seedling of each goal that there's time
@@ -95,8 +92,8 @@ pub fn goals_for_substitutes(plan: Plan, all_species: [Species]) -> List<Goal> {
 fn goal_to_lend(plan: Plan, species: Species, lent: Map<(Int, Rain), F64>) -> Goal? {
   ready = Rain.all.map(rain => plan.ready(species.id, rain))
   wanted = Rain.all.map(rain => {
-    // Part of a seedling takes a whole one, unless it's just the solver's noise.
-    extra = rounding.whole((lent.get((species.id, rain)) else 0.0) + 0.49)
+    // Part of a seedling takes a whole one.
+    extra = rounding.whole_above(lent.get((species.id, rain)) else 0.0)
     max(ready[Int(rain)], if extra > 0 { species.target + extra } else { 0 })
   })
 

@@ -1,5 +1,6 @@
 // Turns the solver's answer, which has fractions and sometimes splits a sowing over two weeks for
-// little gain, into batches that someone would want to sow.
+// little gain, into batches that someone would want to sow. There are three ways to round, and
+// planner.stet chooses among them.
 import ./batch { Batch }
 import ./options { Goal, Option, options_for }
 import ./plan { Plan }
@@ -8,30 +9,51 @@ import ./units { hundred_percent }
 
 pub data Share { option: Option, seedlings: F64 }
 
-pub fn propose_shares(edit plan: Plan, shares: [Share]) {
-  // Rounding up to whole rows can overfill a week, and then the last batches are trimmed. A share
-  // with a fraction was already cut short by a limit, so those go last.
-  in_order = shares.sorted_by(it => (it.seedlings - it.seedlings.round()).abs() > 1e-4)
-  earlier = plan.proposed.size
-  for share in in_order {
-    propose_seedlings(edit plan, share.option, whole(share.seedlings))
-  }
+// The solver's own rounding errors leave a share this near to a whole number, if it's meant as one.
+const noise_in_a_share = 0.0001
 
-  // Stored water ties all the weeks together, so one thirsty seedling too many can cost another
-  // batch hundreds. Then it's better to round down, and have `top_up` use what that leaves.
-  grown = plan.proposed[earlier..].sum(batch => batch.seedlings())
-  if plan.has_cistern() and grown < shares.sum(it => whole(it.seedlings)) {
-    while plan.proposed.size > earlier { plan.withdraw(earlier) }
-    for share in in_order {
-      seedlings = whole(share.seedlings - 0.499)
-      if seedlings > 0 { propose_seedlings(edit plan, share.option, seedlings) }
-    }
-  }
+// A number that's within this many seedlings below a whole one isn't rounded down past it, and one
+// that's within this many above isn't rounded up. They only have to be tiny, and more than noise.
+const ignored_below = 0.001
+const ignored_above = 0.01
+
+fn nearest(seedlings: F64) -> Int {
+  seedlings.round().to_int() else panic("a number of seedlings is finite")
 }
 
-// Rounds up the shares that would leave no more than `most_spare` percent of their last row spare,
-// and the others down. The smallest go first, since they have most to lose if a week fills up.
-pub fn propose_rows(edit plan: Plan, shares: [Share], most_spare: Int) {
+fn whole_below(seedlings: F64) -> Int { nearest(seedlings - (0.5 - ignored_below)) }
+
+pub fn whole_above(seedlings: F64) -> Int { nearest(seedlings + (0.5 - ignored_above)) }
+
+pub fn Share.whole(self) -> Int { nearest(@seedlings) }
+
+// Returns the plan with each share added, to its nearest seedling.
+pub fn to_nearest(take plan: Plan, shares: [Share]) -> Plan {
+  for it in whole_ones_first(shares) { propose_seedlings(edit plan, it.option, it.whole()) }
+
+  plan
+}
+
+// Returns the plan with each share added, less any part of a seedling.
+pub fn down(take plan: Plan, shares: [Share]) -> Plan {
+  for it in whole_ones_first(shares) {
+    seedlings = whole_below(it.seedlings)
+    if seedlings > 0 { propose_seedlings(edit plan, it.option, seedlings) }
+  }
+
+  plan
+}
+
+// Rounding up to whole rows can overfill a week, and then the last batches are trimmed. A share
+// with a fraction was already cut short by a limit, so those go last.
+fn whole_ones_first(shares: [Share]) -> List<Share> {
+  shares.sorted_by(it => (it.seedlings - it.seedlings.round()).abs() > noise_in_a_share)
+}
+
+// Returns the plan with each share added. It's rounded up if that leaves no more than `most_spare`
+// percent of its last row spare, and otherwise down. The smallest go first, since they have most to
+// lose if a week fills up.
+pub fn by_rows(take plan: Plan, shares: [Share], most_spare: Int) -> Plan {
   for share in shares.sorted_by(it => (not it.rounds_up(most_spare), it.seedlings)) {
     (species, week) = (share.option.species, share.option.week)
     bags = if share.rounds_up(most_spare) {
@@ -44,18 +66,35 @@ pub fn propose_rows(edit plan: Plan, shares: [Share], most_spare: Int) {
       plan.propose(species, week, bags)
     }
   }
+
+  plan
 }
 
-fn Share.bags(self) -> Int { @option.species.bags_for(whole(@seedlings)) }
+fn Share.bags(self) -> Int { @option.species.bags_for(@whole()) }
 
 fn Share.rounds_up(self, most_spare: Int) -> Bool {
   species = @option.species
   (species.rounded_up(@bags()) - @bags()) * hundred_percent <= most_spare * species.bags_to_a_row
 }
 
+// Returns the plan in fewer sowings, with no needless rows, and with what rounding lost made up.
+pub fn tidied(take plan: Plan, goals: [Goal]) -> Plan {
+  gather(edit plan)
+  plan = merged(plan)
+
+  // Dropping rows frees room for top-ups, whose own rows can make others needless in turn.
+  for goal in goals { drop_needless_rows(edit plan, goal) }
+  loop {
+    for goal in goals { top_up(edit plan, goal) }
+    topped_up = copy plan.proposed
+    for goal in goals { drop_needless_rows(edit plan, goal) }
+    if plan.proposed == topped_up { return plan }
+  }
+}
+
 // Moves a batch into the week of another of its species, wherever there's room and it would be
 // ready for no fewer rains. That's one sowing less, for at least as many seedlings.
-pub fn gather(edit plan: Plan) {
+fn gather(edit plan: Plan) {
   // A batch that moves goes to the end of the list, so this works backward.
   for position in reverse 0..plan.proposed.size {
     moving = copy plan.proposed[position]
@@ -78,7 +117,7 @@ fn can_host(plan: Plan, host: Batch, moving: Batch) -> Bool {
 
 // Makes up what rounding and trimming lost, wherever there's room. The weeks that already have a
 // batch of the species are tried first.
-pub fn top_up(edit plan: Plan, goal: Goal) {
+fn top_up(edit plan: Plan, goal: Goal) {
   id = goal.species.id
   used = plan.proposed.filter(batch => batch.species.id == id).map(batch => batch.week)
   options = options_for(plan, goal.species)
@@ -102,7 +141,7 @@ fn enlarge(edit plan: Plan, option: Option, extra: Int) {
 }
 
 // A species' batches are rounded up one by one, so together they can have rows that no rains need.
-pub fn drop_needless_rows(edit plan: Plan, goal: Goal) {
+fn drop_needless_rows(edit plan: Plan, goal: Goal) {
   species = goal.species
   if not species.has_rows() { return }
 
@@ -121,7 +160,7 @@ pub fn drop_needless_rows(edit plan: Plan, goal: Goal) {
 }
 
 // Returns the same plan in order of sowing, with one batch for each species in a week.
-pub fn merged(plan: Plan) -> Plan {
+fn merged(plan: Plan) -> Plan {
   var tidy = Plan(copy plan.season, plan.this_week, copy plan.locked)
   var done = Set<(Int, Int)>()
   var in_order = copy plan.proposed
@@ -144,6 +183,7 @@ fn propose_seedlings(edit plan: Plan, option: Option, seedlings: Int) {
   plan.propose(species, option.week, species.bags_for(seedlings))
 }
 
-pub fn whole(seedlings: F64) -> Int {
-  seedlings.round().to_int() else panic("a number of seedlings is finite")
+test "part of a seedling is rounded away, unless it's only the solver's noise" {
+  expect [6.9999, 7.0, 7.0001, 7.3, 7.99].map(whole_below) == [7, 7, 7, 7, 7]
+  expect [6.02, 6.7, 6.9999, 7.0, 7.0001].map(whole_above) == [7, 7, 7, 7, 7]
 }

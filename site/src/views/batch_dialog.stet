@@ -2,7 +2,8 @@
 // sprouting count.
 import time { Date }
 import widgets/dialog
-import ../rules/batch { Bags, Batch, Count, Sprouts }
+import ../rules/batch { Bags, Batch, Sprouts }
+import ../rules/count_entry { CountEntry }
 import ../rules/nursery { Sowing }
 import ../rules/schedule { Listing }
 import ../rules/season { Rain }
@@ -38,19 +39,11 @@ view BatchForm(original: Batch?, locked_as: Int?) {
   var bags: Bags? = original?.bags
   var size = original?.bag().size else BagSize.small
   var water: BagWater? = original?.bag().water
-  var sprouted: Sprouts? = original?.count?.sprouted
-  var has_typed_count = false
+  var counting = CountEntry(original?.count)
   var has_tried = false
 
-  // A lower count has its own tick, or typing 900 over 800 would lose the saved one at the 9.
-  var is_ticked = original?.count?.cleared_in is not none
-  var is_lower_ticked = false
-  live is_lower =
-    @sprouted is some(number) and original?.count is some(saved) and number < saved.sprouted
-  live is_cleared = if @is_lower { @is_lower_ticked } else { @is_ticked }
-
   live chosen = species_for(@species_id, original)
-  live problem = problem_with(@day, @bags, @sprouted)
+  live problem = problem_with(@day, @bags, @counting.sprouted)
 
   // A later proposal still has its forecast, though it can't be saved with that date.
   live refusal = @problem else too_soon(@day, store.this_week)
@@ -70,14 +63,10 @@ view BatchForm(original: Batch?, locked_as: Int?) {
       own_bag: if @size == species.bag { none } else { Bag { size: @size, water: try @water } },
     }
 
-    number = @sprouted else return uncounted
+    if @counting.sprouted is none { return uncounted }
     this_week = try Week.of(store.this_week)
-    saved = original?.count else Count { sprouted: number }
-    var count = saved.recounted(number, @is_cleared, this_week)
-
-    // Correcting the date or the bags doesn't say that the old count still holds.
-    if @has_typed_count or not is_corrected(uncounted, original) { count.counted_in = this_week }
-    Batch { ..uncounted, count: count.cleared_between(uncounted.week, this_week) }
+    count = @counting.count(uncounted.week, this_week, is_corrected(uncounted, original))
+    Batch { ..uncounted, count }
   }
 
   fn submit() {
@@ -117,26 +106,7 @@ view BatchForm(original: Batch?, locked_as: Int?) {
         }
       }
     </div>
-    <label>
-      "Bags that sprouted"
-      <input
-        inputmode="numeric"
-        placeholder="Not counted yet"
-        autofocus={locked_as is not none}
-        value={edit @sprouted}
-        on.input={(@has_typed_count, @is_lower_ticked) = (true, false)}
-      />
-    </label>
-    if @sprouted is not none {
-      <label>
-        <input
-          type="checkbox"
-          checked={@is_cleared}
-          on.change={if @is_lower { @is_lower_ticked = checked } else { @is_ticked = checked }}
-        />
-        "I've cleared away the empty bags"
-      </label>
-    }
+    <CountFields entry={edit @counting} has_focus={locked_as is not none}/>
     if entered() is some(batch) { <Forecast batch={batch}/> }
     if @has_tried and @refusal is some(message) {
       <p class="alert danger" role="alert">{message}</p>
@@ -153,6 +123,25 @@ view BatchForm(original: Batch?, locked_as: Int?) {
       </button>
     </footer>
   </form>
+}
+
+view CountFields(edit entry: CountEntry, has_focus: Bool) {
+  <label>
+    "Bags that sprouted"
+    <input
+      inputmode="numeric"
+      placeholder="Not counted yet"
+      autofocus={has_focus}
+      value={edit @entry.sprouted}
+      on.input={@entry.note_typing()}
+    />
+  </label>
+  if @entry.sprouted is not none {
+    <label>
+      <input type="checkbox" checked={@entry.is_cleared()} on.change={@entry.set_cleared(checked)}/>
+      "I've cleared away the empty bags"
+    </label>
+  }
 }
 
 // Another tab may have removed the species, and saving then tells her so.

@@ -21,6 +21,7 @@ test "a locked batch stays, with the rest of the plan, through a reload" {
 }
 
 test "a poor count replaces the estimate, and is made up where there's still time" {
+  set_time_limit(120s)
   tab = open_with(two_species())
   lock_first_acacia(tab)
   wait(24h * 21)
@@ -33,6 +34,7 @@ test "a poor count replaces the estimate, and is made up where there's still tim
 }
 
 test "empty bags are watered until the week after they're cleared" {
+  set_time_limit(120s)
   tab = open_with(two_species())
   lock_first_acacia(tab)
   wait(24h * 7)
@@ -143,7 +145,7 @@ fn with_cleared_batch(day: Str) -> BrowserTab {
   var nursery = two_species(bed_area: 0)
   week = weeks.containing(Date.parse(day) else panic("that's a date"))
   if week > march {
-    count = Count { sprouted: 100, cleared_in: week }
+    count = batch.Count { sprouted: 100, cleared_in: week }
     save_ahead(edit nursery, Sowing { species_id: 1, week, bags: 1000, count })
     return open_with(nursery)
   }

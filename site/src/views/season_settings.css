@@ -8,7 +8,7 @@
 .panel.well { gap: 0.45rem }
 .well form { margin-top: 0.4rem; padding-top: 0.8rem; border-top: 1px solid var(--rule) }
 
-.reading {
+.amount-row {
   display: grid;
   grid-template-columns: minmax(0, 15rem) 6.5rem 2.25rem;
   align-items: center;
@@ -16,5 +16,5 @@
   font-weight: 500;
 }
 
-.reading span { grid-column: 1 }
-.reading input { grid-column: 2; text-align: end }
+.amount-row span { grid-column: 1 }
+.amount-row input { grid-column: 2; text-align: end }

@@ -1,4 +1,5 @@
-// The rain dates, the beds and the well. Each entry is saved as she leaves its field.
+// The rain dates, the beds and the well. A field is saved as she leaves it, except in the two
+// forms, for a new change in the well and for the cistern, which are saved when she submits them.
 import icons { Icon }
 import locale
 import time { Date }
@@ -97,7 +98,7 @@ view BedSpace() {
       <h2>"Beds under shade"</h2>
       <p>"There's room for {@capacities.join(" or ")} bags."</p>
     </hgroup>
-    <label class="reading">
+    <label class="amount-row">
       <span>"Square metres of beds"</span>
       <input
         inputmode="numeric"
@@ -118,7 +119,7 @@ view WellYield() {
         "Add a change for each week in which it falls or recovers. Only a cistern carries unused water over."
       </p>
     </hgroup>
-    <label class="reading">
+    <label class="amount-row">
       <span>"Litres a week, at first"</span>
       <input
         inputmode="numeric"
@@ -126,25 +127,25 @@ view WellYield() {
         on.change={store.apply(:set_yield(value), "Saved the yield.")}
       />
     </label>
-    for change in @well.changes { <Reading change={change}/> }
-    <NewReading/>
+    for change in @well.changes { <YieldChangeRow change={change}/> }
+    <NewYieldChange/>
   </section>
 }
 
-fn save_reading(from: Int, litres: Yield) {
+fn save_yield_change(from: Int, litres: Yield) {
   store.apply(:set_yield_change(YieldChange { from, litres }), "Saved the yield.")
 }
 
-view Reading(change: YieldChange) {
+view YieldChangeRow(change: YieldChange) {
   live week = locale.date(weeks.monday(change.from))
 
-  <div class="reading">
+  <div class="amount-row">
     <span>"From {@week}"</span>
     <input
       inputmode="numeric"
       aria-label="Litres a week from {@week}"
       value={change.litres}
-      on.change={save_reading(change.from, value)}
+      on.change={save_yield_change(change.from, value)}
     />
     <button
       class="ghost icon"
@@ -156,13 +157,13 @@ view Reading(change: YieldChange) {
   </div>
 }
 
-view NewReading() {
+view NewYieldChange() {
   var day: Date? = none
   var litres: Yield? = none
 
   fn add() {
     date = @day else return
-    save_reading(weeks.containing(date), @litres else return)
+    save_yield_change(weeks.containing(date), @litres else return)
     (@day, @litres) = (none, none)
   }
 

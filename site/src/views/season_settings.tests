@@ -85,7 +85,10 @@ test "a change in a mistyped year isn't added" {
   tab.type("Changes on", "0027-07-07")
   tab.type("To litres a week", "450")
   tab.click("Add the change")
-  expect tab.count(css("div.reading")) == 0
+  expect tab.count(css("div.amount-row")) == 0
+  tab.type("Changes on", "2027-07-07")
+  tab.click("Add the change")
+  expect tab.count(css("div.amount-row")) == 1
 }
 
 fn open_after_season() -> BrowserTab {

@@ -1,10 +1,11 @@
 // Whole visits to a nursery of one species. Acacia's target takes 1,000 bags, 10 m² and 500 L a
 // week. Each visit starts on March 1, and the rains are June 7, 14 and 21 unless it says otherwise.
 import test_tabs { BrowserTab, css, open_tab, wait }
+import time
 import ./rules/nursery { Sowing }
 import ./rules/samples { acacia, june_rains, march, moringa, nursery_of, season_of }
 import ./visits {
-  bags_proposed, come_back, count_first_acacia, enter, go_to, job_titles, lock_first_acacia,
+  bags_proposed, cells, come_back, count_first_acacia, enter, go_to, job_titles, lock_first_acacia,
   open_backup, open_with, remedies, tallies,
 }
 
@@ -135,4 +136,44 @@ test "she can look at the example, and Undo brings back her own count" {
   tab.click("Undo")
   expect tab.texts(css(".batch.locked .note")) == ["300 ready"]
   expect job_titles(tab) == ["Sow 500 bags of Acacia"] and tab.count(css(".made-up")) == 0
+}
+
+// The days are a Monday, a Sunday, one in the rainy season and New Year's Eve.
+test "the steps in README.md give its figures on any day" {
+  set_time_limit(120s)
+  open_tab("/").close()
+  wait(24h * each(0, 6, 130, 305))
+  tab = open_tab("/")
+  tab.click("Start my own")
+  go_to(tab, "Rains, beds & well")
+  for (field, weeks_on) in [("Early", 14), ("Usual", 15), ("Late", 16)] {
+    enter(tab, field, "{time.date(Clock.now() + 24h * 7 * weeks_on)}")
+  }
+
+  go_to(tab, "Species")
+  tab.click("Add a species")
+  for (field, text) in [
+    ("Common name", "Acacia"),
+    ("Seedlings wanted", "600"),
+    ("Youngest to plant (weeks)", "12"),
+    ("Oldest to plant (weeks)", "18"),
+    ("Bags that sprout (%)", "80"),
+    ("Sprouts that survive (%)", "75"),
+    ("Litres a week for one bag", "0.5"),
+  ] {
+    tab.type(field, text)
+  }
+
+  tab.click("Save and replan")
+  go_to(tab, "Plan")
+  expect job_titles(tab) == ["Sow 1,000 bags of Acacia"] and tallies(tab) == ["600", "600", "600"]
+  tab.click(css(".to-do button", text: "Lock"))
+  tab.click("Lock batch")
+  go_to(tab, "Batches")
+  tab.click(css("tbody button", text: "Count"))
+  tab.type("Bags that sprouted", "400")
+  tab.click("Save and replan")
+  expect cells(tab, 1)[5..8] == ["300 ready", "300 ready", "300 ready"]
+  go_to(tab, "Plan")
+  expect job_titles(tab) == ["Sow 500 bags of Acacia"] and tallies(tab) == ["600", "600", "600"]
 }
